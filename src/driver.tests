@@ -1,0 +1,26 @@
+// Runs the view with no terminal, for the tests of each screen.
+import extra/term_ui as ui
+import ./app { App }
+import ./view
+
+pub const up = "\x1b[A"
+pub const down = "\x1b[B"
+pub const right = "\x1b[C"
+pub const left = "\x1b[D"
+
+pub data Driver { app: App, session: ui.Session }
+
+pub fn Driver.new(take app: App = App {}, size: (Int, Int) = (80, 24)) -> Driver {
+  Driver { app, session: ui.Session.new(size) }
+}
+
+pub fn Driver.screen(edit self) -> Text {
+  Driver { app, session } = edit self
+  session.render((edit provider) => with ui.View = edit provider { view.show(edit app) }).text()
+}
+
+// Types the keys, and returns what the screen then shows.
+pub fn Driver.press(edit self, keys: Str) -> Text {
+  @session.send_keys(keys, uses_alt: false)
+  @screen()
+}

@@ -1,0 +1,44 @@
+// Draws the courtyard from above.
+import extra/tui { Frame, Style }
+import ./app { App }
+import ./geometry { Spot }
+import ./site { Site }
+
+// Fits the courtyard to a frame, keeping its shape. A cell is about twice as tall as it's wide.
+type Scale { columns_per_cm: F64 }
+
+fn Scale.new(site: Site, frame: Frame) -> Scale {
+  // The last columns are kept for the names of anchors on the right edge.
+  across = F64(max(frame.columns - 3, 0)) / F64(site.width)
+  down = 2.0 * F64(max(frame.rows - 1, 0)) / F64(site.depth)
+  Scale { columns_per_cm: min(across, down) }
+}
+
+// Returns a column and a row, with their fractions. The top left corner is in the middle of a cell.
+fn Scale.position(self, spot: Spot) -> (F64, F64) {
+  (0.5 + F64(spot.x) * @columns_per_cm, 0.5 + F64(spot.y) * @columns_per_cm / 2.0)
+}
+
+fn Scale.cell(self, spot: Spot) -> (Int, Int) {
+  (column, row) = @position(spot)
+  (column.to_int_clamped(), row.to_int_clamped())
+}
+
+pub fn draw(edit frame: Frame, app: App) {
+  scale = Scale.new(app.site, frame)
+  draw_grid(edit frame, scale, app.site)
+  (column, row) = scale.cell(app.cursor)
+  frame.put(column, row, "+", Style { reverse: true })
+}
+
+// Marks every meter, or every few meters if they would crowd together.
+fn draw_grid(edit frame: Frame, scale: Scale, site: Site) {
+  gap = [100, 200, 500, 1000, 2000, 5000].first_where(cm => F64(cm) * scale.columns_per_cm >= 3.5)
+    else 10_000
+  for y in 0..=site.depth / gap {
+    for x in 0..=site.width / gap {
+      (column, row) = scale.cell(Spot { x: x * gap, y: y * gap })
+      frame.put(column, row, "·", Style { dim: true })
+    }
+  }
+}
