@@ -1,0 +1,51 @@
+import ./geometry { Spot }
+
+fn at(x: Cm, y: Cm, height: Cm = 300) -> Point { Point { spot: Spot { x, y }, height } }
+
+// Two spans, of 4 m and 3 m, on a 10 m string.
+fn corner() -> LightString {
+  LightString.new(1000, at(0, 0), at(400, 0)).with_hook(at(400, 300))
+}
+
+test "each new span gets a little slack, and the rest is the far tail" {
+  expect corner().pieces == [0, 404, 303, 293]
+}
+
+test "a string may be used up exactly, but no further" {
+  expect corner().with_hook(at(100, 300)).pieces == [0, 400, 300, 300, 0]
+  expect corner().with_hook(at(99, 300)) fails TooShort { missing: 1 }
+}
+
+test "a difference in height takes cord too" {
+  expect LightString.new(500, at(0, 0, 0), at(400, 0, 300)).pieces == [0, 500, 0]
+  expect LightString.new(500, at(0, 0, 0), at(400, 0, 301)) fails TooShort { missing: 1 }
+}
+
+test "slack moves between any two pieces" {
+  var string = corner()
+  string.shift_slack(1, 2, 4)
+  string.shift_slack(3, 0, 90)
+  expect string.pieces == [90, 400, 307, 203]
+  expect string.slack(1) == 0 and string.slack(2) == 7 and string.slack(3) == 203
+}
+
+test "an unhooked span joins the tail" {
+  shorter = corner().without_last_hook() else panic("it has two spans")
+  expect shorter.pieces == [0, 404, 596] and shorter.without_last_hook() is none
+}
+
+test "another length changes the tail first, and then the slack" {
+  expect corner().with_length(1500).pieces == [0, 404, 303, 793]
+  expect corner().with_length(705).pieces == [0, 404, 301, 0]
+  expect corner().with_length(500) fails TooShort { missing: 200 }
+}
+
+test "spans keep their slack when a hook moves" {
+  expect corner().with_hook_moved(at(400, 300), at(400, 500)).pieces == [0, 404, 503, 93]
+  expect corner().with_hook_moved(at(400, 300), at(400, 700)) fails TooShort { missing: 100 }
+}
+
+test "a reversed string has the same pieces, from the other end" {
+  expect corner().reversed().pieces == [293, 303, 404, 0]
+  expect corner().reversed().first_hook() == at(400, 300)
+}
