@@ -1,4 +1,5 @@
 // One rented string, and how its length is shared among its spans and tails.
+import ./catenary { Curve }
 import ./geometry { Point, reaches, taut_length }
 import ./units { Cm }
 
@@ -10,7 +11,10 @@ pub type LightString {
   pub readonly length: Length,
   pub readonly hooks: List<Point>,
   pub readonly pieces: List<Cm>,
-} where hooks.size >= 2 and pieces.size == hooks.size + 1
+}
+  where hooks.size >= 2
+    and pieces.size == hooks.size + 1
+    and every i in 1..hooks.size { hooks[i - 1].spot != hooks[i].spot }
   // **Exact lengths.** The spans and the tails add up to the string's length.
   claim @pieces.sum() == @length
   // **Long enough.** No span is shorter than the distance between its hooks.
@@ -68,6 +72,12 @@ pub fn LightString.last_hook(self) -> Point { @hooks[@hooks.size - 1] }
 pub fn LightString.far_tail(self) -> Size { @hooks.size }
 
 pub fn LightString.is_span(self, piece: Size) -> Bool { 0 < piece < @hooks.size }
+
+pub fn LightString.curve(self, span: Size) -> Curve {
+  require @is_span(span)
+
+  Curve.new(@hooks[span - 1], @hooks[span], @pieces[span])
+}
 
 // Returns how much a piece could give away.
 pub fn LightString.slack(self, piece: Size) -> Size {

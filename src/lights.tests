@@ -49,3 +49,10 @@ test "a reversed string has the same pieces, from the other end" {
   expect corner().reversed().pieces == [293, 303, 404, 0]
   expect corner().reversed().first_hook() == at(400, 300)
 }
+
+test "more slack makes a span hang lower" {
+  var string = corner()
+  expect string.curve(1).lowest() == 275
+  string.shift_slack(3, 1, 36)
+  expect string.curve(1).lowest() == 219
+}
