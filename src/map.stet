@@ -25,8 +25,8 @@ fn Scale.cell(self, spot: Spot) -> (Int, Int) {
 }
 
 pub fn draw(edit frame: Frame, app: App) {
-  scale = Scale.new(app.site, frame)
-  draw_grid(edit frame, scale, app.site)
+  scale = Scale.new(app.plan.site, frame)
+  draw_grid(edit frame, scale, app.plan.site)
   (column, row) = scale.cell(app.cursor)
   frame.put(column, row, "+", Style { reverse: true })
 }

@@ -10,7 +10,7 @@ const arrows: [(Key, Direction); 4] = [(:left, :left), (:right, :right), (:up, :
 
 // This runs again after every key, so the state changes only inside a handler.
 pub fn show(edit app: App) {
-  title = "Courtyard, {meters(app.site.width)} by {meters(app.site.depth)}"
+  title = "Courtyard, {meters(app.plan.site.width)} by {meters(app.plan.site.depth)}"
   ui.panel(title, height: :fill, () => ui.canvas((edit frame) => map.draw(edit frame, app)))
   ui.label("{meters(app.cursor.x)} across, {meters(app.cursor.y)} down")
   for (key, direction) in arrows {
