@@ -1,10 +1,83 @@
 // The state of the interface, and what the planner can do to it. It knows nothing about the screen.
+import ./anchors { Anchor, Kind }
 import ./cursor { Direction }
-import ./geometry { Spot }
-import ./plan { Plan }
+import ./form { Form }
+import ./geometry { Point, Spot }
+import ./plan { Plan, Refusal }
 
-pub data App { plan: Plan = Plan.new(), cursor: Spot = Spot { x: 0, y: 0 } }
+pub data App {
+  plan: Plan = Plan.new(),
+  cursor: Spot = Spot { x: 0, y: 0 },
+  form: Form? = none,
+  // What the last key did, or why it did nothing.
+  notice: Text = "",
+}
+
+// Every change to the plan comes through here. If it's refused, this says why and returns false.
+fn App.change(edit self, apply: fn(edit Plan) fails Refusal) -> Bool {
+  var changed = copy @plan
+  apply(edit changed) catch refusal {
+    @notice = refusal.message()
+    return false
+  }
+
+  @plan = changed
+  true
+}
 
 pub fn App.step(edit self, direction: Direction) {
-  @cursor = cursor.stepped(@cursor, direction, @plan.site)
+  @cursor = cursor.stepped(@cursor, direction, @plan)
+}
+
+pub fn App.jump(edit self, direction: Direction) {
+  if cursor.nearest_anchor(@cursor, direction, @plan) is some(spot) { @cursor = spot }
+}
+
+// Moves the cursor through the anchors in the order that they were marked.
+pub fn App.cycle_anchors(edit self, by: Int) {
+  if @plan.anchors.is_empty() { return }
+  next = if @plan.anchor_at(@cursor) is some(index) { index + by } else { 0 }
+  @cursor = @plan.anchors[next.floor_mod(@plan.anchors.size)].point.spot
+}
+
+pub fn App.mark_anchor(edit self, kind: Kind) {
+  height = if kind is :outlet(_) { 40 } else { 300 }
+  anchor = Anchor { kind, point: Point { spot: @cursor, height } }
+  @form = form.for_anchor("New {anchors.noun(kind)}", anchor, none)
+}
+
+pub fn App.edit_anchor(edit self) {
+  index = @plan.anchor_at(@cursor) else return @notice.add("There's no anchor here.")
+  @form = form.for_anchor("Change {@plan.anchor_name(index)}", @plan.anchors[index], index)
+}
+
+pub fn App.remove_here(edit self) {
+  index = @plan.anchor_at(@cursor) else return @notice.add("There's no anchor here.")
+  _ = @change((edit draft) => draft.remove_anchor(index))
+}
+
+// The form stays open if its answers are refused.
+pub fn App.submit_form(edit self) {
+  answered = @form else return
+  is_done = match answered.subject {
+    :anchor(kind, index) => @put_anchor(answered.anchor(kind), index)
+  } catch invalid {
+    @notice = invalid.message
+    false
+  }
+
+  if is_done { @form = none }
+}
+
+fn App.put_anchor(edit self, anchor: Anchor, index: Size?) -> Bool {
+  is_done = @change((edit draft) => {
+    if index is some(existing) {
+      draft.replace_anchor(existing, anchor)
+    } else {
+      draft.add_anchor(anchor)
+    }
+  })
+
+  if is_done { @cursor = anchor.point.spot }
+  is_done
 }

@@ -1,5 +1,6 @@
 // How the cursor moves over the plan.
 import ./geometry { Spot }
+import ./plan { Plan }
 import ./site { Site }
 import ./units { Cm }
 
@@ -21,21 +22,48 @@ fn next_grid_line(from: Cm, sign: Int, step: Int, edge: Cm) -> Cm {
   from
 }
 
-pub fn stepped(from: Spot, direction: Direction, site: Site) -> Spot {
-  step = step_size(site)
-  Spot {
-    x: next_grid_line(from.x, direction.dx, step, site.width),
-    y: next_grid_line(from.y, direction.dy, step, site.depth),
+// Returns how far `to` is ahead of `from` in this direction, and how far off to the side.
+fn offset(from: Spot, to: Spot, direction: Direction) -> (Int, Int) {
+  across = to.x - from.x
+  down = to.y - from.y
+  (across * direction.dx + down * direction.dy, (across * direction.dy + down * direction.dx).abs())
+}
+
+// Takes one step. The cursor stops at an anchor on its way, since one may be off the grid.
+pub fn stepped(from: Spot, direction: Direction, plan: Plan) -> Spot {
+  step = step_size(plan.site)
+  target = Spot {
+    x: next_grid_line(from.x, direction.dx, step, plan.site.width),
+    y: next_grid_line(from.y, direction.dy, step, plan.site.depth),
   }
+
+  (reach, _) = offset(from, target, direction)
+  on_the_way = plan.anchors.map(anchor => anchor.point.spot).filter(spot => {
+    (ahead, aside) = offset(from, spot, direction)
+    0 < ahead <= reach and 2 * aside <= step
+  })
+
+  on_the_way.min_by(spot => offset(from, spot, direction)) else target
+}
+
+// Returns the spot of the anchor that best lies in this direction.
+pub fn nearest_anchor(from: Spot, direction: Direction, plan: Plan) -> Spot? {
+  spots = plan.anchors.map(anchor => anchor.point.spot)
+  spots.filter(spot => offset(from, spot, direction).0 > 0).min_by(spot => {
+    (ahead, aside) = offset(from, spot, direction)
+    ahead + 3 * aside
+  })
 }
 
 test "a step goes to the next half meter, and stops at the edge" {
-  expect stepped(Spot { x: 120, y: 30 }, :right, Site {}) == Spot { x: 150, y: 30 }
-  expect stepped(Spot { x: 120, y: 30 }, :left, Site {}) == Spot { x: 100, y: 30 }
-  expect stepped(Spot { x: 0, y: 0 }, :up, Site {}) == Spot { x: 0, y: 0 }
-  expect stepped(Spot { x: 0, y: 800 }, :down, Site { depth: 820 }) == Spot { x: 0, y: 820 }
+  plan = Plan.new(Site { depth: 820 })
+  expect stepped(Spot { x: 120, y: 30 }, :right, plan) == Spot { x: 150, y: 30 }
+  expect stepped(Spot { x: 120, y: 30 }, :left, plan) == Spot { x: 100, y: 30 }
+  expect stepped(Spot { x: 0, y: 0 }, :up, plan) == Spot { x: 0, y: 0 }
+  expect stepped(Spot { x: 0, y: 800 }, :down, plan) == Spot { x: 0, y: 820 }
 }
 
 test "steps are longer in a large courtyard" {
-  expect stepped(Spot { x: 0, y: 0 }, :right, Site { width: 6000 }) == Spot { x: 150, y: 0 }
+  plan = Plan.new(Site { width: 6000 })
+  expect stepped(Spot { x: 0, y: 0 }, :right, plan) == Spot { x: 150, y: 0 }
 }

@@ -8,6 +8,11 @@ pub const down = "\x1b[B"
 pub const right = "\x1b[C"
 pub const left = "\x1b[D"
 
+pub const shift_down = "\x1b[1;2B"
+pub const shift_right = "\x1b[1;2C"
+pub const shift_tab = "\x1b[Z"
+pub const escape = "\x1b"
+
 pub data Driver { app: App, session: ui.Session }
 
 pub fn Driver.new(take app: App = App {}, size: (Int, Int) = (80, 24)) -> Driver {

@@ -1,5 +1,7 @@
 // Draws the courtyard from above.
-import extra/tui { Frame, Style }
+import extra/tui { Color, Frame, Style }
+import ./anchors { Kind }
+import ./plan { Plan }
 import ./app { App }
 import ./geometry { Spot }
 import ./site { Site }
@@ -11,7 +13,10 @@ fn Scale.new(site: Site, frame: Frame) -> Scale {
   // The last columns are kept for the names of anchors on the right edge.
   across = F64(max(frame.columns - 3, 0)) / F64(site.width)
   down = 2.0 * F64(max(frame.rows - 1, 0)) / F64(site.depth)
-  Scale { columns_per_cm: min(across, down) }
+
+  // The grid looks even if half a meter is a whole number of columns.
+  fit = min(across, down)
+  Scale { columns_per_cm: if fit * 50.0 >= 2.0 { (fit * 50.0).floor() / 50.0 } else { fit } }
 }
 
 // Returns a column and a row, with their fractions. The top left corner is in the middle of a cell.
@@ -27,8 +32,27 @@ fn Scale.cell(self, spot: Spot) -> (Int, Int) {
 pub fn draw(edit frame: Frame, app: App) {
   scale = Scale.new(app.plan.site, frame)
   draw_grid(edit frame, scale, app.plan.site)
-  (column, row) = scale.cell(app.cursor)
-  frame.put(column, row, "+", Style { reverse: true })
+  for index in 0..app.plan.anchors.size { draw_anchor(edit frame, scale, app.plan, index, false) }
+  if app.plan.anchor_at(app.cursor) is some(index) {
+    draw_anchor(edit frame, scale, app.plan, index, true)
+  } else {
+    (column, row) = scale.cell(app.cursor)
+    frame.put(column, row, "+", Style { reverse: true })
+  }
+}
+
+table anchor_color(kind: Kind) -> Color {
+  :tree      => :green
+  :wall      => :usual
+  :pole      => :cyan
+  :outlet(_) => :magenta
+}
+
+fn draw_anchor(edit frame: Frame, scale: Scale, plan: Plan, index: Size, has_cursor: Bool) {
+  anchor = plan.anchors[index]
+  (column, row) = scale.cell(anchor.point.spot)
+  style = Style { color: anchor_color(anchor.kind), bold: true, reverse: has_cursor }
+  frame.put(column, row, plan.anchor_name(index), style)
 }
 
 // Marks every meter, or every few meters if they would crowd together.
