@@ -13,7 +13,9 @@ pub fn Chain.new(take first: LightString) -> Chain { Chain { strings: [first] } 
 pub fn Chain.start(self) -> Point { @strings[0].first_hook() }
 
 // Returns the hook that the one free socket is at.
-pub fn Chain.end(self) -> Point { @strings[@strings.size - 1].last_hook() }
+pub fn Chain.end(self) -> Point { @last_string().last_hook() }
+
+pub fn Chain.last_string(self) -> read LightString { @strings[@strings.size - 1] }
 
 pub fn Chain.append(edit self, take next: Chain) {
   require next.start() == @end()

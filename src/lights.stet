@@ -61,6 +61,11 @@ pub fn hang(length: Length, take hooks: List<Point>, wanted_slack: [Size]) -> Li
 // A span that's dead straight would strain its hooks, so a new one gets 1% extra.
 fn starting_slack(from: Point, to: Point) -> Size { taut_length(from, to) / 100 }
 
+// Returns the cord that a new span would like to have.
+pub fn starting_length(from: Point, to: Point) -> Size {
+  taut_length(from, to) + starting_slack(from, to)
+}
+
 pub fn LightString.new(length: Length, from: Point, to: Point) -> LightString {
   hang(length, [from, to], [0, starting_slack(from, to)])
 }

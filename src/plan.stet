@@ -1,10 +1,24 @@
 // The whole plan, and every change that can be made to it. A change that's refused leaves the plan
 // as it was.
 import ./anchors { Anchor }
-import ./geometry { Spot }
+import ./chain { Chain }
+import ./geometry { Point, Spot }
+import ./lights { Length, LightString }
 import ./site { Site }
+import ./units { meters }
 
-pub type Plan { pub readonly site: Site, pub readonly anchors: List<Anchor> = [] }
+pub type Plan {
+  pub readonly site: Site,
+  pub readonly anchors: List<Anchor> = [],
+  pub readonly chains: List<Chain> = [],
+}
+  // A string's hooks are at the anchors, so its spans reach between the anchors too.
+  claim every chain in @chains {
+    every string in chain.strings {
+      every hook in string.hooks { @anchors.any(anchor => anchor.point == hook) }
+    }
+  },
+    "a string has a hook where there's no anchor"
   claim every anchor in @anchors { @site.contains(anchor.point.spot) },
     "an anchor is outside the courtyard"
   claim every i in 0..@anchors.size {
@@ -12,12 +26,20 @@ pub type Plan { pub readonly site: Site, pub readonly anchors: List<Anchor> = []
   },
     "two anchors are on the same spot"
 
-pub type Refusal = outside | spot_taken
+pub data StringId { chain: Size, position: Size }
+
+// S2.1 is the first string of the second chain.
+pub fn StringId.name(self) -> Text { "S{@chain + 1}.{@position + 1}" }
+
+pub type Refusal = outside | spot_taken | anchor_in_use | same_anchor | too_short(missing: Size)
 
 pub fn Refusal.message(self) -> Text {
   match self {
     :outside => "That's outside the courtyard."
     :spot_taken => "Another anchor is on that spot."
+    :anchor_in_use => "A string hangs from that anchor."
+    :same_anchor => "A span needs two different anchors."
+    :too_short(missing) => "The string would be {meters(missing)} too short."
   }
 }
 
@@ -38,6 +60,7 @@ pub fn Plan.add_anchor(edit self, anchor: Anchor) {
   @anchors.push(anchor)
 }
 
+// Its strings move with it, and give or take the difference at their far tails.
 pub fn Plan.replace_anchor(edit self, index: Size, anchor: Anchor) {
   require index < @anchors.size
 
@@ -45,11 +68,131 @@ pub fn Plan.replace_anchor(edit self, index: Size, anchor: Anchor) {
 
   if not @site.contains(anchor.point.spot) { fail Refusal.outside }
   if @anchor_at(anchor.point.spot) is some(other) and other != index { fail Refusal.spot_taken }
+
+  var moved = List<Chain>()
+  for chain in @chains {
+    moved.push(chain.with_hook_moved(@anchors[index].point, anchor.point)) catch short {
+      fail Refusal.too_short(short.missing)
+    }
+  }
+
+  @chains = moved
   @anchors[index] = anchor
 }
 
 pub fn Plan.remove_anchor(edit self, index: Size) {
   require index < @anchors.size
 
+  claim if fails { identical(self, old self) }
+
+  point = @anchors[index].point
+  if @chains.any(chain => chain.strings.any(string => string.hooks.has(point))) {
+    fail Refusal.anchor_in_use
+  }
+
   @anchors.remove(index)
+}
+
+pub fn Plan.has_string(self, id: StringId) -> Bool {
+  id.chain < @chains.size and id.position < @chains[id.chain].strings.size
+}
+
+pub fn Plan.string(self, id: StringId) -> read LightString {
+  require @has_string(id)
+
+  @chains[id.chain].strings[id.position]
+}
+
+pub fn Plan.string_ids(self) -> List<StringId> {
+  var ids = List<StringId>()
+  for index, chain in @chains {
+    for position in 0..chain.strings.size { ids.push(StringId { chain: index, position }) }
+  }
+
+  ids
+}
+
+pub fn Plan.last_of(self, chain: Size) -> StringId {
+  StringId { chain, position: @chains[chain].strings.size - 1 }
+}
+
+// Returns the shortest string in stock that suits one span.
+fn Plan.new_string(self, from: Point, to: Point) -> LightString {
+  if from.spot == to.spot { fail Refusal.same_anchor }
+  length = @site.length_for(lights.starting_length(from, to))
+  LightString.new(length, from, to) catch short { fail Refusal.too_short(short.missing) }
+}
+
+// Hangs the first string of a new chain, between two anchors.
+pub fn Plan.start_chain(edit self, from: Size, to: Size) {
+  require from < @anchors.size and to < @anchors.size
+
+  claim if fails { identical(self, old self) }
+
+  @chains.push(Chain.new(@new_string(@anchors[from].point, @anchors[to].point)))
+}
+
+// Plugs a new string into the end of a chain, and hangs it from there to an anchor.
+pub fn Plan.chain_string(edit self, chain: Size, to: Size) {
+  require chain < @chains.size and to < @anchors.size
+
+  claim if fails { identical(self, old self) }
+
+  next = @new_string(@chains[chain].end(), @anchors[to].point)
+  @chains[chain].append(Chain.new(next))
+}
+
+// Takes a chain's last string on to another anchor. If its tail is too short for that, it's swapped
+// for a longer one.
+pub fn Plan.add_hook(edit self, chain: Size, to: Size) {
+  require chain < @chains.size and to < @anchors.size
+
+  claim if fails { identical(self, old self) }
+
+  id = @last_of(chain)
+  string = @string(id)
+  hook = @anchors[to].point
+  if hook.spot == string.last_hook().spot { fail Refusal.same_anchor }
+
+  lacking = lights.starting_length(string.last_hook(), hook) - string.pieces[string.far_tail()]
+  length = if lacking > 0 { @site.length_for(string.length + lacking) } else { string.length }
+  longer = string.with_length(length).with_hook(hook) catch short {
+    fail Refusal.too_short(short.missing)
+  }
+
+  @chains[chain].replace(id.position, longer)
+}
+
+// Unhooks the end of a chain. A string that has no span left is taken down.
+pub fn Plan.remove_last_hook(edit self, chain: Size) {
+  require chain < @chains.size
+
+  id = @last_of(chain)
+  shorter = @string(id).without_last_hook() else return @remove_string(id)
+  @chains[chain].replace(id.position, shorter)
+}
+
+// Any strings that came after it stay up, as a chain of their own.
+pub fn Plan.remove_string(edit self, id: StringId) {
+  require @has_string(id)
+
+  parts = @chains[id.chain].without(id.position)
+  @chains = @chains[..id.chain] + parts + @chains[id.chain + 1..]
+}
+
+pub fn Plan.set_length(edit self, id: StringId, length: Length) {
+  require @has_string(id) and @site.stock.has(length)
+
+  claim if fails { identical(self, old self) }
+
+  swapped = @string(id).with_length(length) catch short { fail Refusal.too_short(short.missing) }
+  @chains[id.chain].replace(id.position, swapped)
+}
+
+pub fn Plan.shift_slack(edit self, id: StringId, from: Size, to: Size, amount: Size) {
+  require @has_string(id)
+
+  var string = copy @string(id)
+  string.shift_slack(from, to, amount)
+  @chains[id.chain].replace(id.position, string)
 }

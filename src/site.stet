@@ -1,9 +1,18 @@
 // What the planner knows before she draws anything.
 import ./geometry { Spot }
+import ./lights { Length }
 import ./units { Cm }
 
 pub type Side = Cm where it >= 100
 
-pub data Site { width: Side = 1200, depth: Side = 800 }
+// The lengths that the shop rents, from the shortest to the longest.
+pub type Stock = List<Length> where it.size >= 1 and every i in 1..it.size { it[i - 1] < it[i] }
+
+pub data Site { width: Side = 1200, depth: Side = 800, stock: Stock = [500, 1000, 1500, 2500] }
 
 pub fn Site.contains(self, spot: Spot) -> Bool { spot.x <= @width and spot.y <= @depth }
+
+// Returns the shortest string that has this much cord, or the longest if none does.
+pub fn Site.length_for(self, cord: Int) -> Length {
+  @stock.first_where(length => length >= cord) else @stock[@stock.size - 1]
+}
