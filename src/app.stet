@@ -1,13 +1,24 @@
 // The state of the interface, and what the planner can do to it. It knows nothing about the screen.
+part stringing
+
 import ./anchors { Anchor, Kind }
 import ./cursor { Direction }
 import ./form { Form }
 import ./geometry { Point, Spot }
-import ./plan { Plan, Refusal }
+import ./plan { Plan, Refusal, StringId }
+
+pub type Mode =
+  | browsing
+  | starting(anchor: Size)  // The next hook begins a new chain.
+  | chaining(chain: Size)   // The next hook begins a new string at this chain's end.
+  | extending(chain: Size)  // The next hook is added to this chain's last string.
 
 pub data App {
   plan: Plan = Plan.new(),
   cursor: Spot = Spot { x: 0, y: 0 },
+  mode: Mode = :browsing,
+  // This is none only if the plan has no strings.
+  selected: StringId? = none,
   form: Form? = none,
   // What the last key did, or why it did nothing.
   notice: Text = "",
@@ -22,7 +33,24 @@ fn App.change(edit self, apply: fn(edit Plan) fails Refusal) -> Bool {
   }
 
   @plan = changed
+  if not (@selected is some(id) and @plan.has_string(id)) { @selected = @plan.string_ids().last() }
   true
+}
+
+// Returns the anchor that a command applies to, or says that there's none.
+fn App.anchor_here(edit self) -> Size? {
+  index = @plan.anchor_at(@cursor)
+  if index is none { @notice = "There's no anchor here." }
+  index
+}
+
+// Returns the string that a command applies to, or says that there's none.
+fn App.selected_string(edit self) -> StringId? {
+  if @selected is none {
+    @notice = "No string is up yet. Press s on an anchor to start one."
+  }
+
+  @selected
 }
 
 pub fn App.step(edit self, direction: Direction) {
@@ -47,12 +75,12 @@ pub fn App.mark_anchor(edit self, kind: Kind) {
 }
 
 pub fn App.edit_anchor(edit self) {
-  index = @plan.anchor_at(@cursor) else return @notice.add("There's no anchor here.")
+  index = @anchor_here() else return
   @form = form.for_anchor("Change {@plan.anchor_name(index)}", @plan.anchors[index], index)
 }
 
 pub fn App.remove_here(edit self) {
-  index = @plan.anchor_at(@cursor) else return @notice.add("There's no anchor here.")
+  index = @anchor_here() else return
   _ = @change((edit draft) => draft.remove_anchor(index))
 }
 

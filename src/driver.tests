@@ -13,6 +13,14 @@ pub const shift_right = "\x1b[1;2C"
 pub const shift_tab = "\x1b[Z"
 pub const escape = "\x1b"
 
+pub const backspace = "\x7f"
+
+// Marks O1, W1, T1, W2 and P1, in a zigzag from left to right, and leaves the cursor on O1.
+pub const mark_zigzag = "o\rw\t1\t0\rt3.5\t3\t8\rw\t6\t0\rp\t9\t8\r\t"
+
+// Then hangs S1.1 from O1 to T1, and S1.2 from there to P1.
+pub const hang_zigzag = "s\t\r\t\rs\t\r\t\r\x1b"
+
 pub data Driver { app: App, session: ui.Session }
 
 pub fn Driver.new(take app: App = App {}, size: (Int, Int) = (80, 24)) -> Driver {

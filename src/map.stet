@@ -1,8 +1,10 @@
 // Draws the courtyard from above.
 import extra/tui { Color, Frame, Style }
 import ./anchors { Kind }
+import ./lights { LightString }
 import ./plan { Plan }
 import ./app { App }
+import ./dots { Dots }
 import ./geometry { Spot }
 import ./site { Site }
 
@@ -32,12 +34,37 @@ fn Scale.cell(self, spot: Spot) -> (Int, Int) {
 pub fn draw(edit frame: Frame, app: App) {
   scale = Scale.new(app.plan.site, frame)
   draw_grid(edit frame, scale, app.plan.site)
+  draw_strings(edit frame, scale, app)
   for index in 0..app.plan.anchors.size { draw_anchor(edit frame, scale, app.plan, index, false) }
   if app.plan.anchor_at(app.cursor) is some(index) {
     draw_anchor(edit frame, scale, app.plan, index, true)
   } else {
     (column, row) = scale.cell(app.cursor)
     frame.put(column, row, "+", Style { reverse: true })
+  }
+}
+
+fn draw_strings(edit frame: Frame, scale: Scale, app: App) {
+  var dots = Dots.new(frame)
+  for id in app.plan.string_ids() {
+    trace_string(edit dots, scale, app.plan.string(id), Style {})
+  }
+
+  if app.selected is some(id) {
+    trace_string(edit dots, scale, app.plan.string(id), Style { color: :yellow, bold: true })
+  }
+
+  if app.loose_end() is some(hook) {
+    dots.line(scale.position(hook.spot), scale.position(app.cursor), Style { color: :cyan })
+  }
+
+  dots.draw(edit frame)
+}
+
+fn trace_string(edit dots: Dots, scale: Scale, string: LightString, style: Style) {
+  for span in 1..string.hooks.size {
+    from = scale.position(string.hooks[span - 1].spot)
+    dots.line(from, scale.position(string.hooks[span].spot), style)
   }
 }
 

@@ -1,4 +1,5 @@
 // What the planner knows before she draws anything.
+import ./bulbs { Bulbs }
 import ./geometry { Spot }
 import ./lights { Length }
 import ./units { Cm }
@@ -8,7 +9,12 @@ pub type Side = Cm where it >= 100
 // The lengths that the shop rents, from the shortest to the longest.
 pub type Stock = List<Length> where it.size >= 1 and every i in 1..it.size { it[i - 1] < it[i] }
 
-pub data Site { width: Side = 1200, depth: Side = 800, stock: Stock = [500, 1000, 1500, 2500] }
+pub data Site {
+  width: Side = 1200,
+  depth: Side = 800,
+  stock: Stock = [500, 1000, 1500, 2500],
+  bulbs: Bulbs = Bulbs {},
+}
 
 pub fn Site.contains(self, spot: Spot) -> Bool { spot.x <= @width and spot.y <= @depth }
 

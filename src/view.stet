@@ -1,13 +1,14 @@
 // What the screen shows, and what each key does.
 import extra/term_ui as ui
-import extra/tui { Key, Style }
+import extra/tui { Key, Run, Style }
 import ./anchors
-import ./app { App }
+import ./app { App, Mode }
 import ./cursor { Direction }
 import ./map
 import ./units { meters }
 
 const arrows: [(Key, Direction); 4] = [(:left, :left), (:right, :right), (:up, :up), (:down, :down)]
+const selected_style = Style { color: :yellow, reverse: true }
 const notice_style = Style { color: :yellow, bold: true }
 
 // This runs again after every key, so the state changes only inside a handler.
@@ -18,7 +19,11 @@ pub fn show(edit app: App) {
   })
 
   title = "Courtyard, {meters(app.plan.site.width)} by {meters(app.plan.site.depth)}"
-  ui.panel(title, height: :fill, () => ui.canvas((edit frame) => map.draw(edit frame, app)))
+  ui.row(height: :fill, () => {
+    ui.panel(title, width: :fill, () => ui.canvas((edit frame) => map.draw(edit frame, app)))
+    ui.column(width: :fixed(26), () => string_list(app))
+  })
+
   if app.notice.is_empty() or app.form is not none {
     ui.label(cursor_line(app))
   } else {
@@ -26,10 +31,49 @@ pub fn show(edit app: App) {
   }
 
   cursor_keys(edit app)
-  marking_keys(edit app)
-  if ui.is_pressed(:char('q'), help: "quit") { ui.quit() }
-  ui.key_help()
+  length_keys(edit app)
+  if app.mode is :browsing {
+    marking_keys(edit app)
+    string_keys(edit app)
+  } else {
+    hooking_keys(edit app)
+  }
+
+  if ui.is_pressed(:char('q')) { ui.quit() }
+  hint_line(hints(app.mode))
   form_dialog(edit app)
+}
+
+// Each hint is a key and what it does. Two spaces come between hints.
+table hints(mode: Mode) -> Str {
+  :browsing                    => "t tree  w wall  p pole  o outlet  s string  q quit"
+  :extending(_)                => "Enter hook here  Bksp unhook  s chain a string  </> length  Esc done"
+  :starting(_) or :chaining(_) => "Tab next anchor  Enter hook the new string here  Esc cancel"
+}
+
+fn hint_line(line: Str) {
+  var runs = List<Run>()
+  for hint in line.split_text("  ") {
+    (key, meaning) = hint.cut(' ')
+    runs.push(Run { text: key, style: Style { bold: true } })
+    runs.push(Run { text: " {meaning else ""}  ", style: ui.theme().muted })
+  }
+
+  ui.styled_text(runs, wraps: false)
+}
+
+fn string_list(app: App) {
+  ids = app.plan.string_ids()
+  ui.panel("Strings and far tails", height: :fill, () => ui.with_size((_, rows) => {
+    // The list scrolls just enough to show the selected string.
+    selected = ids.find_where(id => app.selected == id) else 0
+    for id in ids[max(selected + 1 - max(rows, 1), 0)..].first_items(rows) {
+      string = app.plan.string(id)
+      tail = meters(string.pieces[string.far_tail()]).pad_start(8)
+      line = "{id.name().pad_end(6)}{meters(string.length).pad_start(8)} {tail}"
+      ui.label(line, style: if app.selected == id { selected_style } else { Style {} })
+    }
+  }))
 }
 
 fn cursor_line(app: App) -> Text {
@@ -46,17 +90,37 @@ fn cursor_keys(edit app: App) {
     if ui.is_pressed(key, mods: :shift) { app.jump(direction) }
   }
 
-  if ui.is_pressed(:tab, help: "next anchor") { app.cycle_anchors(1) }
+  if ui.is_pressed(:tab) { app.cycle_anchors(1) }
   if ui.is_pressed(:tab, mods: :shift) { app.cycle_anchors(-1) }
 }
 
 fn marking_keys(edit app: App) {
-  if ui.is_pressed(:char('t'), help: "tree") { app.mark_anchor(:tree) }
-  if ui.is_pressed(:char('w'), help: "wall") { app.mark_anchor(:wall) }
-  if ui.is_pressed(:char('p'), help: "pole") { app.mark_anchor(:pole) }
-  if ui.is_pressed(:char('o'), help: "outlet") { app.mark_anchor(:outlet(1800)) }
-  if ui.is_pressed(:char('e'), help: "edit") { app.edit_anchor() }
-  if ui.is_pressed(:char('x'), help: "erase") { app.remove_here() }
+  if ui.is_pressed(:char('t')) { app.mark_anchor(:tree) }
+  if ui.is_pressed(:char('w')) { app.mark_anchor(:wall) }
+  if ui.is_pressed(:char('p')) { app.mark_anchor(:pole) }
+  if ui.is_pressed(:char('o')) { app.mark_anchor(:outlet(1800)) }
+  if ui.is_pressed(:char('e')) { app.edit_anchor() }
+  if ui.is_pressed(:char('x')) { app.remove_here() }
+}
+
+fn string_keys(edit app: App) {
+  if ui.is_pressed(:char('s')) { app.start_string() }
+  if ui.is_pressed(:char('a')) { app.resume_string() }
+  if ui.is_pressed(:char('d')) { app.take_down_string() }
+  if ui.is_pressed(:char('[')) { app.cycle_strings(-1) }
+  if ui.is_pressed(:char(']')) { app.cycle_strings(1) }
+}
+
+fn length_keys(edit app: App) {
+  if ui.is_pressed(:char('<')) { app.swap_length(false) }
+  if ui.is_pressed(:char('>')) { app.swap_length(true) }
+}
+
+fn hooking_keys(edit app: App) {
+  if ui.is_pressed(:enter) or ui.is_pressed(:char(' ')) { app.hook_here() }
+  if ui.is_pressed(:backspace) { app.unhook() }
+  if ui.is_pressed(:escape) { app.finish_string() }
+  if app.mode is :extending(chain) and ui.is_pressed(:char('s')) { app.mode = :chaining(chain) }
 }
 
 fn form_dialog(edit app: App) {

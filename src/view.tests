@@ -1,4 +1,7 @@
-import ./driver { Driver, down, escape, left, right, shift_down, shift_right, shift_tab, up }
+import ./driver {
+  Driver, backspace, down, escape, hang_zigzag, left, mark_zigzag, right, shift_down, shift_right,
+  shift_tab, up,
+}
 
 test "the arrows move the cursor over the courtyard" {
   var driver = Driver.new()
@@ -37,4 +40,54 @@ test "the cursor finds anchors that are off the grid" {
   expect driver.press(left).contains("0.00 m across, 0.10 m down")
   expect driver.press(right).contains("tree T1")
   expect driver.press(shift_down).contains("wall W1")
+}
+
+fn zigzag() -> Driver {
+  var driver = Driver.new()
+  _ = driver.press(mark_zigzag)
+  _ = driver.press(hang_zigzag)
+  driver
+}
+
+// Returns the number of hooks on each string of each chain.
+fn hook_counts(driver: Driver) -> List<List<Int>> {
+  driver.app.plan.chains.map(chain => chain.strings.map(string => Int(string.hooks.size)))
+}
+
+test "strings are hung hook by hook, and chained" {
+  var driver = zigzag()
+  expect hook_counts(driver) == [[3, 3]] and driver.app.mode is :browsing
+  expect driver.screen().contains("S1.1   15.00 m   3.84 m")
+}
+
+test "a string that's started at a chain's end joins it, and one that's started elsewhere doesn't" {
+  var driver = zigzag()
+  _ = driver.press("s{shift_tab}\r{escape}")
+  _ = driver.press("{shift_tab}s\t\r{escape}")
+  expect hook_counts(driver) == [[3, 3, 2], [2]]
+}
+
+test "a hook that's out of reach, or on no anchor, is refused" {
+  var driver = zigzag()
+  expect driver.press("a{up}\r").contains("There's no anchor here.")
+  expect driver.press("\t\r").contains("The string would be 4.43 m too short.")
+  expect hook_counts(driver) == [[3, 3]]
+}
+
+test "Backspace unhooks a chain all the way back" {
+  var driver = zigzag()
+  _ = driver.press("a{backspace.repeat(3)}")
+  expect hook_counts(driver) == [[2]] and driver.screen().contains("wall W1")
+  _ = driver.press(backspace)
+  expect driver.app.selected is none and driver.app.mode is :browsing
+  expect driver.press("a").contains("No string is up yet.")
+}
+
+test "the selected string can be swapped for another length, or taken down" {
+  var driver = zigzag()
+  expect driver.press(">").contains("no other length")
+  expect driver.press("]>").contains("S1.1   25.00 m  13.84 m")
+  expect driver.press("<<").contains("1.06 m too short")
+  _ = driver.press("d")
+  expect hook_counts(driver) == [[3]]
 }
