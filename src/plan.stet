@@ -31,7 +31,14 @@ pub data StringId { chain: Size, position: Size }
 // S2.1 is the first string of the second chain.
 pub fn StringId.name(self) -> Text { "S{@chain + 1}.{@position + 1}" }
 
-pub type Refusal = outside | spot_taken | anchor_in_use | same_anchor | too_short(missing: Size)
+pub type Refusal =
+  | outside
+  | spot_taken
+  | anchor_in_use
+  | same_anchor
+  | too_short(missing: Size)
+  | plugged_in
+  | no_socket
 
 pub fn Refusal.message(self) -> Text {
   match self {
@@ -40,6 +47,8 @@ pub fn Refusal.message(self) -> Text {
     :anchor_in_use => "A string hangs from that anchor."
     :same_anchor => "A span needs two different anchors."
     :too_short(missing) => "The string would be {meters(missing)} too short."
+    :plugged_in => "That chain is already plugged in."
+    :no_socket => "Neither end of that chain is at an outlet, or at the end of a lit chain."
   }
 }
 
@@ -138,6 +147,13 @@ pub fn Plan.chain_string(edit self, chain: Size, to: Size) {
 
   claim if fails { identical(self, old self) }
 
+  // The new string counts as part of that chain, so it's in the load of the same outlet.
+  claim if succeeds {
+    before = (old @chains)[chain].strings
+    @chains[chain].strings.size == before.size + 1
+      and @chains[chain].strings[..before.size] == before
+  }
+
   next = @new_string(@chains[chain].end(), @anchors[to].point)
   @chains[chain].append(Chain.new(next))
 }
@@ -195,4 +211,35 @@ pub fn Plan.shift_slack(edit self, id: StringId, from: Size, to: Size, amount: S
   var string = copy @string(id)
   string.shift_slack(from, to, amount)
   @chains[id.chain].replace(id.position, string)
+}
+
+// Returns the index of the outlet that's at this hook.
+pub fn Plan.outlet_at(self, hook: Point) -> Size? {
+  @anchors.find_where(anchor => anchor.point == hook and anchor.kind is :outlet(_))
+}
+
+pub fn Plan.is_lit(self, chain: Chain) -> Bool { @outlet_at(chain.start()) is not none }
+
+// Plugs a dark chain into an outlet or a lit chain that's at either of its ends, and turns it
+// around if it has to. Returns the index of the chain that its strings are then in.
+pub fn Plan.plug_in(edit self, chain: Size) -> Size {
+  require chain < @chains.size
+
+  claim if fails { identical(self, old self) }
+
+  if @is_lit(@chains[chain]) { fail Refusal.plugged_in }
+  turned = @chains[chain].reversed()
+  if @is_lit(turned) {
+    @chains[chain] = turned
+    return chain
+  }
+
+  for dark in [copy @chains[chain], turned] {
+    lit = @chains.find_where(other => @is_lit(other) and other.end() == dark.start()) else continue
+    @chains[lit].append(dark)
+    @chains.remove(chain)
+    return if lit > chain { lit - 1 } else { lit }
+  }
+
+  fail Refusal.no_socket
 }

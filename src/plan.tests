@@ -1,17 +1,4 @@
-import ./geometry { Point }
-import ./units { Cm }
-
-fn anchor(kind: anchors.Kind, x: Cm, y: Cm, height: Cm = 300) -> Anchor {
-  Anchor { kind, point: Point { spot: Spot { x, y }, height } }
-}
-
-// An outlet, and then three trees that are 4 m apart along the top edge.
-fn marked() -> Plan {
-  var plan = Plan.new()
-  plan.add_anchor(anchor(:outlet(1800), 0, 0))
-  for x in [400, 800, 1200] { plan.add_anchor(anchor(:tree, x, 0)) }
-  plan
-}
+import ./fixtures { anchor, first, marked, strung }
 
 test "anchors are numbered by kind" {
   var plan = marked()
@@ -28,17 +15,6 @@ test "an anchor needs a free spot in the courtyard" {
   expect plan.replace_anchor(2, anchor(:tree, 0, 801)) fails :outside
   plan.replace_anchor(1, anchor(:tree, 400, 0, 350))
   expect plan.anchors[1].point.height == 350
-}
-
-const first = StringId { chain: 0, position: 0 }
-
-// One chain, with a string from the outlet to T1 and T2, and another from there to T3.
-fn strung() -> Plan {
-  var plan = marked()
-  plan.start_chain(0, 1)
-  plan.add_hook(0, 2)
-  plan.chain_string(0, 3)
-  plan
 }
 
 test "a string is the shortest that reaches, and grows with its hooks" {

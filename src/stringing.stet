@@ -47,16 +47,34 @@ pub fn App.unhook(edit self) {
       chain_count = @plan.chains.size
       @cursor = @plan.chains[chain].start().spot
       _ = @change((edit draft) => draft.remove_last_hook(chain))
-      if @plan.chains.size < chain_count { return @finish_string() }
-      @extend(chain)
-      @cursor = @plan.chains[chain].end().spot
+      if @plan.chains.size < chain_count {
+        @mode = :browsing
+      } else {
+        @extend(chain)
+        @cursor = @plan.chains[chain].end().spot
+      }
     }
     :chaining(chain) => @extend(chain)
     :starting(_) | :browsing => @mode = :browsing
   }
 }
 
-pub fn App.finish_string(edit self) { @mode = :browsing }
+// A chain that has come back to an outlet is plugged in at once.
+pub fn App.finish_string(edit self) {
+  if replace(edit @mode, :browsing) is :extending(chain) | :chaining(chain) {
+    @selected = @plan.last_of(chain)
+    if not @plan.is_lit(@plan.chains[chain]) { @plug_in() }
+  }
+}
+
+pub fn App.plug_in(edit self) {
+  id = @selected_string() else return
+  var joined = id.chain
+  if @change((edit draft) => joined = draft.plug_in(id.chain)) {
+    @selected = @plan.last_of(joined)
+    @notice = "Plugged in."
+  }
+}
 
 // Returns the hook that the next span would start from.
 pub fn App.loose_end(self) -> Point? {

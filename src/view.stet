@@ -5,10 +5,12 @@ import ./anchors
 import ./app { App, Mode }
 import ./cursor { Direction }
 import ./map
-import ./units { meters }
+import ./power
+import ./units { in_watts, meters, watts }
 
 const arrows: [(Key, Direction); 4] = [(:left, :left), (:right, :right), (:up, :up), (:down, :down)]
 const selected_style = Style { color: :yellow, reverse: true }
+const alarm_style = Style { color: :red, bold: true }
 const notice_style = Style { color: :yellow, bold: true }
 
 // This runs again after every key, so the state changes only inside a handler.
@@ -21,7 +23,10 @@ pub fn show(edit app: App) {
   title = "Courtyard, {meters(app.plan.site.width)} by {meters(app.plan.site.depth)}"
   ui.row(height: :fill, () => {
     ui.panel(title, width: :fill, () => ui.canvas((edit frame) => map.draw(edit frame, app)))
-    ui.column(width: :fixed(26), () => string_list(app))
+    ui.column(width: :fixed(26), () => {
+      string_list(app)
+      outlet_list(app)
+    })
   })
 
   if app.notice.is_empty() or app.form is not none {
@@ -76,6 +81,18 @@ fn string_list(app: App) {
   }))
 }
 
+fn outlet_list(app: App) {
+  ui.panel("Outlet loads", height: :at_most(7), () => {
+    supplies = power.supplies(app.plan)
+    if supplies.is_empty() { ui.label("Press o to mark one.", style: ui.theme().muted) }
+    for supply in supplies {
+      name = app.plan.anchor_name(supply.outlet)
+      style = if supply.is_overloaded() { alarm_style } else { Style {} }
+      ui.label("{name.pad_end(4)}{in_watts(supply.load)} of {watts(supply.limit)}", style: style)
+    }
+  })
+}
+
 fn cursor_line(app: App) -> Text {
   place = "{meters(app.cursor.x)} across, {meters(app.cursor.y)} down"
   index = app.plan.anchor_at(app.cursor) else return place
@@ -106,6 +123,7 @@ fn marking_keys(edit app: App) {
 fn string_keys(edit app: App) {
   if ui.is_pressed(:char('s')) { app.start_string() }
   if ui.is_pressed(:char('a')) { app.resume_string() }
+  if ui.is_pressed(:char('c')) { app.plug_in() }
   if ui.is_pressed(:char('d')) { app.take_down_string() }
   if ui.is_pressed(:char('[')) { app.cycle_strings(-1) }
   if ui.is_pressed(:char(']')) { app.cycle_strings(1) }

@@ -63,7 +63,7 @@ test "strings are hung hook by hook, and chained" {
 test "a string that's started at a chain's end joins it, and one that's started elsewhere doesn't" {
   var driver = zigzag()
   _ = driver.press("s{shift_tab}\r{escape}")
-  _ = driver.press("{shift_tab}s\t\r{escape}")
+  _ = driver.press("{shift_tab}s{shift_tab}\r{escape}")
   expect hook_counts(driver) == [[3, 3, 2], [2]]
 }
 
@@ -90,4 +90,17 @@ test "the selected string can be swapped for another length, or taken down" {
   expect driver.press("<<").contains("1.06 m too short")
   _ = driver.press("d")
   expect hook_counts(driver) == [[3]]
+}
+
+test "the outlet's load includes the chained string" {
+  var driver = zigzag()
+  expect driver.screen().contains("O1  880 of 1800 W")
+}
+
+test "a string that's zigzagged back to an outlet is plugged in" {
+  var driver = Driver.new()
+  _ = driver.press(mark_zigzag)
+  expect driver.press("\t\ts{shift_tab}\r{escape}").contains("Neither end of that chain")
+  expect driver.press("a{shift_tab}\r{escape}").contains("O1  330 of 1800 W")
+  expect driver.press("c").contains("already plugged in")
 }
