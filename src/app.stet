@@ -6,9 +6,11 @@ import ./cursor { Direction }
 import ./form { Form }
 import ./geometry { Point, Spot }
 import ./plan { Plan, Refusal, StringId }
+import ./walkway
 
 pub type Mode =
   | browsing
+  | paving(corner: Spot)    // The cursor is a new walkway's opposite corner.
   | starting(anchor: Size)  // The next hook begins a new chain.
   | chaining(chain: Size)   // The next hook begins a new string at this chain's end.
   | extending(chain: Size)  // The next hook is added to this chain's last string.
@@ -79,9 +81,22 @@ pub fn App.edit_anchor(edit self) {
   @form = form.for_anchor("Change {@plan.anchor_name(index)}", @plan.anchors[index], index)
 }
 
+pub fn App.finish_walkway(edit self, corner: Spot) {
+  area = walkway.between(corner, @cursor)
+    else return @notice.add("Move across and down to the opposite corner.")
+  _ = @change((edit draft) => draft.add_walkway(area))
+  @mode = :browsing
+}
+
+// Erases the anchor under the cursor, or else the latest walkway there.
 pub fn App.remove_here(edit self) {
-  index = @anchor_here() else return
-  _ = @change((edit draft) => draft.remove_anchor(index))
+  if @plan.anchor_at(@cursor) is some(index) {
+    _ = @change((edit draft) => draft.remove_anchor(index))
+  } else if @plan.walkways.find_last_where(area => area.contains(@cursor)) is some(index) {
+    _ = @change((edit draft) => draft.remove_walkway(index))
+  } else {
+    @notice = "There's no anchor or walkway here."
+  }
 }
 
 // The form stays open if its answers are refused.

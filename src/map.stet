@@ -34,6 +34,14 @@ fn Scale.cell(self, spot: Spot) -> (Int, Int) {
 pub fn draw(edit frame: Frame, app: App) {
   scale = Scale.new(app.plan.site, frame)
   draw_grid(edit frame, scale, app.plan.site)
+  for walkway in app.plan.walkways {
+    shade(edit frame, scale.cell(walkway.top_left), scale.cell(walkway.bottom_right), :blue)
+  }
+
+  if app.mode is :paving(corner) {
+    shade(edit frame, scale.cell(corner), scale.cell(app.cursor), :cyan)
+  }
+
   draw_strings(edit frame, scale, app)
   for index in 0..app.plan.anchors.size { draw_anchor(edit frame, scale, app.plan, index, false) }
   if app.plan.anchor_at(app.cursor) is some(index) {
@@ -42,6 +50,12 @@ pub fn draw(edit frame: Frame, app: App) {
     (column, row) = scale.cell(app.cursor)
     frame.put(column, row, "+", Style { reverse: true })
   }
+}
+
+// Fills the rectangle that has these opposite corners.
+fn shade(edit frame: Frame, a: (Int, Int), b: (Int, Int), color: Color) {
+  line = "░".repeat((a.0 - b.0).abs() + 1)
+  for row in min(a.1, b.1)..=max(a.1, b.1) { frame.put(min(a.0, b.0), row, line, Style { color }) }
 }
 
 fn draw_strings(edit frame: Frame, scale: Scale, app: App) {

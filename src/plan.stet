@@ -6,10 +6,12 @@ import ./geometry { Point, Spot }
 import ./lights { Length, LightString }
 import ./site { Site }
 import ./units { meters }
+import ./walkway { Walkway }
 
 pub type Plan {
   pub readonly site: Site,
   pub readonly anchors: List<Anchor> = [],
+  pub readonly walkways: List<Walkway> = [],
   pub readonly chains: List<Chain> = [],
 }
   // A string's hooks are at the anchors, so its spans reach between the anchors too.
@@ -100,6 +102,14 @@ pub fn Plan.remove_anchor(edit self, index: Size) {
   }
 
   @anchors.remove(index)
+}
+
+pub fn Plan.add_walkway(edit self, take walkway: Walkway) { @walkways.push(walkway) }
+
+pub fn Plan.remove_walkway(edit self, index: Size) {
+  require index < @walkways.size
+
+  @walkways.remove(index)
 }
 
 pub fn Plan.has_string(self, id: StringId) -> Bool {

@@ -4,6 +4,7 @@ import extra/tui { Key, Run, Style }
 import ./anchors
 import ./app { App, Mode }
 import ./cursor { Direction }
+import ./geometry { Spot }
 import ./map
 import ./power
 import ./units { in_watts, meters, watts }
@@ -37,11 +38,13 @@ pub fn show(edit app: App) {
 
   cursor_keys(edit app)
   length_keys(edit app)
-  if app.mode is :browsing {
-    marking_keys(edit app)
-    string_keys(edit app)
-  } else {
-    hooking_keys(edit app)
+  match app.mode {
+    :browsing => {
+      marking_keys(edit app)
+      string_keys(edit app)
+    }
+    :paving(corner) => paving_keys(edit app, corner)
+    :starting(_) | :chaining(_) | :extending(_) => hooking_keys(edit app)
   }
 
   if ui.is_pressed(:char('q')) { ui.quit() }
@@ -51,7 +54,8 @@ pub fn show(edit app: App) {
 
 // Each hint is a key and what it does. Two spaces come between hints.
 table hints(mode: Mode) -> Str {
-  :browsing                    => "t tree  w wall  p pole  o outlet  s string  q quit"
+  :browsing                    => "t tree  w wall  p pole  o outlet  g walkway  s string  q quit"
+  :paving(_)                   => "Arrows opposite corner  Enter mark the walkway  Esc cancel"
   :extending(_)                => "Enter hook here  Bksp unhook  s chain a string  </> length  Esc done"
   :starting(_) or :chaining(_) => "Tab next anchor  Enter hook the new string here  Esc cancel"
 }
@@ -116,8 +120,14 @@ fn marking_keys(edit app: App) {
   if ui.is_pressed(:char('w')) { app.mark_anchor(:wall) }
   if ui.is_pressed(:char('p')) { app.mark_anchor(:pole) }
   if ui.is_pressed(:char('o')) { app.mark_anchor(:outlet(1800)) }
+  if ui.is_pressed(:char('g')) { app.mode = :paving(app.cursor) }
   if ui.is_pressed(:char('e')) { app.edit_anchor() }
   if ui.is_pressed(:char('x')) { app.remove_here() }
+}
+
+fn paving_keys(edit app: App, corner: Spot) {
+  if ui.is_pressed(:enter) or ui.is_pressed(:char('g')) { app.finish_walkway(corner) }
+  if ui.is_pressed(:escape) { app.mode = :browsing }
 }
 
 fn string_keys(edit app: App) {

@@ -15,7 +15,7 @@ test "an anchor is marked at the cursor, and can be changed and erased" {
   expect driver.press("{right}t3.5\r").contains("0.50 m across, 0.00 m down: tree T1, 3.50 m high")
   expect driver.press("e\t\t2.25\r").contains("0.50 m across, 2.25 m down: tree T1, 3.50 m high")
   expect not driver.press("x").contains("T1")
-  expect driver.press("x").contains("There's no anchor here.")
+  expect driver.press("x").contains("There's no anchor or walkway here.")
 }
 
 test "an outlet has a limit" {
@@ -103,4 +103,13 @@ test "a string that's zigzagged back to an outlet is plugged in" {
   expect driver.press("\t\ts{shift_tab}\r{escape}").contains("Neither end of that chain")
   expect driver.press("a{shift_tab}\r{escape}").contains("O1  330 of 1800 W")
   expect driver.press("c").contains("already plugged in")
+}
+
+test "a walkway is marked by two corners, and erased from anywhere on it" {
+  var driver = Driver.new()
+  expect driver.press("g{right}\r").contains("opposite corner.")
+  expect driver.press("{right}{down}{down}\r").contains("│░░░░░")
+  expect driver.app.plan.walkways.map(area => area.bottom_right) == [Spot { x: 100, y: 100 }]
+  expect not driver.press("{up}{left}x").contains("░")
+  expect not driver.press("g{down}{right}{escape}").contains("░")
 }
