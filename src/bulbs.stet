@@ -5,7 +5,8 @@ import ./units { Cm, Power, Watts }
 // Even the shortest string has room for a bulb.
 pub type Spacing = Cm where 1 <= it <= 200
 
-pub data Bulbs { spacing: Spacing = 50, watts: Watts = 11 }
+// Each bulb draws `watts`, and its bottom is `drop` below the cord.
+pub data Bulbs { spacing: Spacing = 50, watts: Watts = 11, drop: Cm = 10 }
 
 // A hook is `offset` further from the plug than bulb `number`. That's negative if it comes first.
 pub data Mark { number: Size, offset: Int }

@@ -122,10 +122,33 @@ pub fn Plan.string(self, id: StringId) -> read LightString {
   @chains[id.chain].strings[id.position]
 }
 
+pub fn Plan.hook_name(self, hook: Point) -> Text {
+  @anchor_name(@anchor_at(hook.spot) else panic("every hook is at an anchor"))
+}
+
+pub fn Plan.piece_name(self, id: StringId, piece: Size) -> Text {
+  string = @string(id)
+  if piece == 0 { return "plug tail at {@hook_name(string.first_hook())}" }
+  if piece == string.far_tail() { return "far tail at {@hook_name(string.last_hook())}" }
+  "span {@hook_name(string.hooks[piece - 1])}-{@hook_name(string.hooks[piece])}"
+}
+
 pub fn Plan.string_ids(self) -> List<StringId> {
+  claim every id: StringId { result.has(id) == @has_string(id) }
+
   var ids = List<StringId>()
   for index, chain in @chains {
-    for position in 0..chain.strings.size { ids.push(StringId { chain: index, position }) }
+    invariant every id: StringId { ids.has(id) == (@has_string(id) and id.chain < index) }
+
+    for position in 0..chain.strings.size {
+      invariant every id: StringId {
+        ids.has(id)
+          == (@has_string(id)
+            and (id.chain < index or id.chain == index and id.position < position))
+      }
+
+      ids.push(StringId { chain: index, position })
+    }
   }
 
   ids

@@ -12,6 +12,7 @@ pub type Stock = List<Length> where it.size >= 1 and every i in 1..it.size { it[
 pub data Site {
   width: Side = 1200,
   depth: Side = 800,
+  head_height: Cm = 210,
   stock: Stock = [500, 1000, 1500, 2500],
   bulbs: Bulbs = Bulbs {},
 }

@@ -1,0 +1,74 @@
+// What's wrong with a plan.
+import ./headroom
+import ./plan { Plan, StringId }
+import ./power { Supply }
+import ./units { meters, watts }
+
+pub type Flag =
+  | low(id: StringId, piece: Size, height: Size)
+  | grounded(id: StringId, span: Size)
+  | dark(id: StringId)
+  | overloaded(Supply)
+
+pub fn Flag.is_low(self, id: StringId, piece: Size) -> Bool {
+  self is :low(flagged, flagged_piece, _) and flagged == id and flagged_piece == piece
+}
+
+pub fn for_string(plan: Plan, id: StringId) -> List<Flag> {
+  require plan.has_string(id)
+
+  // **Head height.** Every span or tail that's below it over any walkway is flagged.
+  claim every piece in 0..plan.string(id).pieces.size {
+    every walkway in plan.walkways {
+      if headroom.over(plan.string(id), piece, walkway, plan.site.bulbs.drop) is some(height)
+          and height < plan.site.head_height {
+        result.any(flag => flag.is_low(id, piece))
+      }
+    }
+  }
+
+  string = plan.string(id)
+  var found = List<Flag>()
+  for piece in 0..string.pieces.size {
+    if headroom.least(plan, string, piece) is some(height) and height < plan.site.head_height {
+      found.push(:low(id, piece, height))
+    } else if headroom.is_grounded(string, piece) {
+      found.push(:grounded(id, piece))
+    }
+  }
+
+  if not plan.is_lit(plan.chains[id.chain]) { found.push(:dark(id)) }
+  found
+}
+
+pub fn for_plan(plan: Plan) -> List<Flag> {
+  // No string is passed over.
+  claim every id: StringId {
+    if plan.has_string(id) {
+      every flag in for_string(plan, id) { result.has(flag) }
+    }
+  }
+
+  ids = plan.string_ids()
+  var found = List<Flag>()
+  for at, id in ids {
+    invariant every done in ids[..at] {
+      every flag in for_string(plan, done) { found.has(flag) }
+    }
+
+    found.append(for_string(plan, id))
+  }
+
+  overloads = power.supplies(plan).filter(supply => supply.is_overloaded())
+  found + overloads.map(supply => Flag.overloaded(supply))
+}
+
+pub fn Flag.message(self, plan: Plan) -> Text {
+  match self {
+    :low(id, piece, height) =>
+      "{id.name()} {plan.piece_name(id, piece)} hangs to {meters(height)} over a walkway."
+    :grounded(id, span) => "{id.name()} {plan.piece_name(id, span)} lies on the ground."
+    :dark(id) => "{id.name()} isn't plugged in."
+    :overloaded(supply) => "{plan.anchor_name(supply.outlet)} has {watts(supply.load)} on a limit of {watts(supply.limit)}."
+  }
+}
