@@ -78,6 +78,11 @@ pub fn LightString.far_tail(self) -> Size { @hooks.size }
 
 pub fn LightString.is_span(self, piece: Size) -> Bool { 0 < piece < @hooks.size }
 
+// Returns the hooks that a piece hangs from. For a tail, they're the same.
+pub fn LightString.ends(self, piece: Size) -> (Point, Point) {
+  (@hooks[max(piece - 1, 0)], @hooks[min(piece, @hooks.size - 1)])
+}
+
 pub fn LightString.curve(self, span: Size) -> Curve {
   require @is_span(span)
 

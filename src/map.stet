@@ -1,10 +1,13 @@
 // Draws the courtyard from above.
 import extra/tui { Color, Frame, Style }
 import ./anchors { Kind }
+import ./headroom
 import ./lights { LightString }
+import ./look
 import ./plan { Plan }
 import ./app { App }
 import ./dots { Dots }
+import ./flags
 import ./geometry { Spot }
 import ./site { Site }
 
@@ -35,14 +38,20 @@ pub fn draw(edit frame: Frame, app: App) {
   scale = Scale.new(app.plan.site, frame)
   draw_grid(edit frame, scale, app.plan.site)
   for walkway in app.plan.walkways {
-    shade(edit frame, scale.cell(walkway.top_left), scale.cell(walkway.bottom_right), :blue)
+    shade(edit frame, scale.cell(walkway.top_left), scale.cell(walkway.bottom_right), look.walkway)
   }
 
   if app.mode is :paving(corner) {
-    shade(edit frame, scale.cell(corner), scale.cell(app.cursor), :cyan)
+    shade(edit frame, scale.cell(corner), scale.cell(app.cursor), look.pending)
   }
 
   draw_strings(edit frame, scale, app)
+  for flag in flags.for_plan(app.plan) {
+    if flag is :low(id, piece, _) {
+      mark_low(edit frame, scale, app.plan, app.plan.string(id), piece)
+    }
+  }
+
   for index in 0..app.plan.anchors.size { draw_anchor(edit frame, scale, app.plan, index, false) }
   if app.plan.anchor_at(app.cursor) is some(index) {
     draw_anchor(edit frame, scale, app.plan, index, true)
@@ -53,9 +62,9 @@ pub fn draw(edit frame: Frame, app: App) {
 }
 
 // Fills the rectangle that has these opposite corners.
-fn shade(edit frame: Frame, a: (Int, Int), b: (Int, Int), color: Color) {
+fn shade(edit frame: Frame, a: (Int, Int), b: (Int, Int), style: Style) {
   line = "░".repeat((a.0 - b.0).abs() + 1)
-  for row in min(a.1, b.1)..=max(a.1, b.1) { frame.put(min(a.0, b.0), row, line, Style { color }) }
+  for row in min(a.1, b.1)..=max(a.1, b.1) { frame.put(min(a.0, b.0), row, line, style) }
 }
 
 fn draw_strings(edit frame: Frame, scale: Scale, app: App) {
@@ -65,11 +74,11 @@ fn draw_strings(edit frame: Frame, scale: Scale, app: App) {
   }
 
   if app.selected is some(id) {
-    trace_string(edit dots, scale, app.plan.string(id), Style { color: :yellow, bold: true })
+    trace_string(edit dots, scale, app.plan.string(id), look.selected_cord)
   }
 
   if app.loose_end() is some(hook) {
-    dots.line(scale.position(hook.spot), scale.position(app.cursor), Style { color: :cyan })
+    dots.line(scale.position(hook.spot), scale.position(app.cursor), look.pending)
   }
 
   dots.draw(edit frame)
@@ -79,6 +88,31 @@ fn trace_string(edit dots: Dots, scale: Scale, string: LightString, style: Style
   for span in 1..string.hooks.size {
     from = scale.position(string.hooks[span - 1].spot)
     dots.line(from, scale.position(string.hooks[span].spot), style)
+  }
+}
+
+// Marks each walkway that a piece is too low over.
+fn mark_low(edit frame: Frame, scale: Scale, plan: Plan, string: LightString, piece: Size) {
+  (from, to) = string.ends(piece)
+  for walkway in plan.walkways {
+    height = headroom.over(string, piece, walkway, plan.site.bulbs.drop) else continue
+    if height >= plan.site.head_height { continue }
+    (start, end) = walkway.crossing(from.spot, to.spot) else panic("the piece is over this walkway")
+    (a, b) = (scale.position(from.spot), scale.position(to.spot))
+    middle = (start + end) / 2.0
+    column = (a.0 + (b.0 - a.0) * middle).to_int_clamped()
+    row = (a.1 + (b.1 - a.1) * middle).to_int_clamped()
+
+    // A tail's mark goes beside its anchor's name, which would hide it.
+    beside = if string.is_span(piece) {
+      0
+    } else if column > 0 {
+      -1
+    } else {
+      plan.hook_name(from).size
+    }
+
+    frame.put(column + beside, row, "!", Style { ..look.alarm, reverse: true })
   }
 }
 
@@ -103,7 +137,7 @@ fn draw_grid(edit frame: Frame, scale: Scale, site: Site) {
   for y in 0..=site.depth / gap {
     for x in 0..=site.width / gap {
       (column, row) = scale.cell(Spot { x: x * gap, y: y * gap })
-      frame.put(column, row, "·", Style { dim: true })
+      frame.put(column, row, "·", look.muted)
     }
   }
 }

@@ -1,18 +1,10 @@
-// What the screen shows, and what each key does.
+// What surrounds every page, and the keys that work on all of them.
 import extra/term_ui as ui
-import extra/tui { Key, Run, Style }
-import ./anchors
-import ./app { App, Mode }
-import ./cursor { Direction }
-import ./geometry { Spot }
-import ./map
-import ./power
-import ./units { in_watts, meters, watts }
-
-const arrows: [(Key, Direction); 4] = [(:left, :left), (:right, :right), (:up, :up), (:down, :down)]
-const selected_style = Style { color: :yellow, reverse: true }
-const alarm_style = Style { color: :red, bold: true }
-const notice_style = Style { color: :yellow, bold: true }
+import extra/tui { Run, Style }
+import ./app { App }
+import ./flags
+import ./look
+import ./plan_page
 
 // This runs again after every key, so the state changes only inside a handler.
 pub fn show(edit app: App) {
@@ -21,134 +13,49 @@ pub fn show(edit app: App) {
     false
   })
 
-  title = "Courtyard, {meters(app.plan.site.width)} by {meters(app.plan.site.depth)}"
-  ui.row(height: :fill, () => {
-    ui.panel(title, width: :fill, () => ui.canvas((edit frame) => map.draw(edit frame, app)))
-    ui.column(width: :fixed(26), () => {
-      string_list(app)
-      outlet_list(app)
-    })
-  })
-
+  plan_page.show(edit app)
+  flag_line(app)
   if app.notice.is_empty() or app.form is not none {
-    ui.label(cursor_line(app))
+    ui.label(plan_page.status(app))
   } else {
-    ui.label(app.notice, style: notice_style)
+    ui.label(app.notice, style: look.notice)
   }
 
-  cursor_keys(edit app)
-  length_keys(edit app)
-  match app.mode {
-    :browsing => {
-      marking_keys(edit app)
-      string_keys(edit app)
-    }
-    :paving(corner) => paving_keys(edit app, corner)
-    :starting(_) | :chaining(_) | :extending(_) => hooking_keys(edit app)
-  }
-
-  if ui.is_pressed(:char('q')) { ui.quit() }
-  hint_line(hints(app.mode))
+  for line in plan_page.hints(app.mode) { hint_line(line) }
+  shared_keys(edit app)
   form_dialog(edit app)
 }
 
-// Each hint is a key and what it does. Two spaces come between hints.
-table hints(mode: Mode) -> Str {
-  :browsing                    => "t tree  w wall  p pole  o outlet  g walkway  s string  q quit"
-  :paving(_)                   => "Arrows opposite corner  Enter mark the walkway  Esc cancel"
-  :extending(_)                => "Enter hook here  Bksp unhook  s chain a string  </> length  Esc done"
-  :starting(_) or :chaining(_) => "Tab next anchor  Enter hook the new string here  Esc cancel"
+fn shared_keys(edit app: App) {
+  if app.mode is :browsing {
+    if ui.is_pressed(:char('[')) { app.cycle_strings(-1) }
+    if ui.is_pressed(:char(']')) { app.cycle_strings(1) }
+  }
+
+  if ui.is_pressed(:char('<')) { app.swap_length(false) }
+  if ui.is_pressed(:char('>')) { app.swap_length(true) }
+  if ui.is_pressed(:char('q')) { ui.quit() }
 }
 
+// Counts the flags, and shows the first of them. The selected string's come first.
+fn flag_line(app: App) {
+  all = flags.for_plan(app.plan)
+  if all.is_empty() { return ui.label("Nothing is flagged.", style: look.good) }
+  own = if app.selected is some(id) { flags.for_string(app.plan, id) } else { [] }
+  shown = own.first() else all[0]
+  ui.label("! {all.size.with_noun("flag", "flags")}: {shown.message(app.plan)}", style: look.alarm)
+}
+
+// Each hint is a key and what it does. Two spaces come between hints.
 fn hint_line(line: Str) {
   var runs = List<Run>()
   for hint in line.split_text("  ") {
     (key, meaning) = hint.cut(' ')
     runs.push(Run { text: key, style: Style { bold: true } })
-    runs.push(Run { text: " {meaning else ""}  ", style: ui.theme().muted })
+    runs.push(Run { text: " {meaning else ""}  ", style: look.muted })
   }
 
   ui.styled_text(runs, wraps: false)
-}
-
-fn string_list(app: App) {
-  ids = app.plan.string_ids()
-  ui.panel("Strings and far tails", height: :fill, () => ui.with_size((_, rows) => {
-    // The list scrolls just enough to show the selected string.
-    selected = ids.find_where(id => app.selected == id) else 0
-    for id in ids[max(selected + 1 - max(rows, 1), 0)..].first_items(rows) {
-      string = app.plan.string(id)
-      tail = meters(string.pieces[string.far_tail()]).pad_start(8)
-      line = "{id.name().pad_end(6)}{meters(string.length).pad_start(8)} {tail}"
-      ui.label(line, style: if app.selected == id { selected_style } else { Style {} })
-    }
-  }))
-}
-
-fn outlet_list(app: App) {
-  ui.panel("Outlet loads", height: :at_most(7), () => {
-    supplies = power.supplies(app.plan)
-    if supplies.is_empty() { ui.label("Press o to mark one.", style: ui.theme().muted) }
-    for supply in supplies {
-      name = app.plan.anchor_name(supply.outlet)
-      style = if supply.is_overloaded() { alarm_style } else { Style {} }
-      ui.label("{name.pad_end(4)}{in_watts(supply.load)} of {watts(supply.limit)}", style: style)
-    }
-  })
-}
-
-fn cursor_line(app: App) -> Text {
-  place = "{meters(app.cursor.x)} across, {meters(app.cursor.y)} down"
-  index = app.plan.anchor_at(app.cursor) else return place
-  anchor = app.plan.anchors[index]
-  name = app.plan.anchor_name(index)
-  "{place}: {anchors.noun(anchor.kind)} {name}, {meters(anchor.point.height)} high"
-}
-
-fn cursor_keys(edit app: App) {
-  for (key, direction) in arrows {
-    if ui.is_pressed(key) { app.step(direction) }
-    if ui.is_pressed(key, mods: :shift) { app.jump(direction) }
-  }
-
-  if ui.is_pressed(:tab) { app.cycle_anchors(1) }
-  if ui.is_pressed(:tab, mods: :shift) { app.cycle_anchors(-1) }
-}
-
-fn marking_keys(edit app: App) {
-  if ui.is_pressed(:char('t')) { app.mark_anchor(:tree) }
-  if ui.is_pressed(:char('w')) { app.mark_anchor(:wall) }
-  if ui.is_pressed(:char('p')) { app.mark_anchor(:pole) }
-  if ui.is_pressed(:char('o')) { app.mark_anchor(:outlet(1800)) }
-  if ui.is_pressed(:char('g')) { app.mode = :paving(app.cursor) }
-  if ui.is_pressed(:char('e')) { app.edit_anchor() }
-  if ui.is_pressed(:char('x')) { app.remove_here() }
-}
-
-fn paving_keys(edit app: App, corner: Spot) {
-  if ui.is_pressed(:enter) or ui.is_pressed(:char('g')) { app.finish_walkway(corner) }
-  if ui.is_pressed(:escape) { app.mode = :browsing }
-}
-
-fn string_keys(edit app: App) {
-  if ui.is_pressed(:char('s')) { app.start_string() }
-  if ui.is_pressed(:char('a')) { app.resume_string() }
-  if ui.is_pressed(:char('c')) { app.plug_in() }
-  if ui.is_pressed(:char('d')) { app.take_down_string() }
-  if ui.is_pressed(:char('[')) { app.cycle_strings(-1) }
-  if ui.is_pressed(:char(']')) { app.cycle_strings(1) }
-}
-
-fn length_keys(edit app: App) {
-  if ui.is_pressed(:char('<')) { app.swap_length(false) }
-  if ui.is_pressed(:char('>')) { app.swap_length(true) }
-}
-
-fn hooking_keys(edit app: App) {
-  if ui.is_pressed(:enter) or ui.is_pressed(:char(' ')) { app.hook_here() }
-  if ui.is_pressed(:backspace) { app.unhook() }
-  if ui.is_pressed(:escape) { app.finish_string() }
-  if app.mode is :extending(chain) and ui.is_pressed(:char('s')) { app.mode = :chaining(chain) }
 }
 
 fn form_dialog(edit app: App) {
@@ -165,8 +72,8 @@ fn form_dialog(edit app: App) {
       })
     }
 
-    if not app.notice.is_empty() { ui.text(app.notice, style: notice_style) }
-    ui.label("Tab next field   Enter accept   Esc cancel", style: ui.theme().muted)
+    if not app.notice.is_empty() { ui.text(app.notice, style: look.notice) }
+    ui.label("Tab next field   Enter accept   Esc cancel", style: look.muted)
     if is_submitted { app.submit_form() }
     if ui.is_pressed(:escape) { app.form = none }
   })

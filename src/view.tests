@@ -2,6 +2,7 @@ import ./driver {
   Driver, backspace, down, escape, hang_zigzag, left, mark_zigzag, right, shift_down, shift_right,
   shift_tab, up,
 }
+import ./geometry
 
 test "the arrows move the cursor over the courtyard" {
   var driver = Driver.new()
@@ -109,7 +110,16 @@ test "a walkway is marked by two corners, and erased from anywhere on it" {
   var driver = Driver.new()
   expect driver.press("g{right}\r").contains("opposite corner.")
   expect driver.press("{right}{down}{down}\r").contains("│░░░░░")
-  expect driver.app.plan.walkways.map(area => area.bottom_right) == [Spot { x: 100, y: 100 }]
+  expect driver.app.plan.walkways.map(area => area.bottom_right)
+    == [geometry.Spot { x: 100, y: 100 }]
   expect not driver.press("{up}{left}x").contains("░")
   expect not driver.press("g{down}{right}{escape}").contains("░")
+}
+
+test "what's too low over a walkway is flagged in words, and marked on the plan" {
+  var driver = zigzag()
+  expect driver.screen().contains("Nothing is flagged.")
+  screen = driver.press("{left}{up}g{right}{right}{down}\r")
+  expect screen.contains("! 1 flag: S1.2 far tail at P1 hangs to 0.00 m over a walkway.")
+  expect screen.contains("!P1")
 }

@@ -1,0 +1,13 @@
+// The styles that the pages share.
+import extra/tui { Style }
+
+pub const muted = Style { dim: true }
+pub const selected = Style { color: :yellow, reverse: true }
+pub const notice = Style { color: :yellow, bold: true }
+pub const good = Style { color: :green }
+pub const alarm = Style { color: :red, bold: true }
+pub const walkway = Style { color: :blue }
+pub const selected_cord = Style { color: :yellow, bold: true }
+
+// Something that's being placed, and isn't in the plan yet.
+pub const pending = Style { color: :cyan }
