@@ -1,5 +1,5 @@
 // The state of the interface, and what the planner can do to it. It knows nothing about the screen.
-part stringing
+part slack, stringing
 
 import ./anchors { Anchor, Kind }
 import ./cursor { Direction }
@@ -7,6 +7,11 @@ import ./form { Form }
 import ./geometry { Point, Spot }
 import ./plan { Plan, Refusal, StringId }
 import ./walkway
+
+pub table Page | key: Char | title: Str {
+  plan         | '1'       | "Plan"
+  side         | '2'       | "Side view"
+}
 
 pub type Mode =
   | browsing
@@ -17,10 +22,14 @@ pub type Mode =
 
 pub data App {
   plan: Plan = Plan.new(),
+  page: Page = :plan,
   cursor: Spot = Spot { x: 0, y: 0 },
   mode: Mode = :browsing,
   // This is none only if the plan has no strings.
   selected: StringId? = none,
+  // The piece of that string that the side view is on.
+  piece: Size = 1,
+  is_zoomed: Bool = false,
   form: Form? = none,
   // What the last key did, or why it did nothing.
   notice: Text = "",
@@ -35,8 +44,24 @@ fn App.change(edit self, apply: fn(edit Plan) fails Refusal) -> Bool {
   }
 
   @plan = changed
-  if not (@selected is some(id) and @plan.has_string(id)) { @selected = @plan.string_ids().last() }
+  if not (@selected is some(id)
+      and @plan.has_string(id)
+      and @piece < @plan.string(id).pieces.size) {
+    @select(@plan.string_ids().last())
+  }
+
   true
+}
+
+fn App.select(edit self, id: StringId?) {
+  @selected = id
+  @piece = 1
+}
+
+// Leaving the plan ends whatever was being drawn on it.
+pub fn App.turn_to(edit self, page: Page) {
+  @finish_string()
+  @page = page
 }
 
 // Returns the anchor that a command applies to, or says that there's none.

@@ -20,6 +20,9 @@ pub fn Bulbs.count(self, length: Length) -> Size {
   (length - @spacing / 2) / @spacing + 1
 }
 
+// Returns the length of cord from the plug to a bulb.
+pub fn Bulbs.distance_to(self, number: Size) -> Int { @spacing / 2 + (number - 1) * @spacing }
+
 pub fn Bulbs.power(self, length: Length) -> Power { @watts * @count(length) }
 
 // Returns the bulb that's nearest to a hook. Of two that are as near, it's the later one.
@@ -35,7 +38,7 @@ pub fn Bulbs.at_hook(self, string: LightString, hook: Size) -> Mark {
 
   cord: Int = string.pieces[..hook + 1].sum()
   number = min(cord / @spacing + 1, @count(string.length))
-  Mark { number, offset: cord - @spacing / 2 - (number - 1) * @spacing }
+  Mark { number, offset: cord - @distance_to(number) }
 }
 
 pub fn Mark.text(self) -> Text {

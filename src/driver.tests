@@ -37,3 +37,10 @@ pub fn Driver.press(edit self, keys: Str) -> Text {
   @session.send_keys(keys, uses_alt: false)
   @screen()
 }
+
+pub fn zigzag() -> Driver {
+  var driver = Driver.new()
+  _ = driver.press(mark_zigzag)
+  _ = driver.press(hang_zigzag)
+  driver
+}

@@ -25,8 +25,7 @@ pub fn over(string: LightString, piece: Size, walkway: Walkway, drop: Size) -> S
 }
 
 fn tail_over(string: LightString, piece: Size, walkway: Walkway) -> Int? {
-  hook = if piece == 0 { string.first_hook() } else { string.last_hook() }
-  if walkway.contains(hook.spot) { hook.height - string.pieces[piece] } else { none }
+  if walkway.contains(string.ends(piece).0.spot) { tail_end(string, piece) } else { none }
 }
 
 fn span_over(string: LightString, span: Size, walkway: Walkway) -> Int? {
@@ -34,6 +33,16 @@ fn span_over(string: LightString, span: Size, walkway: Walkway) -> Int? {
 
   // A cord that rests on the ground no longer follows its curve, and could be lying anywhere.
   if is_grounded(string, span) { 0 } else { string.curve(span).lowest_between(start, end) }
+}
+
+// Returns the height of a piece's lowest part, whatever is under it.
+pub fn lowest(string: LightString, piece: Size, drop: Size) -> Size {
+  cord = if string.is_span(piece) { string.curve(piece).lowest() } else { tail_end(string, piece) }
+  max(cord - drop, 0)
+}
+
+fn tail_end(string: LightString, piece: Size) -> Int {
+  string.ends(piece).0.height - string.pieces[piece]
 }
 
 // Whether a span has so much slack that it lies on the ground.
@@ -47,7 +56,7 @@ pub fn least(plan: Plan, string: LightString, piece: Size) -> Size? {
 
   claim every walkway in plan.walkways {
     if over(string, piece, walkway, plan.site.bulbs.drop) is some(height) {
-      result is some(lowest) and lowest <= height
+      result is some(found) and found <= height
     }
   }
 

@@ -7,6 +7,7 @@ pub const notice = Style { color: :yellow, bold: true }
 pub const good = Style { color: :green }
 pub const alarm = Style { color: :red, bold: true }
 pub const walkway = Style { color: :blue }
+pub const bulb = Style { color: :yellow }
 pub const selected_cord = Style { color: :yellow, bold: true }
 
 // Something that's being placed, and isn't in the plan yet.

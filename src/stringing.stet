@@ -26,7 +26,7 @@ pub fn App.resume_string(edit self) {
 
 fn App.extend(edit self, chain: Size) {
   @mode = :extending(chain)
-  @selected = @plan.last_of(chain)
+  @select(@plan.last_of(chain))
 }
 
 pub fn App.hook_here(edit self) {
@@ -62,7 +62,7 @@ pub fn App.unhook(edit self) {
 // A chain that has come back to an outlet is plugged in at once.
 pub fn App.finish_string(edit self) {
   if replace(edit @mode, :browsing) is :extending(chain) | :chaining(chain) {
-    @selected = @plan.last_of(chain)
+    @select(@plan.last_of(chain))
     if not @plan.is_lit(@plan.chains[chain]) { @plug_in() }
   }
 }
@@ -71,7 +71,7 @@ pub fn App.plug_in(edit self) {
   id = @selected_string() else return
   var joined = id.chain
   if @change((edit draft) => joined = draft.plug_in(id.chain)) {
-    @selected = @plan.last_of(joined)
+    @select(@plan.last_of(joined))
     @notice = "Plugged in."
   }
 }
@@ -89,7 +89,7 @@ pub fn App.cycle_strings(edit self, by: Int) {
   id = @selected_string() else return
   ids = @plan.string_ids()
   at = ids.find(id) else panic("the selected string is in the plan")
-  @selected = ids[(at + by).floor_mod(ids.size)]
+  @select(ids[(at + by).floor_mod(ids.size)])
 }
 
 // Swaps the selected string for the next longer or shorter one.

@@ -1,10 +1,11 @@
 // What surrounds every page, and the keys that work on all of them.
 import extra/term_ui as ui
 import extra/tui { Run, Style }
-import ./app { App }
+import ./app { App, Page }
 import ./flags
 import ./look
 import ./plan_page
+import ./side_page
 
 // This runs again after every key, so the state changes only inside a handler.
 pub fn show(edit app: App) {
@@ -13,20 +14,49 @@ pub fn show(edit app: App) {
     false
   })
 
-  plan_page.show(edit app)
-  flag_line(app)
-  if app.notice.is_empty() or app.form is not none {
-    ui.label(plan_page.status(app))
-  } else {
-    ui.label(app.notice, style: look.notice)
+  page_titles(app.page)
+  match app.page {
+    :plan => {
+      plan_page.show(edit app)
+      footer(app, plan_page.status(app), plan_page.hints(app.mode))
+    }
+    :side => {
+      side_page.show(edit app)
+      footer(app, side_page.status(app), side_page.hints)
+    }
   }
 
-  for line in plan_page.hints(app.mode) { hint_line(line) }
   shared_keys(edit app)
   form_dialog(edit app)
 }
 
+fn page_titles(current: Page) {
+  ui.row(() => {
+    for page in Page.all {
+      ui.label(" {page.key} {page.title} ", style: Style { reverse: page == current })
+    }
+
+    ui.spacer()
+    hint_line("q quit")
+  })
+}
+
+fn footer(app: App, status: Str, hints: [Str]) {
+  flag_line(app)
+  if app.notice.is_empty() or app.form is not none {
+    ui.label(status)
+  } else {
+    ui.label(app.notice, style: look.notice)
+  }
+
+  for line in hints { hint_line(line) }
+}
+
 fn shared_keys(edit app: App) {
+  for page in Page.all {
+    if ui.is_pressed(:char(page.key)) { app.turn_to(page) }
+  }
+
   if app.mode is :browsing {
     if ui.is_pressed(:char('[')) { app.cycle_strings(-1) }
     if ui.is_pressed(:char(']')) { app.cycle_strings(1) }

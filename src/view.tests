@@ -1,6 +1,6 @@
 import ./driver {
-  Driver, backspace, down, escape, hang_zigzag, left, mark_zigzag, right, shift_down, shift_right,
-  shift_tab, up,
+  Driver, backspace, down, escape, left, mark_zigzag, right, shift_down, shift_right, shift_tab, up,
+  zigzag,
 }
 import ./geometry
 
@@ -41,13 +41,6 @@ test "the cursor finds anchors that are off the grid" {
   expect driver.press(left).contains("0.00 m across, 0.10 m down")
   expect driver.press(right).contains("tree T1")
   expect driver.press(shift_down).contains("wall W1")
-}
-
-fn zigzag() -> Driver {
-  var driver = Driver.new()
-  _ = driver.press(mark_zigzag)
-  _ = driver.press(hang_zigzag)
-  driver
 }
 
 // Returns the number of hooks on each string of each chain.
