@@ -5,6 +5,7 @@ import ./anchors { Anchor, Kind }
 import ./cursor { Direction }
 import ./form { Form }
 import ./geometry { Point, Spot }
+import ./lights { LightString }
 import ./plan { Plan, Refusal, StringId }
 import ./walkway
 
@@ -29,6 +30,8 @@ pub data App {
   selected: StringId? = none,
   // The piece of that string that the side view is on.
   piece: Size = 1,
+  // The piece that it trades slack with, if that isn't the far tail.
+  reserve: Size? = none,
   is_zoomed: Bool = false,
   form: Form? = none,
   // What the last key did, or why it did nothing.
@@ -44,18 +47,23 @@ fn App.change(edit self, apply: fn(edit Plan) fails Refusal) -> Bool {
   }
 
   @plan = changed
-  if not (@selected is some(id)
-      and @plan.has_string(id)
-      and @piece < @plan.string(id).pieces.size) {
+  @repair_selection()
+  true
+}
+
+// A change may have taken away the string or the pieces that were selected.
+fn App.repair_selection(edit self) {
+  if @selected is some(id) and @plan.has_string(id) {
+    if max(@piece, @reserve else 0) > @plan.string(id).far_tail() { @select(id) }
+  } else {
     @select(@plan.string_ids().last())
   }
-
-  true
 }
 
 fn App.select(edit self, id: StringId?) {
   @selected = id
   @piece = 1
+  @reserve = none
 }
 
 // Leaving the plan ends whatever was being drawn on it.

@@ -1,6 +1,6 @@
 // The page that shows the selected string from the side, over a table of its pieces.
 import extra/term_ui as ui
-import extra/tui { Style }
+import extra/tui { Key, Style }
 import ./app { App }
 import ./headroom
 import ./look
@@ -8,9 +8,19 @@ import ./plan { StringId }
 import ./profile
 import ./units { meters }
 
-pub const hints: [Str; 2] = ["←/→ span  z zoom", "[/] select a string  </> length"]
+pub const hints: [Str; 2] = [
+  "←/→ span  ↓/↑ loosen or tighten 1 cm  +/- 10 cm  PgDn/PgUp 1 m",
+  "Space make this the reserve  z zoom  [/] select a string  </> length",
+]
 
 const table_rows = 5
+
+// The keys that loosen and tighten a piece, and by how much.
+const slack_keys: [(Key, Key, Size); 3] = [
+  (:down, :up, 1),
+  (:char('+'), :char('-'), 10),
+  (:page_down, :page_up, 100),
+]
 
 pub fn show(edit app: App) {
   id = app.selected else {
@@ -26,18 +36,25 @@ pub fn show(edit app: App) {
   last_span = string.far_tail() - 1
   zoomed = app.piece.clamp(1, last_span)
   (first, last) = if app.is_zoomed { (zoomed, zoomed) } else { (1, last_span) }
-  ui.panel("{id.name()}, a {meters(string.length)} string", height: :fill, () => {
+  title = "{id.name()}, a {meters(string.length)} string, over ░ head height of {meters(app.plan.site.head_height)}"
+  ui.panel(title, height: :fill, () => {
     ui.canvas((edit frame) => profile.draw(edit frame, app.plan, string, first, last, app.piece))
   })
 
   piece_table(app, id)
   if ui.is_pressed(:left) { app.move_along(-1) }
   if ui.is_pressed(:right) { app.move_along(1) }
+  for (loosen_key, tighten_key, amount) in slack_keys {
+    if ui.is_pressed(loosen_key) { app.loosen(amount) }
+    if ui.is_pressed(tighten_key) { app.tighten(amount) }
+  }
+
+  if ui.is_pressed(:char(' ')) { app.reserve = app.piece }
   if ui.is_pressed(:char('z')) { app.is_zoomed = not app.is_zoomed }
 }
 
 fn table_line(name: Str, numbers: [Text], bulb: Str) -> Text {
-  " {name.pad_end(18)}{numbers.map(number => number.pad_start(10)).join("")}  {bulb}"
+  "{name.pad_end(22)}{numbers.map(number => number.pad_start(10)).join("")}  {bulb}"
 }
 
 fn piece_table(app: App, id: StringId) {
@@ -66,10 +83,13 @@ fn piece_table(app: App, id: StringId) {
 
     is_low = clearance is some(height) and height < app.plan.site.head_height
     style = Style { color: if is_low { :red } else { :usual }, reverse: piece == app.piece }
-    ui.label(table_line(app.plan.piece_name(id, piece), numbers, bulb), style: style)
+    marker = if piece == app.reserve_of(string) { "*" } else { " " }
+    ui.label(table_line("{marker} {app.plan.piece_name(id, piece)}", numbers, bulb), style: style)
   }
 }
 
 pub fn status(app: App) -> Text {
-  "Shading is the room that guests need, up to {meters(app.plan.site.head_height)}."
+  id = app.selected else return ""
+  reserve = app.plan.piece_name(id, app.reserve_of(app.plan.string(id)))
+  "Slack is traded with the reserve (*), which is the {reserve}."
 }

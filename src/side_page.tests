@@ -1,4 +1,4 @@
-import ./driver { Driver, down, right, zigzag }
+import ./driver { Driver, down, left, right, up, zigzag }
 
 // Has a walkway across the courtyard, from 3 m to 5 m down, and shows S1.2 from the side.
 fn side_view() -> Driver {
@@ -12,7 +12,7 @@ test "the side view lists each piece, with its height and its bulb" {
   screen = driver.screen()
   expect screen.contains("S1.2, a 25.00 m string")
   expect screen.contains(
-    "span W2-P1            8.63 m    0.08 m    2.37 m    2.37 m  bulb 35 + 2 cm"
+    "span W2-P1              8.63 m    0.08 m    2.37 m    2.37 m  bulb 35 + 2 cm"
   )
   expect screen.contains("T1                                W2                                P1")
   expect screen.contains("░░░░░░░░░            │            ░░░░░░░░░")
@@ -28,4 +28,31 @@ test "zooming shows one span, with its bulbs" {
 test "there's no side view until there's a string" {
   var driver = Driver.new()
   expect driver.press("2{right}z").contains("No string is up yet.")
+}
+
+fn pieces(driver: Driver) -> List<Int> {
+  driver.app.plan.string(driver.app.selected else panic("a string is up")).pieces.map(cm => Int(cm))
+}
+
+test "slack comes from the far tail, until the span is flagged" {
+  var driver = side_view()
+  expect driver.press("{right}{down}{down}{up}").contains("Nothing is flagged.")
+  expect driver.press("++").contains("! 1 flag: S1.2 span W2-P1 hangs to 1.9")
+  expect pieces(driver) == [0, 864, 884, 752]
+  expect driver.press("--").contains("Nothing is flagged.")
+}
+
+test "slack is shifted from one span to another, until the first is taut" {
+  var driver = side_view()
+  expect driver.press(" ").contains("which is the span T1-W2")
+  expect driver.press(down).contains("This is the reserve.")
+  _ = driver.press("{right}+")
+  expect pieces(driver) == [0, 856, 871, 773]
+  expect driver.press(down).contains("The span T1-W2 has no slack left.")
+}
+
+test "the leftover can be moved to the plug's end" {
+  var driver = side_view()
+  _ = driver.press("{left}{left}{"\x1b[6~".repeat(8)}")
+  expect pieces(driver) == [773, 864, 863, 0]
 }

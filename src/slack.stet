@@ -5,3 +5,30 @@ pub fn App.move_along(edit self, by: Int) {
   id = @selected else return
   @piece = (@piece + by).clamp(0, @plan.string(id).far_tail())
 }
+
+// Returns the piece that slack is taken from and given to.
+pub fn App.reserve_of(self, string: LightString) -> Size { @reserve else string.far_tail() }
+
+// Lets this much more cord into the current piece, or as much as the reserve can spare.
+pub fn App.loosen(edit self, amount: Size) {
+  id = @selected else return
+  @shift_slack(id, @reserve_of(@plan.string(id)), @piece, amount)
+}
+
+pub fn App.tighten(edit self, amount: Size) {
+  id = @selected else return
+  @shift_slack(id, @piece, @reserve_of(@plan.string(id)), amount)
+}
+
+fn App.shift_slack(edit self, id: StringId, from: Size, to: Size, amount: Size) {
+  if from == to {
+    return @notice.add("This is the reserve. Go to another span or tail first.")
+  }
+
+  spare = @plan.string(id).slack(from)
+  if spare == 0 {
+    return @notice.add("The {@plan.piece_name(id, from)} has no slack left.")
+  }
+
+  _ = @change((edit draft) => draft.shift_slack(id, from, to, min(amount, spare)))
+}
