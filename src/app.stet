@@ -12,6 +12,7 @@ import ./walkway
 pub table Page | key: Char | title: Str {
   plan         | '1'       | "Plan"
   side         | '2'       | "Side view"
+  sheet        | '3'       | "Rental list and hooks"
 }
 
 pub type Mode =

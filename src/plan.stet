@@ -21,6 +21,10 @@ pub type Plan {
     }
   },
     "a string has a hook where there's no anchor"
+  claim every chain in @chains {
+    every string in chain.strings { @site.stock.has(string.length) }
+  },
+    "a string has a length that the shop doesn't rent"
   claim every anchor in @anchors { @site.contains(anchor.point.spot) },
     "an anchor is outside the courtyard"
   claim every i in 0..@anchors.size {

@@ -5,6 +5,7 @@ import ./app { App, Page }
 import ./flags
 import ./look
 import ./plan_page
+import ./sheet
 import ./side_page
 
 // This runs again after every key, so the state changes only inside a handler.
@@ -24,6 +25,7 @@ pub fn show(edit app: App) {
       side_page.show(edit app)
       footer(app, side_page.status(app), side_page.hints)
     }
+    :sheet => sheet_page(app)
   }
 
   shared_keys(edit app)
@@ -39,6 +41,23 @@ fn page_titles(current: Page) {
     ui.spacer()
     hint_line("q quit")
   })
+}
+
+fn sheet_page(app: App) {
+  lines = sheet.lines(app.plan)
+  ui.scroll_list("sheet", lines.size, at => {
+    line = lines[at]
+    style = if line.starts_with("  !") {
+      look.alarm
+    } else {
+      Style { bold: not line.starts_with(" ") }
+    }
+
+    ui.text(line, style: style)
+  })
+
+  ui.label(app.notice, style: look.notice)
+  hint_line("↑/↓ scroll  PgUp/PgDn a page at a time")
 }
 
 fn footer(app: App, status: Str, hints: [Str]) {
@@ -57,6 +76,9 @@ fn shared_keys(edit app: App) {
     if ui.is_pressed(:char(page.key)) { app.turn_to(page) }
   }
 
+  if ui.is_pressed(:char('q')) { ui.quit() }
+  if app.page is :sheet { return }
+
   if app.mode is :browsing {
     if ui.is_pressed(:char('[')) { app.cycle_strings(-1) }
     if ui.is_pressed(:char(']')) { app.cycle_strings(1) }
@@ -64,7 +86,6 @@ fn shared_keys(edit app: App) {
 
   if ui.is_pressed(:char('<')) { app.swap_length(false) }
   if ui.is_pressed(:char('>')) { app.swap_length(true) }
-  if ui.is_pressed(:char('q')) { ui.quit() }
 }
 
 // Counts the flags, and shows the first of them. The selected string's come first.

@@ -116,3 +116,12 @@ test "what's too low over a walkway is flagged in words, and marked on the plan"
   expect screen.contains("! 1 flag: S1.2 far tail at P1 hangs to 0.00 m over a walkway.")
   expect screen.contains("!P1")
 }
+
+test "the third page has the sheet, which scrolls" {
+  var driver = zigzag()
+  screen = driver.press("3")
+  expect screen.contains("In all: 2 strings, 40.00 m, 80 bulbs")
+    and not screen.contains("3.50 m high")
+  expect driver.press("\x1b[6~").contains("3.50 m high")
+  expect driver.press("1\t").contains("outlet O1")
+}
