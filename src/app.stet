@@ -37,7 +37,11 @@ pub data App {
   form: Form? = none,
   // What the last key did, or why it did nothing.
   notice: Text = "",
+  // Why the last save failed, until one succeeds.
+  save_problem: Text? = none,
 }
+
+pub fn App.new(take plan: Plan) -> App { App { selected: plan.string_ids().first(), plan } }
 
 // Every change to the plan comes through here. If it's refused, this says why and returns false.
 fn App.change(edit self, apply: fn(edit Plan) fails Refusal) -> Bool {

@@ -1,11 +1,15 @@
 // Strings that are plugged end to end. A chain is a plain list, so it can't loop or branch, and
 // whatever powers its first string powers them all.
+import json { Json }
 import ./geometry { Point }
 import ./lights { LightString }
 
 pub type Chain { pub readonly strings: List<LightString> } where strings.size >= 1
   // Each string's plug is at the hook where the one before it ends.
-  claim every i in 1..@strings.size { @strings[i].first_hook() == @strings[i - 1].last_hook() }
+  claim every i in 1..@strings.size { @strings[i].first_hook() == @strings[i - 1].last_hook() },
+    "a string doesn't start where the one before it ends"
+
+pub Chain is Json
 
 pub fn Chain.new(take first: LightString) -> Chain { Chain { strings: [first] } }
 

@@ -1,4 +1,5 @@
 // One rented string, and how its length is shared among its spans and tails.
+import json { Json }
 import ./catenary { Curve }
 import ./geometry { Point, reaches, taut_length }
 import ./units { Cm }
@@ -16,9 +17,12 @@ pub type LightString {
     and pieces.size == hooks.size + 1
     and every i in 1..hooks.size { hooks[i - 1].spot != hooks[i].spot }
   // **Exact lengths.** The spans and the tails add up to the string's length.
-  claim @pieces.sum() == @length
+  claim @pieces.sum() == @length, "the pieces don't add up to the string's length"
   // **Long enough.** No span is shorter than the distance between its hooks.
-  claim every i in 1..@hooks.size { reaches(@pieces[i], @hooks[i - 1], @hooks[i]) }
+  claim every i in 1..@hooks.size { reaches(@pieces[i], @hooks[i - 1], @hooks[i]) },
+    "a span is shorter than the distance between its hooks"
+
+pub LightString is Json
 
 // The string can't reach all of its hooks, even when it's pulled taut.
 pub data TooShort { missing: Size }

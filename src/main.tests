@@ -1,38 +1,103 @@
-// These tests run the real main on a fake terminal. Time is simulated, so waiting takes no time.
-import sockets { FakeSignals }
-import system { FakeEnv, FakeLog, FakeStdin, FakeStdout }
-import unix { FakeTerminal }
+// These tests run the real main on a simulated machine, where waiting takes no time.
+import extra/tui
+import server/scenarios {
+  HostProcess, becomes_true, read_file, run_command, start_command, write_file,
+}
+import ./driver { hang_zigzag, mark_zigzag }
 
-with Env = FakeEnv.new(),
-  Log = FakeLog.new(),
-  Signals = FakeSignals.new(),
-  Stdin = FakeStdin { input: [], stays_open: true },
-  Stdout, Console = FakeStdout.new(),
-  Terminal = FakeTerminal.new()
-
-test "q quits, and the terminal is put back" {
-  // If the q were lost, the program would rightly keep running.
-  run_as_written()
-  Stdin.after(1s, "\x1b[C")
-  Stdin.after(2s, "q")
-  expect main() == 0 and Terminal.mode is :normal
-  expect Stdout.out.contains("Courtyard")
+fn screen(program: HostProcess) -> Text {
+  var pane = tui.Pane.new(80, 24, 0)
+  _ = pane.push(program.terminal_output().bytes)
+  pane.frame(0).text()
 }
 
-test "Ctrl-C isn't a success" {
-  run_as_written()
-  Stdin.after(1s, "\x03")
-  expect main() == 130
+// Types the keys, and waits for the screen to show the text.
+fn press(program: HostProcess, keys: Str, expected: Str) {
+  program.type_text(keys)
+  expect becomes_true(2s, () => screen(program).contains(expected))
 }
 
-test "the terminal is put back after SIGTERM" {
-  run_as_written()  // If the signal were lost, the program would rightly keep running.
-  Signals.after(1s, :term)
-  _ = main()
-  expect Terminal.mode is :normal and Signals.exit_signal == :term
+fn start() -> HostProcess {
+  program = start_command("plan.json", has_terminal: true)
+  press(program, "", "Courtyard")
+  program
 }
 
-test "it says so if there's no terminal" {
-  Terminal.attached = false
-  expect main() == 1 and Log.lines.any(line => line.contains("can't use the terminal"))
+// This sequence leaves the full screen.
+fn is_terminal_put_back(program: HostProcess) -> Bool {
+  program.terminal_output().contains("\x1b[?1049l")
+}
+
+fn saved_anchors() -> Size? { storage.decode(try read_file("plan.json")).anchors.size }
+
+test "a plan is saved on quitting, opens again, and prints its sheet" with scenarios {
+  scenarios.run(main, autostart: false, () => {
+    first = start()
+    first.type_text("{mark_zigzag}{hang_zigzag}q")
+    expect first.wait_for_exit(2s) == 0 and is_terminal_put_back(first)
+    press(start(), "2", "S1.1, a 15.00 m string")
+    printed = run_command("plan.json --sheet")
+    expect printed.exit_code == 0 and printed.stdout.contains("O1: 880 W of 1800 W, for S1.1, S1.2")
+  })
+}
+
+test "a change is saved after Ctrl-C or a signal" with scenarios {
+  is_signal = each(false, true)
+  scenarios.run(main, autostart: false, () => {
+    program = start()
+    press(program, "t\r", "tree T1")
+    if is_signal { program.signal(:term) } else { program.type_text("\x03") }
+    expect program.wait_for_exit(2s) == if is_signal { 143 } else { 130 }
+    expect saved_anchors() == 1 and is_terminal_put_back(program)
+  })
+}
+
+test "a change is saved while the program runs" with scenarios {
+  scenarios.run(main, autostart: false, () => {
+    program = start()
+    expect saved_anchors() is none
+    program.type_text("t\r")
+    expect becomes_true(1s, () => read_file("plan.json") is not none)
+    program.signal(:kill)
+    expect saved_anchors() == 1
+  })
+}
+
+test "of two copies that change one plan at once, one is saved and the other says that it isn't"
+    with scenarios {
+  scenarios.run(main, autostart: false, () => {
+    (first, second) = (start(), start())
+    first.type_text("t\r")
+    second.type_text("p\r")
+    expect becomes_true(
+      2s,
+      () => screen(first).contains("NOT SAVED") or screen(second).contains("NOT SAVED"),
+    )
+    first.type_text("q")
+    second.type_text("q")
+    codes = (first.wait_for_exit(2s), second.wait_for_exit(2s))
+    is_tree_saved = (read_file("plan.json") else "").contains("tree")
+    expect codes == if is_tree_saved { (0, 1) } else { (1, 0) }
+    expect if is_tree_saved {
+      screen(second).contains("pole")
+    } else {
+      screen(first).contains("tree")
+    }
+  })
+}
+
+test "a file that isn't a plan is left alone" with scenarios {
+  scenarios.run(main, autostart: false, () => {
+    write_file("plan.json", "guest list")
+    program = start_command("plan.json", has_terminal: true)
+    expect program.wait_for_exit(2s) == 1 and read_file("plan.json") == "guest list"
+    expect run_command("missing.json --sheet").stderr.contains("can't read the plan")
+  })
+}
+
+test "it says so if there's no terminal" with scenarios {
+  scenarios.run(main, autostart: false, () => {
+    result = run_command("plan.json")
+    expect result.exit_code == 1 and result.stderr.contains("can't use the terminal")
+  })
 }

@@ -1,5 +1,6 @@
 // The whole plan, and every change that can be made to it. A change that's refused leaves the plan
 // as it was.
+import json { Json }
 import ./anchors { Anchor }
 import ./chain { Chain }
 import ./geometry { Point, Spot }
@@ -14,6 +15,7 @@ pub type Plan {
   pub readonly walkways: List<Walkway> = [],
   pub readonly chains: List<Chain> = [],
 }
+  // allow(slow-guard): anchors are marked by hand, so there are hundreds at most.
   // A string's hooks are at the anchors, so its spans reach between the anchors too.
   claim every chain in @chains {
     every string in chain.strings {
@@ -27,10 +29,13 @@ pub type Plan {
     "a string has a length that the shop doesn't rent"
   claim every anchor in @anchors { @site.contains(anchor.point.spot) },
     "an anchor is outside the courtyard"
+  // allow(slow-guard): anchors are marked by hand, so there are hundreds at most.
   claim every i in 0..@anchors.size {
     every j in 0..i { @anchors[i].point.spot != @anchors[j].point.spot }
   },
     "two anchors are on the same spot"
+
+pub Plan is Json { is_saved = true }
 
 pub data StringId { chain: Size, position: Size }
 

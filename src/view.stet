@@ -16,6 +16,7 @@ pub fn show(edit app: App) {
   })
 
   page_titles(app.page)
+  if app.save_problem is some(problem) { ui.text("NOT SAVED: {problem}", style: look.alarm) }
   match app.page {
     :plan => {
       plan_page.show(edit app)

@@ -1,0 +1,43 @@
+import system { FakeDisk }
+import ./fixtures { marked, strung }
+
+with Fs, Disk, FileInfo, FileControl = FakeDisk.new()
+
+test "a plan reads back as it was saved" { expect decode(encode(strung())) == strung() }
+
+// Returns why a saved plan is refused once this part of it has been changed.
+fn refusal(from: Str, to: Str) -> Text {
+  _ = decode(json.encode(strung()).replace(from, to)) catch e { return "{e}" }
+  "accepted"
+}
+
+test "a file that breaks a rule is refused" {
+  expect refusal("[0,404,404,192]", "[0,400,408,192]") == "accepted"
+  expect refusal("[0,404,404,192]", "[0,404,404,193]").contains("don't add up")
+  expect refusal("[0,404,404,192]", "[0,399,409,192]").contains("shorter than the distance")
+  expect refusal("[0,404,404,192]", "[0,404,596]") != "accepted"
+  expect refusal(`"width":1200`, `"width":1100`).contains("outside the courtyard")
+  expect refusal("[500,1000,", "[500,1100,").contains("doesn't rent")
+  expect refusal(`"tree","point":{"spot":{"x":400`, `"tree","point":{"spot":{"x":401`)
+    .contains("no anchor")
+  expect refusal(`"walkways"`, `"walkway"`) != "accepted"
+}
+
+test "a save that fails at any step can be tried again, even with a newer plan" {
+  var storage = open("plan.json")
+  Fs.failing_changes = [each(0..12)]
+  storage.save("plan.json", marked()) catch _ { expect storage.needs_saving(marked()) }
+  Fs.failing_changes = []
+  storage.save("plan.json", strung())
+  expect open("plan.json").saved == strung() and not storage.needs_saving(strung())
+}
+
+test "a power cut leaves the old plan or the new one" {
+  var storage = open("plan.json")
+  storage.save("plan.json", marked())
+  Disk.power_loss_after = each(0..10)
+  storage.save("plan.json", strung()) catch _ {}
+  Disk.restart(each(0..4))
+  found = open("plan.json").saved
+  expect found == strung() or (found == marked() and storage.needs_saving(strung()))
+}
