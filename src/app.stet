@@ -56,8 +56,9 @@ fn App.change(edit self, apply: fn(edit Plan) fails Refusal) -> Bool {
   true
 }
 
-// A change may have taken away the string or the pieces that were selected.
+// A change may have taken away the ground under the cursor, or what was selected.
 fn App.repair_selection(edit self) {
+  @cursor = Spot { x: min(@cursor.x, @plan.site.width), y: min(@cursor.y, @plan.site.depth) }
   if @selected is some(id) and @plan.has_string(id) {
     if max(@piece, @reserve else 0) > @plan.string(id).far_tail() { @select(id) }
   } else {
@@ -119,6 +120,8 @@ pub fn App.edit_anchor(edit self) {
   @form = form.for_anchor("Change {@plan.anchor_name(index)}", @plan.anchors[index], index)
 }
 
+pub fn App.edit_site(edit self) { @form = form.for_site(@plan.site) }
+
 pub fn App.finish_walkway(edit self, corner: Spot) {
   area = walkway.between(corner, @cursor)
     else return @notice.add("Move across and down to the opposite corner.")
@@ -142,6 +145,10 @@ pub fn App.submit_form(edit self) {
   answered = @form else return
   is_done = match answered.subject {
     :anchor(kind, index) => @put_anchor(answered.anchor(kind), index)
+    :site => {
+      site = answered.site()
+      @change((edit draft) => draft.set_site(site))
+    }
   } catch invalid {
     @notice = invalid.message
     false

@@ -3,7 +3,9 @@ import ./lights { Length, LightString }
 import ./units { Cm, Power, Watts }
 
 // Even the shortest string has room for a bulb.
-pub type Spacing = Cm where 1 <= it <= 200
+pub const max_spacing = 200
+
+pub type Spacing = Cm where 1 <= it <= max_spacing
 
 // Each bulb draws `watts`, and its bottom is `drop` below the cord.
 pub data Bulbs { spacing: Spacing = 50, watts: Watts = 11, drop: Cm = 10 }

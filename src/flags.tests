@@ -1,5 +1,6 @@
 import ./fixtures { anchor, first, marked, strung }
 import ./geometry { Spot }
+import ./site { Site }
 import ./units { Cm }
 import ./walkway { Walkway }
 
@@ -72,7 +73,7 @@ test "whatever a guest could walk into is flagged, and nothing that's well clear
   left: Across,
   top: Across,
 ) {
-  var plan = Plan.new()
+  var plan = Plan.new(Site { depth: 1100 })
   plan.add_anchor(anchor(:outlet(1800), 0, from_y * 100, from_height))
   plan.add_anchor(anchor(:tree, 1000, to_y * 100, to_height))
   plan.start_chain(0, 1)

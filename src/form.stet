@@ -1,13 +1,16 @@
 // The dialogs in which numbers are typed, and how their answers are read.
 import ./anchors { Anchor, Kind }
+import ./bulbs { Bulbs, max_spacing }
 import ./geometry { Point, Spot }
+import ./lights { Length, min_length }
+import ./site { Site, min_side }
 import ./units { Cm, Power, Watts, in_meters, in_watts, max_cm, meters, parse_meters }
 
 // A field that's left blank keeps its `current` value, so nothing has to be deleted first.
 pub data Field { label: Text, unit: Text, current: Text, typed: Text = "" }
 
 // An anchor that's new has no index yet.
-pub type Subject = anchor(kind: Kind, index: Size?)
+pub type Subject = anchor(kind: Kind, index: Size?) | site
 
 pub data Form { title: Text, subject: Subject, fields: List<Field> }
 
@@ -23,9 +26,20 @@ fn Field.answer(self) -> Str {
   if @typed.is_blank() { @current } else { @typed.trim() }
 }
 
-fn Field.cm(self, low: Cm = 0, high: Cm = max_cm) -> Cm {
-  if parse_meters(@answer()) is some(cm) and low <= cm <= high { return cm }
-  fail Invalid { message: "{@label} must be from {in_meters(low)} to {meters(high)}, in whole cm." }
+fn Field.cm(self, low: Cm = 0, high: Cm = max_cm) -> Cm { read_cm(@label, @answer(), low, high) }
+
+fn read_cm(label: Str, text: Str, low: Cm, high: Cm) -> Cm {
+  if parse_meters(text) is some(cm) and low <= cm <= high { return cm }
+  fail Invalid { message: "{label} must be from {in_meters(low)} to {meters(high)}, in whole cm." }
+}
+
+// Reads lengths that have spaces between them, in any order.
+fn Field.lengths(self) -> List<Length> {
+  var lengths = List<Length>()
+  for word in @answer().words() { lengths.push(read_cm(@label, word, min_length, max_cm)) }
+  lengths.sort()
+  lengths.dedup()
+  lengths
 }
 
 fn Field.watts(self) -> Watts {
@@ -47,4 +61,33 @@ pub fn for_anchor(title: Str, anchor: Anchor, index: Size?) -> Form {
 pub fn Form.anchor(self, kind: Kind) -> Anchor {
   point = Point { height: @fields[0].cm(), spot: Spot { x: @fields[1].cm(), y: @fields[2].cm() } }
   Anchor { kind: if kind is :outlet(_) { :outlet(@fields[3].watts()) } else { kind }, point }
+}
+
+pub fn for_site(site: Site) -> Form {
+  stock = site.stock.map(length => in_meters(length).without_trailing_zeros()).join(" ")
+  fields: List<Field> = [
+    meters_field("Width", site.width),
+    meters_field("Depth", site.depth),
+    meters_field("Head height", site.head_height),
+    Field { label: "String lengths", unit: "m", current: stock },
+    meters_field("Bulb spacing", site.bulbs.spacing),
+    meters_field("Bulb drop", site.bulbs.drop),
+    watts_field("Bulb power", site.bulbs.watts),
+  ]
+
+  Form { title: "Settings", subject: :site, fields }
+}
+
+pub fn Form.site(self) -> Site {
+  Site {
+    width: @fields[0].cm(min_side),
+    depth: @fields[1].cm(min_side),
+    head_height: @fields[2].cm(),
+    stock: @fields[3].lengths(),
+    bulbs: Bulbs {
+      spacing: @fields[4].cm(1, max_spacing),
+      drop: @fields[5].cm(),
+      watts: @fields[6].watts(),
+    },
+  }
 }

@@ -4,7 +4,9 @@ import ./catenary { Curve }
 import ./geometry { Point, reaches, taut_length }
 import ./units { Cm }
 
-pub type Length = Cm where it >= 100
+pub const min_length = 100
+
+pub type Length = Cm where it >= min_length
 
 // The hooks cut the cord into pieces. Piece 0 is the tail at the plug, piece i is the span that
 // ends at hook i, and the last piece is the tail at the far end.

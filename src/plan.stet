@@ -29,6 +29,8 @@ pub type Plan {
     "a string has a length that the shop doesn't rent"
   claim every anchor in @anchors { @site.contains(anchor.point.spot) },
     "an anchor is outside the courtyard"
+  claim every walkway in @walkways { @site.contains(walkway.bottom_right) },
+    "a walkway is outside the courtyard"
   // allow(slow-guard): anchors are marked by hand, so there are hundreds at most.
   claim every i in 0..@anchors.size {
     every j in 0..i { @anchors[i].point.spot != @anchors[j].point.spot }
@@ -50,6 +52,8 @@ pub type Refusal =
   | too_short(missing: Size)
   | plugged_in
   | no_socket
+  | site_too_small
+  | length_in_use(Length)
 
 pub fn Refusal.message(self) -> Text {
   match self {
@@ -60,10 +64,29 @@ pub fn Refusal.message(self) -> Text {
     :too_short(missing) => "The string would be {meters(missing)} too short."
     :plugged_in => "That chain is already plugged in."
     :no_socket => "Neither end of that chain is at an outlet, or at the end of a lit chain."
+    :site_too_small => "That would leave an anchor or a walkway outside."
+    :length_in_use(length) =>
+      "A {meters(length)} string is up, so keep that length or swap it first."
   }
 }
 
 pub fn Plan.new(site: Site = Site {}) -> Plan { Plan { site } }
+
+pub fn Plan.set_site(edit self, take site: Site) {
+  claim if fails { identical(self, old self) }
+
+  fits = @anchors.all(anchor => site.contains(anchor.point.spot))
+    and @walkways.all(walkway => site.contains(walkway.bottom_right))
+  if not fits { fail Refusal.site_too_small }
+
+  for chain in @chains {
+    if chain.strings.first_where(string => not site.stock.has(string.length)) is some(stranded) {
+      fail Refusal.length_in_use(stranded.length)
+    }
+  }
+
+  @site = site
+}
 
 // Returns the index of the anchor on that spot.
 pub fn Plan.anchor_at(self, spot: Spot) -> Size? {
@@ -113,7 +136,12 @@ pub fn Plan.remove_anchor(edit self, index: Size) {
   @anchors.remove(index)
 }
 
-pub fn Plan.add_walkway(edit self, take walkway: Walkway) { @walkways.push(walkway) }
+pub fn Plan.add_walkway(edit self, take walkway: Walkway) {
+  claim if fails { identical(self, old self) }
+
+  if not @site.contains(walkway.bottom_right) { fail Refusal.outside }
+  @walkways.push(walkway)
+}
 
 pub fn Plan.remove_walkway(edit self, index: Size) {
   require index < @walkways.size

@@ -4,7 +4,9 @@ import ./geometry { Spot }
 import ./lights { Length }
 import ./units { Cm }
 
-pub type Side = Cm where it >= 100
+pub const min_side = 100
+
+pub type Side = Cm where it >= min_side
 
 // The lengths that the shop rents, from the shortest to the longest.
 pub type Stock = List<Length> where it.size >= 1 and every i in 1..it.size { it[i - 1] < it[i] }

@@ -40,7 +40,7 @@ fn page_titles(current: Page) {
     }
 
     ui.spacer()
-    hint_line("q quit")
+    hint_line(", settings  q quit")
   })
 }
 
@@ -81,6 +81,7 @@ fn shared_keys(edit app: App) {
   if app.page is :sheet { return }
 
   if app.mode is :browsing {
+    if ui.is_pressed(:char(',')) { app.edit_site() }
     if ui.is_pressed(:char('[')) { app.cycle_strings(-1) }
     if ui.is_pressed(:char(']')) { app.cycle_strings(1) }
   }

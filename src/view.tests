@@ -125,3 +125,25 @@ test "the third page has the sheet, which scrolls" {
   expect driver.press("\x1b[6~").contains("3.50 m high")
   expect driver.press("1\t").contains("outlet O1")
 }
+
+test "the settings change the courtyard, the stock, the bulbs and the head height" {
+  var driver = zigzag()
+  screen = driver.press(",20\t10\t2.5\t25 7.32 15 15\t1\t0\t0.7\r")
+  expect screen.contains("Courtyard, 20.00 m by 10.00 m") and screen.contains("O1  28 of 1800 W")
+  site = driver.app.plan.site
+  expect site.stock == [732, 1500, 2500] and site.head_height == 250 and site.bulbs.drop == 0
+}
+
+test "settings can't strand what's already in the plan" {
+  var driver = zigzag()
+  expect driver.press(",8.99\r").contains("an anchor or a walkway outside")
+  expect driver.press("{escape},\t\t\t10 25\r").contains("A 15.00 m string is up")
+  expect driver.press("{escape},\t\t\t10,25\r").contains("String lengths must be from 1.00")
+  expect driver.press("{escape},\t\t\t\t0\r").contains("Bulb spacing must be from 0.01 to 2.00 m")
+  expect driver.app.plan == zigzag().app.plan
+}
+
+test "the cursor stays in a courtyard that shrinks" {
+  var driver = Driver.new()
+  expect driver.press("{right.repeat(20)},4\r").contains("4.00 m across")
+}
