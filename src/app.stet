@@ -12,7 +12,7 @@ import ./walkway
 pub table Page | key: Char | title: Str {
   plan         | '1'       | "Plan"
   side         | '2'       | "Side view"
-  sheet        | '3'       | "Rental list and hooks"
+  sheet        | '3'       | "Rental sheet"
 }
 
 pub type Mode =
@@ -24,6 +24,9 @@ pub type Mode =
 
 pub data App {
   plan: Plan = Plan.new(),
+  // The plans that undo and redo go to, with the nearest last.
+  past: List<Frozen<Plan>> = [],
+  future: List<Frozen<Plan>> = [],
   page: Page = :plan,
   cursor: Spot = Spot { x: 0, y: 0 },
   mode: Mode = :browsing,
@@ -51,9 +54,32 @@ fn App.change(edit self, apply: fn(edit Plan) fails Refusal) -> Bool {
     return false
   }
 
-  @plan = changed
-  @repair_selection()
+  if changed != @plan {
+    @past.push(Frozen.of(replace(edit @plan, changed)))
+    @future.clear()
+    @repair_selection()
+  }
+
   true
+}
+
+pub fn App.undo(edit self) {
+  earlier = @past.pop() else return @notice.add("There's nothing to undo.")
+  @future.push(Frozen.of(@plan))
+  @restore(earlier.into_owned())
+}
+
+pub fn App.redo(edit self) {
+  later = @future.pop() else return @notice.add("There's nothing to redo.")
+  @past.push(Frozen.of(@plan))
+  @restore(later.into_owned())
+}
+
+// The anchor or the chain that was being strung from may not be in that plan.
+fn App.restore(edit self, take plan: Plan) {
+  @plan = plan
+  @mode = :browsing
+  @repair_selection()
 }
 
 // A change may have taken away the ground under the cursor, or what was selected.

@@ -40,7 +40,7 @@ fn page_titles(current: Page) {
     }
 
     ui.spacer()
-    hint_line(", settings  q quit")
+    hint_line("u/r undo/redo  , settings  q quit")
   })
 }
 
@@ -78,6 +78,8 @@ fn shared_keys(edit app: App) {
   }
 
   if ui.is_pressed(:char('q')) { ui.quit() }
+  if ui.is_pressed(:char('u')) { app.undo() }
+  if ui.is_pressed(:char('r')) { app.redo() }
   if app.page is :sheet { return }
 
   if app.mode is :browsing {

@@ -1,3 +1,9 @@
+import ./fixtures { strung }
+import ./flags
+import ./plan { Plan }
+import ./power
+import ./rental
+import ./storage
 import ./driver {
   Driver, backspace, down, escape, left, mark_zigzag, right, shift_down, shift_right, shift_tab, up,
   zigzag,
@@ -146,4 +152,86 @@ test "settings can't strand what's already in the plan" {
 test "the cursor stays in a courtyard that shrinks" {
   var driver = Driver.new()
   expect driver.press("{right.repeat(20)},4\r").contains("4.00 m across")
+}
+
+test "undo and redo go through every change" {
+  var driver = zigzag()
+  expect driver.press("r").contains("nothing to redo")
+  _ = driver.press("a{"u".repeat(9)}")
+  expect driver.app.plan == Plan.new() and driver.press("u").contains("nothing to undo")
+  _ = driver.press("r".repeat(9))
+  expect driver.app.plan == zigzag().app.plan
+  expect driver.press("udr").contains("nothing to redo")
+}
+
+// Short runs of keys, which reach further into the program than single ones would.
+const moves: List<Text> = [
+  "\t",
+  shift_tab,
+  shift_right,
+  shift_down,
+  left,
+  right,
+  up,
+  down,
+  "\r",
+  escape,
+  backspace,
+  " ",
+  "1",
+  "2",
+  "3",
+  "[",
+  "]",
+  "<",
+  ">",
+  "+",
+  "-",
+  "z",
+  "\x1b[6~",
+  "\x1b[5~",
+  "u",
+  "r",
+  "s",
+  "a",
+  "c",
+  "d",
+  "x",
+  "g",
+  "s\t\r",
+  "\t\r",
+  "s\t\t\r{escape}",
+  "g{down}{down}{right}{right}\r",
+  "t\r",
+  "o\r",
+  "e0\r",
+  "e\t2\r",
+  "e\t\t4\r",
+  ",9\r",
+  ",\t\t\t5 15 25\r",
+]
+
+test "no keys break the plan, and undo always leads back" (choices: List<u8>) {
+  start = zigzag().app.plan
+  var driver = Driver.new(App.new(start))
+  for choice in choices.first_items(60) { _ = driver.press(moves[choice % moves.size]) }
+
+  // Reading a plan tests all of its rules.
+  current = driver.app.plan
+  expect storage.decode(storage.encode(current)) == current
+
+  // Every watt that's rented is on just one outlet, or else on a string that's flagged as dark.
+  bulbs = current.site.bulbs
+  dark = flags.for_plan(current).filter_map(flag => if flag is :dark(id) { some(id) } else { none })
+  expect rental.items(current).sum(item => bulbs.power(item.length) * item.count)
+    == power.supplies(current).sum(supply => supply.load)
+      + dark.sum(id => bulbs.power(current.string(id).length))
+
+  while not driver.app.past.is_empty() { driver.app.undo() }
+  expect driver.app.plan == start
+}
+
+test "every page can be drawn at any size" (columns: u8, rows: u8) {
+  var driver = Driver.new(App.new(strung()), (Int(columns), Int(rows)))
+  for keys in ["g{down}{right}\r", "s", "2", "z", "3", "1,"] { _ = driver.press(keys) }
 }
