@@ -80,16 +80,22 @@ fn shared_keys(edit app: App) {
   if ui.is_pressed(:char('q')) { ui.quit() }
   if ui.is_pressed(:char('u')) { app.undo() }
   if ui.is_pressed(:char('r')) { app.redo() }
-  if app.page is :sheet { return }
+  if ui.is_pressed(:char(',')) { app.edit_site() }
+  if app.page is not :sheet { selection_keys(edit app) }
+}
 
+// While something else is being drawn, these would change a string that the planner isn't looking
+// at.
+fn selection_keys(edit app: App) {
   if app.mode is :browsing {
-    if ui.is_pressed(:char(',')) { app.edit_site() }
     if ui.is_pressed(:char('[')) { app.cycle_strings(-1) }
     if ui.is_pressed(:char(']')) { app.cycle_strings(1) }
   }
 
-  if ui.is_pressed(:char('<')) { app.swap_length(false) }
-  if ui.is_pressed(:char('>')) { app.swap_length(true) }
+  if app.mode is :browsing | :extending(_) {
+    if ui.is_pressed(:char('<')) { app.swap_length(false) }
+    if ui.is_pressed(:char('>')) { app.swap_length(true) }
+  }
 }
 
 // Counts the flags, and shows the first of them. The selected string's come first.

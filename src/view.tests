@@ -235,3 +235,20 @@ test "every page can be drawn at any size" (columns: u8, rows: u8) {
   var driver = Driver.new(App.new(strung()), (Int(columns), Int(rows)))
   for keys in ["g{down}{right}\r", "s", "2", "z", "3", "1,"] { _ = driver.press(keys) }
 }
+
+test "the settings open from any page, even while a string is being hung" {
+  var driver = zigzag()
+  expect driver.press("{each("2", "3", "a", "g")},").contains("Head height")
+}
+
+test "a courtyard that shrinks can't leave a walkway's first corner outside" {
+  var driver = Driver.new()
+  _ = driver.press("{right.repeat(20)}g,4\r")
+  expect driver.press("{down}\r").contains("outside the courtyard")
+}
+
+test "starting a string doesn't resize the one that was selected" {
+  var driver = zigzag()
+  _ = driver.press("]s>")
+  expect driver.app.plan == zigzag().app.plan
+}
