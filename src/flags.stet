@@ -30,7 +30,7 @@ pub fn for_string(plan: Plan, id: StringId) -> List<Flag> {
   string = plan.string(id)
   var found = List<Flag>()
   for piece in 0..string.pieces.size {
-    if headroom.least(plan, string, piece) is some(height) and height < plan.site.head_height {
+    if headroom.least(plan, string, piece) is some(height) and plan.site.is_too_low(height) {
       found.push(:low(id, piece, height))
     } else if headroom.is_grounded(string, piece) {
       found.push(:grounded(id, piece))

@@ -96,7 +96,7 @@ fn mark_low(edit frame: Frame, scale: Scale, plan: Plan, string: LightString, pi
   (from, to) = string.ends(piece)
   for walkway in plan.walkways {
     height = headroom.over(string, piece, walkway, plan.site.bulbs.drop) else continue
-    if height >= plan.site.head_height { continue }
+    if not plan.site.is_too_low(height) { continue }
     (start, end) = walkway.crossing(from.spot, to.spot) else panic("the piece is over this walkway")
     (a, b) = (scale.position(from.spot), scale.position(to.spot))
     middle = (start + end) / 2.0

@@ -165,9 +165,9 @@ pub fn Plan.hook_name(self, hook: Point) -> Text {
 
 pub fn Plan.piece_name(self, id: StringId, piece: Size) -> Text {
   string = @string(id)
-  if piece == 0 { return "plug tail at {@hook_name(string.first_hook())}" }
-  if piece == string.far_tail() { return "far tail at {@hook_name(string.last_hook())}" }
-  "span {@hook_name(string.hooks[piece - 1])}-{@hook_name(string.hooks[piece])}"
+  (from, to) = string.ends(piece)
+  if string.is_span(piece) { return "span {@hook_name(from)}-{@hook_name(to)}" }
+  "{if piece == 0 { "plug" } else { "far" }} tail at {@hook_name(from)}"
 }
 
 pub fn Plan.string_ids(self) -> List<StringId> {

@@ -75,14 +75,14 @@ pub fn draw(
   }
 }
 
-fn cell(position: F64) -> Int { position.floor().to_int_clamped() }
+fn round_down(value: F64) -> Int { value.floor().to_int_clamped() }
 
 fn draw_axes(edit frame: Frame, scale: Scale, top: Size) {
   frame.put(left_margin, scale.ground_row, "▔".repeat(frame.columns), look.muted)
   gap = top / 500 + 1
   for meter in 1..=top / 100 {
     if meter % gap != 0 { continue }
-    frame.put(0, cell(scale.row(F64(meter * 100))), "{meter} m".pad_start(4), look.muted)
+    frame.put(0, round_down(scale.row(F64(meter * 100))), "{meter} m".pad_start(4), look.muted)
   }
 }
 
@@ -97,18 +97,18 @@ fn draw_walkways(
 ) {
   (from, to) = string.ends(span)
   run = string.curve(span).run
-  head_row = cell(scale.row(F64(plan.site.head_height)).round())
+  head_row = round_down(scale.row(F64(plan.site.head_height)).round())
   for walkway in plan.walkways {
     (start, end) = walkway.crossing(from.spot, to.spot) else continue
-    left = cell(scale.column(offset + start * run))
-    line = "░".repeat(cell(scale.column(offset + end * run)) - left + 1)
+    left = round_down(scale.column(offset + start * run))
+    line = "░".repeat(round_down(scale.column(offset + end * run)) - left + 1)
     for row in head_row..scale.ground_row { frame.put(left, row, line, look.walkway) }
   }
 }
 
 fn draw_post(edit frame: Frame, scale: Scale, plan: Plan, hook: Point, offset: F64) {
-  column = cell(scale.column(offset))
-  for row in cell(scale.row(F64(hook.height)))..scale.ground_row {
+  column = round_down(scale.column(offset))
+  for row in round_down(scale.row(F64(hook.height)))..scale.ground_row {
     frame.put(column, row, "│", look.muted)
   }
 
@@ -131,12 +131,12 @@ fn trace_span(
   (from, to) = string.ends(span)
   curve = string.curve(span)
   crossings = plan.walkways.filter_map(walkway => walkway.crossing(from.spot, to.spot))
-  steps = cell(curve.run * scale.columns_per_cm) + 8
+  steps = round_down(curve.run * scale.columns_per_cm) + 8
   var previous = (scale.column(offset), scale.row(F64(from.height)))
   for step in 1..=steps {
     fraction = F64(step) / F64(steps)
     height = curve.height_at(fraction)
-    is_low = height < F64(plan.site.head_height + plan.site.bulbs.drop)
+    is_low = plan.site.is_too_low(round_down(height) - plan.site.bulbs.drop)
       and crossings.any(((start, end)) => start <= fraction <= end)
     next = (scale.column(offset + fraction * curve.run), scale.row(height))
     dots.line(previous, next, cord_style(is_low or height < 0.0, has_focus))
@@ -155,7 +155,7 @@ fn trace_tail(
 ) {
   if string.pieces[piece] == 0 { return }
   (hook, _) = string.ends(piece)
-  is_low = headroom.least(plan, string, piece) is some(height) and height < plan.site.head_height
+  is_low = headroom.least(plan, string, piece) is some(height) and plan.site.is_too_low(height)
   bottom = F64(hook.height - string.pieces[piece])
   dots.line(
     (column, scale.row(F64(hook.height))),
@@ -178,7 +178,7 @@ fn draw_bulbs(
     cord = plan.site.bulbs.distance_to(number) - before
     if not 0 <= cord < string.pieces[span] { continue }
     fraction = curve.fraction_after(F64(cord))
-    column = cell(scale.column(offset + fraction * curve.run))
-    frame.put(column, cell(scale.row(curve.height_at(fraction))), "•", look.bulb)
+    column = round_down(scale.column(offset + fraction * curve.run))
+    frame.put(column, round_down(scale.row(curve.height_at(fraction))), "•", look.bulb)
   }
 }

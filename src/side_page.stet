@@ -81,7 +81,7 @@ fn piece_table(app: App, id: StringId) {
       app.plan.site.bulbs.at_hook(string, piece).text()
     }
 
-    is_low = clearance is some(height) and height < app.plan.site.head_height
+    is_low = clearance is some(height) and app.plan.site.is_too_low(height)
     style = Style { color: if is_low { :red } else { :usual }, reverse: piece == app.piece }
     marker = if piece == app.reserve_of(string) { "*" } else { " " }
     ui.label(table_line("{marker} {app.plan.piece_name(id, piece)}", numbers, bulb), style: style)

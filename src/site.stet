@@ -21,6 +21,9 @@ pub data Site {
 
 pub fn Site.contains(self, spot: Spot) -> Bool { spot.x <= @width and spot.y <= @depth }
 
+// Exactly head height is high enough.
+pub fn Site.is_too_low(self, height: Int) -> Bool { height < @head_height }
+
 // Returns the shortest string that has this much cord, or the longest if none does.
 pub fn Site.length_for(self, cord: Int) -> Length {
   @stock.first_where(length => length >= cord) else @stock[@stock.size - 1]
