@@ -49,6 +49,11 @@ pub fn for_plan(plan: Plan) -> List<Flag> {
     }
   }
 
+  // No outlet is overloaded without a flag.
+  claim every supply in power.supplies(plan) {
+    if supply.load > supply.limit { result.has(:overloaded(supply)) }
+  }
+
   ids = plan.string_ids()
   var found = List<Flag>()
   for at, id in ids {

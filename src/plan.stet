@@ -279,6 +279,8 @@ pub fn Plan.shift_slack(edit self, id: StringId, from: Size, to: Size, amount: S
   require @has_string(id)
 
   var string = copy @string(id)
+
+  // allow(slow-guard): the copy has already gone through the same few hooks.
   string.shift_slack(from, to, amount)
   @chains[id.chain].replace(id.position, string)
 }

@@ -33,6 +33,16 @@ pub fn Supply.is_overloaded(self) -> Bool { @load > @limit }
 
 // Returns the load and the limit of each outlet.
 pub fn supplies(plan: Plan) -> List<Supply> {
+  claim every index, anchor in plan.anchors {
+    if anchor.kind is :outlet(limit) {
+      result.any(
+        supply => supply.outlet == index
+          and supply.load == load(plan, anchor)
+          and supply.limit == limit
+      )
+    }
+  }
+
   var found = List<Supply>()
   for outlet, anchor in plan.anchors {
     if anchor.kind is :outlet(limit) {

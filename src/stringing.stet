@@ -104,6 +104,8 @@ pub fn App.swap_length(edit self, is_longer: Bool) {
   }
 
   length = next else return @notice.add("There's no other length that way.")
+
+  // allow(slow-guard): the shop has only a few lengths.
   _ = @change((edit draft) => draft.set_length(id, length))
 }
 
