@@ -14,3 +14,18 @@
 5. The rental list has every string that I hung, and no others.
 6. The bulb that's named for a hook is on the string, and no other bulb is nearer to that hook.
 7. I don't lose my plan: what I saved comes back as it was, and a change that's refused changes nothing.
+
+## Other rules that a user would notice
+- Height is measured to the bottom of a bulb, which is 10 cm below the cord unless the settings say otherwise. It's rounded down to a centimeter, and exactly head height is high enough.
+- The ground is level. A walkway is a rectangle that includes its edges.
+- A span that reaches the ground is flagged, and counts as height 0 over every walkway that it crosses. A string that isn't plugged in is flagged, and so is an outlet that's over its limit (1800 W unless it's changed).
+- A new span gets 1% slack, and a new string is the shortest in stock that has that much cord. If a new hook needs more than the far tail has, the string is swapped for a longer one.
+- If the longest string, a shorter length or a moved anchor leaves too little cord, the far tail gives first, and then the slack of the pieces nearest to it. The change is refused if the string wouldn't reach even when taut.
+- The first bulb is half a space from the plug. A hook that's midway between two bulbs names the later one.
+- A chain draws from the outlet that it starts at, and any other outlet that it touches is just a hook. An outlet takes any number of chains, and a string's end takes one string. There are no extension cords.
+- Connecting a chain by its far end turns it around, so its strings and bulbs are numbered afresh. Taking down a string leaves the ones after it hanging, as a new chain.
+- Anchors and strings are numbered in order, so erasing one renumbers the later ones.
+- Two anchors can't share a spot, so an outlet under a hook goes a centimeter or more to the side. An anchor that holds a string can't be erased, and settings that would strand an anchor, a walkway or a string's length are refused.
+- Lengths go up to 1,000 m. A string and a side of the courtyard are at least 1 m, and bulbs are at most 2 m apart.
+- A change is saved within a quarter of a second. If that fails, the screen says NOT SAVED and it's tried again. A file that someone else has changed is never overwritten. A plan that's still unsaved at the end is printed as JSON, and the program exits with 1.
+- Undo lasts until the program ends.

@@ -1,11 +1,26 @@
-// Types into the built program, PROGRAM, on a terminal of its own, and checks what it draws.
-//
-// Keep this to starting, a key or two and quitting. Test whole screens with a ui.Session.
+// Types README.md's first plan into the built program, PROGRAM, on a terminal of its own, and
+// checks what it draws.
 import exec
 import net
 import settings
 import tasks
 import extra/tui
+
+// Some keys, and what the screen then shows.
+const first_plan: List<(Text, Text)> = [
+  ("", "0.00 m across"),
+  ("o\r", "outlet O1"),
+  ("w\t1\r", "wall W1"),
+  ("t\t3\t8\r", "tree T1"),
+  ("w\t6\t0\r", "wall W2"),
+  ("\ts\t\r\t\r\t\r", "O1  550 of 1800 W"),
+  ("\x1b", "a add hooks"),
+  ("g\x1b[1;2B\r", "S1.1 far tail at W2 hangs to 0.00 m over a walkway."),
+  ("2\x1b[D{"\x1b[6~".repeat(6)}", "Nothing is flagged."),
+  (" \x1b[C\x1b[C\x1b[C++", "S1.1 span T1-W2 hangs to 1.9"),
+  ("--", "Nothing is flagged."),
+  ("3", "1 x  25.00 m string,  50 bulbs,  550 W each"),
+]
 
 // Plays the program's output on `screen`, which is a terminal emulator, until that shows `text`.
 fn wait_for(terminal: net.Conn, edit screen: tui.Pane, text: Str) {
@@ -28,9 +43,11 @@ fn main() {
   :started(child) = exec.start("{program} plan.json", options) else panic("it didn't start")
   terminal = Exec.stream(child, :input) else panic("it has no terminal")
   var screen = tui.Pane.new(80, 24, 0)
-  wait_for(terminal, edit screen, "0.00 m across")
-  terminal.add("\x1b[C".bytes)
-  wait_for(terminal, edit screen, "0.50 m across")
+  for (keys, expected) in first_plan {
+    terminal.add(keys.bytes)
+    wait_for(terminal, edit screen, expected)
+  }
+
   terminal.add("q".bytes)
 
   // Read to the end, since it can't end while the terminal's buffer is full.
