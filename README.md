@@ -35,7 +35,7 @@ The bottom of the screen lists the keys that work at the moment.
 - A span or tail whose height over a walkway comes out below head height is flagged. That height is proved for a tail. For a span, the curve and the part of it that crosses the walkway are only tested.
 - The rental list has each length that's hung, once, with the right count, and nothing else.
 - The bulb that's named for a hook is on the string, at the distance that's given, and no other bulb is nearer.
-- A plan reads back exactly from the text that's saved.
+- A change to the plan that's refused leaves it as it was, and a plan reads back exactly from the text that's saved.
 
 ## What's only tested, or checked as it runs
 - The curves are tested against a model of a chain of links, and the flags on spans against a walk along the cord. The cord is taken to be even in weight and not to stretch, with no wind.

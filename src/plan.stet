@@ -278,6 +278,12 @@ pub fn Plan.set_length(edit self, id: StringId, length: Length) {
 pub fn Plan.shift_slack(edit self, id: StringId, from: Size, to: Size, amount: Size) {
   require @has_string(id)
 
+  claim @has_string(id) and @string(id).hooks == (old self).string(id).hooks
+  claim every piece in 0..@string(id).pieces.size {
+    change = if piece == from { -amount } else if piece == to { amount } else { 0 }
+    @string(id).pieces[piece] == (old self).string(id).pieces[piece] + change
+  }
+
   var string = copy @string(id)
 
   // allow(slow-guard): the copy has already gone through the same few hooks.
