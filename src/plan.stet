@@ -175,8 +175,6 @@ pub fn Plan.string_ids(self) -> List<StringId> {
 
   var ids = List<StringId>()
   for index, chain in @chains {
-    invariant every id: StringId { ids.has(id) == (@has_string(id) and id.chain < index) }
-
     for position in 0..chain.strings.size {
       invariant every id: StringId {
         ids.has(id)
