@@ -44,3 +44,46 @@ pub fn zigzag() -> Driver {
   _ = driver.press(hang_zigzag)
   driver
 }
+
+// A run of capitals and digits, which a planner would read as one name.
+pub data Name { text: Text, column: Int, row: Int }
+
+// The page's main panel, as it's read from the screen. Rows and columns start inside its border.
+pub data Panel { title: Text, cells: List<List<Char>> }
+
+pub fn Driver.panel(edit self) -> Panel {
+  screen = @screen()
+  lines = screen.lines()
+  top = lines[1].cut_text("╮").0
+  bottom = lines.find_where(line => line.starts_with("╰")) else panic("the panel has a border")
+  Panel {
+    title: top.trim_prefix("╭").replace("─", "").trim(),
+    cells: lines[2..bottom].map(line => copy line.char_list()[1..top.char_count()]),
+  }
+}
+
+// Returns the names in reading order.
+pub fn Panel.names(self) -> List<Name> {
+  var found = List<Name>()
+  for row, line in @cells {
+    var text = ""
+    for column, char in line + [' '] {
+      if char is 'A'..='Z' | '0'..='9' {
+        text.push_char(char)
+      } else if not text.is_empty() {
+        found.push(Name { column: column - text.size, row, text: replace(edit text, "") })
+      }
+    }
+  }
+
+  found
+}
+
+pub fn Panel.texts(self) -> List<Text> { @names().map(name => name.text) }
+
+// Returns the count that the title ends with, or 0 if it has none.
+pub fn Panel.hidden(self) -> Int {
+  if @title.ends_with(", 1 name hidden") { return 1 }
+  rest = @title.strip_suffix(" names hidden") else return 0
+  (rest.cut_last(' ').1 else "").to_int() else panic("a number comes before those words")
+}
