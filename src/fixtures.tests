@@ -2,6 +2,7 @@
 import ./anchors { Anchor, Kind }
 import ./geometry { Point, Spot }
 import ./plan { Plan, StringId }
+import ./site { Side, Site }
 import ./units { Cm }
 
 pub const first = StringId { chain: 0, position: 0 }
@@ -24,5 +25,37 @@ pub fn strung() -> Plan {
   plan.start_chain(0, 1)
   plan.add_hook(0, 2)
   plan.chain_string(0, 3)
+  plan
+}
+
+type Percent = Int where 0 <= it <= 100
+type Count = Int where 1 <= it <= 120
+
+// A row of anchors that starts at some share of the courtyard's width and depth, and runs left.
+// There are `gap` centimeters between them.
+pub data Crowd { kind: Kind, across: Percent, down: Percent, count: Count, gap: u8 }
+
+pub type Crowds = List<Crowd> where 1 <= it.size <= 4
+
+pub table Yard | width: Side | depth: Side {
+  usual        | 1200        | 800
+  wide         | 3000        | 500
+  deep         | 300         | 2000
+  largest      | 100_000     | 100_000
+}
+
+// Leaves out an anchor that would be outside, or on another's spot.
+pub fn crowded(yard: Yard, crowds: Crowds) -> Plan {
+  var plan = Plan.new(Site { width: yard.width, depth: yard.depth })
+  for crowd in crowds {
+    y = yard.depth * crowd.down / 100
+    for at in 0..crowd.count {
+      x = yard.width * crowd.across / 100 - at * (Int(crowd.gap) + 1)
+      if x >= 0 and plan.anchor_at(Spot { x, y }) is none {
+        plan.add_anchor(anchor(crowd.kind, x, y))
+      }
+    }
+  }
+
   plan
 }

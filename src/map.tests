@@ -1,4 +1,5 @@
-import ./driver { Driver, Name, down, escape, shift_down }
+import ./driver { Driver, Name, Panel, down, escape, shift_down }
+import ./fixtures { Crowd, Crowds, Yard, crowded }
 
 test "an outlet just under a wall hook leaves both names whole" {
   (outlet, hook) = ("o\t{each("2.3", "2.05", "2.5")}\t0\r", "w\t2\t0\r")
@@ -45,4 +46,97 @@ test "the names and the mark in README.md's first plan are at their anchors" {
   ]
   expect panel.cells[0][23] == '!' and driver.screen().count("!") == 2  // One counts the flags.
   expect panel.title == "Courtyard, 12.00 m by 8.00 m"
+}
+
+// Shows the plan with the cursor on one of its anchors, where it covers nothing.
+fn panel_of(plan: Plan, chosen: Size, size: (Int, Int) = (80, 24)) -> Panel {
+  var driver = Driver.new(App { plan, cursor: plan.anchors[chosen].point.spot }, size)
+  driver.panel()
+}
+
+fn scale_of(plan: Plan, panel: Panel) -> Scale {
+  Scale.new(plan.site, Frame.new((panel.cells[0].size, panel.cells.size)))
+}
+
+// Whether a name would be inside the panel, with a cell between it and each of the others.
+fn fits(name: Name, others: [Name], panel: Panel) -> Bool {
+  end = name.column + name.text.size
+  name.column >= 0
+    and end <= panel.cells[0].size
+    and 0 <= name.row < panel.cells.size
+    and others.all(other => {
+      other.text == name.text
+        or other.row != name.row
+        or other.column > end
+        or other.column + other.text.size < name.column
+    })
+}
+
+// Reads the plan, and expects all that the planner relies on in its names.
+fn expect_true_names(plan: Plan, chosen: Size, panel: Panel) {
+  scale = scale_of(plan, panel)
+  homes = List.filled_by(plan.anchors.size, index => {
+    (column, row) = scale.cell(plan.anchors[index].point.spot)
+    Name { text: plan.anchor_name(index), column, row }
+  })
+
+  shown = panel.names()
+  for name in shown {
+    expect homes.any(home => {
+      home.text == name.text
+        and (home.row - name.row).abs() <= 2
+        and (home.column - name.column).abs() <= 6
+    })
+  }
+
+  texts = Set.of(panel.texts())
+  expect texts.size == shown.size and shown.size + panel.hidden() == plan.anchors.size
+  expect texts.has(homes[chosen].text)
+
+  // A name moves only if it has to, and is hidden only if there's no room close by.
+  for home in homes {
+    if fits(home, homes, panel) { expect shown.has(home) }
+    if texts.has(home.text) { continue }
+    for row in home.row - 2..=home.row + 2 {
+      for column in home.column - 6..=home.column + 6 {
+        expect not fits(Name { ..home, column, row }, shown, panel)
+      }
+    }
+  }
+}
+
+test "every anchor has its whole name close by, or is counted as hidden" (
+  yard: Yard,
+  crowds: Crowds,
+  choice: u16,
+  is_large: Bool,
+) {
+  plan = crowded(yard, crowds)
+  chosen = choice % plan.anchors.size
+  expect_true_names(
+    plan,
+    chosen,
+    panel_of(plan, chosen, if is_large { (131, 40) } else { (80, 24) }),
+  )
+}
+
+test "a long name on the right edge isn't cut short" {
+  plan = crowded(:wide, [
+    Crowd { kind: :pole, across: 50, down: 0, count: 99, gap: 0 },
+    Crowd { kind: :pole, across: 100, down: 100, count: 1, gap: 0 },
+  ])
+  chosen = each(0, 99)
+  panel = panel_of(plan, chosen)
+  expect panel.texts().has("P100")
+  expect_true_names(plan, chosen, panel)
+}
+
+test "the count is whole, even after the longest title" {
+  plan = crowded(:largest, [
+    Crowd { kind: :pole, across: 0, down: 0, count: 1, gap: 0 },
+    Crowd { kind: :tree, across: 100, down: 0, count: 120, gap: 0 },
+  ])
+  panel = panel_of(plan, 0)
+  expect panel.hidden() >= 100
+  expect_true_names(plan, 0, panel)
 }
