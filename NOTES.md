@@ -14,6 +14,8 @@
 5. The rental list has every string that I hung, and no others.
 6. The bulb that's named for a hook is on the string, and no other bulb is nearer to that hook.
 7. I don't lose my plan: what I saved comes back as it was, and a change that's refused changes nothing.
+8. Any name that I read on the plan is the whole, true name of an anchor there.
+9. Every anchor is either named or counted as hidden.
 
 ## Other rules that a user would notice
 - Height is measured to the bottom of a bulb, which is 10 cm below the cord unless the settings say otherwise. It's rounded down to a centimeter, and exactly head height is high enough.
@@ -26,6 +28,8 @@
 - Connecting a chain by its far end turns it around, so its strings and bulbs are numbered afresh. Taking down a string leaves the ones after it hanging, as a new chain.
 - Anchors and strings are numbered in order, so erasing one renumbers the later ones.
 - Two anchors can't share a spot, so an outlet under a hook goes a centimeter or more to the side. An anchor that holds a string can't be erased, and settings that would strand an anchor, a walkway or a string's length are refused.
+- Where names compete for a place on the plan, the anchor that was marked first keeps it. Names don't move as the cursor does, except to make room for the one under it, if that would be hidden.
+- A title that's too long for its count of hidden names is shortened, and the count stays whole.
 - Lengths go up to 1,000 m. A string and a side of the courtyard are at least 1 m, and bulbs are at most 2 m apart.
 - A change is saved within a quarter of a second. If that fails, the screen says NOT SAVED and it's tried again. A file that someone else has changed is never overwritten. A plan that's still unsaved at the end is printed as JSON, and the program exits with 1.
 - Undo lasts until the program ends.

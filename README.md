@@ -29,6 +29,11 @@ The bottom of the screen lists the keys that work at the moment.
 - **Strings:** `s` starts one. At an outlet it's plugged in, and at the end of another string it's chained to that. It can also start anywhere and come back to one of those. `[` and `]` select a string, `<` and `>` swap it for another length, `d` takes it down, `a` adds hooks to its chain, and `c` connects a chain that's dark. S2.1 is the first string of the second chain.
 - **In the side view:** Left and Right choose a span or a tail. Down and Up loosen and tighten it by 1 cm, `+` and `-` by 10 cm, and Page Down and Page Up by 1 m. The slack is traded with the *reserve*, which is the far tail until you press Space on another piece. `z` zooms to one span.
 
+## Where anchors are close together
+Names are always drawn whole, with at least one cell between them.
+- **On the plan,** a name starts at its anchor if there's room. Otherwise it moves to the nearest free place, at most two rows and six columns away.
+- **A name that has no room is left out,** and the panel's title ends with a count, as in "3 names hidden". The anchor under the cursor is always named, so Tab shows each one in turn. A larger terminal has room for more.
+
 ## What's proved
 - A string's spans and tails add up exactly to its length, and no span is shorter than the distance between its anchors. Shifting slack changes just the two pieces that you chose.
 - An outlet's load is that of every string in every chain that starts at it, and a load over its limit is flagged.

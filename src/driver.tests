@@ -85,5 +85,6 @@ pub fn Panel.texts(self) -> List<Text> { @names().map(name => name.text) }
 pub fn Panel.hidden(self) -> Int {
   if @title.ends_with(", 1 name hidden") { return 1 }
   rest = @title.strip_suffix(" names hidden") else return 0
-  (rest.cut_last(' ').1 else "").to_int() else panic("a number comes before those words")
+  (rest.cut_last(' ').1 else "").replace(",", "").to_int()
+    else panic("a number comes before those words")
 }

@@ -2,6 +2,7 @@
 import extra/tui { Color, Frame, Style }
 import ./anchors { Kind }
 import ./headroom
+import ./labels { Label, Layout }
 import ./lights { LightString }
 import ./look
 import ./plan { Plan }
@@ -14,10 +15,10 @@ import ./site { Site }
 // Fits the courtyard to a frame, keeping its shape. A cell is about twice as tall as it's wide.
 type Scale { columns_per_cm: F64 }
 
-fn Scale.new(site: Site, frame: Frame) -> Scale {
+fn Scale.new(site: Site, size: (Size, Size)) -> Scale {
   // The last columns are kept for the names of anchors on the right edge.
-  across = F64(max(frame.columns - 3, 0)) / F64(site.width)
-  down = 2.0 * F64(max(frame.rows - 1, 0)) / F64(site.depth)
+  across = F64(max(size.0 - 3, 0)) / F64(site.width)
+  down = 2.0 * F64(max(size.1 - 1, 0)) / F64(site.depth)
 
   // The grid looks even if half a meter is a whole number of columns.
   fit = min(across, down)
@@ -34,8 +35,22 @@ fn Scale.cell(self, spot: Spot) -> (Int, Int) {
   (column.to_int_clamped(), row.to_int_clamped())
 }
 
-pub fn draw(edit frame: Frame, app: App) {
-  scale = Scale.new(app.plan.site, frame)
+// Decides where the names go, on a frame of this size.
+pub fn lay_out(size: (Size, Size), app: App) -> Layout {
+  scale = Scale.new(app.plan.site, size)
+  chosen = app.plan.anchor_at(app.cursor)
+  var wanted = List<Label>()
+  for index, anchor in app.plan.anchors {
+    (column, row) = scale.cell(anchor.point.spot)
+    style = Style { color: anchor_color(anchor.kind), bold: true, reverse: chosen == index }
+    wanted.push(Label { text: app.plan.anchor_name(index), style, column, row })
+  }
+
+  labels.scatter(size, wanted, chosen)
+}
+
+pub fn draw(edit frame: Frame, app: App, layout: Layout) {
+  scale = Scale.new(app.plan.site, (frame.columns, frame.rows))
   draw_grid(edit frame, scale, app.plan.site)
   for walkway in app.plan.walkways {
     shade(edit frame, scale.cell(walkway.top_left), scale.cell(walkway.bottom_right), look.walkway)
@@ -52,10 +67,8 @@ pub fn draw(edit frame: Frame, app: App) {
     }
   }
 
-  for index in 0..app.plan.anchors.size { draw_anchor(edit frame, scale, app.plan, index, false) }
-  if app.plan.anchor_at(app.cursor) is some(index) {
-    draw_anchor(edit frame, scale, app.plan, index, true)
-  } else {
+  layout.draw(edit frame)
+  if app.plan.anchor_at(app.cursor) is none {
     (column, row) = scale.cell(app.cursor)
     frame.put(column, row, "+", Style { reverse: true })
   }
@@ -121,13 +134,6 @@ table anchor_color(kind: Kind) -> Color {
   :wall      => :usual
   :pole      => :cyan
   :outlet(_) => :magenta
-}
-
-fn draw_anchor(edit frame: Frame, scale: Scale, plan: Plan, index: Size, has_cursor: Bool) {
-  anchor = plan.anchors[index]
-  (column, row) = scale.cell(anchor.point.spot)
-  style = Style { color: anchor_color(anchor.kind), bold: true, reverse: has_cursor }
-  frame.put(column, row, plan.anchor_name(index), style)
 }
 
 // Marks every meter, or every few meters if they would crowd together.

@@ -55,7 +55,7 @@ fn panel_of(plan: Plan, chosen: Size, size: (Int, Int) = (80, 24)) -> Panel {
 }
 
 fn scale_of(plan: Plan, panel: Panel) -> Scale {
-  Scale.new(plan.site, Frame.new((panel.cells[0].size, panel.cells.size)))
+  Scale.new(plan.site, (panel.cells[0].size, panel.cells.size))
 }
 
 // Whether a name would be inside the panel, with a cell between it and each of the others.
@@ -139,4 +139,15 @@ test "the count is whole, even after the longest title" {
   panel = panel_of(plan, 0)
   expect panel.hidden() >= 100
   expect_true_names(plan, 0, panel)
+}
+
+test "the names and their count follow the terminal's size" {
+  plan = crowded(:usual, [Crowd { kind: :pole, across: 50, down: 0, count: 30, gap: 14 }])
+  var driver = Driver.new(App { plan, cursor: plan.anchors[0].point.spot })
+  for size in [(80, 24), (200, 60), (80, 24)] {
+    driver.session.resize(size)
+    panel = driver.panel()
+    expect_true_names(plan, 0, panel)
+    expect (panel.hidden() > 0) == (size.0 == 80)
+  }
 }

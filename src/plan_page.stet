@@ -5,6 +5,7 @@ import ./anchors
 import ./app { App, Mode }
 import ./cursor { Direction }
 import ./geometry { Spot }
+import ./labels
 import ./look
 import ./map
 import ./power
@@ -22,7 +23,13 @@ pub table hints(mode: Mode) -> [Str; 2] {
 pub fn show(edit app: App) {
   title = "Courtyard, {meters(app.plan.site.width)} by {meters(app.plan.site.depth)}"
   ui.row(height: :fill, () => {
-    ui.panel(title, width: :fill, () => ui.canvas((edit frame) => map.draw(edit frame, app)))
+    ui.with_size((columns, rows) => {
+      layout = map.lay_out(labels.inside_border(columns, rows), app)
+      ui.panel(layout.title(title), height: :fill, () => {
+        ui.canvas((edit frame) => map.draw(edit frame, app, layout))
+      })
+    })
+
     ui.column(width: :fixed(26), () => {
       string_list(app)
       outlet_list(app)

@@ -1,0 +1,112 @@
+// Finds room on a drawing for the anchors' names, so that each one is read whole or not at all.
+import unicode
+import extra/tui { Frame, Style }
+
+// A name, and the cell that it starts in.
+pub data Label { text: Text, style: Style, column: Int, row: Int }
+
+// Returns the column after its last letter.
+fn Label.end(self) -> Int { @column + @text.size }
+
+type Row { labels: List<Label> = [] }
+
+pub type Layout {
+  columns: Size,
+  rows: List<Row>,
+  // How many names had no room.
+  pub readonly hidden: Size = 0,
+}
+
+fn Layout.new(size: (Size, Size)) -> Layout {
+  Layout { columns: size.0, rows: List.filled(size.1, Row {}) }
+}
+
+// Whether a name of this width can start here. It needs a cell between it and the next, or W1 and
+// O1 would read as W101.
+fn Layout.has_room(self, column: Int, row: Int, width: Size) -> Bool {
+  0 <= row < @rows.size
+    and 0 <= column <= @columns - width
+    and @rows[row].labels.all(other => other.end() < column or column + width < other.column)
+}
+
+// Returns false if there's no room for it there.
+fn Layout.add(edit self, label: Label, column: Int, row: Int) -> Bool {
+  if not @has_room(column, row, label.text.size) { return false }
+  @rows[row].labels.push(Label { ..label, column, row })
+  true
+}
+
+// How far a name on the plan may start from its anchor.
+const max_columns_away = 6
+const max_rows_away = 2
+
+// The moves that a name may make, across and down, from the shortest to the longest. A cell is
+// about twice as tall as it's wide.
+const moves: List<(Int, Int)> = shortest_moves_first()
+
+fn shortest_moves_first() -> List<(Int, Int)> {
+  var all = List<(Int, Int)>()
+  for down in -max_rows_away..=max_rows_away {
+    for across in -max_columns_away..=max_columns_away { all.push((across, down)) }
+  }
+
+  all.sorted_by(((across, down)) => (across * across + 4 * down * down, down.abs()))
+}
+
+// Puts a name in the nearest free place, or else counts it as hidden.
+fn Layout.add_near(edit self, label: Label) {
+  for (across, down) in moves {
+    if @add(label, label.column + across, label.row + down) { return }
+  }
+
+  @hidden += 1
+}
+
+// Lays out the plan's names. The `chosen` one is the last that would be hidden.
+pub fn scatter(size: (Size, Size), wanted: [Label], chosen: Size?) -> Layout {
+  // The chosen name goes first only if it has to, so that the others hold still as the cursor
+  // moves.
+  usual = scatter_after(none, size, wanted)
+  if chosen is some(index) and not usual.shows(wanted[index].text) {
+    return scatter_after(index, size, wanted)
+  }
+
+  usual
+}
+
+fn scatter_after(first: Size?, size: (Size, Size), wanted: [Label]) -> Layout {
+  var layout = Layout.new(size), displaced = List<Size>()
+  if first is some(index) { layout.add_near(wanted[index]) }
+
+  // No name moves until all that can stay have their places.
+  for index, label in wanted {
+    if first != index and not layout.add(label, label.column, label.row) { displaced.push(index) }
+  }
+
+  for index in displaced { layout.add_near(wanted[index]) }
+  layout
+}
+
+fn Layout.shows(self, text: Str) -> Bool {
+  @rows.any(row => row.labels.any(label => label.text == text))
+}
+
+pub fn Layout.draw(self, edit frame: Frame) {
+  for row in @rows {
+    for label in row.labels { frame.put(label.column, label.row, label.text, label.style) }
+  }
+}
+
+// Returns the size of the drawing in a panel of this size.
+pub fn inside_border(columns: Size, rows: Size) -> (Size, Size) {
+  (max(columns - 2, 0), max(rows - 2, 0))
+}
+
+// Ends a panel's title with the count of hidden names, if there are any. The panel would cut a long
+// title at its end, so this shortens the rest instead.
+pub fn Layout.title(self, heading: Str) -> Text {
+  if @hidden == 0 { return heading }
+  count = ", {@hidden.with_noun("name", "names")} hidden"
+  room = @columns - 2  // A title has a space on each side.
+  unicode.truncate(heading, room - count.size) + count
+}
