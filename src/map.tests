@@ -1,4 +1,4 @@
-import ./driver { Driver, Name, Panel, down, escape, shift_down }
+import ./driver { Driver, Name, Panel, down, escape, right, shift_down, up }
 import ./fixtures { Crowd, Crowds, Yard, crowded }
 
 test "an outlet just under a wall hook leaves both names whole" {
@@ -150,4 +150,38 @@ test "the names and their count follow the terminal's size" {
     expect_true_names(plan, 0, panel)
     expect (panel.hidden() > 0) == (size.0 == 80)
   }
+}
+
+// Whether there's a "!" in this cell, or as close to it as a name's width allows.
+fn has_mark_near(panel: Panel, cell: (Int, Int)) -> Bool {
+  (column, row) = cell
+  panel.cells[row][max(column - 4, 0)..].first_items(min(column, 4) + 5).has('!')
+}
+
+test "a crowded corner keeps its mark" {
+  var driver = Driver.new()
+  _ = driver.press("g{right.repeat(8)}{down}{down}\r")
+
+  // The string goes from the outlet to the hook and the tree, whichever was marked first.
+  _ = driver.press(
+    each(
+      "o\t2.3\t0\rw\t2\t0\rt\t6\t8\r\ts\t\r\t\r",
+      "w\t2\t0\ro\t2.3\t0\rt\t6\t8\r\t\ts\t\t\r\t\t\r",
+    )
+  )
+  screen = driver.press(escape)
+  expect screen.contains("! 2 flags: S1.1 plug tail at O1 hangs to 0.30 m over a walkway.")
+  panel = driver.panel()
+  expect panel.texts().sorted() == ["O1", "T1", "W1"] and panel.hidden() == 0
+  expect has_mark_near(panel, (9, 0))
+}
+
+test "a span that's too low at just one end of a long walkway is marked at that end" {
+  var driver = Driver.new()
+  _ = driver.press("o\t0.5\t4\rt8\t11.5\t4\r\ts\t\r{escape}")
+
+  // The walkway starts 1 m from the outlet, and the cord is above head height after 3 m more.
+  screen = driver.press("\t{right}{right}{down}g{up}{up}{right.repeat(19)}\r")
+  expect screen.contains("! 1 flag: S1.1 span O1-T1")
+  expect has_mark_near(driver.panel(), (6, 8))
 }
