@@ -1,5 +1,7 @@
 import ./driver { Driver, Name, Panel, down, escape, right, shift_down, up }
-import ./fixtures { Crowd, Crowds, Yard, crowded }
+import ./anchors { Anchor }
+import ./fixtures { Crowd, Crowds, Yard, anchor, crowded, first }
+import ./walkway { Walkway }
 
 test "an outlet just under a wall hook leaves both names whole" {
   (outlet, hook) = ("o\t{each("2.3", "2.05", "2.5")}\t0\r", "w\t2\t0\r")
@@ -93,13 +95,15 @@ fn expect_true_names(plan: Plan, chosen: Size, panel: Panel) {
   expect texts.size == shown.size and shown.size + panel.hidden() == plan.anchors.size
   expect texts.has(homes[chosen].text)
 
-  // A name moves only if it has to, and is hidden only if there's no room close by.
+  // A name moves only if it has to, and is hidden only if names and marks fill the places close by.
   for home in homes {
     if fits(home, homes, panel) { expect shown.has(home) }
     if texts.has(home.text) { continue }
     for row in home.row - 2..=home.row + 2 {
       for column in home.column - 6..=home.column + 6 {
-        expect not fits(Name { ..home, column, row }, shown, panel)
+        if fits(Name { ..home, column, row }, shown, panel) {
+          expect panel.cells[row][column..column + home.text.size].has('!')
+        }
       }
     }
   }
@@ -184,4 +188,93 @@ test "a span that's too low at just one end of a long walkway is marked at that 
   screen = driver.press("\t{right}{right}{down}g{up}{up}{right.repeat(19)}\r")
   expect screen.contains("! 1 flag: S1.1 span O1-T1")
   expect has_mark_near(driver.panel(), (6, 8))
+}
+
+// Returns the cells in which a piece is too low over a walkway, by feeling along its cord.
+fn low_cells(plan: Plan, piece: Size, walkway: Walkway, scale: Scale) -> List<(Int, Int)> {
+  string = plan.string(first)
+  height = headroom.over(string, piece, walkway, plan.site.bulbs.drop) else return []
+  if height >= plan.site.head_height { return [] }
+  (from, to) = string.ends(piece)
+  if not string.is_span(piece) { return [scale.cell(from.spot)] }
+
+  curve = string.curve(piece)
+  (start, end) = walkway.crossing(from.spot, to.spot) else panic("the span is over this walkway")
+  (a, b) = (scale.position(from.spot), scale.position(to.spot))
+  var cells = List<(Int, Int)>()
+  for step in 0..=200 {
+    part = start + (end - start) * F64(step) / 200.0
+
+    // The steps may miss the very lowest point, so this allows a centimeter.
+    bulb = curve.height_at(part) - F64(plan.site.bulbs.drop)
+    if bulb < F64(plan.site.head_height + 1) or curve.lowest() < 0 {
+      cell = (a.0 + (b.0 - a.0) * part, a.1 + (b.1 - a.1) * part)
+      cells.push_unique((cell.0.to_int_clamped(), cell.1.to_int_clamped()))
+    }
+  }
+
+  cells
+}
+
+// An anchor that the string goes to, and its height in tenths of a meter.
+data Stop { choice: u16, height: u8 }
+
+type Stops = List<Stop> where 2 <= it.size <= 8
+type Strips = Int where 1 <= it <= 12
+
+// Hangs one string on these stops, and paves the whole courtyard in strips.
+fn hung_over_walkways(take plan: Plan, stops: Stops, strips: Strips) -> Plan {
+  var route = stops.map(stop => stop.choice % plan.anchors.size)
+  for at, index in route {
+    Anchor { kind, point } = plan.anchors[index]
+    plan.replace_anchor(index, anchor(kind, point.spot.x, point.spot.y, Int(stops[at].height) * 10))
+  }
+
+  plan.set_site(Site { ..plan.site, stock: [100_000] })
+  for at in 1..route.size {
+    (if plan.chains.is_empty() {
+      plan.start_chain(route[0], route[at])
+    } else {
+      plan.add_hook(0, route[at])
+    }) catch :same_anchor | :too_short(_) {}
+  }
+
+  for strip in 0..strips {
+    plan.add_walkway(Walkway {
+      top_left: Spot { x: plan.site.width * strip / strips, y: 0 },
+      bottom_right: Spot { x: plan.site.width * (strip + 1) / strips, y: plan.site.depth },
+    })
+  }
+
+  plan
+}
+
+test "every place that's too low has a mark close by, and nowhere else has" (
+  yard: Yard,
+  crowds: Crowds,
+  stops: Stops,
+  strips: Strips,
+  choice: u16,
+) {
+  plan = hung_over_walkways(crowded(yard, crowds), stops, strips)
+  chosen = choice % plan.anchors.size
+  panel = panel_of(plan, chosen)
+  expect_true_names(plan, chosen, panel)
+
+  var all = List<(Int, Int)>()
+  for piece in 0..(plan.chains.first()?.strings.first()?.pieces.size else 0) {
+    for walkway in plan.walkways {
+      cells = low_cells(plan, piece, walkway, scale_of(plan, panel))
+      expect cells.is_empty() or cells.any(cell => has_mark_near(panel, cell))
+      all.extend(cells)
+    }
+  }
+
+  for row, line in panel.cells {
+    for column, char in line {
+      if char == '!' {
+        expect all.any(cell => cell.1 == row and (cell.0 - column).abs() <= 4)
+      }
+    }
+  }
 }
