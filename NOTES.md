@@ -16,6 +16,7 @@
 7. I don't lose my plan: what I saved comes back as it was, and a change that's refused changes nothing.
 8. Any name that I read on the plan is the whole, true name of an anchor there.
 9. Every anchor is either named or counted as hidden.
+10. Nothing that's too low over a walkway loses its mark on the plan to a name.
 
 ## Other rules that a user would notice
 - Height is measured to the bottom of a bulb, which is 10 cm below the cord unless the settings say otherwise. It's rounded down to a centimeter, and exactly head height is high enough.

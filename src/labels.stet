@@ -1,6 +1,8 @@
-// Finds room on a drawing for the anchors' names, so that each one is read whole or not at all.
+// Finds room on a drawing for the anchors' names, so that each one is read whole or not at all, and
+// none covers the "!" that marks a low place.
 import unicode
 import extra/tui { Frame, Style }
+import ./look
 
 // A name, and the cell that it starts in.
 pub data Label { text: Text, style: Style, column: Int, row: Int }
@@ -8,7 +10,8 @@ pub data Label { text: Text, style: Style, column: Int, row: Int }
 // Returns the column after its last letter.
 fn Label.end(self) -> Int { @column + @text.size }
 
-type Row { labels: List<Label> = [] }
+// Each mark is a column.
+type Row { labels: List<Label> = [], marks: List<Int> = [] }
 
 pub type Layout {
   columns: Size,
@@ -27,6 +30,7 @@ fn Layout.has_room(self, column: Int, row: Int, width: Size) -> Bool {
   0 <= row < @rows.size
     and 0 <= column <= @columns - width
     and @rows[row].labels.all(other => other.end() < column or column + width < other.column)
+    and @rows[row].marks.all(mark => not column <= mark < column + width)
 }
 
 // Returns false if there's no room for it there.
@@ -34,6 +38,16 @@ fn Layout.add(edit self, label: Label, column: Int, row: Int) -> Bool {
   if not @has_room(column, row, label.text.size) { return false }
   @rows[row].labels.push(Label { ..label, column, row })
   true
+}
+
+// Marks a cell. If a name is there, the mark goes in the gap at that name's nearer end.
+fn Layout.mark(edit self, column: Int, row: Int) {
+  edit line = @rows.get(row) else return  // A tiny terminal leaves the drawing no rows.
+  name = line.labels.first_where(label => label.column <= column < label.end())
+    else return line.marks.push_unique(column)
+  (before, after) = (name.column - 1, name.end())
+  goes_before = before >= 0 and (column - before <= after - column or after == @columns)
+  line.marks.push_unique(if goes_before { before } else { after })
 }
 
 // How far a name on the plan may start from its anchor.
@@ -62,27 +76,29 @@ fn Layout.add_near(edit self, label: Label) {
   @hidden += 1
 }
 
-// Lays out the plan's names. The `chosen` one is the last that would be hidden.
-pub fn scatter(size: (Size, Size), wanted: [Label], chosen: Size?) -> Layout {
+// Lays out the plan's names, and a mark for each of the `low` cells. The `chosen` name is the last
+// that would be hidden.
+pub fn scatter(size: (Size, Size), wanted: [Label], low: [(Int, Int)], chosen: Size?) -> Layout {
   // The chosen name goes first only if it has to, so that the others hold still as the cursor
   // moves.
-  usual = scatter_after(none, size, wanted)
+  usual = scatter_after(none, size, wanted, low)
   if chosen is some(index) and not usual.shows(wanted[index].text) {
-    return scatter_after(index, size, wanted)
+    return scatter_after(index, size, wanted, low)
   }
 
   usual
 }
 
-fn scatter_after(first: Size?, size: (Size, Size), wanted: [Label]) -> Layout {
+fn scatter_after(first: Size?, size: (Size, Size), wanted: [Label], low: [(Int, Int)]) -> Layout {
   var layout = Layout.new(size), displaced = List<Size>()
   if first is some(index) { layout.add_near(wanted[index]) }
 
-  // No name moves until all that can stay have their places.
+  // No name moves until the marks, and all the names that can stay, have their places.
   for index, label in wanted {
     if first != index and not layout.add(label, label.column, label.row) { displaced.push(index) }
   }
 
+  for (column, row) in low { layout.mark(column, row) }
   for index in displaced { layout.add_near(wanted[index]) }
   layout
 }
@@ -92,8 +108,9 @@ fn Layout.shows(self, text: Str) -> Bool {
 }
 
 pub fn Layout.draw(self, edit frame: Frame) {
-  for row in @rows {
-    for label in row.labels { frame.put(label.column, label.row, label.text, label.style) }
+  for row, line in @rows {
+    for label in line.labels { frame.put(label.column, row, label.text, label.style) }
+    for column in line.marks { frame.put(column, row, "!", look.low_mark) }
   }
 }
 

@@ -6,6 +6,7 @@ pub const selected = Style { color: :yellow, reverse: true }
 pub const notice = Style { color: :yellow, bold: true }
 pub const good = Style { color: :green }
 pub const alarm = Style { color: :red, bold: true }
+pub const low_mark = Style { ..alarm, reverse: true }
 pub const walkway = Style { color: :blue }
 pub const bulb = Style { color: :yellow }
 pub const selected_cord = Style { color: :yellow, bold: true }

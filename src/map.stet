@@ -35,7 +35,7 @@ fn Scale.cell(self, spot: Spot) -> (Int, Int) {
   (column.to_int_clamped(), row.to_int_clamped())
 }
 
-// Decides where the names go, on a frame of this size.
+// Decides where the names and the marks go, on a frame of this size.
 pub fn lay_out(size: (Size, Size), app: App) -> Layout {
   scale = Scale.new(app.plan.site, size)
   chosen = app.plan.anchor_at(app.cursor)
@@ -46,7 +46,14 @@ pub fn lay_out(size: (Size, Size), app: App) -> Layout {
     wanted.push(Label { text: app.plan.anchor_name(index), style, column, row })
   }
 
-  labels.scatter(size, wanted, chosen)
+  var low = List<(Int, Int)>()
+  for flag in flags.for_plan(app.plan) {
+    if flag is :low(id, piece, _) {
+      low += low_places(scale, app.plan, app.plan.string(id), piece)
+    }
+  }
+
+  labels.scatter(size, wanted, low, chosen)
 }
 
 pub fn draw(edit frame: Frame, app: App, layout: Layout) {
@@ -61,12 +68,6 @@ pub fn draw(edit frame: Frame, app: App, layout: Layout) {
   }
 
   draw_strings(edit frame, scale, app)
-  for flag in flags.for_plan(app.plan) {
-    if flag is :low(id, piece, _) {
-      mark_low(edit frame, scale, app.plan, app.plan.string(id), piece)
-    }
-  }
-
   layout.draw(edit frame)
   if app.plan.anchor_at(app.cursor) is none {
     (column, row) = scale.cell(app.cursor)
@@ -104,9 +105,10 @@ fn trace_string(edit dots: Dots, scale: Scale, string: LightString, style: Style
   }
 }
 
-// Marks each walkway that a piece is too low over.
-fn mark_low(edit frame: Frame, scale: Scale, plan: Plan, string: LightString, piece: Size) {
+// Returns a cell for each walkway that a piece is too low over.
+fn low_places(scale: Scale, plan: Plan, string: LightString, piece: Size) -> List<(Int, Int)> {
   (from, to) = string.ends(piece)
+  var cells = List<(Int, Int)>()
   for walkway in plan.walkways {
     height = headroom.over(string, piece, walkway, plan.site.bulbs.drop) else continue
     if not plan.site.is_too_low(height) { continue }
@@ -115,18 +117,10 @@ fn mark_low(edit frame: Frame, scale: Scale, plan: Plan, string: LightString, pi
     middle = (start + end) / 2.0
     column = (a.0 + (b.0 - a.0) * middle).to_int_clamped()
     row = (a.1 + (b.1 - a.1) * middle).to_int_clamped()
-
-    // A tail's mark goes beside its anchor's name, which would hide it.
-    beside = if string.is_span(piece) {
-      0
-    } else if column > 0 {
-      -1
-    } else {
-      plan.hook_name(from).size
-    }
-
-    frame.put(column + beside, row, "!", Style { ..look.alarm, reverse: true })
+    cells.push((column, row))
   }
+
+  cells
 }
 
 table anchor_color(kind: Kind) -> Color {
