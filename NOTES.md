@@ -30,6 +30,7 @@
 - Anchors and strings are numbered in order, so erasing one renumbers the later ones.
 - Two anchors can't share a spot, so an outlet under a hook goes a centimeter or more to the side. An anchor that holds a string can't be erased, and settings that would strand an anchor, a walkway or a string's length are refused.
 - Where names compete for a place on the plan, the anchor that was marked first keeps it. Names don't move as the cursor does, except to make room for the one under it, if that would be hidden.
+- A span's "!" is in the middle of its way across the walkway. If the span is high enough there, the "!" is at its lowest point over the walkway.
 - A title that's too long for its count of hidden names is shortened, and the count stays whole.
 - Lengths go up to 1,000 m. A string and a side of the courtyard are at least 1 m, and bulbs are at most 2 m apart.
 - A change is saved within a quarter of a second. If that fails, the screen says NOT SAVED and it's tried again. A file that someone else has changed is never overwritten. A plan that's still unsaved at the end is printed as JSON, and the program exits with 1.

@@ -68,14 +68,17 @@ pub fn Curve.height_at(self, fraction: F64) -> F64 {
   }
 }
 
-// Returns the height of the lowest point from one fraction to another, rounded down.
-pub fn Curve.lowest_between(self, start: F64, end: F64) -> Int {
-  lowest = match @shape {
+// Returns the fraction at which the cord is lowest, from one fraction to another.
+pub fn Curve.lowest_at(self, start: F64, end: F64) -> F64 {
+  match @shape {
     :straight => if @start_height <= @end_height { start } else { end }
     :sagging(_, vertex) => (vertex / @run).clamp(start, end)
   }
+}
 
-  @height_at(lowest).floor().to_int() else panic("a cord's height is finite")
+// Returns the height there, rounded down.
+pub fn Curve.lowest_between(self, start: F64, end: F64) -> Int {
+  @height_at(@lowest_at(start, end)).floor().to_int() else panic("a cord's height is finite")
 }
 
 pub fn Curve.lowest(self) -> Int { @lowest_between(0.0, 1.0) }

@@ -114,13 +114,27 @@ fn low_places(scale: Scale, plan: Plan, string: LightString, piece: Size) -> Lis
     if not plan.site.is_too_low(height) { continue }
     (start, end) = walkway.crossing(from.spot, to.spot) else panic("the piece is over this walkway")
     (a, b) = (scale.position(from.spot), scale.position(to.spot))
-    middle = (start + end) / 2.0
-    column = (a.0 + (b.0 - a.0) * middle).to_int_clamped()
-    row = (a.1 + (b.1 - a.1) * middle).to_int_clamped()
+    part = if string.is_span(piece) {
+      part_to_mark(plan.site, string, piece, start, end)
+    } else {
+      0.0
+    }
+
+    column = (a.0 + (b.0 - a.0) * part).to_int_clamped()
+    row = (a.1 + (b.1 - a.1) * part).to_int_clamped()
     cells.push((column, row))
   }
 
   cells
+}
+
+// Returns the middle of a span's crossing, or its lowest point if the middle is high enough.
+fn part_to_mark(site: Site, string: LightString, span: Size, start: F64, end: F64) -> F64 {
+  curve = string.curve(span)
+  middle = (start + end) / 2.0
+  is_low = headroom.is_grounded(string, span)
+    or site.is_too_low(curve.lowest_between(middle, middle) - site.bulbs.drop)
+  if is_low { middle } else { curve.lowest_at(start, end) }
 }
 
 table anchor_color(kind: Kind) -> Color {
