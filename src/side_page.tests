@@ -1,4 +1,4 @@
-import ./driver { Driver, down, left, right, up, zigzag }
+import ./driver { Driver, Name, Panel, down, escape, left, right, up, zigzag }
 
 // Has a walkway across the courtyard, from 3 m to 5 m down, and shows S1.2 from the side.
 fn side_view() -> Driver {
@@ -55,4 +55,17 @@ test "the leftover can be moved to the plug's end" {
   var driver = side_view()
   _ = driver.press("{left}{left}{"\x1b[6~".repeat(8)}")
   expect pieces(driver) == [773, 864, 863, 0]
+}
+
+fn under_ground(panel: Panel) -> List<Name> {
+  panel.names().filter(name => name.row == panel.cells.size - 1)
+}
+
+test "hooks that are close together keep their names, in order" {
+  var driver = Driver.new()
+  _ = driver.press("o\t2.2\t0\rw\t2\t0\rt\t6\t8\rw\t10\t0\r")
+  _ = driver.press("\ts\t\r\t\r\t\r{escape}")
+  _ = driver.press("2")
+  expect under_ground(driver.panel()).map(name => name.text) == ["O1", "W1", "T1", "W2"]
+  expect driver.panel().title == "S1.1, a 25.00 m string, over ░ head height of 2.10 m"
 }
