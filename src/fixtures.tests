@@ -59,3 +59,28 @@ pub fn crowded(yard: Yard, crowds: Crowds) -> Plan {
 
   plan
 }
+
+// An anchor that a string goes to, and its height in tenths of a meter.
+pub data Stop { choice: u16, height: u8 }
+
+pub type Stops = List<Stop> where 2 <= it.size <= 60
+
+// Hangs one string of the longest length, and passes over any stop that's refused.
+pub fn hung(take plan: Plan, stops: Stops) -> Plan {
+  route = stops.map(stop => stop.choice % plan.anchors.size)
+  for at, index in route {
+    Anchor { kind, point } = plan.anchors[index]
+    plan.replace_anchor(index, anchor(kind, point.spot.x, point.spot.y, Int(stops[at].height) * 10))
+  }
+
+  plan.set_site(Site { ..plan.site, stock: [100_000] })
+  for index in route[1..] {
+    (if plan.chains.is_empty() {
+      plan.start_chain(route[0], index)
+    } else {
+      plan.add_hook(0, index)
+    }) catch :same_anchor | :too_short(_) {}
+  }
+
+  plan
+}

@@ -1,6 +1,5 @@
 import ./driver { Driver, Name, Panel, down, escape, right, shift_down, up }
-import ./anchors { Anchor }
-import ./fixtures { Crowd, Crowds, Yard, anchor, crowded, first }
+import ./fixtures { Crowd, Crowds, Stops, Yard, crowded, first, hung }
 import ./walkway { Walkway }
 
 test "an outlet just under a wall hook leaves both names whole" {
@@ -216,29 +215,10 @@ fn low_cells(plan: Plan, piece: Size, walkway: Walkway, scale: Scale) -> List<(I
   cells
 }
 
-// An anchor that the string goes to, and its height in tenths of a meter.
-data Stop { choice: u16, height: u8 }
-
-type Stops = List<Stop> where 2 <= it.size <= 8
 type Strips = Int where 1 <= it <= 12
 
-// Hangs one string on these stops, and paves the whole courtyard in strips.
-fn hung_over_walkways(take plan: Plan, stops: Stops, strips: Strips) -> Plan {
-  var route = stops.map(stop => stop.choice % plan.anchors.size)
-  for at, index in route {
-    Anchor { kind, point } = plan.anchors[index]
-    plan.replace_anchor(index, anchor(kind, point.spot.x, point.spot.y, Int(stops[at].height) * 10))
-  }
-
-  plan.set_site(Site { ..plan.site, stock: [100_000] })
-  for at in 1..route.size {
-    (if plan.chains.is_empty() {
-      plan.start_chain(route[0], route[at])
-    } else {
-      plan.add_hook(0, route[at])
-    }) catch :same_anchor | :too_short(_) {}
-  }
-
+// Paves the whole courtyard, in strips that run down it.
+fn paved(take plan: Plan, strips: Strips) -> Plan {
   for strip in 0..strips {
     plan.add_walkway(Walkway {
       top_left: Spot { x: plan.site.width * strip / strips, y: 0 },
@@ -256,7 +236,7 @@ test "every place that's too low has a mark close by, and nowhere else has" (
   strips: Strips,
   choice: u16,
 ) {
-  plan = hung_over_walkways(crowded(yard, crowds), stops, strips)
+  plan = paved(hung(crowded(yard, crowds), stops), strips)
   chosen = choice % plan.anchors.size
   panel = panel_of(plan, chosen)
   expect_true_names(plan, chosen, panel)

@@ -1,4 +1,6 @@
 import ./driver { Driver, Name, Panel, down, escape, left, right, up, zigzag }
+import ./fixtures { Crowd, Crowds, Stop, Stops, Yard, crowded, first, hung }
+import ./plan { Plan }
 
 // Has a walkway across the courtyard, from 3 m to 5 m down, and shows S1.2 from the side.
 fn side_view() -> Driver {
@@ -68,4 +70,56 @@ test "hooks that are close together keep their names, in order" {
   _ = driver.press("2")
   expect under_ground(driver.panel()).map(name => name.text) == ["O1", "W1", "T1", "W2"]
   expect driver.panel().title == "S1.1, a 25.00 m string, over ░ head height of 2.10 m"
+}
+
+// Whether the shown names are some of these, in the same order.
+fn is_in_order(shown: [Text], all: [Text]) -> Bool {
+  var found = 0
+  for text in all {
+    if shown.get(found) == text { found += 1 }
+  }
+
+  found == shown.size
+}
+
+// Reads the side view of the first string, and expects all that the planner relies on in its names.
+fn expect_true_names(plan: Plan, piece: Size, is_zoomed: Bool) {
+  var driver = Driver.new(App { ..App.new(plan), page: :side, piece, is_zoomed })
+  panel = driver.panel()
+  shown = under_ground(panel).map(name => name.text)
+
+  string = plan.string(first)
+  span = piece.clamp(1, string.hooks.size - 1)
+  hooks = if is_zoomed { string.hooks[span - 1..span + 1] } else { string.hooks[..] }
+  all = hooks.map(hook => plan.hook_name(hook))
+  expect is_in_order(shown, all) and shown.size + panel.hidden() == all.size
+
+  (from, to) = string.ends(piece)
+  expect shown.has(plan.hook_name(from)) and shown.has(plan.hook_name(to))
+
+  // A name is hidden only if the row is too full for it.
+  used = shown.sum(text => text.size + 1)
+  for text in all {
+    if shown.count(other => other == text) < all.count(other => other == text) {
+      expect used + text.size > panel.cells[0].size
+    }
+  }
+}
+
+test "every hook has its whole name, in order, or is counted as hidden" (
+  yard: Yard,
+  crowds: Crowds,
+  stops: Stops,
+  choice: u8,
+  is_zoomed: Bool,
+) {
+  plan = hung(crowded(yard, crowds), stops)
+  if plan.chains.is_empty() { return }
+  expect_true_names(plan, choice % plan.string(first).pieces.size, is_zoomed)
+}
+
+test "the chosen piece's hooks are named on a string with too many to show" {
+  row = crowded(:wide, [Crowd { kind: :pole, across: 100, down: 0, count: 120, gap: 9 }])
+  plan = hung(row, List.filled_by(60, at => Stop { choice: u16(2 * at), height: 30 }))
+  for piece in 0..=60 { expect_true_names(plan, piece, false) }
 }
