@@ -14,7 +14,7 @@
 5. The rental list has every string that I hung, and no others.
 6. The bulb that's named for a hook is on the string, and no other bulb is nearer to that hook.
 7. I don't lose my plan: what I saved comes back as it was, and a change that's refused changes nothing.
-8. Any name that I read on the plan is the whole, true name of an anchor there.
+8. Any name that I read on the plan or in the side view is the whole, true name of an anchor there.
 9. Every anchor is either named or counted as hidden.
 10. Nothing that's too low over a walkway loses its mark on the plan to a name.
 
@@ -30,6 +30,7 @@
 - Anchors and strings are numbered in order, so erasing one renumbers the later ones.
 - Two anchors can't share a spot, so an outlet under a hook goes a centimeter or more to the side. An anchor that holds a string can't be erased, and settings that would strand an anchor, a walkway or a string's length are refused.
 - Where names compete for a place on the plan, the anchor that was marked first keeps it. Names don't move as the cursor does, except to make room for the one under it, if that would be hidden.
+- The side view names a hook each time the string passes it, and counts just the names of the spans that it shows. If they don't all fit, those that are kept are spread along the row.
 - A span's "!" is in the middle of its way across the walkway. If the span is high enough there, the "!" is at its lowest point over the walkway.
 - A title that's too long for its count of hidden names is shortened, and the count stays whole.
 - Lengths go up to 1,000 m. A string and a side of the courtyard are at least 1 m, and bulbs are at most 2 m apart.

@@ -107,6 +107,42 @@ fn Layout.shows(self, text: Str) -> Bool {
   @rows.any(row => row.labels.any(label => label.text == text))
 }
 
+// Lays out the side view's names, which are all in one row. They keep their order, and move
+// sideways as far as they need to. The `chosen` ones are the last that would be hidden.
+pub fn line_up(size: (Size, Size), wanted: [Label], chosen: [Size]) -> Layout {
+  var layout = Layout.new(size)
+  kept = as_many_as_fit(size.0, wanted, chosen)
+  layout.hidden = wanted.size - kept.size
+
+  // Each name starts after the one before it, and early enough to leave room for those to come.
+  var earliest = 0, latest = size.0 + 1 - kept.sum(index => wanted[index].text.size + 1)
+  for index in kept {
+    label = wanted[index]
+    column = min(max(label.column, earliest), latest)
+    if not layout.add(label, column, label.row) { layout.hidden += 1 }  // The frame has no rows.
+    earliest = column + label.text.size + 1
+    latest += label.text.size + 1
+  }
+
+  layout
+}
+
+// Returns the indexes of the names to show, in order. After the chosen ones, it keeps taking the
+// name that's farthest from those it has, so that they're spread along the row, near their hooks.
+fn as_many_as_fit(columns: Size, wanted: [Label], chosen: [Size]) -> List<Size> {
+  var kept = List<Size>(), left = List.filled_by(wanted.size, index => index), used = 0
+  loop {
+    left.retain(index => used + wanted[index].text.size <= columns)
+    next = left.find_max_by(index => {
+      distance = kept.map(other => (wanted[other].column - wanted[index].column).abs()).min()
+      (chosen.has(index), distance else 0)
+    }) else return kept.sorted()
+
+    used += wanted[left[next]].text.size + 1
+    kept.push(left.remove(next))
+  }
+}
+
 pub fn Layout.draw(self, edit frame: Frame) {
   for row, line in @rows {
     for label in line.labels { frame.put(label.column, row, label.text, label.style) }

@@ -3,6 +3,7 @@ import extra/tui { Frame, Style }
 import ./dots { Dots }
 import ./geometry { Point }
 import ./headroom
+import ./labels { Label, Layout }
 import ./lights { LightString }
 import ./look
 import ./plan { Plan }
@@ -16,10 +17,57 @@ const min_bulb_columns = 2.5
 
 type Scale { columns_per_cm: F64, rows_per_cm: F64, ground_row: Int }
 
+// Fits a drawing to a frame. It's `run` centimeters long, and `top` high.
+fn Scale.new(size: (Size, Size), run: F64, top: Size) -> Scale {
+  ground_row = size.1 - bottom_margin
+  Scale {
+    columns_per_cm: F64(max(size.0 - left_margin - 5, 0)) / run,
+    rows_per_cm: max(F64(ground_row) - 0.5, 0.0) / F64(max(top, 100)),
+    ground_row,
+  }
+}
+
 fn Scale.column(self, cm: F64) -> F64 { F64(left_margin) + 1.5 + cm * @columns_per_cm }
 
 // What's below the ground is drawn lying on it.
 fn Scale.row(self, height: F64) -> F64 { F64(@ground_row) - max(height * @rows_per_cm, 0.1) }
+
+// Returns how far each hook of these spans is from the first.
+fn hook_offsets(string: LightString, first: Size, last: Size) -> List<F64> {
+  var offsets: List<F64> = [0.0]
+  for span in first..=last { offsets.push(offsets[span - first] + string.curve(span).run) }
+  offsets
+}
+
+fn top_height(plan: Plan, hooks: [Point]) -> Size {
+  max(plan.site.head_height, hooks.map(hook => hook.height).max() else 0)
+}
+
+// Decides where the hooks' names go, under what `draw` puts on a frame of this size.
+pub fn lay_out(
+  size: (Size, Size),
+  plan: Plan,
+  string: LightString,
+  first: Size,
+  last: Size,
+  focus: Size,
+) -> Layout {
+  require string.is_span(first) and string.is_span(last) and first <= last
+
+  hooks = string.hooks[first - 1..last + 1]
+  offsets = hook_offsets(string, first, last)
+  scale = Scale.new(size, offsets[offsets.size - 1], top_height(plan, hooks))
+  var wanted = List<Label>(), chosen = List<Size>()
+  for at, hook in hooks {
+    (column, row) = (round_down(scale.column(offsets[at])), scale.ground_row + 1)
+    wanted.push(Label { text: plan.hook_name(hook), style: Style { bold: true }, column, row })
+
+    // A hook is between the piece that has its number and the next.
+    if focus - 1 <= first - 1 + at <= focus { chosen.push(at) }
+  }
+
+  labels.line_up(size, wanted, chosen)
+}
 
 // Draws the spans from `first` to `last`, and highlights one piece.
 pub fn draw(
@@ -32,18 +80,9 @@ pub fn draw(
 ) {
   require string.is_span(first) and string.is_span(last) and first <= last
 
-  // This is how far each hook is from the first that's shown.
-  var offsets: List<F64> = [0.0], top = plan.site.head_height
-  for span in first..=last { offsets.push(offsets[span - first] + string.curve(span).run) }
-  for hook in string.hooks[first - 1..last + 1] { top = max(top, hook.height) }
-
-  ground_row = frame.rows - bottom_margin
-  scale = Scale {
-    columns_per_cm: F64(max(frame.columns - left_margin - 5, 0)) / offsets[offsets.size - 1],
-    rows_per_cm: max(F64(ground_row) - 0.5, 0.0) / F64(max(top, 100)),
-    ground_row,
-  }
-
+  offsets = hook_offsets(string, first, last)
+  top = top_height(plan, string.hooks[first - 1..last + 1])
+  scale = Scale.new((frame.columns, frame.rows), offsets[offsets.size - 1], top)
   draw_axes(edit frame, scale, top)
   for span in first..=last {
     draw_walkways(edit frame, scale, plan, string, span, offsets[span - first])
@@ -64,7 +103,7 @@ pub fn draw(
   }
 
   for at, offset in offsets {
-    draw_post(edit frame, scale, plan, string.hooks[first - 1 + at], offset)
+    draw_post(edit frame, scale, string.hooks[first - 1 + at], offset)
   }
 
   dots.draw(edit frame)
@@ -106,13 +145,11 @@ fn draw_walkways(
   }
 }
 
-fn draw_post(edit frame: Frame, scale: Scale, plan: Plan, hook: Point, offset: F64) {
+fn draw_post(edit frame: Frame, scale: Scale, hook: Point, offset: F64) {
   column = round_down(scale.column(offset))
   for row in round_down(scale.row(F64(hook.height)))..scale.ground_row {
     frame.put(column, row, "│", look.muted)
   }
-
-  frame.put(column, scale.ground_row + 1, plan.hook_name(hook), Style { bold: true })
 }
 
 fn cord_style(is_low: Bool, has_focus: Bool) -> Style {

@@ -3,6 +3,7 @@ import extra/term_ui as ui
 import extra/tui { Key, Style }
 import ./app { App }
 import ./headroom
+import ./labels
 import ./look
 import ./plan { StringId }
 import ./profile
@@ -37,8 +38,13 @@ pub fn show(edit app: App) {
   zoomed = app.piece.clamp(1, last_span)
   (first, last) = if app.is_zoomed { (zoomed, zoomed) } else { (1, last_span) }
   title = "{id.name()}, a {meters(string.length)} string, over ░ head height of {meters(app.plan.site.head_height)}"
-  ui.panel(title, height: :fill, () => {
-    ui.canvas((edit frame) => profile.draw(edit frame, app.plan, string, first, last, app.piece))
+  ui.with_size((columns, rows) => {
+    size = labels.inside_border(columns, rows)
+    layout = profile.lay_out(size, app.plan, string, first, last, app.piece)
+    ui.panel(layout.title(title), height: :fill, () => ui.canvas((edit frame) => {
+      profile.draw(edit frame, app.plan, string, first, last, app.piece)
+      layout.draw(edit frame)
+    }))
   })
 
   piece_table(app, id)
