@@ -1,4 +1,5 @@
-import ./fixtures { strung }
+import ./fixtures { marked, strung }
+import ./site { Site }
 import ./flags
 import ./plan { Plan }
 import ./power
@@ -251,4 +252,13 @@ test "starting a string doesn't resize the one that was selected" {
   var driver = zigzag()
   _ = driver.press("]s>")
   expect driver.app.plan == zigzag().app.plan
+}
+
+test "a string's long name doesn't run into its length" {
+  var plan = marked()
+  plan.set_site(Site { stock: [10_000] })
+  for _ in 0..10 { plan.start_chain(0, 1) }
+  for string in 0..9 { plan.chain_string(9, 2 + string % 2) }
+  var driver = Driver.new(App.new(plan), (80, 40))
+  expect driver.screen().contains("│S10.10 100.00 m  95.96 m│")
 }
