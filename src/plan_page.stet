@@ -63,7 +63,7 @@ fn string_list(app: App) {
     for id in ids[max(selected + 1 - max(rows, 1), 0)..].first_items(rows) {
       string = app.plan.string(id)
       tail = meters(string.pieces[string.far_tail()]).pad_start(8)
-      line = "{id.name().pad_end(6)}{meters(string.length).pad_start(8)} {tail}"
+      line = "{id.name().pad_end(5)} {meters(string.length).pad_start(8)} {tail}"
       ui.label(line, style: if app.selected == id { look.selected } else { Style {} })
     }
   }))
