@@ -43,8 +43,10 @@ Names are always drawn whole, with at least one cell between them.
 - The rental list has each length that's hung, once, with the right count, and nothing else.
 - The bulb that's named for a hook is on the string, at the distance that's given, and no other bulb is nearer.
 - A change to the plan that's refused leaves it as it was, and a plan reads back exactly from the text that's saved.
+- When names are laid out, none is cut by the edge, touches another or covers a "!", and the number that are shown and the hidden count add up to the number of names. On the plan, each name that's shown is at most two rows and six columns from its anchor's cell, and each low place has a "!" in its cell or beside the name that's there. Finding those cells is only tested.
 
 ## What's only tested, or checked as it runs
 - The curves are tested against a model of a chain of links, and the flags on spans against a walk along the cord. The cord is taken to be even in weight and not to stretch, with no wind.
 - The keys, the drawings, the wording of the sheet, undo, connecting and splitting chains, and writing the file are tested. That includes generated keys, failing disks, and two copies of the program on one file.
+- The names and marks are read back from the screen, on generated, crowded plans. Only those tests check that no anchor is named twice on the plan, that a name stays put if it has room, that the side view's are in order, and that the cursor's anchor and the chosen piece's hooks are named.
 - A file is checked each time it's opened, and is refused if its lengths or hooks break the rules above.

@@ -12,12 +12,61 @@ fn Label.end(self) -> Int { @column + @text.size }
 
 // Each mark is a column.
 type Row { labels: List<Label> = [], marks: List<Int> = [] }
+  // **Apart.** There's at least one cell between any two names.
+  claim every i in 0..@labels.size {
+    every j in 0..@labels.size {
+      i == j
+        or @labels[i].column + @labels[i].text.size < @labels[j].column
+        or @labels[j].column + @labels[j].text.size < @labels[i].column
+    }
+  }
+  // **Marks show.** No name is on a mark.
+  claim every label in @labels {
+    every mark in @marks {
+      mark < label.column or mark >= label.column + label.text.size
+    }
+  }
 
 pub type Layout {
   columns: Size,
   rows: List<Row>,
   // How many names had no room.
-  pub readonly hidden: Size = 0,
+  hidden: Size = 0,
+}
+  // **Whole.** No name is cut by the frame's edge.
+  claim every row in @rows {
+    every label in row.labels {
+      0 <= label.column and label.column + label.text.size <= @columns
+    }
+  }
+
+// The names that are shown, and those that are counted as hidden.
+spec fn Layout.total(self) -> Int { @rows.sum(row => row.labels.size) + @hidden }
+
+// Whether each name that's shown is one of these, at most two rows and six columns from its place.
+spec fn Layout.is_true_to(self, wanted: [Label]) -> Bool {
+  every row in 0..@rows.size {
+    every shown in @rows[row].labels {
+      any label in wanted {
+        label.text == shown.text
+          and -2 <= row - label.row <= 2
+          and -6 <= shown.column - label.column <= 6
+      }
+    }
+  }
+}
+
+// Whether a cell has a mark, or else a name with a mark right beside it. That mark is on the frame,
+// unless the name is as wide as the frame.
+spec fn Layout.is_marked(self, column: Int, row: Int) -> Bool {
+  0 <= row < @rows.size and any mark in @rows[row].marks {
+    mark == column or any label in @rows[row].labels {
+      end = label.column + label.text.size
+      label.column <= column < end
+        and (mark == label.column - 1 or mark == end)
+        and (0 <= mark < @columns or label.text.size == @columns)
+    }
+  }
 }
 
 fn Layout.new(size: (Size, Size)) -> Layout {
@@ -54,23 +103,29 @@ fn Layout.mark(edit self, column: Int, row: Int) {
 const max_columns_away = 6
 const max_rows_away = 2
 
-// The moves that a name may make, across and down, from the shortest to the longest. A cell is
-// about twice as tall as it's wide.
-const moves: List<(Int, Int)> = shortest_moves_first()
+type Move { across: Int, down: Int }
+  claim -max_columns_away <= @across <= max_columns_away
+    and -max_rows_away <= @down <= max_rows_away
 
-fn shortest_moves_first() -> List<(Int, Int)> {
-  var all = List<(Int, Int)>()
+// The moves that a name may make, from the shortest to the longest. A cell is
+// about twice as tall as it's wide.
+const moves: List<Move> = shortest_moves_first()
+
+fn shortest_moves_first() -> List<Move> {
+  var all = List<Move>()
   for down in -max_rows_away..=max_rows_away {
-    for across in -max_columns_away..=max_columns_away { all.push((across, down)) }
+    for across in -max_columns_away..=max_columns_away { all.push(Move { across, down }) }
   }
 
-  all.sorted_by(((across, down)) => (across * across + 4 * down * down, down.abs()))
+  all.sorted_by(move => (move.across.pow(2) + (2 * move.down).pow(2), move.down.abs()))
 }
 
 // Puts a name in the nearest free place, or else counts it as hidden.
 fn Layout.add_near(edit self, label: Label) {
-  for (across, down) in moves {
-    if @add(label, label.column + across, label.row + down) { return }
+  for move in moves {
+    invariant identical(self, old self)
+
+    if @add(label, label.column + move.across, label.row + move.down) { return }
   }
 
   @hidden += 1
@@ -79,6 +134,11 @@ fn Layout.add_near(edit self, label: Label) {
 // Lays out the plan's names, and a mark for each of the `low` cells. The `chosen` name is the last
 // that would be hidden.
 pub fn scatter(size: (Size, Size), wanted: [Label], low: [(Int, Int)], chosen: Size?) -> Layout {
+  claim result.total() == wanted.size and result.is_true_to(wanted)
+  claim every cell in low {
+    if 0 <= cell.1 < size.1 { result.is_marked(cell.0, cell.1) }
+  }
+
   // The chosen name goes first only if it has to, so that the others hold still as the cursor
   // moves.
   usual = scatter_after(none, size, wanted, low)
@@ -90,16 +150,43 @@ pub fn scatter(size: (Size, Size), wanted: [Label], low: [(Int, Int)], chosen: S
 }
 
 fn scatter_after(first: Size?, size: (Size, Size), wanted: [Label], low: [(Int, Int)]) -> Layout {
+  claim result.total() == wanted.size and result.is_true_to(wanted)
+  claim every cell in low {
+    if 0 <= cell.1 < size.1 { result.is_marked(cell.0, cell.1) }
+  }
+
   var layout = Layout.new(size), displaced = List<Size>()
   if first is some(index) { layout.add_near(wanted[index]) }
 
   // No name moves until the marks, and all the names that can stay, have their places.
   for index, label in wanted {
+    invariant layout.is_true_to(wanted) and layout.rows.size == size.1
+    invariant layout.total() + displaced.size
+      == index + if first is some(at) and at >= index { 1 } else { 0 }
+
     if first != index and not layout.add(label, label.column, label.row) { displaced.push(index) }
   }
 
-  for (column, row) in low { layout.mark(column, row) }
-  for index in displaced { layout.add_near(wanted[index]) }
+  for at, (column, row) in low {
+    invariant layout.is_true_to(wanted) and layout.rows.size == size.1
+    invariant layout.total() + displaced.size == wanted.size
+    invariant every cell in low[..at] {
+      if 0 <= cell.1 < size.1 { layout.is_marked(cell.0, cell.1) }
+    }
+
+    layout.mark(column, row)
+  }
+
+  for at, index in displaced {
+    invariant layout.is_true_to(wanted)
+    invariant layout.total() + displaced.size - at == wanted.size
+    invariant every cell in low {
+      if 0 <= cell.1 < size.1 { layout.is_marked(cell.0, cell.1) }
+    }
+
+    layout.add_near(wanted[index])
+  }
+
   layout
 }
 
@@ -110,13 +197,17 @@ fn Layout.shows(self, text: Str) -> Bool {
 // Lays out the side view's names, which are all in one row. They keep their order, and move
 // sideways as far as they need to. The `chosen` ones are the last that would be hidden.
 pub fn line_up(size: (Size, Size), wanted: [Label], chosen: [Size]) -> Layout {
+  claim result.total() == wanted.size
+
   var layout = Layout.new(size)
   kept = as_many_as_fit(size.0, wanted, chosen)
   layout.hidden = wanted.size - kept.size
 
   // Each name starts after the one before it, and early enough to leave room for those to come.
   var earliest = 0, latest = size.0 + 1 - kept.sum(index => wanted[index].text.size + 1)
-  for index in kept {
+  for at, index in kept {
+    invariant layout.total() + kept.size - at == wanted.size
+
     label = wanted[index]
     column = min(max(label.column, earliest), latest)
     if not layout.add(label, column, label.row) { layout.hidden += 1 }  // The frame has no rows.
@@ -130,7 +221,7 @@ pub fn line_up(size: (Size, Size), wanted: [Label], chosen: [Size]) -> Layout {
 // Returns the indexes of the names to show, in order. After the chosen ones, it keeps taking the
 // name that's farthest from those it has, so that they're spread along the row, near their hooks.
 fn as_many_as_fit(columns: Size, wanted: [Label], chosen: [Size]) -> List<Size> {
-  var kept = List<Size>(), left = List.filled_by(wanted.size, index => index), used = 0
+  var kept = List<Size>(), left = List.filled_by(wanted.size, index => Size(index)), used = 0
   loop {
     left.retain(index => used + wanted[index].text.size <= columns)
     next = left.find_max_by(index => {
