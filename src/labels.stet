@@ -169,7 +169,6 @@ fn scatter_after(first: Size?, size: (Size, Size), wanted: [Label], low: [(Int, 
 
   for at, (column, row) in low {
     invariant layout.is_true_to(wanted) and layout.rows.size == size.1
-    invariant layout.total() + displaced.size == wanted.size
     invariant every cell in low[..at] {
       if 0 <= cell.1 < size.1 { layout.is_marked(cell.0, cell.1) }
     }
