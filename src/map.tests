@@ -258,3 +258,21 @@ test "every place that's too low has a mark close by, and nowhere else has" (
     }
   }
 }
+
+test "the cursor covers a mark or a letter only while it's there, and moves no name" {
+  var driver = Driver.new()
+  _ = driver.press("g{right.repeat(8)}{down}{down}\r")
+  _ = driver.press("o\t2.3\t0\rw\t2\t0\rt\t6\t8\r\ts\t\r\t\r{escape}")
+  top = driver.panel().cells[0]
+  expect top[6..11] == "W1!O1".char_list()
+  for _ in 0..3 {
+    _ = driver.press("\t")
+    expect driver.panel().cells[0] == top
+  }
+
+  for (x, covered) in [(150, "+1!O1"), (210, "W1+O1"), (250, "W1!O+"), (400, "W1!O1")] {
+    driver.app.cursor.x = x
+    driver.app.cursor.y = 0
+    expect driver.panel().cells[0][6..11] == covered.char_list()
+  }
+}
