@@ -1,10 +1,7 @@
 # Notes
 
 ## Open questions about the spec
-- **Which units?** The spec names none. Lengths are typed in meters, and kept in whole centimeters so that they add up exactly. There are no feet.
-- **Which strings does the shop rent, and how high is a head?** The spec doesn't say, so they're settings of each plan. A new plan has strings of 5, 10, 15 and 25 m, an 11 W bulb every 50 cm, and a head height of 2.10 m.
-- **What happens to a leftover tail?** It might be coiled up, or left to dangle. The program assumes the worse: it hangs straight down from its hook, and is flagged if that puts it below head height over a walkway.
-- **Must a hook fall exactly on a bulb?** That would allow slack to move only a whole bulb at a time, which is too coarse. So a hook can be anywhere on the cord, and the program names the nearest bulb and the distance from it.
+None.
 
 ## Rules that must always hold
 1. My spans and leftover tails add up exactly to the length of the string that I rented.
@@ -19,6 +16,10 @@
 10. Nothing that's too low over a walkway loses its mark on the plan to a name.
 
 ## Other rules that a user would notice
+- Lengths are typed in meters, and kept in whole centimeters so that they add up exactly. There are no feet.
+- The shop's stock and the head height are settings of each plan. A new plan has strings of 5, 10, 15 and 25 m, an 11 W bulb every 50 cm, and a head height of 2.10 m.
+- A leftover tail hangs straight down from its hook, and is flagged if that puts it below head height over a walkway.
+- A hook can be anywhere on the cord. The program names the nearest bulb, and the distance from it.
 - Height is measured to the bottom of a bulb, which is 10 cm below the cord unless the settings say otherwise. It's rounded down to a centimeter, and exactly head height is high enough.
 - The ground is level. A walkway is a rectangle that includes its edges.
 - A span that reaches the ground is flagged, and counts as height 0 over every walkway that it crosses. A string that isn't plugged in is flagged, and so is an outlet that's over its limit (1800 W unless it's changed).

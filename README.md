@@ -34,7 +34,7 @@ Names are always drawn whole, with at least one cell between them.
 - **On the plan,** a name starts at its anchor if there's room. Otherwise it moves to the nearest free place, at most two rows and six columns away.
 - **In the side view,** names move sideways as far as they need to, and keep the order of the hooks.
 - **A name that has no room is left out,** and the panel's title ends with a count, as in "3 names hidden". The anchor under the cursor is always named, so Tab shows each one in turn, and so are the hooks of the piece that's chosen in the side view. A larger terminal has room for more.
-- **A "!" marks each place that's too low** over a walkway, and flags at one place share one. If a name is there, the "!" is next to it. Only the cursor covers a "!" or a part of a name.
+- **A "!" marks each place that's too low** over a walkway, and flags at one place share one. If a name is there, the "!" is next to it. Only the cursor covers a "!" or a part of a name, apart from a form that's open over the page.
 
 ## What's proved
 - A string's spans and tails add up exactly to its length, and no span is shorter than the distance between its anchors. Shifting slack changes just the two pieces that you chose.
