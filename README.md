@@ -48,5 +48,5 @@ Names are always drawn whole, with at least one cell between them.
 ## What's only tested, or checked as it runs
 - The curves are tested against a model of a chain of links, and the flags on spans against a walk along the cord. The cord is taken to be even in weight and not to stretch, with no wind.
 - The keys, the drawings, the wording of the sheet, undo, connecting and splitting chains, and writing the file are tested. That includes generated keys, failing disks, and two copies of the program on one file.
-- The names and marks are read back from the screen, on generated, crowded plans. Only those tests check that no anchor is named twice on the plan, that a name stays put if it has room, that the side view's are in order, and that the cursor's anchor and the chosen piece's hooks are named.
+- The names and marks are read back from the screen, on generated, crowded plans. Only those tests check that no anchor is named twice on the plan, that a name stays put if it has room and is hidden only if it has none, that the side view's are its hooks' names in order, and that the cursor's anchor and the chosen piece's hooks are named.
 - A file is checked each time it's opened, and is refused if its lengths or hooks break the rules above.

@@ -107,8 +107,8 @@ type Move { across: Int, down: Int }
   claim -max_columns_away <= @across <= max_columns_away
     and -max_rows_away <= @down <= max_rows_away
 
-// The moves that a name may make, from the shortest to the longest. A cell is
-// about twice as tall as it's wide.
+// The moves that a name may make, from the shortest to the longest. A cell is about twice as tall
+// as it's wide.
 const moves: List<Move> = shortest_moves_first()
 
 fn shortest_moves_first() -> List<Move> {
