@@ -1,9 +1,12 @@
 // Small plans that several modules' tests start from.
+import random { Rng }
 import ./anchors { Anchor, Kind }
+import ./bulbs { Bulbs }
 import ./geometry { Point, Spot }
 import ./plan { Plan, StringId }
 import ./site { Side, Site }
 import ./units { Cm }
+import ./walkway
 
 pub const first = StringId { chain: 0, position: 0 }
 
@@ -80,6 +83,65 @@ pub fn hung(take plan: Plan, stops: Stops) -> Plan {
     } else {
       plan.add_hook(0, index)
     }) catch :same_anchor | :too_short(_) {}
+  }
+
+  plan
+}
+
+// Most spots are on a coarse grid, so that spans often run straight down the plan, along a
+// walkway's edge or through its corner.
+fn any_spot(edit rng: Rng) -> Spot {
+  if rng.below(3) == 0 { return Spot { x: rng.below(1201), y: rng.below(801) } }
+  Spot { x: 200 * rng.below(7), y: 200 * rng.below(5) }
+}
+
+fn any_anchor(edit rng: Rng) -> Anchor {
+  kinds: [Kind; 5] = [:tree, :wall, :pole, :outlet(1800), :outlet(300)]
+  Anchor {
+    kind: kinds[rng.below(5)],
+    point: Point { spot: any_spot(edit rng), height: 30 + 10 * rng.below(50) },
+  }
+}
+
+fn change_strings(edit plan: Plan, edit rng: Rng) {
+  to = rng.below(plan.anchors.size)
+  id = rng.choice(plan.string_ids()) else return plan.start_chain(rng.below(plan.anchors.size), to)
+  string = plan.string(id)
+  match rng.below(20) {
+    0..=1 => plan.start_chain(rng.below(plan.anchors.size), to)
+    2..=3 => plan.chain_string(id.chain, to)
+    4..=7 => plan.add_hook(id.chain, to)
+    8 => plan.remove_string(id)
+    9 => plan.set_length(id, plan.site.stock[rng.below(plan.site.stock.size)])
+    10 => plan.replace_anchor(to, any_anchor(edit rng))
+    11..=12 => _ = plan.plug_in(id.chain)
+    else => {
+      giver = if rng.chance(0.5) { string.far_tail() } else { rng.below(string.pieces.size) }
+      taker = rng.below(string.pieces.size)
+      amount = min(string.slack(giver), rng.below(600))
+      if giver != taker { plan.shift_slack(id, giver, taker, amount) }
+    }
+  }
+}
+
+// A plan with several walkways and chains, lit and dark, whose spans run in every direction. It's
+// made by random changes, and passes over any that are refused.
+pub fn tangled(seed: u32) -> Plan {
+  var rng = random.new(u64(seed))
+  bulbs = Bulbs { spacing: 20 + rng.below(80), drop: rng.below(30) }
+  var plan = Plan.new(Site { head_height: 150 + rng.below(150), bulbs })
+  for _ in 0..8 {
+    plan.add_anchor(any_anchor(edit rng)) catch :spot_taken {}
+  }
+
+  for _ in 0..4 {
+    if walkway.between(any_spot(edit rng), any_spot(edit rng)) is some(area) {
+      plan.add_walkway(area)
+    }
+  }
+
+  for _ in 0..50 {
+    change_strings(edit plan, edit rng) catch _ {}
   }
 
   plan

@@ -1,5 +1,5 @@
-import ./fixtures { anchor, first, marked, strung }
-import ./geometry { Spot }
+import ./fixtures { anchor, first, marked, strung, tangled }
+import ./geometry { Point, Spot }
 import ./site { Site }
 import ./units { Cm }
 import ./walkway { Walkway }
@@ -97,4 +97,116 @@ test "whatever a guest could walk into is flagged, and nothing that's well clear
   is_flagged = for_plan(plan).any(flag => flag.is_low(first, 1))
   if lowest < 210.0 { expect is_flagged }
   if lowest > 212.0 and curve.lowest() >= 0 { expect not is_flagged }
+}
+
+// A model of a span, which shares no code with the program's. The cord is pulled sideways by the
+// weight of `pull` centimeters of itself, and its first hook carries the weight of `carried`.
+type Cord { from: Point, to: Point, length: Int, pull: F64, carried: F64 }
+
+// Returns the value between `low` and `high` at which `is_too_low` stops being true.
+fn search(low: F64, high: F64, is_too_low: fn(F64) -> Bool) -> F64 {
+  var below = low, above = high
+  for _ in 0..60 {
+    middle = (below + above) / 2.0
+    if is_too_low(middle) { below = middle } else { above = middle }
+  }
+
+  above
+}
+
+fn carried_for(length: F64, pull: F64, rise: F64) -> F64 {
+  search(-1e8, 1e8, tried => pull.hypot(length - tried) - pull.hypot(tried) > rise)
+}
+
+// Finds the forces that bring the cord's end to the second hook.
+fn Cord.new(from: Point, to: Point, length: Int) -> Cord {
+  run = F64(to.spot.x - from.spot.x).hypot(F64(to.spot.y - from.spot.y))
+  rise = F64(to.height - from.height)
+  pull = search(0.0, 1e7, tried => {
+    carried = carried_for(F64(length), tried, rise)
+    tried * (((F64(length) - carried) / tried).asinh() + (carried / tried).asinh()) < run
+  })
+
+  Cord { from, to, length, pull, carried: carried_for(F64(length), pull, rise) }
+}
+
+// Returns the height at some part of the way across the plan.
+fn Cord.height(self, part: F64) -> F64 {
+  (across, down) = (@to.spot.x - @from.spot.x, @to.spot.y - @from.spot.y)
+  rise = @to.height - @from.height
+  is_taut = @length.pow(2) == across.pow(2) + down.pow(2) + rise.pow(2)
+  if is_taut { return F64(@from.height) + F64(rise) * part }
+  slope = (F64(across).hypot(F64(down)) * part / @pull - (@carried / @pull).asinh()).sinh()
+  F64(@from.height) + @pull * slope.hypot(1.0) - @pull.hypot(@carried)
+}
+
+// Feels along the cord in small steps, and wherever it passes one of the walkway's sides. Returns
+// the least height that's over the walkway, or infinity.
+fn Cord.lowest_over(self, area: Walkway) -> F64 {
+  (x, y) = (Int(@from.spot.x), Int(@from.spot.y))
+  (across, down) = (@to.spot.x - x, @to.spot.y - y)
+  var places = List.filled_by(401, step => (Int(step), 400))
+  for side in [area.top_left, area.bottom_right] {
+    places.push(((side.x - x).abs(), across.abs()))
+    places.push(((side.y - y).abs(), down.abs()))
+  }
+
+  var lowest = F64.infinity()
+  for (part, whole) in places {
+    is_over = part <= whole
+      and area.top_left.x * whole <= x * whole + across * part <= area.bottom_right.x * whole
+      and area.top_left.y * whole <= y * whole + down * part <= area.bottom_right.y * whole
+    if whole > 0 and is_over { lowest = min(lowest, @height(F64(part) / F64(whole))) }
+  }
+
+  lowest
+}
+
+// How far the model's heights may be out, in centimeters.
+const model_error = 0.05
+
+// Expects a span's flags to be what the model gives.
+fn expect_true_flags(plan: Plan, found: [Flag], id: StringId, span: Size) {
+  string = plan.string(id)
+  cord = Cord.new(string.hooks[span - 1], string.hooks[span], string.pieces[span])
+  corner = Spot { x: plan.site.width, y: plan.site.depth }
+  bottom = cord.lowest_over(Walkway { top_left: Spot { x: 0, y: 0 }, bottom_right: corner })
+  if bottom.abs() < model_error { return }  // The model can't tell whether it's on the ground.
+
+  var bulb = F64.infinity()
+  for area in plan.walkways {
+    lowest = cord.lowest_over(area)
+    if lowest.is_finite() {
+      bulb =
+        min(bulb, if bottom < 0.0 { 0.0 } else { max(lowest - F64(plan.site.bulbs.drop), 0.0) })
+    }
+  }
+
+  if found.first_where(flag => flag.is_low(id, span)) is some(:low(_, _, height)) {
+    expect height < plan.site.head_height
+    expect F64(height) - model_error <= bulb < F64(height + 1) + model_error
+  } else {
+    expect bulb > F64(plan.site.head_height) - model_error
+    expect found.has(:grounded(id, span)) == (bottom < 0.0)
+  }
+}
+
+test "every span of a tangled plan is flagged as a model of its cord says" (seed: u32) {
+  plan = tangled(seed)
+  found = for_plan(plan)
+  for id in plan.string_ids() {
+    for span in 1..plan.string(id).hooks.size { expect_true_flags(plan, found, id, span) }
+  }
+}
+
+// The generated tests would still pass if the plans were too plain to tell anything.
+test "tangled plans have long chains, long strings and every kind of flag" {
+  plans = List.filled_by(10, seed => tangled(u32(seed)))
+  chains = plans.flat_map(plan => copy plan.chains)
+  expect chains.size >= 30 and chains.count(chain => chain.strings.size >= 2) >= 10
+  expect chains.count(chain => chain.strings.any(string => string.hooks.size >= 4)) >= 10
+  found = plans.flat_map(plan => for_plan(plan))
+  expect found.any(flag => flag is :low(_, _, height) and height > 0)
+  expect found.any(flag => flag is :grounded(_, _))
+  expect found.any(flag => flag is :dark(_)) and found.any(flag => flag is :overloaded(_))
 }
