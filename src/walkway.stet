@@ -1,8 +1,29 @@
 // A rectangle where guests will walk. Its edges count as part of it.
 import ./geometry { Spot }
+import ./units { Cm }
 
 pub data Walkway { top_left: Spot, bottom_right: Spot }
   where top_left.x < bottom_right.x and top_left.y < bottom_right.y
+
+// A place on a line, from 0 at its start to 1 at its end. It's exact, so rounding can't lose a line
+// that just touches a corner.
+pub data Fraction { part: Cm, whole: Cm } where 1 <= whole and part <= whole
+
+const line_start = Fraction { part: 0, whole: 1 }
+const line_end = Fraction { part: 1, whole: 1 }
+
+pub fn Fraction.is_at_most(self, other: Fraction) -> Bool {
+  @part * other.whole <= other.part * @whole
+}
+
+pub fn Fraction.to_float(self) -> F64 { F64(@part) / F64(@whole) }
+
+// A part of a line, which includes both of its ends.
+pub data Stretch { start: Fraction, end: Fraction }
+
+pub spec fn Stretch.includes(self, at: Fraction) -> Bool {
+  @start.is_at_most(at) and at.is_at_most(@end)
+}
 
 // Returns the walkway that has these opposite corners, or none if it would have no area.
 pub fn between(a: Spot, b: Spot) -> Walkway? {
@@ -17,20 +38,50 @@ pub fn Walkway.contains(self, spot: Spot) -> Bool {
   @top_left.x <= spot.x <= @bottom_right.x and @top_left.y <= spot.y <= @bottom_right.y
 }
 
-// Returns the fractions at which the line from one spot to another enters the walkway and leaves
-// it. Each is one division of whole numbers, so rounding can't lose a line that just touches a
-// corner.
-pub fn Walkway.crossing(self, from: Spot, to: Spot) -> (F64, F64)? {
-  across = try crossing_on_axis(from.x, to.x, @top_left.x, @bottom_right.x)
-  down = try crossing_on_axis(from.y, to.y, @top_left.y, @bottom_right.y)
-  (start, end) = (max(across.0, down.0), min(across.1, down.1))
-  if start <= end { (start, end) } else { none }
+// Whether the walkway is under this place on the line from one spot to another.
+pub spec fn Walkway.is_under(self, from: Spot, to: Spot, at: Fraction) -> Bool {
+  is_within(from.x, to.x, at, @top_left.x, @bottom_right.x)
+    and is_within(from.y, to.y, at, @top_left.y, @bottom_right.y)
 }
 
-fn crossing_on_axis(from: Int, to: Int, low: Int, high: Int) -> (F64, F64)? {
+spec fn is_within(from: Int, to: Int, at: Fraction, low: Int, high: Int) -> Bool {
+  low * at.whole <= from * at.whole + (to - from) * at.part <= high * at.whole
+}
+
+// Returns the part of the line from one spot to another that's over the walkway.
+pub fn Walkway.stretch(self, from: Spot, to: Spot) -> Stretch? {
+  // **Just the walkway.** It has every place that's over the walkway, and no other.
+  claim every at: Fraction {
+    @is_under(from, to, at) == (result is some(found) and found.includes(at))
+  }
+
+  claim if result is some(found) { found.start.is_at_most(found.end) }
+
+  across = try stretch_on_axis(from.x, to.x, @top_left.x, @bottom_right.x)
+  down = try stretch_on_axis(from.y, to.y, @top_left.y, @bottom_right.y)
+  start = if across.start.is_at_most(down.start) { down.start } else { across.start }
+  end = if across.end.is_at_most(down.end) { across.end } else { down.end }
+  if start.is_at_most(end) { Stretch { start, end } } else { none }
+}
+
+fn stretch_on_axis(from: Cm, to: Cm, low: Cm, high: Cm) -> Stretch? {
+  require low <= high
+
+  claim every at: Fraction {
+    is_within(from, to, at, low, high) == (result is some(found) and found.includes(at))
+  }
+
   if max(from, to) < low or min(from, to) > high { return none }
-  if from == to { return (0.0, 1.0) }
-  at_low = F64(low - from) / F64(to - from)
-  at_high = F64(high - from) / F64(to - from)
-  (max(min(at_low, at_high), 0.0), min(max(at_low, at_high), 1.0))
+  if from == to { return Stretch { start: line_start, end: line_end } }
+  whole = (to - from).abs()
+  (near, far) = if from < to { (low - from, high - from) } else { (from - high, from - low) }
+  Stretch {
+    start: Fraction { part: max(near, 0), whole },
+    end: Fraction { part: min(far, whole), whole },
+  }
+}
+
+// Returns the ends of that stretch as floats, for drawing.
+pub fn Walkway.crossing(self, from: Spot, to: Spot) -> (F64, F64)? {
+  @stretch(from, to).map(found => (found.start.to_float(), found.end.to_float()))
 }
