@@ -52,6 +52,8 @@ fn solve_sinh_ratio(ratio: F64) -> F64 {
   high
 }
 
+pub fn Curve.is_straight(self) -> Bool { @shape is :straight }
+
 // This is negative where the cord would go through the ground.
 pub fn Curve.height_at(self, fraction: F64) -> F64 {
   // Rounding mustn't put a hook that's exactly at head height below it.

@@ -34,6 +34,16 @@ test "exactly head height is high enough" {
   expect for_plan(plan).is_empty() == (height == 220)
 }
 
+test "exactly head height is high enough on a taut slope, too" {
+  head_height = each(235, 236)
+  var plan = Plan.new(Site { width: 2400, head_height })
+  plan.add_anchor(anchor(:outlet(1800), 0, 0, 0))
+  plan.add_anchor(anchor(:pole, 2400, 0, 700))
+  plan.start_chain(0, 1)              // This takes all 25 m.
+  plan.add_walkway(aisle(840, 1000))  // The cord is 2.45 m high at its nearer side.
+  expect for_plan(plan).is_empty() == (head_height == 235)
+}
+
 test "a tail that dangles over a walkway is flagged, even at its edge" {
   var plan = strung()
   plan.add_walkway(aisle(700, 800))

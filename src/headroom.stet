@@ -1,7 +1,21 @@
 // How low a string hangs over the walkways.
+import ./geometry { Point }
 import ./lights { LightString }
 import ./plan { Plan }
-import ./walkway { Walkway }
+import ./walkway { Fraction, Stretch, Walkway }
+
+// Returns the height of the straight line between two hooks, rounded down.
+spec fn line_height(from: Point, to: Point, at: Fraction) -> Int {
+  from.height + ((to.height - from.height) * at.part).floor_div(at.whole)
+}
+
+// Whether a span is exactly as long as that line.
+spec fn is_straight(string: LightString, span: Size) -> Bool {
+  (from, to) = string.ends(span)
+  (across, down) = (to.spot.x - from.spot.x, to.spot.y - from.spot.y)
+  rise = to.height - from.height
+  string.pieces[span] * string.pieces[span] == across * across + down * down + rise * rise
+}
 
 // Returns the height of the lowest part of a piece that's over this walkway, or none if no part is.
 // A bulb could be anywhere, so this allows for one that hangs `drop` below the cord.
@@ -14,6 +28,29 @@ pub fn over(string: LightString, piece: Size, walkway: Walkway, drop: Size) -> S
     (result is not none) == walkway.contains(hook.spot)
       and if result is some(height) { height == max(hook.height - string.pieces[piece] - drop, 0) }
   }
+
+  // **No crossing is missed.** A span has a height if any part of it is over the walkway, and
+  // that's never above the straight line between its hooks.
+  claim if string.is_span(piece) {
+    (from, to) = string.ends(piece)
+    every at: Fraction {
+      if walkway.is_under(from.spot, to.spot, at) {
+        result is some(height) and height <= max(line_height(from, to, at) - drop, 0)
+      }
+    }
+  }
+
+  // It has none otherwise. If it's straight, its height is that of a part that's over the walkway.
+  claim if string.is_span(piece) and result is some(height) {
+    (from, to) = string.ends(piece)
+    any at: Fraction {
+      walkway.is_under(from.spot, to.spot, at)
+        and if is_straight(string, piece) { height == max(line_height(from, to, at) - drop, 0) }
+    }
+  }
+
+  // A span that's on the ground blocks the walkway.
+  claim if is_grounded(string, piece) and result is some(height) { height == 0 }
 
   cord = try if string.is_span(piece) {
     span_over(string, piece, walkway)
@@ -29,10 +66,60 @@ fn tail_over(string: LightString, piece: Size, walkway: Walkway) -> Int? {
 }
 
 fn span_over(string: LightString, span: Size, walkway: Walkway) -> Int? {
-  (start, end) = try walkway.crossing(string.hooks[span - 1].spot, string.hooks[span].spot)
+  (from, to) = string.ends(span)
+  stretch = try walkway.stretch(from.spot, to.spot)
 
   // A cord that rests on the ground no longer follows its curve, and could be lying anywhere.
-  if is_grounded(string, span) { 0 } else { string.curve(span).lowest_between(start, end) }
+  if is_grounded(string, span) { return 0 }
+
+  // Floats could put a straight cord that's exactly at head height just below it.
+  straight = lowest_on_line(from, to, stretch)
+  curve = string.curve(span)
+  if curve.is_straight() { return straight }
+  min(straight, curve.lowest_between(stretch.start.to_float(), stretch.end.to_float()))
+}
+
+fn lowest_on_line(from: Point, to: Point, stretch: Stretch) -> Int {
+  claim result == line_height(from, to, stretch.start)
+    or result == line_height(from, to, stretch.end)
+  claim every at: Fraction {
+    if stretch.includes(at) { result <= line_height(from, to, at) }
+  } by {
+    line_is_monotonic(from, to, stretch.start, at)
+    line_is_monotonic(from, to, at, stretch.end)
+  }
+
+  at = if from.height <= to.height { stretch.start } else { stretch.end }
+  (from.height * (at.whole - at.part) + to.height * at.part) / at.whole
+}
+
+// A straight line only climbs or only falls, so any stretch of it is lowest at one end.
+proof fn line_is_monotonic(from: Point, to: Point, earlier: Fraction, later: Fraction) {
+  require earlier.is_at_most(later)
+
+  claim if from.height <= to.height {
+    line_height(from, to, earlier) <= line_height(from, to, later)
+  } else {
+    line_height(from, to, earlier) >= line_height(from, to, later)
+  }
+
+  rise = to.height - from.height
+  if rise >= 0 {
+    floor_keeps_order(rise * earlier.part, earlier.whole, rise * later.part, later.whole)
+  } else {
+    floor_keeps_order(rise * later.part, later.whole, rise * earlier.part, earlier.whole)
+  }
+}
+
+proof fn floor_keeps_order(a: Int, b: Int, c: Int, d: Int) {
+  require b > 0 and d > 0 and a * d <= c * b
+
+  claim a.floor_div(b) <= c.floor_div(d)
+
+  floor = a.floor_div(b)
+  prove floor * b <= a
+  prove floor * b * d <= a * d
+  prove floor * d <= c
 }
 
 // Returns the height of a piece's lowest part, whatever is under it.
@@ -47,7 +134,9 @@ fn tail_end(string: LightString, piece: Size) -> Int {
 
 // Whether a span has so much slack that it lies on the ground.
 pub fn is_grounded(string: LightString, piece: Size) -> Bool {
-  string.is_span(piece) and string.curve(piece).lowest() < 0
+  if not string.is_span(piece) { return false }
+  curve = string.curve(piece)
+  not curve.is_straight() and curve.lowest() < 0
 }
 
 // Returns a piece's least height over any walkway, or none if it's over none.
@@ -58,6 +147,10 @@ pub fn least(plan: Plan, string: LightString, piece: Size) -> Size? {
     if over(string, piece, walkway, plan.site.bulbs.drop) is some(height) {
       result is some(found) and found <= height
     }
+  }
+
+  claim if result is some(found) {
+    plan.walkways.any(walkway => over(string, piece, walkway, plan.site.bulbs.drop) == found)
   }
 
   plan.walkways.filter_map(walkway => over(string, piece, walkway, plan.site.bulbs.drop)).min()
