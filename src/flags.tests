@@ -63,6 +63,26 @@ test "a span on the ground is flagged, and blocks any walkway that it crosses" {
   expect messages(plan) == ["S1.1 span T1-T2 hangs to 0.00 m over a walkway."]
 }
 
+test "a taut span is on the ground if both of its hooks are" {
+  height = each(0, 1)
+  var plan = Plan.new()
+  plan.add_anchor(anchor(:outlet(1800), 0, 0, height))
+  plan.add_anchor(anchor(:pole, 500, 0, height))
+  plan.start_chain(0, 1)
+  plan.set_length(first, 500)  // This pulls it taut.
+  expect messages(plan) == if height == 0 { ["S1.1 span O1-P1 lies on the ground."] } else { [] }
+}
+
+test "a span that only climbs from a hook on the ground isn't lying on it" {
+  var plan = Plan.new()
+  plan.add_anchor(anchor(:outlet(1800), 0, 0, 0))
+  plan.add_anchor(anchor(:pole, 400, 0, 300))
+  plan.start_chain(0, 1)
+  expect messages(plan).is_empty()
+  plan.set_length(first, 500)
+  expect messages(plan).is_empty()
+}
+
 test "dark strings and overloaded outlets are flagged" {
   var plan = strung()
   plan.replace_anchor(0, anchor(:outlet(300), 0, 0))

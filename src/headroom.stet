@@ -132,11 +132,12 @@ fn tail_end(string: LightString, piece: Size) -> Int {
   string.ends(piece).0.height - string.pieces[piece]
 }
 
-// Whether a span has so much slack that it lies on the ground.
+// Whether a span lies on the ground, because of its slack or because both of its hooks are there.
 pub fn is_grounded(string: LightString, piece: Size) -> Bool {
   if not string.is_span(piece) { return false }
   curve = string.curve(piece)
-  not curve.is_straight() and curve.lowest() < 0
+  (from, to) = string.ends(piece)
+  if curve.is_straight() { from.height == 0 and to.height == 0 } else { curve.lowest() < 0 }
 }
 
 // Returns a piece's least height over any walkway, or none if it's over none.
