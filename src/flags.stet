@@ -1,4 +1,5 @@
 // What's wrong with a plan.
+import ./chain { Chain }
 import ./headroom
 import ./plan { Plan, StringId }
 import ./power { Supply }
@@ -14,6 +15,13 @@ pub fn Flag.is_low(self, id: StringId, piece: Size) -> Bool {
   self is :low(flagged, flagged_piece, _) and flagged == id and flagged_piece == piece
 }
 
+// Whether a chain's first plug is at an outlet.
+spec fn has_power(plan: Plan, chain: Chain) -> Bool {
+  any anchor in plan.anchors {
+    anchor.kind is :outlet(_) and anchor.point == chain.strings[0].hooks[0]
+  }
+}
+
 pub fn for_string(plan: Plan, id: StringId) -> List<Flag> {
   require plan.has_string(id)
 
@@ -26,6 +34,29 @@ pub fn for_string(plan: Plan, id: StringId) -> List<Flag> {
       }
     }
   }
+
+  // **No false alarms.** Each flag is this string's, and what it says is so.
+  claim every flag in result {
+    match flag {
+      :low(flagged, piece, height) => flagged == id
+        and piece < plan.string(id).pieces.size
+        and headroom.least(plan, plan.string(id), piece) == height
+        and height < plan.site.head_height
+      :grounded(flagged, span) => flagged == id and headroom.is_grounded(plan.string(id), span)
+      :dark(flagged) => flagged == id
+      :overloaded(_) => false
+    }
+  }
+
+  // A span that's on the ground is flagged, as that or as too low.
+  claim every span in 0..plan.string(id).pieces.size {
+    if headroom.is_grounded(plan.string(id), span) {
+      result.any(flag => flag == :grounded(id, span) or flag.is_low(id, span))
+    }
+  }
+
+  // **Dark.** A string is flagged just when its chain doesn't start at an outlet.
+  claim result.has(:dark(id)) == not has_power(plan, plan.chains[id.chain])
 
   string = plan.string(id)
   var found = List<Flag>()
@@ -52,6 +83,15 @@ pub fn for_plan(plan: Plan) -> List<Flag> {
   // No outlet is overloaded without a flag.
   claim every supply in power.supplies(plan) {
     if supply.load > supply.limit { result.has(:overloaded(supply)) }
+  }
+
+  // Nothing else is flagged.
+  claim every flag in result {
+    if flag is :overloaded(supply) {
+      power.supplies(plan).has(supply) and supply.load > supply.limit
+    } else {
+      any id: StringId { plan.has_string(id) and for_string(plan, id).has(flag) }
+    }
   }
 
   ids = plan.string_ids()
