@@ -29,12 +29,78 @@ pub LightString is Json
 // The string can't reach all of its hooks, even when it's pulled taut.
 pub data TooShort { missing: Size }
 
+// The least cord that reaches from each of these hooks to the next.
+pub spec fn least_cord(hooks: [Point]) -> Int {
+  range_list(0, hooks.size).sum(piece => least_piece(hooks, piece))
+}
+
+spec fn least_piece(hooks: [Point], piece: Int) -> Int {
+  if 0 < piece < hooks.size { taut_length(hooks[piece - 1], hooks[piece]) } else { 0 }
+}
+
+// How much longer a piece is than it has to be.
+pub spec fn LightString.spare(self, piece: Int) -> Int {
+  (@pieces.get(piece) else 0) - least_piece(@hooks, piece)
+}
+
+// Whether a piece has the slack that's wanted for it. It may have less only if no piece after it
+// has any left to give.
+pub spec fn LightString.has_share(self, piece: Int, wanted: Int) -> Bool {
+  @spare(piece) == wanted
+    or @spare(piece) < wanted and every later in piece + 1..@pieces.size { @spare(later) == 0 }
+}
+
+// Whether the plug tail and the spans have kept their slack, as far as there's cord for it.
+pub spec fn LightString.keeps_slack_of(self, before: LightString) -> Bool {
+  every piece in 0..before.hooks.size { @has_share(piece, before.spare(piece)) }
+}
+
+// Whether the last span has the 1% of slack that a new one gets, as far as there's cord for it.
+pub spec fn LightString.ends_in_new_span(self) -> Bool {
+  @has_share(@hooks.size - 1, least_piece(@hooks, @hooks.size - 1) / 100)
+}
+
+// Where these hooks are once an anchor has moved.
+spec fn moved_hooks(hooks: [Point], from: Point, to: Point) -> [Point] {
+  hooks.map(hook => if hook == from { to } else { hook })
+}
+
+pub spec fn LightString.can_follow(self, from: Point, to: Point) -> Bool {
+  least_cord(moved_hooks(@hooks, from, to)) <= @length
+}
+
+// Whether this is the other string, once an anchor has moved. If none of its hooks did, it's just
+// as it was.
+pub spec fn LightString.has_followed(self, other: LightString, from: Point, to: Point) -> Bool {
+  @length == other.length
+    and @hooks == moved_hooks(other.hooks, from, to)
+    and @keeps_slack_of(other)
+    and if from == to or not other.hooks.has(from) { @pieces == other.pieces }
+}
+
+// Whether this is the other string, with its last span let go and the rest as they were.
+pub spec fn LightString.is_unhooked(self, other: LightString) -> Bool {
+  count = other.hooks.size - 1
+  @length == other.length
+    and @hooks == other.hooks[..count]
+    and @pieces[..count] == other.pieces[..count]
+}
+
+// Whether this is the other string hanging just as it was, but with its plug at the other end.
+pub spec fn LightString.is_turned(self, other: LightString) -> Bool {
+  @length == other.length
+    and @hooks == other.hooks.reversed()
+    and @pieces == other.pieces.reversed()
+}
+
 // Returns the least that a piece can be. A tail can shrink to nothing.
 fn taut_piece(hooks: [Point], piece: Size) -> Size {
   if 0 < piece < hooks.size { taut_length(hooks[piece - 1], hooks[piece]) } else { 0 }
 }
 
 fn taut_pieces(hooks: [Point]) -> List<Size> {
+  claim result.sum() == least_cord(hooks)
+
   List.filled_by(hooks.size, piece => taut_piece(hooks, piece))
 }
 
@@ -43,8 +109,15 @@ fn taut_pieces(hooks: [Point]) -> List<Size> {
 pub fn hang(length: Length, take hooks: List<Point>, wanted_slack: [Size]) -> LightString {
   require hooks.size >= 2 and wanted_slack.size == hooks.size
 
-  claim succeeds == (taut_pieces(old hooks).sum() <= length)
+  claim succeeds == (least_cord(old hooks) <= length)
   claim if succeeds { result.length == length and result.hooks == old hooks }
+  claim if succeeds {
+    every piece, wanted in wanted_slack { result.has_share(piece, wanted) }
+  }
+
+  claim if least_cord(old hooks) + wanted_slack.sum() <= length {
+    succeeds and every piece, wanted in wanted_slack { result.spare(piece) == wanted }
+  }
 
   taut = taut_pieces(hooks)
   if taut.sum() > length { fail TooShort { missing: taut.sum() - length } }
@@ -54,6 +127,17 @@ pub fn hang(length: Length, take hooks: List<Point>, wanted_slack: [Size]) -> Li
     invariant pieces.size == piece and spare >= 0
     invariant pieces.sum() + taut[piece..].sum() + spare == length
     invariant every i in 0..piece { pieces[i] >= taut[i] }
+    invariant every i in 0..piece {
+      pieces[i] == taut[i] + wanted_slack[i]
+        or pieces[i] < taut[i] + wanted_slack[i]
+          and spare == 0
+          and every later in i + 1..piece { pieces[later] == taut[later] }
+    }
+
+    invariant if taut.sum() + wanted_slack.sum() <= length {
+      spare >= wanted_slack[piece..].sum()
+        and every i in 0..piece { pieces[i] == taut[i] + wanted_slack[i] }
+    }
 
     slack = min(wanted_slack[piece], spare)
     pieces.push(least + slack)
@@ -73,6 +157,14 @@ pub fn starting_length(from: Point, to: Point) -> Size {
 }
 
 pub fn LightString.new(length: Length, from: Point, to: Point) -> LightString {
+  claim succeeds == reaches(length, from, to)
+  claim if succeeds {
+    result.length == length
+      and result.hooks == [from, to]
+      and result.pieces[0] == 0
+      and result.ends_in_new_span()
+  }
+
   hang(length, [from, to], [0, starting_slack(from, to)])
 }
 
@@ -99,18 +191,36 @@ pub fn LightString.curve(self, span: Size) -> Curve {
 pub fn LightString.slack(self, piece: Size) -> Size {
   require piece < @pieces.size
 
+  claim result == @spare(piece)
+
   @pieces[piece] - taut_piece(@hooks, piece)
 }
 
 // Returns the slack of every piece but the far tail, as `hang` takes it.
-fn LightString.slacks(self) -> List<Size> { List.filled_by(@hooks.size, piece => @slack(piece)) }
+fn LightString.slacks(self) -> List<Size> {
+  claim result.size == @hooks.size and every piece, slack in result { slack == @spare(piece) }
+  claim least_cord(@hooks) + result.sum() + @pieces[@hooks.size] == @length
+
+  List.filled_by(@hooks.size, piece => @slack(piece))
+}
 
 pub fn LightString.with_hook(self, to: Point) -> LightString {
+  claim succeeds == (least_cord(@hooks + [to]) <= @length)
+  claim if succeeds {
+    result.length == @length
+      and result.hooks == @hooks + [to]
+      and result.keeps_slack_of(self)
+      and result.ends_in_new_span()
+  }
+
   hang(@length, @hooks + [to], @slacks() + [starting_slack(@last_hook(), to)])
 }
 
 // Returns none if the string would have no span left.
 pub fn LightString.without_last_hook(self) -> LightString? {
+  claim (result is none) == (@hooks.size == 2)
+  claim if result is some(shorter) { shorter.is_unhooked(self) }
+
   count = @hooks.size - 1
   if count < 2 { return none }
   tail = @pieces[count] + @pieces[count + 1]
@@ -118,16 +228,31 @@ pub fn LightString.without_last_hook(self) -> LightString? {
 }
 
 pub fn LightString.with_length(self, length: Length) -> LightString {
+  claim succeeds == (least_cord(@hooks) <= length)
+  claim if succeeds {
+    result.length == length and result.hooks == @hooks and result.keeps_slack_of(self)
+  }
+
+  // Only the far tail changes, if it can make up the difference.
+  claim if length >= @length - @pieces[@hooks.size] {
+    succeeds and every piece in 0..@hooks.size { result.pieces[piece] == @pieces[piece] }
+  }
+
   hang(length, @hooks, @slacks())
 }
 
 // Follows an anchor to its new place.
 pub fn LightString.with_hook_moved(self, from: Point, to: Point) -> LightString {
+  claim succeeds == @can_follow(from, to)
+  claim if succeeds { result.has_followed(self, from, to) }
+
   hang(@length, @hooks.map(hook => if hook == from { to } else { hook }), @slacks())
 }
 
 // Returns the string hanging just as it was, but with its plug at the other end.
 pub fn LightString.reversed(self) -> LightString {
+  claim result.is_turned(self)
+
   LightString { length: @length, hooks: @hooks.reversed(), pieces: @pieces.reversed() }
 }
 
