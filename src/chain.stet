@@ -11,6 +11,24 @@ pub type Chain { pub readonly strings: List<LightString> } where strings.size >=
 
 pub Chain is Json
 
+// Whether this is the other chain hanging just as it was, but with its plug at the other end.
+pub spec fn Chain.is_turned(self, other: Chain) -> Bool { are_turned(@strings, other.strings) }
+
+pub spec fn are_turned(strings: [LightString], others: [LightString]) -> Bool {
+  strings.size == others.size
+    and every at, string in strings { string.is_turned(others[others.size - 1 - at]) }
+}
+
+pub spec fn Chain.can_follow(self, from: Point, to: Point) -> Bool {
+  every string in @strings { string.can_follow(from, to) }
+}
+
+// Whether this is the other chain, once an anchor has moved.
+pub spec fn Chain.has_followed(self, other: Chain, from: Point, to: Point) -> Bool {
+  @strings.size == other.strings.size
+    and every at, string in @strings { string.has_followed(other.strings[at], from, to) }
+}
+
 pub fn Chain.new(take first: LightString) -> Chain { Chain { strings: [first] } }
 
 // Returns the hook that the first plug is at.
@@ -39,6 +57,13 @@ pub fn Chain.replace(edit self, position: Size, take string: LightString) {
 pub fn Chain.without(self, position: Size) -> List<Chain> {
   require position < @strings.size
 
+  // **Splitting.** The strings on each side stay as they hung, and stay plugged together.
+  claim result.size == min(position, 1) + min(@strings.size - 1 - position, 1)
+  claim if position > 0 { result[0].strings == @strings[..position] }
+  claim if position + 1 < @strings.size {
+    result[result.size - 1].strings == @strings[position + 1..]
+  }
+
   var parts = List<Chain>()
   if position > 0 { parts.push(Chain { strings: copy @strings[..position] }) }
   if position + 1 < @strings.size { parts.push(Chain { strings: copy @strings[position + 1..] }) }
@@ -47,11 +72,16 @@ pub fn Chain.without(self, position: Size) -> List<Chain> {
 
 // Returns the chain hanging just as it was, but with its plug at the other end.
 pub fn Chain.reversed(self) -> Chain {
+  claim result.is_turned(self) and result.start() == @end() and result.end() == @start()
+
   Chain { strings: @strings.reversed().map(string => string.reversed()) }
 }
 
 // Follows an anchor to its new place. It fails if a string wouldn't reach.
 pub fn Chain.with_hook_moved(self, from: Point, to: Point) -> Chain {
+  claim succeeds == @can_follow(from, to)
+  claim if succeeds { result.has_followed(self, from, to) }
+
   var moved = List<LightString>()
   for string in @strings { moved.push(string.with_hook_moved(from, to)) }
   Chain { strings: moved }
