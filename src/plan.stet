@@ -72,8 +72,20 @@ pub fn Refusal.message(self) -> Text {
 
 pub fn Plan.new(site: Site = Site {}) -> Plan { Plan { site } }
 
+// Whether these settings would strand no anchor, no walkway and no string's length.
+spec fn Plan.fits(self, site: Site) -> Bool {
+  (every anchor in @anchors { site.contains(anchor.point.spot) })
+    and (every walkway in @walkways { site.contains(walkway.bottom_right) })
+    and every chain in @chains {
+      every string in chain.strings { site.stock.has(string.length) }
+    }
+}
+
 pub fn Plan.set_site(edit self, take site: Site) {
   claim if fails { identical(self, old self) }
+  claim succeeds == (old self).fits(old site)
+  claim if succeeds { @site == old site }
+  claim @anchors == old @anchors and @walkways == old @walkways and @chains == old @chains
 
   fits = @anchors.all(anchor => site.contains(anchor.point.spot))
     and @walkways.all(walkway => site.contains(walkway.bottom_right))
@@ -95,8 +107,18 @@ pub fn Plan.anchor_at(self, spot: Spot) -> Size? {
 
 pub fn Plan.anchor_name(self, index: Size) -> Text { anchors.name(@anchors, index) }
 
+// Whether a spot is in the courtyard, and has no anchor on it but the one that has this index.
+spec fn Plan.is_free_for(self, index: Int, spot: Spot) -> Bool {
+  spot.x <= @site.width
+    and spot.y <= @site.depth
+    and every other, anchor in @anchors { other == index or anchor.point.spot != spot }
+}
+
 pub fn Plan.add_anchor(edit self, anchor: Anchor) {
   claim if fails { identical(self, old self) }
+  claim succeeds == (old self).is_free_for((old @anchors).size, anchor.point.spot)
+  claim if succeeds { @anchors == old @anchors + [anchor] }
+  claim @site == old @site and @walkways == old @walkways and @chains == old @chains
 
   if not @site.contains(anchor.point.spot) { fail Refusal.outside }
   if @anchor_at(anchor.point.spot) is not none { fail Refusal.spot_taken }
@@ -108,6 +130,17 @@ pub fn Plan.replace_anchor(edit self, index: Size, anchor: Anchor) {
   require index < @anchors.size
 
   claim if fails { identical(self, old self) }
+  claim succeeds
+    == ((old self).is_free_for(index, anchor.point.spot) and every chain in old @chains {
+      chain.can_follow((old @anchors)[index].point, anchor.point)
+    })
+
+  claim @site == old @site and @walkways == old @walkways and @chains.size == (old @chains).size
+  claim if succeeds {
+    @anchors == (old @anchors).with_item_at(index, anchor) and every at, chain in @chains {
+      chain.has_followed((old @chains)[at], (old @anchors)[index].point, anchor.point)
+    }
+  }
 
   if not @site.contains(anchor.point.spot) { fail Refusal.outside }
   if @anchor_at(anchor.point.spot) is some(other) and other != index { fail Refusal.spot_taken }
@@ -127,6 +160,12 @@ pub fn Plan.remove_anchor(edit self, index: Size) {
   require index < @anchors.size
 
   claim if fails { identical(self, old self) }
+  claim fails == any chain in old @chains {
+    any string in chain.strings { string.hooks.has((old @anchors)[index].point) }
+  }
+
+  claim if succeeds { @anchors == (old @anchors).without(index) }
+  claim @site == old @site and @walkways == old @walkways and @chains == old @chains
 
   point = @anchors[index].point
   if @chains.any(chain => chain.strings.any(string => string.hooks.has(point))) {
@@ -138,6 +177,9 @@ pub fn Plan.remove_anchor(edit self, index: Size) {
 
 pub fn Plan.add_walkway(edit self, take walkway: Walkway) {
   claim if fails { identical(self, old self) }
+  claim succeeds == @site.contains((old walkway).bottom_right)
+  claim if succeeds { @walkways == old @walkways + [old walkway] }
+  claim @site == old @site and @anchors == old @anchors and @chains == old @chains
 
   if not @site.contains(walkway.bottom_right) { fail Refusal.outside }
   @walkways.push(walkway)
@@ -145,6 +187,9 @@ pub fn Plan.add_walkway(edit self, take walkway: Walkway) {
 
 pub fn Plan.remove_walkway(edit self, index: Size) {
   require index < @walkways.size
+
+  claim @walkways == (old @walkways).without(index)
+  claim @site == old @site and @anchors == old @anchors and @chains == old @chains
 
   @walkways.remove(index)
 }
