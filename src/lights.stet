@@ -204,6 +204,14 @@ fn LightString.slacks(self) -> List<Size> {
   List.filled_by(@hooks.size, piece => @slack(piece))
 }
 
+// The far tail is all spare, so another hook needs at most its span's length beyond the rest.
+pub proof fn LightString.hook_needs_one_span(self, to: Point) {
+  claim least_cord(@hooks + [to]) <= @length - @pieces[@hooks.size] + taut_length(@last_hook(), to)
+
+  prove least_cord(@hooks + [to]) == least_cord(@hooks) + taut_length(@last_hook(), to)
+  prove least_cord(@hooks) + @slacks().sum() + @pieces[@hooks.size] == @length
+}
+
 pub fn LightString.with_hook(self, to: Point) -> LightString {
   claim succeeds == (least_cord(@hooks + [to]) <= @length)
   claim if succeeds {

@@ -3,8 +3,8 @@
 import json { Json }
 import ./anchors { Anchor }
 import ./chain { Chain }
-import ./geometry { Point, Spot }
-import ./lights { Length, LightString }
+import ./geometry { Point, Spot, reaches }
+import ./lights { Length, LightString, least_cord }
 import ./site { Site }
 import ./units { meters }
 import ./walkway { Walkway }
@@ -238,8 +238,57 @@ pub fn Plan.last_of(self, chain: Size) -> StringId {
   StringId { chain, position: @chains[chain].strings.size - 1 }
 }
 
+// Whether the two plans differ in nothing but their strings.
+spec fn Plan.has_ground_of(self, other: Plan) -> Bool {
+  @site == other.site and @anchors == other.anchors and @walkways == other.walkways
+}
+
+spec fn Plan.differs_only_in_chain(self, other: Plan, chain: Size) -> Bool {
+  @has_ground_of(other)
+    and @chains.size == other.chains.size
+    and every at in 0..@chains.size { at == chain or @chains[at] == other.chains[at] }
+}
+
+pub spec fn Plan.differs_only_in(self, other: Plan, id: StringId) -> Bool {
+  @has_string(id)
+    and @differs_only_in_chain(other, id.chain)
+    and @chains[id.chain].strings.size == other.chains[id.chain].strings.size
+    and every at, string in @chains[id.chain].strings {
+      at == id.position or string == other.chains[id.chain].strings[at]
+    }
+}
+
+// Whether this is the other plan without one string, and with that string's chain split around it.
+spec fn Plan.lacks_only(self, other: Plan, id: StringId) -> Bool {
+  other.has_string(id) and @has_ground_of(other) and {
+    strings = other.chains[id.chain].strings
+    (earlier, later) = (strings[..id.position], strings[id.position + 1..])
+    next = id.chain + min(earlier.size, 1) + min(later.size, 1)
+    @chains.size == next + other.chains.size - id.chain - 1
+      and @chains[..id.chain] == other.chains[..id.chain]
+      and (earlier.size == 0 or @chains[id.chain].strings == earlier)
+      and (later.size == 0 or @chains[next - 1].strings == later)
+      and @chains[next..] == other.chains[id.chain + 1..]
+  }
+}
+
+// Whether the shop has a string that reaches between two different anchors.
+spec fn Plan.can_span(self, from: Point, to: Point) -> Bool {
+  from.spot != to.spot and any length in @site.stock { reaches(length, from, to) }
+}
+
+spec fn Plan.is_new_string(self, string: LightString, from: Point, to: Point) -> Bool {
+  string.hooks == [from, to]
+    and string.pieces[0] == 0
+    and string.ends_in_new_span()
+    and @site.is_best_length(string.length, lights.starting_length(from, to))
+}
+
 // Returns the shortest string in stock that suits one span.
 fn Plan.new_string(self, from: Point, to: Point) -> LightString {
+  claim succeeds == @can_span(from, to)
+  claim if succeeds { @is_new_string(result, from, to) }
+
   if from.spot == to.spot { fail Refusal.same_anchor }
   length = @site.length_for(lights.starting_length(from, to))
   LightString.new(length, from, to) catch short { fail Refusal.too_short(short.missing) }
@@ -250,6 +299,15 @@ pub fn Plan.start_chain(edit self, from: Size, to: Size) {
   require from < @anchors.size and to < @anchors.size
 
   claim if fails { identical(self, old self) }
+  claim succeeds == @can_span(@anchors[from].point, @anchors[to].point)
+  claim if succeeds {
+    count = (old @chains).size
+    @has_ground_of(old self)
+      and @chains.size == count + 1
+      and @chains[..count] == old @chains
+      and @chains[count].strings.size == 1
+      and @is_new_string(@chains[count].strings[0], @anchors[from].point, @anchors[to].point)
+  }
 
   @chains.push(Chain.new(@new_string(@anchors[from].point, @anchors[to].point)))
 }
@@ -259,12 +317,19 @@ pub fn Plan.chain_string(edit self, chain: Size, to: Size) {
   require chain < @chains.size and to < @anchors.size
 
   claim if fails { identical(self, old self) }
+  claim succeeds == @can_span((old @chains)[chain].end(), @anchors[to].point)
+  claim @differs_only_in_chain(old self, chain)
 
   // The new string counts as part of that chain, so it's in the load of the same outlet.
   claim if succeeds {
     before = (old @chains)[chain].strings
     @chains[chain].strings.size == before.size + 1
       and @chains[chain].strings[..before.size] == before
+      and @is_new_string(
+        @chains[chain].last_string(),
+        (old @chains)[chain].end(),
+        @anchors[to].point,
+      )
   }
 
   next = @new_string(@chains[chain].end(), @anchors[to].point)
@@ -277,6 +342,27 @@ pub fn Plan.add_hook(edit self, chain: Size, to: Size) {
   require chain < @chains.size and to < @anchors.size
 
   claim if fails { identical(self, old self) }
+  claim @differs_only_in(old self, @last_of(chain))
+  claim {
+    before = (old @chains)[chain].last_string()
+    succeeds
+      == (before.last_hook().spot != @anchors[to].point.spot
+        and any length in @site.stock { least_cord(before.hooks + [@anchors[to].point]) <= length })
+  }
+
+  claim if succeeds {
+    (before, after) = ((old @chains)[chain].last_string(), @chains[chain].last_string())
+    lacking = lights.starting_length(before.last_hook(), @anchors[to].point)
+      - before.pieces[before.hooks.size]
+    after.hooks == before.hooks + [@anchors[to].point]
+      and after.keeps_slack_of(before)
+      and after.ends_in_new_span()
+      and if lacking > 0 {
+        @site.is_best_length(after.length, before.length + lacking)
+      } else {
+        after.length == before.length
+      }
+  }
 
   id = @last_of(chain)
   string = @string(id)
@@ -285,6 +371,10 @@ pub fn Plan.add_hook(edit self, chain: Size, to: Size) {
 
   lacking = lights.starting_length(string.last_hook(), hook) - string.pieces[string.far_tail()]
   length = if lacking > 0 { @site.length_for(string.length + lacking) } else { string.length }
+  prove length >= string.length
+  proof string.hook_needs_one_span(hook)
+  prove least_cord(string.hooks + [hook]) <= length
+    or every other in @site.stock { other <= length }
   longer = string.with_length(length).with_hook(hook) catch short {
     fail Refusal.too_short(short.missing)
   }
@@ -296,6 +386,15 @@ pub fn Plan.add_hook(edit self, chain: Size, to: Size) {
 pub fn Plan.remove_last_hook(edit self, chain: Size) {
   require chain < @chains.size
 
+  claim {
+    last = (old self).last_of(chain)
+    if (old self).string(last).hooks.size == 2 {
+      @lacks_only(old self, last)
+    } else {
+      @differs_only_in(old self, last) and @string(last).is_unhooked((old self).string(last))
+    }
+  }
+
   id = @last_of(chain)
   shorter = @string(id).without_last_hook() else return @remove_string(id)
   @chains[chain].replace(id.position, shorter)
@@ -305,6 +404,8 @@ pub fn Plan.remove_last_hook(edit self, chain: Size) {
 pub fn Plan.remove_string(edit self, id: StringId) {
   require @has_string(id)
 
+  claim @lacks_only(old self, id)
+
   parts = @chains[id.chain].without(id.position)
   @chains = @chains[..id.chain] + parts + @chains[id.chain + 1..]
 }
@@ -313,6 +414,11 @@ pub fn Plan.set_length(edit self, id: StringId, length: Length) {
   require @has_string(id) and @site.stock.has(length)
 
   claim if fails { identical(self, old self) }
+  claim succeeds == (least_cord((old self).string(id).hooks) <= length)
+  claim @differs_only_in(old self, id) and @string(id).hooks == (old self).string(id).hooks
+  claim if succeeds {
+    @string(id).length == length and @string(id).keeps_slack_of((old self).string(id))
+  }
 
   swapped = @string(id).with_length(length) catch short { fail Refusal.too_short(short.missing) }
   @chains[id.chain].replace(id.position, swapped)
@@ -321,7 +427,9 @@ pub fn Plan.set_length(edit self, id: StringId, length: Length) {
 pub fn Plan.shift_slack(edit self, id: StringId, from: Size, to: Size, amount: Size) {
   require @has_string(id)
 
-  claim @has_string(id) and @string(id).hooks == (old self).string(id).hooks
+  claim @differs_only_in(old self, id)
+  claim @string(id).hooks == (old self).string(id).hooks
+    and @string(id).length == (old self).string(id).length
   claim every piece in 0..@string(id).pieces.size {
     change = if piece == from { -amount } else if piece == to { amount } else { 0 }
     @string(id).pieces[piece] == (old self).string(id).pieces[piece] + change

@@ -24,7 +24,16 @@ pub fn Site.contains(self, spot: Spot) -> Bool { spot.x <= @width and spot.y <= 
 // Exactly head height is high enough.
 pub fn Site.is_too_low(self, height: Int) -> Bool { height < @head_height }
 
+// Whether this is the shortest string that has this much cord, or else the longest of all.
+pub spec fn Site.is_best_length(self, length: Int, cord: Int) -> Bool {
+  (any stocked in @stock { stocked == length }) and every other in @stock {
+    if other >= cord { cord <= length <= other } else { other <= length }
+  }
+}
+
 // Returns the shortest string that has this much cord, or the longest if none does.
 pub fn Site.length_for(self, cord: Int) -> Length {
+  claim @is_best_length(result, cord)
+
   @stock.first_where(length => length >= cord) else @stock[@stock.size - 1]
 }
