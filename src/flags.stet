@@ -1,5 +1,4 @@
 // What's wrong with a plan.
-import ./chain { Chain }
 import ./headroom
 import ./plan { Plan, StringId }
 import ./power { Supply }
@@ -13,13 +12,6 @@ pub type Flag =
 
 pub fn Flag.is_low(self, id: StringId, piece: Size) -> Bool {
   self is :low(flagged, flagged_piece, _) and flagged == id and flagged_piece == piece
-}
-
-// Whether a chain's first plug is at an outlet.
-spec fn has_power(plan: Plan, chain: Chain) -> Bool {
-  any anchor in plan.anchors {
-    anchor.kind is :outlet(_) and anchor.point == chain.strings[0].hooks[0]
-  }
 }
 
 pub fn for_string(plan: Plan, id: StringId) -> List<Flag> {
@@ -56,7 +48,7 @@ pub fn for_string(plan: Plan, id: StringId) -> List<Flag> {
   }
 
   // **Dark.** A string is flagged just when its chain doesn't start at an outlet.
-  claim result.has(:dark(id)) == not has_power(plan, plan.chains[id.chain])
+  claim result.has(:dark(id)) == not plan.has_power(plan.chains[id.chain])
 
   string = plan.string(id)
   var found = List<Flag>()

@@ -2,7 +2,7 @@
 // as it was.
 import json { Json }
 import ./anchors { Anchor }
-import ./chain { Chain }
+import ./chain { Chain, are_turned }
 import ./geometry { Point, Spot, reaches }
 import ./lights { Length, LightString, least_cord }
 import ./site { Site }
@@ -442,12 +442,36 @@ pub fn Plan.shift_slack(edit self, id: StringId, from: Size, to: Size, amount: S
   @chains[id.chain].replace(id.position, string)
 }
 
+// Whether a chain's first plug is at an outlet.
+pub spec fn Plan.has_power(self, chain: Chain) -> Bool { @has_outlet(chain.strings[0].hooks[0]) }
+
+spec fn Plan.has_outlet(self, hook: Point) -> Bool {
+  any anchor in @anchors { anchor.kind is :outlet(_) and anchor.point == hook }
+}
+
+// Whether there's an outlet at this hook, or the free end of a chain that has power.
+spec fn Plan.has_socket(self, hook: Point) -> Bool {
+  @has_outlet(hook) or any chain in @chains { @has_power(chain) and chain.end() == hook }
+}
+
+// Whether these are the first chain's strings and then the second's, which may have been turned.
+spec fn are_joined(strings: [LightString], lit: Chain, dark: Chain) -> Bool {
+  count = lit.strings.size
+  strings.size >= count
+    and strings[..count] == lit.strings
+    and (strings[count..] == dark.strings or are_turned(strings[count..], dark.strings))
+}
+
 // Returns the index of the outlet that's at this hook.
 pub fn Plan.outlet_at(self, hook: Point) -> Size? {
   @anchors.find_where(anchor => anchor.point == hook and anchor.kind is :outlet(_))
 }
 
-pub fn Plan.is_lit(self, chain: Chain) -> Bool { @outlet_at(chain.start()) is not none }
+pub fn Plan.is_lit(self, chain: Chain) -> Bool {
+  claim result == @has_power(chain)
+
+  @outlet_at(chain.start()) is not none
+}
 
 // Plugs a dark chain into an outlet or a lit chain that's at either of its ends, and turns it
 // around if it has to. Returns the index of the chain that its strings are then in.
@@ -455,9 +479,38 @@ pub fn Plan.plug_in(edit self, chain: Size) -> Size {
   require chain < @chains.size
 
   claim if fails { identical(self, old self) }
+  claim {
+    dark = (old @chains)[chain]
+    succeeds
+      == (not @has_power(dark)
+        and ((old self).has_socket(dark.start()) or (old self).has_socket(dark.end())))
+  }
+
+  claim if succeeds {
+    @has_ground_of(old self) and result < @chains.size and @has_power(@chains[result])
+  }
+
+  // **Connecting.** Every string stays as it hung. The chain is turned in its place, or else it's
+  // moved to the end of one other.
+  claim if succeeds {
+    dark = (old @chains)[chain]
+    rest = (old @chains).without(chain)
+    if @has_outlet(dark.end()) {
+      result == chain and @differs_only_in_chain(old self, chain) and @chains[chain].is_turned(dark)
+    } else {
+      @chains.size == rest.size and every at, now in @chains {
+        if at == result { are_joined(now.strings, rest[at], dark) } else { now == rest[at] }
+      }
+    }
+  }
 
   if @is_lit(@chains[chain]) { fail Refusal.plugged_in }
   turned = @chains[chain].reversed()
+  prove every string in turned.strings {
+    @site.stock.has(string.length)
+      and every hook in string.hooks { @anchors.any(anchor => anchor.point == hook) }
+  }
+
   if @is_lit(turned) {
     @chains[chain] = turned
     return chain
