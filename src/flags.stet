@@ -72,6 +72,11 @@ pub fn for_plan(plan: Plan) -> List<Flag> {
     }
   }
 
+  // The strings that are flagged as dark are just those that are in no outlet's load.
+  claim every id: StringId {
+    result.has(:dark(id)) == (plan.has_string(id) and not plan.has_power(plan.chains[id.chain]))
+  }
+
   // No outlet is overloaded without a flag.
   claim every supply in power.supplies(plan) {
     if supply.load > supply.limit { result.has(:overloaded(supply)) }
@@ -91,6 +96,11 @@ pub fn for_plan(plan: Plan) -> List<Flag> {
   for at, id in ids {
     invariant every done in ids[..at] {
       every flag in for_string(plan, done) { found.has(flag) }
+    }
+
+    invariant every other: StringId {
+      found.has(:dark(other))
+        == (ids[..at].has(other) and not plan.has_power(plan.chains[other.chain]))
     }
 
     found.append(for_string(plan, id))

@@ -1,54 +1,114 @@
 // What each outlet has to supply.
-import ./anchors { Anchor }
-import ./chain { Chain }
-import ./plan { Plan }
+import ./lights { LightString }
+import ./plan { Plan, StringId }
 import ./units { Power }
 
-// Returns the draw of every string in a chain, in tenths of a watt.
-spec fn chain_tenths(plan: Plan, chain: Chain) -> Int {
-  bulbs = plan.site.bulbs
-  chain.strings.sum(string => bulbs.count(string.length) * bulbs.watts.units)
+// The load is that of the strings that are listed.
+pub data Supply { outlet: Size, strings: List<StringId>, load: Power, limit: Power }
+
+pub fn Supply.is_overloaded(self) -> Bool { @load > @limit }
+
+// Returns a string's draw, in tenths of a watt.
+spec fn tenths(plan: Plan, string: LightString) -> Int {
+  plan.site.bulbs.count(string.length) * plan.site.bulbs.watts.units
+}
+
+spec fn listed_tenths(plan: Plan, ids: [StringId]) -> Int {
+  ids.sum(id => if plan.has_string(id) { tenths(plan, plan.string(id)) } else { 0 })
+}
+
+// **The whole chain.** The load is that of every string in every chain that starts at the outlet.
+spec fn Supply.has_true_load(self, plan: Plan) -> Bool {
+  plan.anchors.get(@outlet) is some(anchor)
+    and @load.units == plan.chains.sum(chain => {
+      if chain.start() == anchor.point {
+        chain.strings.sum(string => tenths(plan, string))
+      } else {
+        0
+      }
+    })
+}
+
+// Those strings are listed, once each, and no others are. Their draws add up to the load.
+spec fn Supply.has_true_list(self, plan: Plan) -> Bool {
+  plan.anchors.get(@outlet) is some(anchor)
+    and @load.units == listed_tenths(plan, @strings)
+    and every id: StringId {
+      is_fed = plan.has_string(id) and plan.chains[id.chain].start() == anchor.point
+      @strings.count_of(id) == if is_fed { 1 } else { 0 }
+    }
 }
 
 // A chain is plugged into the outlet that it starts at. One that only passes an outlet, or ends at
 // one, uses it as a hook.
-pub fn load(plan: Plan, outlet: Anchor) -> Power {
-  // **The whole chain.** The load is that of every string in every chain that starts here.
-  claim result.units == plan.chains.sum(chain => {
-    if chain.start() == outlet.point { chain_tenths(plan, chain) } else { 0 }
-  })
+fn Supply.new(plan: Plan, outlet: Size, limit: Power) -> Supply {
+  require outlet < plan.anchors.size
 
-  var total: Power = 0
-  for chain in plan.chains {
-    if chain.start() != outlet.point { continue }
-    for string in chain.strings { total += plan.site.bulbs.power(string.length) }
+  claim result.outlet == outlet and result.limit == limit
+  claim result.has_true_load(plan) and result.has_true_list(plan)
+
+  point = plan.anchors[outlet].point
+  var strings = List<StringId>(), load: Power = 0
+  for index, chain in plan.chains {
+    invariant load.units == listed_tenths(plan, strings)
+    invariant every id: StringId {
+      is_fed = plan.has_string(id) and plan.chains[id.chain].start() == point
+      strings.count_of(id) == if is_fed and id.chain < index { 1 } else { 0 }
+    }
+
+    if chain.start() != point { continue }
+    for position, string in chain.strings {
+      invariant load.units == listed_tenths(plan, strings)
+      invariant every id: StringId {
+        is_fed = plan.has_string(id) and plan.chains[id.chain].start() == point
+        is_done = id.chain < index or id.chain == index and id.position < position
+        strings.count_of(id) == if is_fed and is_done { 1 } else { 0 }
+      }
+
+      strings.push(StringId { chain: index, position })
+      load += plan.site.bulbs.power(string.length)
+    }
   }
 
-  total
+  Supply { outlet, strings, load, limit }
 }
 
-pub data Supply { outlet: Size, load: Power, limit: Power }
-
-pub fn Supply.is_overloaded(self) -> Bool { @load > @limit }
-
-// Returns the load and the limit of each outlet.
+// Returns the strings, the load and the limit of each outlet.
 pub fn supplies(plan: Plan) -> List<Supply> {
+  // Each outlet is there once, and nothing else is.
   claim every index, anchor in plan.anchors {
-    if anchor.kind is :outlet(limit) {
-      result.any(
-        supply => supply.outlet == index
-          and supply.load == load(plan, anchor)
-          and supply.limit == limit
-      )
-    }
+    if anchor.kind is :outlet(_) { result.any(supply => supply.outlet == index) }
+  }
+
+  claim every i in 0..result.size {
+    every j in 0..i { result[j].outlet < result[i].outlet }
+  }
+
+  claim every supply in result {
+    plan.anchors.get(supply.outlet)?.kind is some(:outlet(limit))
+      and supply.limit == limit
+      and supply.has_true_load(plan)
+      and supply.has_true_list(plan)
   }
 
   var found = List<Supply>()
   for outlet, anchor in plan.anchors {
-    if anchor.kind is :outlet(limit) {
-      found.push(Supply { outlet, load: load(plan, anchor), limit })
-    }
+    if anchor.kind is :outlet(limit) { found.push(Supply.new(plan, outlet, limit)) }
   }
 
   found
+}
+
+// **No string is overlooked.** Each one that isn't dark is in the load of an outlet, and never of
+// two.
+pub proof fn is_fed_once(plan: Plan, id: StringId) {
+  require plan.has_string(id)
+
+  claim supplies(plan).any(supply => supply.strings.has(id))
+    == plan.has_power(plan.chains[id.chain])
+  claim every a in supplies(plan) {
+    every b in supplies(plan) {
+      if a.strings.has(id) and b.strings.has(id) { a.outlet == b.outlet }
+    }
+  }
 }

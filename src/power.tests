@@ -52,5 +52,5 @@ test "a loop of strings can't power itself" {
   expect plan.plug_in(0) fails :no_socket
 }
 
-expect not Supply { outlet: 0, load: 330, limit: 330 }.is_overloaded()
-expect Supply { outlet: 0, load: 330.1, limit: 330 }.is_overloaded()
+expect not Supply { outlet: 0, strings: [], load: 330, limit: 330 }.is_overloaded()
+expect Supply { outlet: 0, strings: [], load: 330.1, limit: 330 }.is_overloaded()

@@ -56,8 +56,7 @@ fn rental_lines(plan: Plan) -> List<Text> {
 
 fn outlet_lines(plan: Plan) -> List<Text> {
   power.supplies(plan).map(supply => {
-    fed = plan.string_ids()
-      .filter(id => plan.outlet_at(plan.chains[id.chain].start()) == supply.outlet)
+    fed = supply.strings
     names = if fed.is_empty() { "nothing" } else { fed.map(id => id.name()).join(", ") }
     "{plan.anchor_name(supply.outlet)}: {watts(supply.load)} of {watts(supply.limit)}, for {names}"
   })
