@@ -38,6 +38,9 @@ pub fn Bulbs.at_hook(self, string: LightString, hook: Size) -> Mark {
     (string.pieces[..hook + 1].sum() - position(@spacing, other)).abs() >= result.offset.abs()
   }
 
+  // A hook that's midway between two bulbs names the later one.
+  claim result.number == @count(string.length) or 2 * result.offset < @spacing
+
   cord: Int = string.pieces[..hook + 1].sum()
   number = min(cord / @spacing + 1, @count(string.length))
   Mark { number, offset: cord - @distance_to(number) }

@@ -1,4 +1,5 @@
-import ./fixtures { strung }
+import ./fixtures { strung, tangled }
+import ./lights { LightString }
 
 test "the sheet has the rental list, the loads and the bulb at each hook" {
   var plan = strung()
@@ -49,4 +50,107 @@ test "the sheet has the rental list, the loads and the bulb at each hook" {
 test "an empty plan has an empty sheet" {
   expect lines(Plan.new()).join("|")
     == "Rental list|  None||Flags|  None||Outlets|  None||Anchors|  None"
+}
+
+// Returns the lines under the heading that starts with this, with single spaces between their
+// words.
+fn under(sheet: [Text], heading: Str) -> List<Text> {
+  start = sheet.find_where(line => line.starts_with(heading)) else panic("it has no {heading}")
+  body = sheet[start + 1..]
+  end = body.find_where(line => line.is_empty()) else body.size
+  body[..end].map(line => line.words().list().join(" "))
+}
+
+// Returns how far each bulb is from the plug, by going along the cord.
+fn bulb_places(plan: Plan, length: Int) -> List<Int> {
+  spacing = plan.site.bulbs.spacing
+  var places = List<Int>()
+  for place in 0..=length {
+    if place % spacing == spacing / 2 { places.push(place) }
+  }
+
+  places
+}
+
+fn watts_of(plan: Plan, length: Int) -> Int { 11 * bulb_places(plan, length).size }
+
+test "the sheet orders just the strings that are hung" (seed: u32) {
+  plan = tangled(seed)
+  lengths = plan.chains.flat_map(chain => chain.strings.map(string => Int(string.length)))
+  var expected = List<Text>()
+  for length in [500, 1000, 1500, 2500] {
+    count = lengths.count(hung => hung == length)
+    bulbs = bulb_places(plan, length).size
+    if count > 0 {
+      expected.push(
+        "{count} x {length / 100}.00 m string, {bulbs} bulbs, {watts_of(plan, length)} W each"
+      )
+    }
+  }
+
+  bulbs = lengths.sum(length => bulb_places(plan, length).size).with_commas()
+  total = "In all: {lengths.size.with_noun("string", "strings")}, {lengths.sum() / 100}.00 m, {bulbs} bulbs"
+  expected.push(if lengths.is_empty() { "None" } else { total })
+  expect under(lines(plan), "Rental list") == expected
+}
+
+test "the sheet gives each outlet its strings and their load, and flags the rest" (seed: u32) {
+  plan = tangled(seed)
+  sheet = lines(plan)
+  var expected = List<Text>(), lit = List<Text>()
+  for anchor in plan.anchors {
+    :outlet(limit) = anchor.kind else continue
+    outlet = "O{expected.size + 1}"
+    var names = List<Text>(), load = 0
+    for index, chain in plan.chains {
+      if chain.strings[0].hooks[0].spot != anchor.point.spot { continue }
+      for position, string in chain.strings {
+        source = if position == 0 { outlet } else { names[names.size - 1] }
+        name = "S{index + 1}.{position + 1}"
+        heading = "{name}: {string.length / 100}.00 m, plugged into {source}. "
+        expect sheet.any(line => line.starts_with(heading))
+        names.push(name)
+        load += watts_of(plan, string.length)
+      }
+    }
+
+    most = limit.units / 10
+    expected.push(
+      "{outlet}: {load} W of {most} W, for {if names.is_empty() { "nothing" } else { names.join(", ") }}"
+    )
+    expect sheet.has("  ! {outlet} has {load} W on a limit of {most} W.") == (load > most)
+    lit += names
+  }
+
+  expect under(sheet, "Outlets") == if expected.is_empty() { ["None"] } else { expected }
+  for id in plan.string_ids() {
+    expect sheet.has("  ! {id.name()} isn't plugged in.") == not lit.has(id.name())
+  }
+}
+
+// Returns the lines that a string should have, from its plug to its far end, without their heights.
+fn expected_rows(plan: Plan, string: LightString) -> List<Text> {
+  places = bulb_places(plan, string.length)
+  var rows = List<Text>(), cord = 0
+  for at, hook in string.hooks {
+    rows.push("{if at == 0 { "tail" } else { "span" }} {meters(string.pieces[at])}")
+    cord += string.pieces[at]
+    nearest =
+      places.find_min_by(place => ((cord - place).abs(), -place)) else panic("it has a bulb")
+    offset = cord - places[nearest]
+    past = if offset == 0 { "" } else if offset > 0 { " + {offset} cm" } else { " - {-offset} cm" }
+    anchor = plan.anchors.find_where(anchor => anchor.point == hook) else panic("it has an anchor")
+    rows.push("Hook {plan.anchor_name(anchor)} bulb {nearest + 1}{past}")
+  }
+
+  rows + ["tail {meters(string.length - cord)}"]
+}
+
+test "the sheet has every piece of each string, and the nearest bulb at each hook" (seed: u32) {
+  plan = tangled(seed)
+  sheet = lines(plan)
+  for id in plan.string_ids() {
+    rows = under(sheet, "{id.name()}: ").map(row => copy row.cut_text(" hangs to ").0)
+    expect rows == expected_rows(plan, plan.string(id))
+  }
 }
