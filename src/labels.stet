@@ -43,6 +43,32 @@ pub type Layout {
 // The names that are shown, and those that are counted as hidden.
 spec fn Layout.total(self) -> Int { @rows.sum(row => row.labels.size) + @hidden }
 
+// How many times a name is shown.
+pub spec fn Layout.copies(self, text: Text) -> Int {
+  @rows.sum(row => row.labels.count(label => label.text == text))
+}
+
+// Whether a name of this width would be cut by an edge, touch another or cover a mark.
+spec fn Layout.is_blocked(self, column: Int, row: Int, width: Int) -> Bool {
+  row < 0
+    or row >= @rows.size
+    or column < 0
+    or column + width > @columns
+    or (any other in @rows[row].labels {
+      other.column - width <= column <= other.column + other.text.size
+    })
+    or any mark in @rows[row].marks { column <= mark < column + width }
+}
+
+// Whether a name is shown, or else has no room within two rows and six columns of its place.
+spec fn Layout.has_tried(self, label: Label) -> Bool {
+  @copies(label.text) >= 1 or every row in label.row - 2..=label.row + 2 {
+    every column in label.column - 6..=label.column + 6 {
+      @is_blocked(column, row, label.text.size)
+    }
+  }
+}
+
 // Whether each name that's shown is one of these, at most two rows and six columns from its place.
 spec fn Layout.is_true_to(self, wanted: [Label]) -> Bool {
   every row in 0..@rows.size {
@@ -76,6 +102,8 @@ fn Layout.new(size: (Size, Size)) -> Layout {
 // Whether a name of this width can start here. It needs a cell between it and the next, or W1 and
 // O1 would read as W101.
 fn Layout.has_room(self, column: Int, row: Int, width: Size) -> Bool {
+  claim result == not @is_blocked(column, row, width)
+
   0 <= row < @rows.size
     and 0 <= column <= @columns - width
     and @rows[row].labels.all(other => other.end() < column or column + width < other.column)
@@ -84,6 +112,10 @@ fn Layout.has_room(self, column: Int, row: Int, width: Size) -> Bool {
 
 // Returns false if there's no room for it there.
 fn Layout.add(edit self, label: Label, column: Int, row: Int) -> Bool {
+  claim every text: Text {
+    @copies(text) == (old self).copies(text) + if result and text == label.text { 1 } else { 0 }
+  }
+
   if not @has_room(column, row, label.text.size) { return false }
   @rows[row].labels.push(Label { ..label, column, row })
   true
@@ -91,6 +123,8 @@ fn Layout.add(edit self, label: Label, column: Int, row: Int) -> Bool {
 
 // Marks a cell. If a name is there, the mark goes in the gap at that name's nearer end.
 fn Layout.mark(edit self, column: Int, row: Int) {
+  claim every text: Text { @copies(text) == (old self).copies(text) }
+
   edit line = @rows.get(row) else return  // A tiny terminal leaves the drawing no rows.
   name = line.labels.first_where(label => label.column <= column < label.end())
     else return line.marks.push_unique(column)
@@ -107,9 +141,15 @@ type Move { across: Int, down: Int }
   claim -max_columns_away <= @across <= max_columns_away
     and -max_rows_away <= @down <= max_rows_away
 
+// No move is left out. That's checked as the program is built.
+type Moves = List<Move>
+  where every down in -2..=2 {
+    every across in -6..=6 { it.any(move => move.across == across and move.down == down) }
+  }
+
 // The moves that a name may make, from the shortest to the longest. A cell is about twice as tall
 // as it's wide.
-const moves: List<Move> = shortest_moves_first()
+const moves: Moves = shortest_moves_first()
 
 fn shortest_moves_first() -> List<Move> {
   var all = List<Move>()
@@ -122,13 +162,41 @@ fn shortest_moves_first() -> List<Move> {
 
 // Puts a name in the nearest free place, or else counts it as hidden.
 fn Layout.add_near(edit self, label: Label) {
-  for move in moves {
+  claim @has_tried(label)
+  claim if @copies(label.text) == 0 { @rows == old @rows }
+  claim every other: Label {
+    if (old self).has_tried(other) { @has_tried(other) }
+  }
+
+  claim every text: Text {
+    (old self).copies(text)
+      <= @copies(text)
+      <= (old self).copies(text) + if text == label.text { 1 } else { 0 }
+  }
+
+  for at, move in moves {
     invariant identical(self, old self)
+    invariant every tried in moves[..at] {
+      @is_blocked(label.column + tried.across, label.row + tried.down, label.text.size)
+    }
 
     if @add(label, label.column + move.across, label.row + move.down) { return }
   }
 
+  prove every row in label.row - 2..=label.row + 2 {
+    every column in label.column - 6..=label.column + 6 {
+      moves.any(move => move.across == column - label.column and move.down == row - label.row)
+    }
+  }
+
   @hidden += 1
+}
+
+// Whether a name's place is on the frame, or so little past its right edge that it can move in.
+spec fn can_fit(label: Label, size: (Size, Size)) -> Bool {
+  0 <= label.row < size.1
+    and label.text.size <= size.0
+    and 0 <= label.column <= size.0 - label.text.size + 6
 }
 
 // Lays out the plan's names, and a mark for each of the `low` cells. The `chosen` name is the last
@@ -137,6 +205,16 @@ pub fn scatter(size: (Size, Size), wanted: [Label], low: [(Int, Int)], chosen: S
   claim result.total() == wanted.size and result.is_true_to(wanted)
   claim every cell in low {
     if 0 <= cell.1 < size.1 { result.is_marked(cell.0, cell.1) }
+  }
+
+  // No name takes another's place in the count, and none is hidden while it has room.
+  claim every text: Text {
+    result.copies(text) <= wanted.count(label => label.text == text)
+  }
+
+  claim every label in wanted { result.has_tried(label) }
+  claim if chosen is some(index) and can_fit(wanted[index], size) {
+    result.copies(wanted[index].text) >= 1
   }
 
   // The chosen name goes first only if it has to, so that the others hold still as the cursor
@@ -155,14 +233,47 @@ fn scatter_after(first: Size?, size: (Size, Size), wanted: [Label], low: [(Int, 
     if 0 <= cell.1 < size.1 { result.is_marked(cell.0, cell.1) }
   }
 
+  claim every text: Text {
+    result.copies(text) <= wanted.count(label => label.text == text)
+  }
+
+  claim every label in wanted { result.has_tried(label) }
+  claim if first is some(index) and can_fit(wanted[index], size) {
+    result.copies(wanted[index].text) >= 1
+  }
+
   var layout = Layout.new(size), displaced = List<Size>()
-  if first is some(index) { layout.add_near(wanted[index]) }
+  if first is some(index) {
+    layout.add_near(wanted[index])
+    prove if can_fit(wanted[index], size) and layout.copies(wanted[index].text) == 0 {
+      label = wanted[index]
+      not layout.is_blocked(min(label.column, size.0 - label.text.size), label.row, label.text.size)
+    }
+  }
 
   // No name moves until the marks, and all the names that can stay, have their places.
   for index, label in wanted {
     invariant layout.is_true_to(wanted) and layout.rows.size == size.1
     invariant layout.total() + displaced.size
       == index + if first is some(at) and at >= index { 1 } else { 0 }
+    invariant every text: Text {
+      early = if first is some(pick) and pick >= index and wanted[pick].text == text {
+        1
+      } else {
+        0
+      }
+
+      layout.copies(text) + displaced.count(other => wanted[other].text == text)
+        <= wanted[..index].count(other => other.text == text) + early
+    }
+
+    invariant every done in 0..wanted.size {
+      if done < index or first == done { displaced.has(done) or layout.has_tried(wanted[done]) }
+    }
+
+    invariant if first is some(pick) {
+      layout.copies(wanted[pick].text) >= 1 or not can_fit(wanted[pick], size)
+    }
 
     if first != index and not layout.add(label, label.column, label.row) { displaced.push(index) }
   }
@@ -171,6 +282,16 @@ fn scatter_after(first: Size?, size: (Size, Size), wanted: [Label], low: [(Int, 
     invariant layout.is_true_to(wanted) and layout.rows.size == size.1
     invariant every cell in low[..at] {
       if 0 <= cell.1 < size.1 { layout.is_marked(cell.0, cell.1) }
+    }
+
+    invariant every text: Text {
+      layout.copies(text) + displaced.count(other => wanted[other].text == text)
+        <= wanted.count(other => other.text == text)
+    }
+
+    invariant every index, label in wanted { displaced.has(index) or layout.has_tried(label) }
+    invariant if first is some(pick) {
+      layout.copies(wanted[pick].text) >= 1 or not can_fit(wanted[pick], size)
     }
 
     layout.mark(column, row)
@@ -183,13 +304,25 @@ fn scatter_after(first: Size?, size: (Size, Size), wanted: [Label], low: [(Int, 
       if 0 <= cell.1 < size.1 { layout.is_marked(cell.0, cell.1) }
     }
 
+    invariant every text: Text {
+      layout.copies(text) + displaced[at..].count(other => wanted[other].text == text)
+        <= wanted.count(other => other.text == text)
+    }
+
+    invariant every other, label in wanted { displaced[at..].has(other) or layout.has_tried(label) }
+    invariant if first is some(pick) {
+      layout.copies(wanted[pick].text) >= 1 or not can_fit(wanted[pick], size)
+    }
+
     layout.add_near(wanted[index])
   }
 
   layout
 }
 
-fn Layout.shows(self, text: Str) -> Bool {
+fn Layout.shows(self, text: Text) -> Bool {
+  claim result == (@copies(text) >= 1)
+
   @rows.any(row => row.labels.any(label => label.text == text))
 }
 
