@@ -41,7 +41,7 @@ pub type Layout {
   }
 
 // The names that are shown, and those that are counted as hidden.
-spec fn Layout.total(self) -> Int { @rows.sum(row => row.labels.size) + @hidden }
+pub spec fn Layout.total(self) -> Int { @rows.sum(row => row.labels.size) + @hidden }
 
 // How many times a name is shown.
 pub spec fn Layout.copies(self, text: Text) -> Int {

@@ -1,6 +1,6 @@
 // Draws the courtyard from above.
 import extra/tui { Color, Frame, Style }
-import ./anchors { Kind }
+import ./anchors { Kind, is_name_of }
 import ./headroom
 import ./labels { Label, Layout }
 import ./lights { LightString }
@@ -37,14 +37,36 @@ fn Scale.cell(self, spot: Spot) -> (Int, Int) {
 
 // Decides where the names and the marks go, on a frame of this size.
 pub fn lay_out(size: (Size, Size), app: App) -> Layout {
+  // **Named or counted.** Each name that's shown is an anchor's, and is shown once. The hidden
+  // count is the number of other anchors.
+  claim result.total() == app.plan.anchors.size
+  claim every text: Text {
+    result.copies(text) == 0
+      or result.copies(text) == 1
+        and any index in 0..app.plan.anchors.size { is_name_of(text, app.plan.anchors, index) }
+  }
+
   scale = Scale.new(app.plan.site, size)
   chosen = app.plan.anchor_at(app.cursor)
   var wanted = List<Label>()
   for index, anchor in app.plan.anchors {
+    invariant wanted.size == index
+    invariant every at, label in wanted { is_name_of(label.text, app.plan.anchors, at) }
+
     (column, row) = scale.cell(anchor.point.spot)
     style = Style { color: anchor_color(anchor.kind), bold: true, reverse: chosen == index }
     wanted.push(Label { text: app.plan.anchor_name(index), style, column, row })
   }
+
+  prove every i in 0..wanted.size {
+    every j in 0..i { wanted[i].text != wanted[j].text }
+  } by {
+    if wanted[i].text == wanted[j].text {
+      anchors.names_differ(wanted[i].text, app.plan.anchors, i, j)
+    }
+  }
+
+  prove every text: Text { wanted.count(label => label.text == text) <= 1 }
 
   var low = List<(Int, Int)>()
   for flag in flags.for_plan(app.plan) {
