@@ -326,10 +326,52 @@ fn Layout.shows(self, text: Text) -> Bool {
   @rows.any(row => row.labels.any(label => label.text == text))
 }
 
+// The columns that these names take, with a space after each.
+spec fn width_of(wanted: [Label], indexes: [Size]) -> Int {
+  indexes.sum(index => (wanted.get(index)?.text.size else 0) + 1)
+}
+
+// Whether these are some of the names, in order, and any other is left out for want of room. If
+// it's a chosen one, then other chosen ones took the room.
+spec fn is_fair_share(kept: [Size], columns: Size, wanted: [Label], chosen: [Size]) -> Bool {
+  (every i in 0..kept.size {
+    kept[i] < wanted.size and every j in 0..i { kept[j] < kept[i] }
+  })
+    and every index, label in wanted {
+      kept.has(index)
+        or width_of(wanted, kept) + label.text.size > columns
+          and if chosen.has(index) {
+            width_of(wanted, kept.filter(other => chosen.has(other))) + label.text.size > columns
+          }
+    }
+}
+
+// Whether the bottom row reads as just these names, from left to right, and no other row has any.
+spec fn Layout.reads_as(self, wanted: [Label], kept: [Size]) -> Bool {
+  every row, line in @rows {
+    line.labels.size == (if row == @rows.size - 1 { kept.size } else { 0 })
+      and every at, label in line.labels {
+        wanted.get(kept[at]) is some(own)
+          and label.text == own.text
+          and (at == 0 or line.labels[at - 1].column < label.column)
+      }
+  }
+}
+
+// **In order.** Whether the row shows a fair share of these names, in the order that they're in.
+pub spec fn Layout.is_line_of(self, size: (Size, Size), wanted: [Label], chosen: [Size]) -> Bool {
+  @rows.size == size.1 and any kept: List<Size> {
+    @reads_as(wanted, kept) and is_fair_share(kept, size.0, wanted, chosen)
+  }
+}
+
 // Lays out the side view's names, which are all in one row. They keep their order, and move
 // sideways as far as they need to. The `chosen` ones are the last that would be hidden.
 pub fn line_up(size: (Size, Size), wanted: [Label], chosen: [Size]) -> Layout {
+  require every label in wanted { label.row == size.1 - 1 }
+
   claim result.total() == wanted.size
+  claim if size.1 > 0 { result.is_line_of(size, wanted, chosen) }
 
   var layout = Layout.new(size)
   kept = as_many_as_fit(size.0, wanted, chosen)
@@ -339,6 +381,13 @@ pub fn line_up(size: (Size, Size), wanted: [Label], chosen: [Size]) -> Layout {
   var earliest = 0, latest = size.0 + 1 - kept.sum(index => wanted[index].text.size + 1)
   for at, index in kept {
     invariant layout.total() + kept.size - at == wanted.size
+    invariant layout.columns == size.0 and layout.rows.size == size.1
+    invariant layout.reads_as(wanted, kept[..at])
+    invariant 0 <= earliest <= latest and latest + width_of(wanted, kept[at..]) == size.0 + 1
+    invariant every line in layout.rows {
+      line.marks.is_empty()
+        and every placed in line.labels { placed.column + placed.text.size < earliest }
+    }
 
     label = wanted[index]
     column = min(max(label.column, earliest), latest)
@@ -353,8 +402,23 @@ pub fn line_up(size: (Size, Size), wanted: [Label], chosen: [Size]) -> Layout {
 // Returns the indexes of the names to show, in order. After the chosen ones, it keeps taking the
 // name that's farthest from those it has, so that they're spread along the row, near their hooks.
 fn as_many_as_fit(columns: Size, wanted: [Label], chosen: [Size]) -> List<Size> {
+  claim is_fair_share(result, columns, wanted, chosen) and width_of(wanted, result) <= columns + 1
+
   var kept = List<Size>(), left = List.filled_by(wanted.size, index => Size(index)), used = 0
   loop {
+    invariant used == width_of(wanted, kept) and used <= columns + 1
+    invariant every index in kept + left { index < wanted.size }
+    invariant every index: Size { kept.count_of(index) + left.count_of(index) <= 1 }
+    invariant kept.all(index => chosen.has(index)) or left.all(index => not chosen.has(index))
+    invariant every index, label in wanted {
+      kept.has(index)
+        or left.has(index)
+        or used + label.text.size > columns
+          and if chosen.has(index) {
+            width_of(wanted, kept.filter(other => chosen.has(other))) + label.text.size > columns
+          }
+    }
+
     left.retain(index => used + wanted[index].text.size <= columns)
     next = left.find_max_by(index => {
       distance = kept.map(other => (wanted[other].column - wanted[index].column).abs()).min()

@@ -1,7 +1,7 @@
 // The whole plan, and every change that can be made to it. A change that's refused leaves the plan
 // as it was.
 import json { Json }
-import ./anchors { Anchor }
+import ./anchors { Anchor, is_name_of }
 import ./chain { Chain, are_turned }
 import ./geometry { Point, Spot, reaches }
 import ./lights { Length, LightString, least_cord }
@@ -204,7 +204,16 @@ pub fn Plan.string(self, id: StringId) -> read LightString {
   @chains[id.chain].strings[id.position]
 }
 
+// Whether this is the name of the anchor that's on a hook's spot.
+pub spec fn Plan.is_hook_name(self, text: [u8], hook: Point) -> Bool {
+  any index, anchor in @anchors {
+    anchor.point.spot == hook.spot and is_name_of(text, @anchors, index)
+  }
+}
+
 pub fn Plan.hook_name(self, hook: Point) -> Text {
+  claim @is_hook_name(result, hook)
+
   @anchor_name(@anchor_at(hook.spot) else panic("every hook is at an anchor"))
 }
 

@@ -54,19 +54,48 @@ pub fn lay_out(
 ) -> Layout {
   require string.is_span(first) and string.is_span(last) and first <= last
 
+  // The names that are lined up are those of the spans' hooks, in order, and the piece's own come
+  // first.
+  claim result.total() == last - first + 2
+  claim if size.1 > 0 {
+    any names: List<Label> {
+      names.size == last - first + 2
+        and (every at, name in names { plan.is_hook_name(name.text, string.hooks[first - 1 + at]) })
+        and result.is_line_of(size, names, hooks_of(focus, first, last))
+    }
+  }
+
   hooks = string.hooks[first - 1..last + 1]
   offsets = hook_offsets(string, first, last)
   scale = Scale.new(size, offsets[offsets.size - 1], top_height(plan, hooks))
-  var wanted = List<Label>(), chosen = List<Size>()
+  var wanted = List<Label>()
   for at, hook in hooks {
+    invariant wanted.size == at
+    invariant every done, name in wanted {
+      plan.is_hook_name(name.text, string.hooks[first - 1 + done])
+    }
+
     (column, row) = (round_down(scale.column(offsets[at])), scale.ground_row + 1)
     wanted.push(Label { text: plan.hook_name(hook), style: Style { bold: true }, column, row })
-
-    // A hook is between the piece that has its number and the next.
-    if focus - 1 <= first - 1 + at <= focus { chosen.push(at) }
   }
 
-  labels.line_up(size, wanted, chosen)
+  labels.line_up(size, wanted, hooks_of(focus, first, last))
+}
+
+// Returns where a piece's hooks are among those of the spans from `first` to `last`. A hook is
+// between the piece that has its number and the next.
+fn hooks_of(piece: Size, first: Size, last: Size) -> List<Size> {
+  claim every at: Size {
+    hook = first - 1 + at
+    result.has(at) == (hook <= last and (hook == piece - 1 or hook == piece))
+  }
+
+  var found = List<Size>()
+  for at in piece - first..=piece - first + 1 {
+    if 0 <= at <= last - first + 1 { found.push(at) }
+  }
+
+  found
 }
 
 // Draws the spans from `first` to `last`, and highlights one piece.
