@@ -46,8 +46,29 @@ pub data App {
 
 pub fn App.new(take plan: Plan) -> App { App { selected: plan.string_ids().first(), plan } }
 
+spec fn App.has_history_of(self, other: App) -> Bool {
+  @plan == other.plan and @past == other.past and @future == other.future
+}
+
+// Whether undo leads from this state to the other's plan, and then on through the other's past.
+spec fn App.comes_after(self, other: App) -> Bool {
+  count = other.past.size
+  @past.size == count + 1 and @past[..count] == other.past and @past[count].value == other.plan
+}
+
+// The same for redo.
+spec fn App.comes_before(self, other: App) -> Bool {
+  count = other.future.size
+  @future.size == count + 1
+    and @future[..count] == other.future
+    and @future[count].value == other.plan
+}
+
 // Every change to the plan comes through here. If it's refused, this says why and returns false.
 fn App.change(edit self, apply: fn(edit Plan) fails Refusal) -> Bool {
+  // **Nothing lost.** The plan stays as it was, or else undo leads back to it.
+  claim @has_history_of(old self) or result and @comes_after(old self) and @future.is_empty()
+
   var changed = copy @plan
   apply(edit changed) catch refusal {
     @notice = refusal.message()
@@ -64,12 +85,24 @@ fn App.change(edit self, apply: fn(edit Plan) fails Refusal) -> Bool {
 }
 
 pub fn App.undo(edit self) {
+  claim if (old @past).is_empty() {
+    @has_history_of(old self)
+  } else {
+    (old self).comes_after(self) and @comes_before(old self)
+  }
+
   earlier = @past.pop() else return @notice.add("There's nothing to undo.")
   @future.push(Frozen.of(@plan))
   @restore(earlier.into_owned())
 }
 
 pub fn App.redo(edit self) {
+  claim if (old @future).is_empty() {
+    @has_history_of(old self)
+  } else {
+    @comes_after(old self) and (old self).comes_before(self)
+  }
+
   later = @future.pop() else return @notice.add("There's nothing to redo.")
   @past.push(Frozen.of(@plan))
   @restore(later.into_owned())

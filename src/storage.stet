@@ -34,6 +34,15 @@ pub fn Storage.needs_saving(self, plan: Plan) -> Bool { plan != @saved or not @d
 
 // Fails with `changed` if someone else has saved the file, since their work would be lost.
 pub fn Storage.save(edit self, path: Path, plan: Plan) {
+  // A plan counts as saved only once the write has succeeded.
+  claim if succeeds {
+    not @needs_saving(plan)
+  } else {
+    @needs_saving(plan) and @saved == old @saved
+  }
+
+  claim if succeeds and (old self).needs_saving(plan) { io.update returned _ }
+
   if not @needs_saving(plan) { return }
 
   contents = encode(plan).into_bytes()
