@@ -153,6 +153,8 @@ fn starting_slack(from: Point, to: Point) -> Size { taut_length(from, to) / 100 
 
 // Returns the cord that a new span would like to have.
 pub fn starting_length(from: Point, to: Point) -> Size {
+  claim result == taut_length(from, to) * 101 / 100
+
   taut_length(from, to) + starting_slack(from, to)
 }
 

@@ -27,6 +27,14 @@ pub spec fn Stretch.includes(self, at: Fraction) -> Bool {
 
 // Returns the walkway that has these opposite corners, or none if it would have no area.
 pub fn between(a: Spot, b: Spot) -> Walkway? {
+  claim (result is none) == (a.x == b.x or a.y == b.y)
+  claim if result is some(area) {
+    area.contains(a)
+      and area.contains(b)
+      and area.bottom_right.x - area.top_left.x == (a.x - b.x).abs()
+      and area.bottom_right.y - area.top_left.y == (a.y - b.y).abs()
+  }
+
   if a.x == b.x or a.y == b.y { return none }
   Walkway {
     top_left: Spot { x: min(a.x, b.x), y: min(a.y, b.y) },
@@ -35,6 +43,8 @@ pub fn between(a: Spot, b: Spot) -> Walkway? {
 }
 
 pub fn Walkway.contains(self, spot: Spot) -> Bool {
+  claim result == @is_under(spot, spot, line_start)
+
   @top_left.x <= spot.x <= @bottom_right.x and @top_left.y <= spot.y <= @bottom_right.y
 }
 
