@@ -195,12 +195,15 @@ fn Cord.lowest_over(self, area: Walkway) -> F64 {
 // How far the model's heights may be out, in centimeters.
 const model_error = 0.05
 
-// Expects a span's flags to be what the model gives.
+// Expects a span's flags, and the height that the sheet prints for it, to be what the model gives.
 fn expect_true_flags(plan: Plan, found: [Flag], id: StringId, span: Size) {
   string = plan.string(id)
   cord = Cord.new(string.hooks[span - 1], string.hooks[span], string.pieces[span])
   corner = Spot { x: plan.site.width, y: plan.site.depth }
   bottom = cord.lowest_over(Walkway { top_left: Spot { x: 0, y: 0 }, bottom_right: corner })
+  lowest_bulb = max(bottom - F64(plan.site.bulbs.drop), 0.0)
+  printed = F64(headroom.lowest(string, span, plan.site.bulbs.drop))
+  expect printed - model_error <= lowest_bulb < printed + 1.0 + model_error
   if bottom.abs() < model_error { return }  // The model can't tell whether it's on the ground.
 
   var bulb = F64.infinity()

@@ -1,5 +1,5 @@
 import ./driver { Driver, Name, Panel, down, escape, right, shift_down, up }
-import ./fixtures { Crowd, Crowds, Stops, Yard, crowded, first, hung }
+import ./fixtures { Crowd, Crowds, Stops, Yard, crowded, hung, tangled }
 import ./walkway { Walkway }
 
 test "an outlet just under a wall hook leaves both names whole" {
@@ -190,8 +190,13 @@ test "a span that's too low at just one end of a long walkway is marked at that 
 }
 
 // Returns the cells in which a piece is too low over a walkway, by feeling along its cord.
-fn low_cells(plan: Plan, piece: Size, walkway: Walkway, scale: Scale) -> List<(Int, Int)> {
-  string = plan.string(first)
+fn low_cells(
+  plan: Plan,
+  string: LightString,
+  piece: Size,
+  walkway: Walkway,
+  scale: Scale,
+) -> List<(Int, Int)> {
   height = headroom.over(string, piece, walkway, plan.site.bulbs.drop) else return []
   if height >= plan.site.head_height { return [] }
   (from, to) = string.ends(piece)
@@ -213,6 +218,28 @@ fn low_cells(plan: Plan, piece: Size, walkway: Walkway, scale: Scale) -> List<(I
   }
 
   cells
+}
+
+// Expects a mark close to every place that's too low, and nowhere else.
+fn expect_true_marks(plan: Plan, panel: Panel) {
+  var all = List<(Int, Int)>()
+  for string in plan.chains.flat_map(chain => copy chain.strings) {
+    for piece in 0..string.pieces.size {
+      for walkway in plan.walkways {
+        cells = low_cells(plan, string, piece, walkway, scale_of(plan, panel))
+        expect cells.is_empty() or cells.any(cell => has_mark_near(panel, cell))
+        all.extend(cells)
+      }
+    }
+  }
+
+  for row, line in panel.cells {
+    for column, char in line {
+      if char == '!' {
+        expect all.any(cell => cell.1 == row and (cell.0 - column).abs() <= 4)
+      }
+    }
+  }
 }
 
 type Strips = Int where 1 <= it <= 12
@@ -240,23 +267,14 @@ test "every place that's too low has a mark close by, and nowhere else has" (
   chosen = choice % plan.anchors.size
   panel = panel_of(plan, chosen)
   expect_true_names(plan, chosen, panel)
+  expect_true_marks(plan, panel)
+}
 
-  var all = List<(Int, Int)>()
-  for piece in 0..(plan.chains.first()?.strings.first()?.pieces.size else 0) {
-    for walkway in plan.walkways {
-      cells = low_cells(plan, piece, walkway, scale_of(plan, panel))
-      expect cells.is_empty() or cells.any(cell => has_mark_near(panel, cell))
-      all.extend(cells)
-    }
-  }
-
-  for row, line in panel.cells {
-    for column, char in line {
-      if char == '!' {
-        expect all.any(cell => cell.1 == row and (cell.0 - column).abs() <= 4)
-      }
-    }
-  }
+test "the names and marks are true of a plan with many strings and walkways" (seed: u32) {
+  plan = tangled(seed)
+  panel = panel_of(plan, 0)
+  expect_true_names(plan, 0, panel)
+  expect_true_marks(plan, panel)
 }
 
 test "the cursor covers a mark or a letter only while it's there, and moves no name" {
