@@ -1,5 +1,6 @@
 import ./driver { Driver, Name, Panel, down, escape, left, right, up, zigzag }
-import ./fixtures { Crowd, Crowds, Stop, Stops, Yard, crowded, first, hung }
+import ./fixtures { Crowd, Crowds, Stop, Stops, Yard, crowded, first, hung, tangled }
+import ./flags
 import ./plan { Plan }
 
 // Has a walkway across the courtyard, from 3 m to 5 m down, and shows S1.2 from the side.
@@ -57,6 +58,24 @@ test "the leftover can be moved to the plug's end" {
   var driver = side_view()
   _ = driver.press("{left}{left}{"\x1b[6~".repeat(8)}")
   expect pieces(driver) == [773, 864, 863, 0]
+}
+
+test "the table gives a low piece the height that it's flagged for" (seed: u32) {
+  plan = tangled(seed)
+  for flag in flags.for_plan(plan) {
+    :low(id, piece, height) = flag else continue
+    var driver = Driver.new(App { plan, page: :side, selected: id, piece })
+    string = plan.string(id)
+    numbers = [
+      string.pieces[piece],
+      string.slack(piece),
+      headroom.lowest(string, piece, plan.site.bulbs.drop),
+      height,
+    ]
+    row = plan.piece_name(id, piece).pad_end(20)
+      + numbers.map(cm => meters(cm).pad_start(10)).join("")
+    expect driver.screen().contains(row)
+  }
 }
 
 fn under_ground(panel: Panel) -> List<Name> {

@@ -165,6 +165,33 @@ test "undo and redo go through every change" {
   expect driver.press("udr").contains("nothing to redo")
 }
 
+test "the side view stays on the string when undo takes its piece or its reserve away" {
+  var driver = zigzag()
+  _ = driver.press("2{right}{right}{each("", " {left}{left}")}u")
+  expect hook_counts(driver) == [[3, 2]] and driver.app.piece == 1 and driver.app.reserve is none
+}
+
+test "a key that needs a string says so if there's none" {
+  var driver = Driver.new(App.new(marked()))
+  expect driver.press(each("c", "d", "[", "]", "<", ">")).contains("No string is up yet.")
+  expect driver.app.plan == marked() and driver.app.past.is_empty()
+}
+
+test "Backspace calls off a string that has no span yet" {
+  var driver = zigzag()
+  _ = driver.press("s{backspace}")
+  expect driver.app.mode == :extending(0)
+  _ = driver.press("{escape}\ts{backspace}")
+  expect driver.app.mode is :browsing and driver.app.plan == zigzag().app.plan
+}
+
+test "an outlet's limit has to be a power" {
+  var driver = Driver.new()
+  expect driver.press("o\t\t\t{each("0", "-5", "0.05", "100000.1", "lots")}\r")
+    .contains("Limit must be from 0.1")
+  expect driver.app.plan.anchors.is_empty()
+}
+
 // Short runs of keys, which reach further into the program than single ones would.
 const moves: List<Text> = [
   "\t",
