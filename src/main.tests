@@ -1,7 +1,7 @@
 // These tests run the real main on a simulated machine, where waiting takes no time.
 import extra/tui
 import server/scenarios {
-  HostProcess, becomes_true, read_file, run_command, start_command, write_file,
+  HostProcess, becomes_true, main_host, read_file, run_command, start_command, write_file,
 }
 import ./driver { hang_zigzag, mark_zigzag }
 
@@ -59,6 +59,31 @@ test "a change is saved while the program runs" with scenarios {
     program.type_text("t\r")
     expect becomes_true(1s, () => read_file("plan.json") is not none)
     program.signal(:kill)
+    expect saved_anchors() == 1
+  })
+}
+
+test "a change is saved within a quarter of a second, even if the keys don't stop" with scenarios {
+  scenarios.run(main, autostart: false, () => {
+    program = start()
+    program.type_text("t\r")
+    for _ in 0..6 {
+      program.type_text("\t")
+      scenarios.wait(50ms)
+    }
+
+    expect saved_anchors() == 1
+  })
+}
+
+test "a save that fails is shown, and is tried again with no key pressed" with scenarios {
+  scenarios.run(main, autostart: false, () => {
+    program = start()
+    main_host().edit_disk((edit disk) => disk.free_bytes = 0)
+    press(program, "t\r", "NOT SAVED")
+    expect saved_anchors() is none
+    main_host().edit_disk((edit disk) => disk.free_bytes = 1_000_000)
+    expect becomes_true(1s, () => not screen(program).contains("NOT SAVED"))
     expect saved_anchors() == 1
   })
 }
