@@ -117,9 +117,7 @@ proof fn floor_keeps_order(a: Int, b: Int, c: Int, d: Int) {
   claim a.floor_div(b) <= c.floor_div(d)
 
   floor = a.floor_div(b)
-  prove floor * b <= a
   prove floor * b * d <= a * d
-  prove floor * d <= c
 }
 
 // Returns the height of a piece's lowest part, whatever is under it.

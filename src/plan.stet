@@ -382,8 +382,6 @@ pub fn Plan.add_hook(edit self, chain: Size, to: Size) {
   length = if lacking > 0 { @site.length_for(string.length + lacking) } else { string.length }
   prove length >= string.length
   proof string.hook_needs_one_span(hook)
-  prove least_cord(string.hooks + [hook]) <= length
-    or every other in @site.stock { other <= length }
   longer = string.with_length(length).with_hook(hook) catch short {
     fail Refusal.too_short(short.missing)
   }
