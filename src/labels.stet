@@ -95,6 +95,21 @@ spec fn Layout.is_marked(self, column: Int, row: Int) -> Bool {
   }
 }
 
+// Whether each mark is in one of these cells, or right beside the name that's there.
+spec fn Layout.marks_only(self, low: [(Int, Int)]) -> Bool {
+  every row, line in @rows {
+    every mark in line.marks {
+      any cell in low {
+        cell.1 == row
+          and (mark == cell.0 or any label in line.labels {
+            end = label.column + label.text.size
+            label.column <= cell.0 < end and (mark == label.column - 1 or mark == end)
+          })
+      }
+    }
+  }
+}
+
 fn Layout.new(size: (Size, Size)) -> Layout {
   Layout { columns: size.0, rows: List.filled(size.1, Row {}) }
 }
@@ -202,7 +217,8 @@ spec fn can_fit(label: Label, size: (Size, Size)) -> Bool {
 // Lays out the plan's names, and a mark for each of the `low` cells. The `chosen` name is the last
 // that would be hidden.
 pub fn scatter(size: (Size, Size), wanted: [Label], low: [(Int, Int)], chosen: Size?) -> Layout {
-  claim result.total() == wanted.size and result.is_true_to(wanted)
+  claim result.columns == size.0 and result.rows.size == size.1
+  claim result.total() == wanted.size and result.is_true_to(wanted) and result.marks_only(low)
   claim every cell in low {
     if 0 <= cell.1 < size.1 { result.is_marked(cell.0, cell.1) }
   }
@@ -228,7 +244,8 @@ pub fn scatter(size: (Size, Size), wanted: [Label], low: [(Int, Int)], chosen: S
 }
 
 fn scatter_after(first: Size?, size: (Size, Size), wanted: [Label], low: [(Int, Int)]) -> Layout {
-  claim result.total() == wanted.size and result.is_true_to(wanted)
+  claim result.columns == size.0 and result.rows.size == size.1
+  claim result.total() == wanted.size and result.is_true_to(wanted) and result.marks_only(low)
   claim every cell in low {
     if 0 <= cell.1 < size.1 { result.is_marked(cell.0, cell.1) }
   }
@@ -253,7 +270,7 @@ fn scatter_after(first: Size?, size: (Size, Size), wanted: [Label], low: [(Int, 
 
   // No name moves until the marks, and all the names that can stay, have their places.
   for index, label in wanted {
-    invariant layout.is_true_to(wanted) and layout.rows.size == size.1
+    invariant layout.is_true_to(wanted) and layout.marks_only(low) and layout.rows.size == size.1
     invariant layout.total() + displaced.size
       == index + if first is some(at) and at >= index { 1 } else { 0 }
     invariant every text: Text {
@@ -279,7 +296,7 @@ fn scatter_after(first: Size?, size: (Size, Size), wanted: [Label], low: [(Int, 
   }
 
   for at, (column, row) in low {
-    invariant layout.is_true_to(wanted) and layout.rows.size == size.1
+    invariant layout.is_true_to(wanted) and layout.marks_only(low) and layout.rows.size == size.1
     invariant every cell in low[..at] {
       if 0 <= cell.1 < size.1 { layout.is_marked(cell.0, cell.1) }
     }
@@ -298,7 +315,7 @@ fn scatter_after(first: Size?, size: (Size, Size), wanted: [Label], low: [(Int, 
   }
 
   for at, index in displaced {
-    invariant layout.is_true_to(wanted)
+    invariant layout.is_true_to(wanted) and layout.marks_only(low) and layout.rows.size == size.1
     invariant layout.total() + displaced.size - at == wanted.size
     invariant every cell in low {
       if 0 <= cell.1 < size.1 { layout.is_marked(cell.0, cell.1) }
@@ -360,7 +377,7 @@ spec fn Layout.reads_as(self, wanted: [Label], kept: [Size]) -> Bool {
 
 // **In order.** Whether the row shows a fair share of these names, in the order that they're in.
 pub spec fn Layout.is_line_of(self, size: (Size, Size), wanted: [Label], chosen: [Size]) -> Bool {
-  @rows.size == size.1 and any kept: List<Size> {
+  @columns == size.0 and @rows.size == size.1 and any kept: List<Size> {
     @reads_as(wanted, kept) and is_fair_share(kept, size.0, wanted, chosen)
   }
 }
