@@ -37,16 +37,37 @@ Names are always drawn whole, with at least one cell between them.
 - **A "!" marks each place that's too low** over a walkway, and flags at one place share one. If a name is there, the "!" is next to it. Only the cursor covers a "!" or a part of a name, apart from a form that's open over the page.
 
 ## What's proved
-- A string's spans and tails add up exactly to its length, and no span is shorter than the distance between its anchors. Shifting slack changes just the two pieces that you chose.
-- An outlet's load is that of every string in every chain that starts at it, and a load over its limit is flagged.
-- A span or tail whose height over a walkway comes out below head height is flagged. That height is proved for a tail. For a span, the curve and the part of it that crosses the walkway are only tested.
+The proofs are about what the program works out, in calls that return. They don't rule out a panic, and they stop before the keys, the screen and the sheet's wording, which are tested.
+
+**Strings**
+- A string's spans and tails add up exactly to its length, and no span is shorter than the distance between its anchors.
+- Shifting slack moves the amount that you asked for, or all that there is, between the two pieces that you chose. Nothing else in the plan changes.
+- A new string is the shortest in stock that allows 1% of slack, or else the longest. After a new hook, another length or a moved anchor, each span keeps its slack unless the cord runs out, and then the far end gives first. A string that doesn't hang from a moved anchor stays as it was.
+- Connecting or turning a chain keeps every string as it hung, and a chain that's been connected starts at an outlet. Taking a string down removes just that one, and splits its chain there.
+
+**Changes**
+- Each change to the settings, an anchor, a walkway or a string is accepted just when it's valid, does what it should, and leaves the rest of the plan alone. One that's refused leaves the plan as it was. The reason that's given is only tested.
+- A change that alters the plan keeps the earlier one for undo, and undo and redo lose no plan.
+- A plan reads back exactly from the text that's saved, and doesn't count as saved until a write has succeeded. What reaches the disk is only tested.
+
+**Flags**
+- A span or tail has a height over a walkway just when some part of it is over that walkway, edges included. It's flagged as too low just when its least height over any walkway comes out below head height.
+- That height is proved for a tail, and for a span that's exactly as long as the straight line between its hooks. A span that sags is never taken to be higher than that line. **How far it sags, and whether it reaches the ground, are only tested.** One that's found to be on the ground is flagged, and has height 0 over any walkway that it crosses.
+- A string is flagged as dark just when its chain doesn't start at an outlet, and an outlet just when its load is over its limit.
+
+**The sheet**
+- An outlet's load is that of every string in every chain that starts at it. The strings that are listed for it are just those, once each, and they add up to that load. Every string is on one outlet, or else is flagged as dark.
 - The rental list has each length that's hung, once, with the right count, and nothing else.
-- The bulb that's named for a hook is on the string, at the distance that's given, and no other bulb is nearer.
-- A change to the plan that's refused leaves it as it was, and a plan reads back exactly from the text that's saved.
-- When names are laid out, none is cut by the edge, touches another or covers a "!", and the number that are shown and the hidden count add up to the number of names. On the plan, each name that's shown is at most two rows and six columns from its anchor's cell, and each low place has a "!" in its cell or beside the name that's there. Finding those cells is only tested.
+- The bulb that's named for a hook is on the string, at the distance that's given. No other bulb is nearer, and of two that are as near, it's the later.
+
+**Names, as they're laid out**
+- No two anchors have the same name. No name is cut by the edge, touches another or covers a "!".
+- On the plan, each name is an anchor's and is shown once, and the hidden count is the number of other anchors. A name is at most two rows and six columns from its anchor's cell, and is hidden only if there's no room that close. The name that's chosen to be kept is shown, if its cell is on the drawing. Each low cell has a "!" in it or beside the name that's there, and there are no others. Finding those cells, and choosing the name under the cursor, are only tested.
+- In the side view, the names are those of the hooks, from left to right in their order, and the rest are counted. One is hidden only if the row is too full for it, and the chosen piece's hooks get their room first. How near a name is to its hook is only tested.
 
 ## What's only tested, or checked as it runs
-- The curves are tested against a model of a chain of links, and the flags on spans against a walk along the cord. The cord is taken to be even in weight and not to stretch, with no wind.
-- The keys, the drawings, the wording of the sheet, undo, connecting and splitting chains, and writing the file are tested. That includes generated keys, failing disks, and two copies of the program on one file.
-- The names and marks are read back from the screen, on generated, crowded plans. Only those tests check that no anchor is named twice on the plan, that a name stays put if it has room and is hidden only if it has none, that the side view's are its hooks' names in order, and that the cursor's anchor and the chosen piece's hooks are named.
+- The curves are tested against a model of a chain of links. Each span's flag and lowest height are tested against a separate model of the cord, on generated plans with many chains and walkways, and spans in every direction. The cord is taken to be even in weight and not to stretch, with no wind.
+- The sheet's rental list, outlets and hooks, and the side view's rows for pieces that are too low, are read back as text on those plans.
+- The names and marks are read back from the screen, on those plans and on crowded ones. Only those tests check that a name on the plan stays at its anchor if it has room there.
+- The keys, the forms, the drawings and writing the file are tested. That includes generated keys, failing disks, the time that a save takes to come, and two copies of the program on one file.
 - A file is checked each time it's opened, and is refused if its lengths or hooks break the rules above.
