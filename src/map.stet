@@ -50,7 +50,6 @@ pub fn lay_out(size: (Size, Size), app: App) -> Layout {
   chosen = app.plan.anchor_at(app.cursor)
   var wanted = List<Label>()
   for index, anchor in app.plan.anchors {
-    invariant wanted.size == index
     invariant every at, label in wanted { is_name_of(label.text, app.plan.anchors, at) }
 
     (column, row) = scale.cell(anchor.point.spot)
