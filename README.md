@@ -62,7 +62,7 @@ The proofs are about what the program works out, in calls that return. They don'
 
 **Names, as they're laid out**
 - No two anchors have the same name. No name is cut by the edge, touches another or covers a "!".
-- On the plan, each name is an anchor's and is shown once, and the hidden count is the number of other anchors. A name is at most two rows and six columns from its anchor's cell, and is hidden only if there's no room that close. The name that's chosen to be kept is shown, if its cell is on the drawing. Each low cell has a "!" in it or beside the name that's there, and there are no others. Finding those cells, and choosing the name under the cursor, are only tested.
+- On the plan, each name is an anchor's and is shown once, and the hidden count is the number of other anchors. A name is at most two rows and six columns from its anchor's cell, and is hidden only if there's no room that close. The name that's chosen to be kept is shown, if it would fit at its anchor with no others there. Each low cell has a "!" in it or beside the name that's there, and there are no others. Finding those cells, and choosing the name under the cursor, are only tested.
 - In the side view, the names are those of the hooks, from left to right in their order, and the rest are counted. One is hidden only if the row is too full for it, and the chosen piece's hooks get their room first. How near a name is to its hook is only tested.
 
 ## What's only tested, or checked as it runs
