@@ -111,6 +111,27 @@ test "of two copies that change one plan at once, one is saved and the other say
   })
 }
 
+test "a change that one copy couldn't save, and that's made again in the other, is kept"
+    with scenarios {
+  scenarios.run(main, autostart: false, () => {
+    first = start()
+    first.type_text("t\r")
+    scenarios.wait(1s)
+    second = start()
+    first.type_text("e3.5\r")
+    scenarios.wait(1s)
+    press(second, "e4\r", "NOT SAVED")
+    press(second, "u", "3.00 m high")
+
+    first.type_text("e4\r")
+    scenarios.wait(1s)
+    first.type_text("q")
+    expect first.wait_for_exit(2s) == 0
+    expect run_command("plan.json --sheet").stdout.contains("4.00 m high")
+    expect screen(second).contains("NOT SAVED")
+  })
+}
+
 test "a file that isn't a plan is left alone" with scenarios {
   scenarios.run(main, autostart: false, () => {
     write_file("plan.json", "guest list")
