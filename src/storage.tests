@@ -41,3 +41,38 @@ test "a power cut leaves the old plan or the new one" {
   found = open("plan.json").saved
   expect found == strung() or (found == marked() and storage.needs_saving(strung()))
 }
+
+type Version = Int where 0 <= it <= 2
+type Changes = Int where 0 <= it <= 11
+
+// One of two copies of the program saves a plan. Its disk may fail after some number of changes.
+data Turn { is_second: Bool, version: Version, fails_after: Changes? }
+
+fn plan_file() -> List<u8> {
+  copy (Fs.files.get("plan.json") else panic("the plan has a file"))
+}
+
+// There are few plans, so that the copies often come to the same one.
+test "a copy replaces the file just when it's as that copy last left it" (turns: List<Turn>) {
+  plans = [Plan.new(), marked(), strung()]
+  Fs.files["plan.json"] = encode(plans[0]).into_bytes()
+  var copies = [open("plan.json"), open("plan.json")], left = [plan_file(), plan_file()]
+  for turn in turns.first_items(40) {
+    (who, plan) = (if turn.is_second { 1 } else { 0 }, plans[turn.version])
+    if not copies[who].needs_saving(plan) {
+      expect left[who] == encode(plan).into_bytes()
+      continue
+    }
+
+    (before, wanted) = (plan_file(), encode(plan).into_bytes())
+    Fs.failing_changes = if turn.fails_after is some(count) { [count] } else { [] }
+    var is_saved = true
+    copies[who].save("plan.json", plan) catch _ { is_saved = false }
+
+    after = plan_file()
+    if before != left[who] { expect after == before }
+    if before == left[who] and turn.fails_after is none { expect is_saved }
+    if is_saved { expect after == wanted } else { expect copies[who].needs_saving(plans[0]) }
+    if is_saved or after != before { left[who] = after }
+  }
+}
