@@ -15,22 +15,22 @@ pub proof fn reads_back(plan: Plan) { claim decode(encode(plan)) == plan }
 // What this run knows about the file.
 pub type Storage {
   pub readonly saved: Plan,
-  // This is none while there's no file.
-  contents: List<u8>?,
-  // A save that reported a failure may still have replaced the file.
-  doubtful: List<List<u8>> = [],
+  // What this run last read or wrote. There's more than one only if it couldn't find out whether a
+  // failed save had replaced the file.
+  own_contents: List<List<u8>>,
+  has_failed: Bool = false,
 }
 
 // A missing file is an empty plan, and isn't created until there's something to save.
 pub fn open(path: Path) -> Storage {
   contents = io.read(path) catch io.Error { reason: :missing, .. } {
-    return Storage { saved: Plan.new(), contents: none }
+    return Storage { saved: Plan.new(), own_contents: [] }
   }
 
-  Storage { saved: decode(contents), contents }
+  Storage { saved: decode(contents), own_contents: [contents] }
 }
 
-pub fn Storage.needs_saving(self, plan: Plan) -> Bool { plan != @saved or not @doubtful.is_empty() }
+pub fn Storage.needs_saving(self, plan: Plan) -> Bool { plan != @saved or @has_failed }
 
 // Fails with `changed` if someone else has saved the file, since their work would be lost.
 pub fn Storage.save(edit self, path: Path, plan: Plan) {
@@ -46,15 +46,31 @@ pub fn Storage.save(edit self, path: Path, plan: Plan) {
   if not @needs_saving(plan) { return }
 
   contents = encode(plan).into_bytes()
-  @doubtful.push_unique(contents)
+  var has_begun_writing = false
+  @has_failed = true
   io.update(path, current => {
-    if current is some(found) and not @is_known(found) { fail io.error(path, :changed) }
-    copy contents
-  })
+    if current is some(found) {
+      if found == contents { return copy contents }
+      if not @own_contents.has(found) { fail io.error(path, :changed) }
+    }
 
-  self = Storage { saved: plan, contents }
+    has_begun_writing = true
+    copy contents
+  }) catch e {
+    if has_begun_writing { @check_failed_write(path, contents) }
+    fail e
+  }
+
+  self = Storage { saved: plan, own_contents: [contents] }
 }
 
-fn Storage.is_known(self, found: [u8]) -> Bool {
-  (@contents is some(known) and known == found) or @doubtful.any(tried => tried == found)
+// A write that reported a failure may still have replaced the file. If it didn't, then a file with
+// these contents would be someone else's work.
+fn Storage.check_failed_write(edit self, path: Path, contents: [u8]) {
+  found = io.read(path) catch e {
+    if e.reason is not :missing { @own_contents.push_unique(copy contents) }
+    return
+  }
+
+  if found == contents { @own_contents = [found] }
 }

@@ -76,3 +76,13 @@ test "a copy replaces the file just when it's as that copy last left it" (turns:
     if is_saved or after != before { left[who] = after }
   }
 }
+
+test "a copy knows its own file, even if it couldn't read it back after a failed save" {
+  var storage = open("plan.json")
+  storage.save("plan.json", strung())
+  Fs.failing_calls = [each(0..40), each(0..8)]
+  storage.save("plan.json", marked()) catch _ {}
+  Fs.failing_calls = []
+  storage.save("plan.json", Plan.new())
+  expect open("plan.json").saved == Plan.new()
+}
