@@ -52,6 +52,15 @@ test "a change is saved after Ctrl-C or a signal" with scenarios {
   })
 }
 
+test "a change is saved before Ctrl-Z suspends the program" with scenarios {
+  scenarios.run(main, autostart: false, () => {
+    program = start()
+    program.type_text("t\r\x1a")
+    expect becomes_true(1s, () => is_terminal_put_back(program))
+    expect saved_anchors() == 1
+  })
+}
+
 test "a change is saved while the program runs" with scenarios {
   scenarios.run(main, autostart: false, () => {
     program = start()
