@@ -4,6 +4,7 @@ import server/scenarios {
   HostProcess, becomes_true, main_host, read_file, run_command, start_command, write_file,
 }
 import ./driver { hang_zigzag, mark_zigzag }
+import ./plan { Plan }
 
 fn screen(program: HostProcess) -> Text {
   var pane = tui.Pane.new(80, 24, 0)
@@ -57,6 +58,34 @@ test "a change is saved before Ctrl-Z suspends the program" with scenarios {
     program = start()
     program.type_text("t\r\x1a")
     expect becomes_true(1s, () => is_terminal_put_back(program))
+    expect saved_anchors() == 1
+  })
+}
+
+type WayOut = quit | interrupt | suspend | terminate | hang_up | end_input
+
+fn leave(program: HostProcess, way: WayOut) {
+  match way {
+    :quit => program.type_text("q")
+    :interrupt => program.type_text("\x03")
+    :suspend => program.type_text("\x1a")
+    :terminate => program.signal(:term)
+    :hang_up => program.signal(:hup)
+    :end_input => program.close_input()
+  }
+
+  expect becomes_true(2s, () => is_terminal_put_back(program))
+  scenarios.wait(100ms)
+}
+
+test "however the planner leaves the screen, the file has her last change" with scenarios {
+  (way, has_file) = (each(WayOut.all), each(false, true))
+  scenarios.run(main, autostart: false, () => {
+    if has_file { write_file("plan.json", storage.encode(Plan.new())) }
+    program = start()
+    program.type_text("t\r")
+    scenarios.wait(10ms)
+    leave(program, way)
     expect saved_anchors() == 1
   })
 }
