@@ -30,11 +30,21 @@ type Failure { message: LogLine }
 type State { app: App, storage: Storage }
 
 // The planner can carry on after a failure, and the save is tried again.
+fn save_now(path: Path, edit state: State) {
+  state.app.save_problem = none
+  state.storage.save(path, state.app.plan) catch e { state.app.save_problem = "{e}" }
+}
+
 fn autosave(path: Path, edit state: State) {
   if state.storage.needs_saving(state.app.plan) and ui.every("save", save_interval) {
-    state.app.save_problem = none
-    state.storage.save(path, state.app.plan) catch e { state.app.save_problem = "{e}" }
+    save_now(path, edit state)
   }
+
+  // Ctrl-Z goes on to suspend the program, and that stops the timer.
+  ui.intercept_keys(event => {
+    if event is :key(:char('z'), :ctrl) { save_now(path, edit state) }
+    false
+  })
 }
 
 // Takes over the terminal, runs the view until it ends, and then puts the terminal back.
