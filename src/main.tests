@@ -90,6 +90,18 @@ test "however the planner leaves the screen, the file has her last change" with 
   })
 }
 
+// Marks O1 and T1, and hangs a string from the tree back to the outlet.
+const hang_back = "o\rt\t4\rs\t\r"
+
+test "a string that has come back to an outlet is plugged in on quitting" with scenarios {
+  scenarios.run(main, autostart: false, () => {
+    program = start()
+    program.type_text("{hang_back}q")
+    expect program.wait_for_exit(2s) == 0
+    expect run_command("plan.json --sheet").stdout.contains("O1: 110 W of 1800 W, for S1.1")
+  })
+}
+
 test "a change is saved while the program runs" with scenarios {
   scenarios.run(main, autostart: false, () => {
     program = start()
