@@ -3,7 +3,7 @@ import extra/tui
 import server/scenarios {
   HostProcess, becomes_true, main_host, read_file, run_command, start_command, write_file,
 }
-import ./driver { hang_zigzag, mark_zigzag }
+import ./driver { Driver, escape, hang_zigzag, mark_zigzag, shift_tab }
 import ./plan { Plan }
 
 fn screen(program: HostProcess) -> Text {
@@ -99,6 +99,30 @@ test "a string that has come back to an outlet is plugged in on quitting" with s
     program.type_text("{hang_back}q")
     expect program.wait_for_exit(2s) == 0
     expect run_command("plan.json --sheet").stdout.contains("O1: 110 W of 1800 W, for S1.1")
+  })
+}
+
+test "however the program ends, a string that's being hung is finished as Esc would finish it"
+    with scenarios {
+  way = each(WayOut.all.filter(other => other is not :suspend))
+  keys = each([
+    hang_back,
+    "{hang_back}s",                                // and start another
+    "{mark_zigzag}s\t\r{escape}\ts{shift_tab}\r",  // back to a lit chain's end
+    "{mark_zigzag}\ts\t\r",                        // nowhere near a socket
+    "{mark_zigzag}s\t\r",                          // out from an outlet
+  ])
+
+  var driver = Driver.new()
+  _ = driver.press(keys)
+  _ = driver.press(escape)
+  finished = storage.encode(driver.app.plan)
+  scenarios.run(main, autostart: false, () => {
+    program = start()
+    program.type_text(keys)
+    scenarios.wait(1s)
+    leave(program, way)
+    expect read_file("plan.json") == finished
   })
 }
 
