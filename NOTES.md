@@ -27,6 +27,7 @@ None.
 - If the longest string, a shorter length or a moved anchor leaves too little cord, the far tail gives first, and then the slack of the pieces nearest to it. The change is refused if the string wouldn't reach even when taut.
 - The first bulb is half a space from the plug. A hook that's midway between two bulbs names the later one.
 - A chain draws from the outlet that it starts at, and any other outlet that it touches is just a hook. An outlet takes any number of chains, and a string's end takes one string. There are no extension cords.
+- A chain that has come back to an outlet, or to the end of a lit chain, is plugged in when Esc is pressed, the page is turned or the program ends.
 - Connecting a chain by its far end turns it around, so its strings and bulbs are numbered afresh. Taking down a string leaves the ones after it hanging, as a new chain.
 - Anchors and strings are numbered in order, so erasing one renumbers the later ones.
 - Two anchors can't share a spot, so an outlet under a hook goes a centimeter or more to the side. An anchor that holds a string can't be erased, and settings that would strand an anchor, a walkway or a string's length are refused.

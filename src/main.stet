@@ -72,6 +72,7 @@ fn edit_plan(path: Path) -> u8 {
     io.report(1, "lights: can't use the terminal: {e}")
   }
 
+  state.app.finish_string()
   state.storage.save(path, state.app.plan) catch e {
     Console.print(json.encode(state.app.plan))
     fail Failure { message: "can't save the plan, so it's printed above: {e}" }
