@@ -142,3 +142,9 @@ test "the chosen piece's hooks are named on a string with too many to show" {
   plan = hung(row, List.filled_by(60, at => Stop { choice: u16(2 * at), height: 30 }))
   for piece in 0..=60 { expect_true_names(plan, piece, false) }
 }
+
+test "a string that takes another's number doesn't take its reserve" {
+  var driver = zigzag()
+  expect driver.press("[2 ").contains("which is the span O1-W1")
+  expect driver.press("1d2").contains("which is the far tail at P1")
+}
