@@ -1,3 +1,4 @@
+import random
 import ./driver { Driver, Name, Panel, down, escape, left, right, up, zigzag }
 import ./fixtures { Crowd, Crowds, Stop, Stops, Yard, crowded, first, hung, tangled }
 import ./flags
@@ -147,4 +148,26 @@ test "a string that takes another's number doesn't take its reserve" {
   var driver = zigzag()
   expect driver.press("[2 ").contains("which is the span O1-W1")
   expect driver.press("1d2").contains("which is the far tail at P1")
+}
+
+// Returns the names of the selected string's hooks, from its plug to its far end.
+fn route(app: App) -> List<Text> {
+  app.plan.string(app.selected else return []).hooks.map(hook => app.plan.hook_name(hook))
+}
+
+// Keys that change the plan, and don't choose a string.
+const changes: List<Text> = ["d", "d", "u", "u", "r", ">", "2+1", "\te4\r{escape}"]
+
+test "the reserve stays just as long as its string has the same route" (seed: u32) {
+  var driver = Driver.new(App.new(tangled(seed))), rng = random.new(u64(seed))
+  for _ in 0..20 {
+    id = rng.choice(driver.app.plan.string_ids()) else return
+    reserve = rng.below(driver.app.plan.string(id).pieces.size)
+    driver.app = App { ..driver.app, selected: id, piece: 1, reserve }
+
+    before = route(driver.app)
+    _ = driver.press(changes[rng.below(changes.size)])
+    is_same = driver.app.selected == id and route(driver.app) == before
+    expect driver.app.reserve == if is_same { some(reserve) } else { none }
+  }
 }
