@@ -30,6 +30,7 @@ None.
 - A chain that has come back to an outlet, or to the end of a lit chain, is plugged in when Esc is pressed, the page is turned or the program ends.
 - Connecting a chain by its far end turns it around, so its strings and bulbs are numbered afresh. Taking down a string leaves the ones after it hanging, as a new chain.
 - Anchors and strings are numbered in order, so erasing one renumbers the later ones.
+- The reserve goes back to the far tail when a string is selected, or the selected one no longer goes by the same anchors.
 - Two anchors can't share a spot, so an outlet under a hook goes a centimeter or more to the side. An anchor that holds a string can't be erased, and settings that would strand an anchor, a walkway or a string's length are refused.
 - Where names compete for a place on the plan, the anchor that was marked first keeps it. Names don't move as the cursor does, except to make room for the one under it, if that would be hidden.
 - The side view names a hook each time the string passes it, and counts just the names of the spans that it shows. If they don't all fit, those that are kept are spread along the row.

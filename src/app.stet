@@ -76,9 +76,10 @@ fn App.change(edit self, apply: fn(edit Plan) fails Refusal) -> Bool {
   }
 
   if changed != @plan {
-    @past.push(Frozen.of(replace(edit @plan, changed)))
+    before = replace(edit @plan, changed)
+    @repair_selection(before)
+    @past.push(Frozen.of(before))
     @future.clear()
-    @repair_selection()
   }
 
   true
@@ -110,16 +111,21 @@ pub fn App.redo(edit self) {
 
 // The anchor or the chain that was being strung from may not be in that plan.
 fn App.restore(edit self, take plan: Plan) {
-  @plan = plan
+  before = replace(edit @plan, plan)
   @mode = :browsing
-  @repair_selection()
+  @repair_selection(before)
 }
 
 // A change may have taken away the ground under the cursor, or what was selected.
-fn App.repair_selection(edit self) {
+fn App.repair_selection(edit self, before: Plan) {
   @cursor = Spot { x: min(@cursor.x, @plan.site.width), y: min(@cursor.y, @plan.site.depth) }
   if @selected is some(id) and @plan.has_string(id) {
-    if max(@piece, @reserve else 0) > @plan.string(id).far_tail() { @select(id) }
+    if @piece > @plan.string(id).far_tail() { @select(id) }
+
+    // The id may now be another string's. A change to the anchors only carries strings along.
+    if @plan.anchors == before.anchors and @plan.string(id).hooks != before.string(id).hooks {
+      @reserve = none
+    }
   } else {
     @select(@plan.string_ids().last())
   }
