@@ -116,6 +116,16 @@ test "a walkway is marked by two corners, and erased from anywhere on it" {
   expect not driver.press("g{down}{right}{escape}").contains("░")
 }
 
+test "a walkway can still be erased once the courtyard has grown" {
+  var driver = Driver.new()
+  _ = driver.press("{right.repeat(6)}g{right}{right}{down.repeat(16)}\r")
+
+  // It's from 3 m to 4 m across, and the cursor now stops at 2.5 m and 5 m.
+  expect driver.press(",100\t100\r{left}{up}").contains("2.50 m across, 7.50 m down")
+  _ = driver.press("x")
+  expect driver.app.plan.walkways.is_empty()
+}
+
 test "what's too low over a walkway is flagged in words, and marked on the plan" {
   var driver = zigzag()
   expect driver.screen().contains("Nothing is flagged.")
