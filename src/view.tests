@@ -1,4 +1,4 @@
-import ./fixtures { marked, strung }
+import ./fixtures { Yard, marked, strung }
 import ./site { Site }
 import ./flags
 import ./plan { Plan }
@@ -9,7 +9,8 @@ import ./driver {
   Driver, backspace, down, escape, left, mark_zigzag, right, shift_down, shift_right, shift_tab, up,
   zigzag,
 }
-import ./geometry
+import ./geometry { Spot }
+import ./walkway { Walkway }
 
 test "the arrows move the cursor over the courtyard" {
   var driver = Driver.new()
@@ -110,8 +111,7 @@ test "a walkway is marked by two corners, and erased from anywhere on it" {
   var driver = Driver.new()
   expect driver.press("g{right}\r").contains("opposite corner.")
   expect driver.press("{right}{down}{down}\r").contains("│░░░░░")
-  expect driver.app.plan.walkways.map(area => area.bottom_right)
-    == [geometry.Spot { x: 100, y: 100 }]
+  expect driver.app.plan.walkways.map(area => area.bottom_right) == [Spot { x: 100, y: 100 }]
   expect not driver.press("{up}{left}x").contains("░")
   expect not driver.press("g{down}{right}{escape}").contains("░")
 }
@@ -124,6 +124,41 @@ test "a walkway can still be erased once the courtyard has grown" {
   expect driver.press(",100\t100\r{left}{up}").contains("2.50 m across, 7.50 m down")
   _ = driver.press("x")
   expect driver.app.plan.walkways.is_empty()
+}
+
+type Inset = Int where 0 <= it < 1200
+
+test "the arrows and x can erase any walkway, and x spares one that's a step away" (
+  yard: Yard,
+  across: Inset,
+  down_by: Inset,
+  size: u8,
+) {
+  corner = Spot { x: across % yard.width, y: down_by % yard.depth }
+  far = Spot { x: min(corner.x + size + 1, yard.width), y: min(corner.y + size + 1, yard.depth) }
+  var plan = Plan.new(Site { width: yard.width, depth: yard.depth })
+  plan.add_walkway(Walkway { top_left: corner, bottom_right: far })
+
+  // Tries x at every place that the arrows reach, until they're well past the walkway.
+  var app = App.new(plan), is_erased = false
+  app.step(:right)
+  step = app.cursor.x
+  for row in 0..=far.y / step + 2 {
+    app.cursor = Spot { x: 0, y: min(row * step, yard.depth) }
+    for _ in 0..=far.x / step + 2 {
+      app.remove_here()
+      if app.plan.walkways.is_empty() {
+        expect corner.x - step < app.cursor.x < far.x + step
+        expect corner.y - step < app.cursor.y < far.y + step
+        is_erased = true
+        app.undo()
+      }
+
+      app.step(:right)
+    }
+  }
+
+  expect is_erased
 }
 
 test "what's too low over a walkway is flagged in words, and marked on the plan" {
