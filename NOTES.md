@@ -32,6 +32,7 @@ None.
 - Anchors and strings are numbered in order, so erasing one renumbers the later ones.
 - The reserve goes back to the far tail when a string is selected, or the selected one no longer goes by the same anchors.
 - Two anchors can't share a spot, so an outlet under a hook goes a centimeter or more to the side. An anchor that holds a string can't be erased, and settings that would strand an anchor, a walkway or a string's length are refused.
+- The cursor's step is 50 cm for each 24 m, or part of that, of the courtyard's longer side. `x` erases the anchor under it, or else the latest walkway there, or else the latest within half a step.
 - Where names compete for a place on the plan, the anchor that was marked first keeps it. Names don't move as the cursor does, except to make room for the one under it, if that would be hidden.
 - The side view names a hook each time the string passes it, and counts just the names of the spans that it shows. If they don't all fit, those that are kept are spread along the row.
 - A span's "!" is in the middle of its way across the walkway. If the span is high enough there, the "!" is at its lowest point over the walkway.

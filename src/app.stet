@@ -194,11 +194,11 @@ pub fn App.finish_walkway(edit self, corner: Spot) {
   @mode = :browsing
 }
 
-// Erases the anchor under the cursor, or else the latest walkway there.
+// Erases the anchor under the cursor, or else the walkway there.
 pub fn App.remove_here(edit self) {
   if @plan.anchor_at(@cursor) is some(index) {
     _ = @change((edit draft) => draft.remove_anchor(index))
-  } else if @plan.walkways.find_last_where(area => area.contains(@cursor)) is some(index) {
+  } else if cursor.walkway_at(@cursor, @plan) is some(index) {
     _ = @change((edit draft) => draft.remove_walkway(index))
   } else {
     @notice = "There's no anchor or walkway here."

@@ -55,6 +55,17 @@ pub fn nearest_anchor(from: Spot, direction: Direction, plan: Plan) -> Spot? {
   })
 }
 
+// Returns the index of the latest walkway at this spot. One may lie between the cursor's steps, so
+// failing that, it's the latest within half a step.
+pub fn walkway_at(spot: Spot, plan: Plan) -> Size? {
+  reach = step_size(plan.site) / 2
+  plan.walkways.find_last_where(area => area.contains(spot))
+    else plan.walkways.find_last_where(area => {
+      area.top_left.x - reach <= spot.x <= area.bottom_right.x + reach
+        and area.top_left.y - reach <= spot.y <= area.bottom_right.y + reach
+    })
+}
+
 test "a step goes to the next half meter, and stops at the edge" {
   plan = Plan.new(Site { depth: 820 })
   expect stepped(Spot { x: 120, y: 30 }, :right, plan) == Spot { x: 150, y: 30 }
