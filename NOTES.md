@@ -1,7 +1,10 @@
 # Notes
 
 ## Open questions about the spec
-None.
+1. Should a tail that's longer than its hook is high be flagged? It's taken to stay under its hook, so 17 m of lit cord on the ground, 50 cm from a walkway, has no flag. It could be flagged always, as a span on the ground is, or whenever it could reach a walkway.
+2. Should a span be flagged when its bulbs touch the ground and its cord doesn't? Away from a walkway, it "hangs to 0.00 m" with no flag. Going by the bulbs would also flag every span from a hook that's lower than the bulb drop.
+3. What should `s` do at an outlet, in the middle of hanging a chain? It chains the new string to the last one, so the load stays on the chain's own outlet, and a dark chain stays dark. After Esc, `s` plugs the string into that outlet. It could do so both times.
+4. Should a walkway's corners be typed, as an anchor's place is? They can only be where the cursor stops, which is at anchors and every 50 cm, or every 2.5 m in a courtyard of 100 m. A path that's drawn too narrow loses the flags at its edges.
 
 ## Rules that must always hold
 1. My spans and leftover tails add up exactly to the length of the string that I rented.
@@ -23,7 +26,7 @@ None.
 - Height is measured to the bottom of a bulb, which is 10 cm below the cord unless the settings say otherwise. It's rounded down to a centimeter, and exactly head height is high enough.
 - The ground is level. A walkway is a rectangle that includes its edges.
 - A span that reaches the ground is flagged, and counts as height 0 over every walkway that it crosses. One that only climbs from a hook on the ground isn't. A string that isn't plugged in is flagged, and so is an outlet that's over its limit (1800 W unless it's changed).
-- A new span gets 1% slack, and a new string is the shortest in stock that has that much cord. If a new hook needs more than the far tail has, the string is swapped for a longer one.
+- A new span gets 1% slack, and a new string is the shortest in stock that has that much cord. If a new hook needs more than the far tail has, the string is swapped for a longer one. Undo swaps it back, and Backspace doesn't.
 - If the longest string, a shorter length or a moved anchor leaves too little cord, the far tail gives first, and then the slack of the pieces nearest to it. The change is refused if the string wouldn't reach even when taut.
 - The first bulb is half a space from the plug. A hook that's midway between two bulbs names the later one.
 - A chain draws from the outlet that it starts at, and any other outlet that it touches is just a hook. An outlet takes any number of chains, and a string's end takes one string. There are no extension cords.
@@ -38,5 +41,5 @@ None.
 - A span's "!" is in the middle of its way across the walkway. If the span is high enough there, the "!" is at its lowest point over the walkway.
 - A title that's too long for its count of hidden names is shortened, and the count stays whole.
 - Lengths go up to 1,000 m. A string and a side of the courtyard are at least 1 m, and bulbs are at most 2 m apart.
-- A change is saved within a quarter of a second. If that fails, the screen says NOT SAVED and it's tried again. A file that someone else has changed is never overwritten. A plan that's still unsaved at the end is printed as JSON, and the program exits with 1.
+- A change is saved within a quarter of a second, and before Ctrl-Z suspends the program. If that fails, the screen says NOT SAVED and it's tried again. A file that someone else has changed is never overwritten. A plan that's still unsaved at the end is printed as JSON, and the program exits with 1, or by the signal that stopped it.
 - Undo lasts until the program ends.

@@ -48,7 +48,7 @@ The proofs are about what the program works out, in calls that return. They don'
 **Changes**
 - Each change to the settings, an anchor, a walkway or a string is accepted just when it's valid, does what it should, and leaves the rest of the plan alone. One that's refused leaves the plan as it was. The reason that's given is only tested.
 - A change that alters the plan keeps the earlier one for undo, and undo and redo lose no plan.
-- A plan reads back exactly from the text that's saved, and doesn't count as saved until a write has succeeded. What reaches the disk is only tested.
+- A plan reads back exactly from the text that's saved, and doesn't count as saved until a write has succeeded. What reaches the disk is only tested, and so is leaving alone a file that someone else has changed.
 
 **Flags**
 - A span or tail has a height over a walkway just when some part of it is over that walkway, edges included. It's flagged as too low just when its least height over any walkway comes out below head height.
@@ -69,5 +69,5 @@ The proofs are about what the program works out, in calls that return. They don'
 - The curves are tested against a model of a chain of links. Each span's flag and lowest height are tested against a separate model of the cord, on generated plans with many chains and walkways, and spans in every direction. The cord is taken to be even in weight and not to stretch, with no wind.
 - The sheet's rental list, outlets and hooks, and the side view's rows for pieces that are too low, are read back as text on those plans.
 - The names and marks are read back from the screen, on those plans and on crowded ones. Only those tests check that a name on the plan stays at its anchor if it has room there.
-- The keys, the forms, the drawings and writing the file are tested. That includes generated keys, failing disks, the time that a save takes to come, and two copies of the program on one file.
+- The keys, the forms, the drawings and writing the file are tested. That includes generated keys, failing disks, the time that a save takes to come, each way of leaving the program, and two copies of it that take turns on one file.
 - A file is checked each time it's opened, and is refused if its lengths or hooks break the rules above.
