@@ -1,4 +1,4 @@
-import ./fixtures { Yard, marked, strung }
+import ./fixtures { Yard, first, marked, strung }
 import ./site { Site }
 import ./flags
 import ./plan { Plan }
@@ -167,6 +167,56 @@ test "what's too low over a walkway is flagged in words, and marked on the plan"
   screen = driver.press("{left}{up}g{right}{right}{down}\r")
   expect screen.contains("! 1 flag: S1.2 far tail at P1 hangs to 0.00 m over a walkway.")
   expect screen.contains("!P1")
+}
+
+// Expects the screen to count one flag, and to show this one.
+fn expect_one_flag(screen: Str, message: Str) { expect screen.contains("! 1 flag: {message}") }
+
+// Hangs a 10 m string from O1 to W1, which is 3 m high and 50 cm to the left of a walkway.
+fn beside_walkway() -> Driver {
+  var driver = Driver.new()
+  _ = driver.press("o\rw\t5\t0\r{right}g{right.repeat(3)}{down.repeat(16)}\r\ts\t\r{escape}")
+  driver
+}
+
+test "a tail on the ground beside a walkway is flagged on every page, with no mark on the plan" {
+  var driver = beside_walkway()
+  expect_one_flag(driver.screen(), "S1.1 far tail at W1 has 1.31 m on the ground near a walkway.")
+
+  message = "S1.1 far tail at W1 has 16.31 m on the ground near a walkway."
+  expect_one_flag(driver.press(">>"), message)
+  expect not driver.panel().cells.any(line => line.has('!'))
+  expect_one_flag(driver.press("2"), message)
+  expect driver.press("3").contains("  ! {message}")
+}
+
+const just_reaches = "S1.1 far tail at W1 has 0.50 m on the ground near a walkway."
+
+// Pulls cord to the plug's end, until the far tail has just enough to reach the walkway.
+fn just_reaching() -> Driver {
+  var driver = beside_walkway()
+  _ = driver.press("2{left}{"+".repeat(8)}{down}")
+  driver
+}
+
+test "a tail is flagged until it's too short to reach the walkway" {
+  var driver = just_reaching()
+  expect driver.app.plan.string(first).pieces == [81, 569, 350]
+  expect_one_flag(driver.screen(), just_reaches)
+  expect driver.press(down).contains("Nothing is flagged.")
+}
+
+test "a leftover that's pulled back to the outlet can still reach a walkway" {
+  var driver = Driver.new()
+  _ = driver.press("o\rw\t1\rt\t3\t8\rw\t6\t0\r\ts\t\r\t\r\t\r{escape}")
+  expect_one_flag(
+    driver.press("g{shift_down}\r"),
+    "S1.1 far tail at W2 hangs to 0.00 m over a walkway.",
+  )
+  expect_one_flag(
+    driver.press("2{left}{"\x1b[6~".repeat(6)}"),
+    "S1.1 plug tail at O1 has 4.83 m on the ground near a walkway.",
+  )
 }
 
 test "the third page has the sheet, which scrolls" {
