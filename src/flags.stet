@@ -14,6 +14,14 @@ pub fn Flag.is_low(self, id: StringId, piece: Size) -> Bool {
   self is :low(flagged, flagged_piece, _) and flagged == id and flagged_piece == piece
 }
 
+// Returns the span or tail that a flag is about.
+spec fn Flag.piece(self) -> Size? {
+  match self {
+    :low(_, piece, _) | :grounded(_, piece) => piece
+    :dark(_) | :overloaded(_) => none
+  }
+}
+
 pub fn for_string(plan: Plan, id: StringId) -> List<Flag> {
   require plan.has_string(id)
 
@@ -24,6 +32,13 @@ pub fn for_string(plan: Plan, id: StringId) -> List<Flag> {
           and height < plan.site.head_height {
         result.any(flag => flag.is_low(id, piece))
       }
+    }
+  }
+
+  // **Tripping.** Every tail is flagged if its cord on the ground could reach a walkway.
+  claim every piece in 0..plan.string(id).pieces.size {
+    if headroom.could_trip(plan, plan.string(id), piece) {
+      result.any(flag => flag.piece() == piece)
     }
   }
 

@@ -232,6 +232,51 @@ test "every span of a tangled plan is flagged as a model of its cord says" (seed
   }
 }
 
+// Returns the square of the distance to a walkway, by trying each of its columns and rows.
+fn squared_gap(spot: Spot, area: Walkway) -> Int {
+  var across = Int(units.max_cm), down = Int(units.max_cm)
+  for x in area.top_left.x..=area.bottom_right.x { across = min(across, (x - spot.x).abs()) }
+  for y in area.top_left.y..=area.bottom_right.y { down = min(down, (y - spot.y).abs()) }
+  across.pow(2) + down.pow(2)
+}
+
+// A model of a tail, which returns what its flag should say of it.
+fn tail_warning(plan: Plan, hook: Point, length: Int) -> Text? {
+  gap = try plan.walkways.map(area => squared_gap(hook.spot, area)).min()
+  bulb = max(hook.height - length - plan.site.bulbs.drop, 0)
+  if gap == 0 and bulb < plan.site.head_height { return "hangs to {meters(bulb)} over a walkway." }
+
+  lying = length - hook.height
+  if lying <= 0 or lying.pow(2) < gap { return none }
+  "has {meters(lying)} on the ground near a walkway."
+}
+
+test "every tail of a tangled plan is flagged as a model says, and in its place" (
+  seed: u32,
+  has_head_height: Bool,
+) {
+  var plan = tangled(seed)
+
+  // With none, a tail that's right over a walkway isn't too low, but may still be underfoot.
+  if not has_head_height { plan.set_site(Site { ..plan.site, head_height: 0 }) }
+  for id in plan.string_ids() {
+    string = plan.string(id)
+    said = for_string(plan, id)
+      .map(flag => flag.message(plan))
+      .filter(message => message.contains(" tail ") or message.contains(" span "))
+    var expected = said.filter(message => message.contains(" span "))
+    if tail_warning(plan, string.first_hook(), string.pieces[0]) is some(warning) {
+      expected.insert(0, "{id.name()} plug tail at {plan.hook_name(string.first_hook())} {warning}")
+    }
+
+    if tail_warning(plan, string.last_hook(), string.pieces[string.far_tail()]) is some(warning) {
+      expected.push("{id.name()} far tail at {plan.hook_name(string.last_hook())} {warning}")
+    }
+
+    expect said == expected
+  }
+}
+
 // The generated tests would still pass if the plans were too plain to tell anything.
 test "tangled plans have long chains, long strings and every kind of flag" {
   plans = List.filled_by(10, seed => tangled(u32(seed)))

@@ -1,5 +1,5 @@
 // How low a string hangs over the walkways.
-import ./geometry { Point }
+import ./geometry { Point, Spot }
 import ./lights { LightString }
 import ./plan { Plan }
 import ./walkway { Fraction, Stretch, Walkway }
@@ -153,4 +153,21 @@ pub fn least(plan: Plan, string: LightString, piece: Size) -> Size? {
   }
 
   plan.walkways.filter_map(walkway => over(string, piece, walkway, plan.site.bulbs.drop)).min()
+}
+
+// The part of a tail that's on the ground is its length less its hook's height.
+pub spec fn cord_on_ground(string: LightString, tail: Size) -> Int {
+  string.pieces[tail] - string.hooks[max(tail - 1, 0)].height
+}
+
+// Whether a piece is a tail with cord on the ground, which could lie on some spot of a walkway.
+pub spec fn could_trip(plan: Plan, string: LightString, piece: Size) -> Bool {
+  (piece == 0 or piece == string.hooks.size) and {
+    (cord, foot) = (cord_on_ground(string, piece), string.hooks[max(piece - 1, 0)].spot)
+    cord > 0 and any walkway in plan.walkways {
+      any spot: Spot {
+        walkway.contains(spot) and foot.squared_distance(spot) <= cord * cord
+      }
+    }
+  }
 }
