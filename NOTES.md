@@ -1,10 +1,9 @@
 # Notes
 
 ## Open questions about the spec
-1. Should a tail that's longer than its hook is high be flagged? It's taken to stay under its hook, so 17 m of lit cord on the ground, 50 cm from a walkway, has no flag. It could be flagged always, as a span on the ground is, or whenever it could reach a walkway.
-2. Should a span be flagged when its bulbs touch the ground and its cord doesn't? Away from a walkway, it "hangs to 0.00 m" with no flag. Going by the bulbs would also flag every span from a hook that's lower than the bulb drop.
-3. What should `s` do at an outlet, in the middle of hanging a chain? It chains the new string to the last one, so the load stays on the chain's own outlet, and a dark chain stays dark. After Esc, `s` plugs the string into that outlet. It could do so both times.
-4. Should a walkway's corners be typed, as an anchor's place is? They can only be where the cursor stops, which is at anchors and every 50 cm, or every 2.5 m in a courtyard of 100 m. A path that's drawn too narrow loses the flags at its edges.
+1. Should a span be flagged when its bulbs touch the ground and its cord doesn't? Away from a walkway, it "hangs to 0.00 m" with no flag. Going by the bulbs would also flag every span from a hook that's lower than the bulb drop.
+2. What should `s` do at an outlet, in the middle of hanging a chain? It chains the new string to the last one, so the load stays on the chain's own outlet, and a dark chain stays dark. After Esc, `s` plugs the string into that outlet. It could do so both times.
+3. Should a walkway's corners be typed, as an anchor's place is? They can only be where the cursor stops, which is at anchors and every 50 cm, or every 2.5 m in a courtyard of 100 m. A path that's drawn too narrow loses the flags at its edges.
 
 ## Rules that must always hold
 1. My spans and leftover tails add up exactly to the length of the string that I rented.
@@ -17,11 +16,13 @@
 8. Any name that I read on the plan or in the side view is the whole, true name of an anchor there.
 9. Every anchor is either named or counted as hidden.
 10. Nothing that's too low over a walkway loses its mark on the plan to a name.
+11. A tail is flagged whenever its cord on the ground could reach a walkway, and never for that reason when it couldn't.
 
 ## Other rules that a user would notice
 - Lengths are typed in meters, and kept in whole centimeters so that they add up exactly. There are no feet.
 - The shop's stock and the head height are settings of each plan. A new plan has strings of 5, 10, 15 and 25 m, an 11 W bulb every 50 cm, and a head height of 2.10 m.
 - A leftover tail hangs straight down from its hook, and is flagged if that puts it below head height over a walkway.
+- The part of a tail that's on the ground is its length less its hook's height. It could reach a walkway if there's any, and it's at least as long as the straight distance from the spot under the hook. That goes for plug tails and dark strings too. The flag has no "!" on the plan, and a tail that's too low over a walkway is flagged just for that.
 - A hook can be anywhere on the cord. The program names the nearest bulb, and the distance from it.
 - Height is measured to the bottom of a bulb, which is 10 cm below the cord unless the settings say otherwise. It's rounded down to a centimeter, and exactly head height is high enough.
 - The ground is level. A walkway is a rectangle that includes its edges.

@@ -12,12 +12,12 @@ It needs a terminal of at least 80 by 24 whose font has Braille characters. Leng
 |-|-|
 | `o` Enter | mark an outlet in the corner |
 | `w` Tab `1` Enter | mark a wall hook, 1 m across |
-| `t` Tab `3` Tab `8` Enter | mark a tree, 3 m across and 8 m down |
-| `w` Tab `6` Tab `0` Enter | mark a second wall hook |
+| `t` Tab `5` Tab `8` Enter | mark a tree, 5 m across and 8 m down |
+| `w` Tab `8` Tab `0` Enter | mark a second wall hook |
 | Tab `s` | go to the outlet, and start a string there |
 | Tab Enter, three times, then Esc | hook it to the other three anchors |
 | `g` Shift-Down Enter | mark a walkway from here to the tree. The leftover tail dangles over it, and is flagged |
-| `2` Left, then Page Down six times | look from the side, and pull the leftover back to the outlet. The flag goes |
+| `2` Left, then Page Down five times | look from the side, and pull the leftover back to the outlet, where it can't reach the walkway. The flag goes |
 | Space, Right three times, `+` `+` | let slack from there into the last span, until it's flagged as too low |
 | `-` `-` `3` | take it up again, and read the rental sheet |
 | `q` | quit |
@@ -53,6 +53,7 @@ The proofs are about what the program works out, in calls that return. They don'
 **Flags**
 - A span or tail has a height over a walkway just when some part of it is over that walkway, edges included. It's flagged as too low just when its least height over any walkway comes out below head height.
 - That height is proved for a tail, and for a span that's exactly as long as the straight line between its hooks. A span that sags is never taken to be higher than that line. **How far it sags, and whether it reaches the ground, are only tested.** One that's found to be on the ground is flagged, and has height 0 over any walkway that it crosses.
+- A tail that isn't too low is flagged just when it has cord on the ground that could reach some spot of a walkway, and the flag has the right length. A span or tail has one flag at most, and the flags of a string are in the order of its pieces.
 - A string is flagged as dark just when its chain doesn't start at an outlet, and an outlet just when its load is over its limit.
 
 **The sheet**
@@ -67,6 +68,7 @@ The proofs are about what the program works out, in calls that return. They don'
 
 ## What's only tested, or checked as it runs
 - The curves are tested against a model of a chain of links. Each span's flag and lowest height are tested against a separate model of the cord, on generated plans with many chains and walkways, and spans in every direction. The cord is taken to be even in weight and not to stretch, with no wind.
+- The words of each tail's flag are tested against a model, on those plans.
 - The sheet's rental list, outlets and hooks, and the side view's rows for pieces that are too low, are read back as text on those plans.
 - The names and marks are read back from the screen, on those plans and on crowded ones. Only those tests check that a name on the plan stays at its anchor if it has room there.
 - The keys, the forms, the drawings and writing the file are tested. That includes generated keys, failing disks, the time that a save takes to come, each way of leaving the program, and two copies of it that take turns on one file.

@@ -7,6 +7,7 @@ import ./units { meters, watts }
 pub type Flag =
   | low(id: StringId, piece: Size, height: Size)
   | grounded(id: StringId, span: Size)
+  | trailing(id: StringId, tail: Size, on_ground: Size)
   | dark(id: StringId)
   | overloaded(Supply)
 
@@ -17,8 +18,17 @@ pub fn Flag.is_low(self, id: StringId, piece: Size) -> Bool {
 // Returns the span or tail that a flag is about.
 spec fn Flag.piece(self) -> Size? {
   match self {
-    :low(_, piece, _) | :grounded(_, piece) => piece
+    :low(_, piece, _) | :grounded(_, piece) | :trailing(_, piece, _) => piece
     :dark(_) | :overloaded(_) => none
+  }
+}
+
+// Whether each piece has one flag at most, and they come first, in the order of the pieces.
+spec fn are_in_order(found: [Flag]) -> Bool {
+  every i in 0..found.size {
+    every j in 0..i {
+      if found[i].piece() is some(later) { found[j].piece() is some(earlier) and earlier < later }
+    }
   }
 }
 
@@ -49,11 +59,18 @@ pub fn for_string(plan: Plan, id: StringId) -> List<Flag> {
         and piece < plan.string(id).pieces.size
         and headroom.least(plan, plan.string(id), piece) == height
         and height < plan.site.head_height
-      :grounded(flagged, span) => flagged == id and headroom.is_grounded(plan.string(id), span)
+      :grounded(flagged, span) => flagged == id
+        and plan.string(id).is_span(span)
+        and headroom.is_grounded(plan.string(id), span)
+      :trailing(flagged, tail, on_ground) => flagged == id
+        and headroom.could_trip(plan, plan.string(id), tail)
+        and on_ground == headroom.cord_on_ground(plan.string(id), tail)
       :dark(flagged) => flagged == id
       :overloaded(_) => false
     }
   }
+
+  claim are_in_order(result)
 
   // A span that's on the ground is flagged, as that or as too low.
   claim every span in 0..plan.string(id).pieces.size {
@@ -68,10 +85,18 @@ pub fn for_string(plan: Plan, id: StringId) -> List<Flag> {
   string = plan.string(id)
   var found = List<Flag>()
   for piece in 0..string.pieces.size {
+    invariant every flag in found { flag.piece() is some(done) and done < piece }
+    invariant are_in_order(found)
+    invariant every done in 0..piece {
+      if headroom.could_trip(plan, string, done) { found.any(flag => flag.piece() == done) }
+    }
+
     if headroom.least(plan, string, piece) is some(height) and plan.site.is_too_low(height) {
       found.push(:low(id, piece, height))
     } else if headroom.is_grounded(string, piece) {
       found.push(:grounded(id, piece))
+    } else if headroom.trailing(plan, string, piece) is some(on_ground) {
+      found.push(:trailing(id, piece, on_ground))
     }
   }
 
@@ -130,6 +155,7 @@ pub fn Flag.message(self, plan: Plan) -> Text {
     :low(id, piece, height) =>
       "{id.name()} {plan.piece_name(id, piece)} hangs to {meters(height)} over a walkway."
     :grounded(id, span) => "{id.name()} {plan.piece_name(id, span)} lies on the ground."
+    :trailing(id, tail, on_ground) => "{id.name()} {plan.piece_name(id, tail)} has {meters(on_ground)} on the ground near a walkway."
     :dark(id) => "{id.name()} isn't plugged in."
     :overloaded(supply) => "{plan.anchor_name(supply.outlet)} has {watts(supply.load)} on a limit of {watts(supply.limit)}."
   }

@@ -54,13 +54,27 @@ test "a tail that dangles over a walkway is flagged, even at its edge" {
   expect messages(plan) == ["S1.1 plug tail at O1 hangs to 1.40 m over a walkway."]
 }
 
+test "a tail that's over a walkway, and not too low, is flagged once it's on the ground" {
+  var plan = strung()
+  plan.set_site(Site { head_height: 0 })
+  plan.set_length(first, 1500)
+  plan.add_walkway(aisle(700, 800))
+  plan.shift_slack(first, 3, 0, 392)  // The far tail now just touches the ground.
+  expect messages(plan).is_empty()
+  plan.shift_slack(first, 0, 3, 1)
+  expect messages(plan) == ["S1.1 far tail at T2 has 0.01 m on the ground near a walkway."]
+}
+
 test "a span on the ground is flagged, and blocks any walkway that it crosses" {
   var plan = strung()
   plan.set_length(first, 2500)
   plan.shift_slack(first, 3, 2, 400)
   expect messages(plan) == ["S1.1 span T1-T2 lies on the ground."]
   plan.add_walkway(aisle(401, 402))
-  expect messages(plan) == ["S1.1 span T1-T2 hangs to 0.00 m over a walkway."]
+  expect messages(plan) == [
+    "S1.1 span T1-T2 hangs to 0.00 m over a walkway.",
+    "S1.1 far tail at T2 has 9.92 m on the ground near a walkway.",
+  ]
 }
 
 test "a taut span is on the ground if both of its hooks are" {
@@ -286,5 +300,6 @@ test "tangled plans have long chains, long strings and every kind of flag" {
   found = plans.flat_map(plan => for_plan(plan))
   expect found.any(flag => flag is :low(_, _, height) and height > 0)
   expect found.any(flag => flag is :grounded(_, _))
+  expect found.any(flag => flag is :trailing(_, _, _))
   expect found.any(flag => flag is :dark(_)) and found.any(flag => flag is :overloaded(_))
 }

@@ -1,5 +1,5 @@
-// How low a string hangs over the walkways.
-import ./geometry { Point, Spot }
+// How low a string hangs over the walkways, and whether its tails could lie on them.
+import ./geometry { Point, Spot, reaches }
 import ./lights { LightString }
 import ./plan { Plan }
 import ./walkway { Fraction, Stretch, Walkway }
@@ -166,8 +166,24 @@ pub spec fn could_trip(plan: Plan, string: LightString, piece: Size) -> Bool {
     (cord, foot) = (cord_on_ground(string, piece), string.hooks[max(piece - 1, 0)].spot)
     cord > 0 and any walkway in plan.walkways {
       any spot: Spot {
-        walkway.contains(spot) and foot.squared_distance(spot) <= cord * cord
+        walkway.contains(spot)
+          and reaches(cord, Point { spot: foot, height: 0 }, Point { spot, height: 0 })
       }
     }
   }
+}
+
+// Returns how much of a tail is on the ground, if that's enough to reach a walkway.
+pub fn trailing(plan: Plan, string: LightString, piece: Size) -> Size? {
+  require piece < string.pieces.size
+
+  claim (result is not none) == could_trip(plan, string, piece)
+  claim if result is some(cord) { cord == cord_on_ground(string, piece) }
+
+  if string.is_span(piece) { return none }
+  cord = -tail_end(string, piece)
+  foot = string.ends(piece).0.spot
+  is_in_reach = cord > 0
+    and plan.walkways.any(walkway => foot.squared_distance(walkway.nearest_to(foot)) <= cord * cord)
+  if is_in_reach { cord } else { none }
 }

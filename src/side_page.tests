@@ -40,10 +40,11 @@ fn pieces(driver: Driver) -> List<Int> {
 
 test "slack comes from the far tail, until the span is flagged" {
   var driver = side_view()
-  expect driver.press("{right}{down}{down}{up}").contains("Nothing is flagged.")
-  expect driver.press("++").contains("! 1 flag: S1.2 span W2-P1 hangs to 1.9")
+  only_the_tail = "! 1 flag: S1.2 far tail at P1 has 4.72 m on the ground near a walkway."
+  expect driver.press("{right}{down}{down}{up}").contains(only_the_tail)
+  expect driver.press("++").contains("! 2 flags: S1.2 span W2-P1 hangs to 1.9")
   expect pieces(driver) == [0, 864, 884, 752]
-  expect driver.press("--").contains("Nothing is flagged.")
+  expect driver.press("--").contains(only_the_tail)
 }
 
 test "slack is shifted from one span to another, until the first is taut" {

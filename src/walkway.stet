@@ -48,6 +48,21 @@ pub fn Walkway.contains(self, spot: Spot) -> Bool {
   @top_left.x <= spot.x <= @bottom_right.x and @top_left.y <= spot.y <= @bottom_right.y
 }
 
+// Returns the spot of the walkway that's nearest to this one.
+pub fn Walkway.nearest_to(self, spot: Spot) -> Spot {
+  claim @contains(result)
+  claim every other: Spot {
+    if @contains(other) {
+      spot.squared_distance(result) <= spot.squared_distance(other)
+    }
+  }
+
+  Spot {
+    x: spot.x.clamp(@top_left.x, @bottom_right.x),
+    y: spot.y.clamp(@top_left.y, @bottom_right.y),
+  }
+}
+
 // Whether the walkway is under this place on the line from one spot to another.
 pub spec fn Walkway.is_under(self, from: Spot, to: Spot, at: Fraction) -> Bool {
   is_within(from.x, to.x, at, @top_left.x, @bottom_right.x)

@@ -11,12 +11,12 @@ const first_plan: List<(Text, Text)> = [
   ("", "0.00 m across"),
   ("o\r", "outlet O1"),
   ("w\t1\r", "wall W1"),
-  ("t\t3\t8\r", "tree T1"),
-  ("w\t6\t0\r", "wall W2"),
+  ("t\t5\t8\r", "tree T1"),
+  ("w\t8\t0\r", "wall W2"),
   ("\ts\t\r\t\r\t\r", "O1  550 of 1800 W"),
   ("\x1b", "a add hooks"),
   ("g\x1b[1;2B\r", "S1.1 far tail at W2 hangs to 0.00 m over a walkway."),
-  ("2\x1b[D{"\x1b[6~".repeat(6)}", "Nothing is flagged."),
+  ("2\x1b[D{"\x1b[6~".repeat(5)}", "Nothing is flagged."),
   (" \x1b[C\x1b[C\x1b[C++", "S1.1 span T1-W2 hangs to 1.9"),
   ("--", "Nothing is flagged."),
   ("3", "1 x  25.00 m string,  50 bulbs,  550 W each"),
