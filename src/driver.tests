@@ -45,6 +45,21 @@ pub fn zigzag() -> Driver {
   driver
 }
 
+// Returns what the open form says between its fields and its keys, as one line.
+pub fn Driver.form_notice(edit self) -> Text {
+  form = copy (@app.form else panic("a form is open"))
+  screen = @screen()
+  lines = screen.lines()
+  top = lines.find_where(line => line.contains("╭ {form.title} ")) else panic("it has a title")
+  keys = lines.find_where(line => line.contains("Tab next field")) else panic("it lists its keys")
+  margin = lines[keys].cut_text("Tab next field").0.char_count()
+  rows = lines[top + 1 + form.fields.size..keys].map(line => {
+    line.char_list()[margin..].map(char => "{char}").join("")
+  })
+
+  rows.map(row => row.cut_text("│").0.trim()).join(" ")
+}
+
 // A run of capitals and digits, which a planner would read as one name.
 pub data Name { text: Text, column: Int, row: Int }
 

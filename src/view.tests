@@ -76,6 +76,20 @@ test "a hook that's out of reach, or on no anchor, is refused" {
   expect hook_counts(driver) == [[3, 3]]
 }
 
+test "a move that's refused names the string that's shortest, and counts those that are short" {
+  (across, refusal) = each(
+    ("11", "S2.1 would be 6.31 m too short. 2 strings wouldn't reach."),
+    ("5", "S2.1 would be 0.64 m too short."),
+  )
+
+  var driver = Driver.new()
+  _ = driver.press("o\t0\t8\ro\t0\t0\rp\t3\t1\r\ts\t\t\r{escape}")
+  _ = driver.press("\t\ts\t\r{escape}")
+  before = copy driver.app.plan
+  _ = driver.press("e\t{across}\t0\r")
+  expect driver.form_notice() == refusal and driver.app.plan == before
+}
+
 test "Backspace unhooks a chain all the way back" {
   var driver = zigzag()
   _ = driver.press("a{backspace.repeat(3)}")
