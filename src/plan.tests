@@ -1,4 +1,5 @@
-import ./fixtures { anchor, first, marked, strung }
+import ./fixtures { anchor, first, marked, strung, tangled }
+import ./units { Cm }
 
 test "anchors are numbered by kind" {
   var plan = marked()
@@ -45,6 +46,56 @@ test "strings follow an anchor, unless one can't reach" {
     == [[0, 404, 354, 242], [0, 454, 46]]
   expect plan.replace_anchor(2, anchor(:tree, 650, 0)) fails :too_short(50)
   expect plan.remove_anchor(1) fails :anchor_in_use
+}
+
+// Returns the cord that a string would lack, if it were pulled taut with one anchor moved.
+fn lacking(string: LightString, from: Point, to: Point) -> Int {
+  hooks = string.hooks.map(hook => if hook == from { to } else { hook })
+  var needed = 0
+  for span in 1..hooks.size { needed += geometry.taut_length(hooks[span - 1], hooks[span]) }
+  needed - string.length
+}
+
+// Returns what a planner who measured each string in the sheet's order would say of a move.
+fn expected_refusal(plan: Plan, from: Point, to: Point) -> Text {
+  var words = "", most = 0, count = 0
+  for index, chain in plan.chains {
+    for position, string in chain.strings {
+      missing = lacking(string, from, to)
+      if missing > 0 { count += 1 }
+      if missing > most {
+        most = missing
+        words = "S{index + 1}.{position + 1} would be {meters(missing)} too short."
+      }
+    }
+  }
+
+  if count > 1 { "{words} {count} strings wouldn't reach." } else { words }
+}
+
+// Changes an anchor, and returns why that's refused, or no words if it isn't.
+fn refusal_of(take plan: Plan, index: Size, changed: Anchor) -> Text {
+  plan.replace_anchor(index, changed) catch refusal { return refusal.message() }
+  ""
+}
+
+type Lift = Cm where it <= 1500
+
+test "a change to an anchor is refused for the string that lacks most, and counts all that lack any" (
+  seed: u32,
+  lift: Lift,
+) {
+  var plan = tangled(seed)
+
+  // Twin strings tie.
+  for _ in 0..2 { plan.start_chain(0, 1) }
+  for index, was in plan.anchors {
+    for spot in [was.point.spot, Spot { x: 0, y: 800 }, Spot { x: 1200, y: 0 }] {
+      if plan.anchor_at(spot) is some(other) and other != index { continue }
+      moved = anchor(was.kind, spot.x, spot.y, lift)
+      expect refusal_of(plan, index, moved) == expected_refusal(plan, was.point, moved.point)
+    }
+  }
 }
 
 test "unhooking takes down one span, and then one string, at a time" {
