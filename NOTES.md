@@ -29,6 +29,7 @@
 - A span that reaches the ground is flagged, and counts as height 0 over every walkway that it crosses. One that only climbs from a hook on the ground isn't. A string that isn't plugged in is flagged, and so is an outlet that's over its limit (1800 W unless it's changed).
 - A new span gets 1% slack, and a new string is the shortest in stock that has that much cord. If a new hook needs more than the far tail has, the string is swapped for a longer one. Undo swaps it back, and Backspace doesn't.
 - If the longest string, a shorter length or a moved anchor leaves too little cord, the far tail gives first, and then the slack of the pieces nearest to it. The change is refused if the string wouldn't reach even when taut.
+- If that's why a change to an anchor is refused, the refusal names the string that falls short by the most, or the earliest on the sheet if they tie. If more than one falls short, it counts them.
 - The first bulb is half a space from the plug. A hook that's midway between two bulbs names the later one.
 - A chain draws from the outlet that it starts at, and any other outlet that it touches is just a hook. An outlet takes any number of chains, and a string's end takes one string. There are no extension cords.
 - A chain that has come back to an outlet, or to the end of a lit chain, is plugged in when Esc is pressed, the page is turned or the program ends.

@@ -50,6 +50,7 @@ pub type Refusal =
   | anchor_in_use
   | same_anchor
   | too_short(missing: Size)
+  | out_of_reach(worst: StringId, missing: Size, count: Size)
   | plugged_in
   | no_socket
   | site_too_small
@@ -62,6 +63,10 @@ pub fn Refusal.message(self) -> Text {
     :anchor_in_use => "A string hangs from that anchor."
     :same_anchor => "A span needs two different anchors."
     :too_short(missing) => "The string would be {meters(missing)} too short."
+    :out_of_reach(worst, missing, count) => {
+      others = if count > 1 { " {count} strings wouldn't reach." } else { "" }
+      "{worst.name()} would be {meters(missing)} too short.{others}"
+    }
     :plugged_in => "That chain is already plugged in."
     :no_socket => "Neither end of that chain is at an outlet, or at the end of a lit chain."
     :site_too_small => "That would leave an anchor or a walkway outside."
@@ -145,15 +150,27 @@ pub fn Plan.replace_anchor(edit self, index: Size, anchor: Anchor) {
   if not @site.contains(anchor.point.spot) { fail Refusal.outside }
   if @anchor_at(anchor.point.spot) is some(other) and other != index { fail Refusal.spot_taken }
 
+  from = @anchors[index].point
   var moved = List<Chain>()
   for chain in @chains {
-    moved.push(chain.with_hook_moved(@anchors[index].point, anchor.point)) catch short {
-      fail Refusal.too_short(short.missing)
+    moved.push(chain.with_hook_moved(from, anchor.point)) catch _ {
+      fail @refusal_to_move(from, anchor.point)
     }
   }
 
   @chains = moved
   @anchors[index] = anchor
+}
+
+// Says which strings can't follow an anchor. Of those that lack most, it names the earliest.
+fn Plan.refusal_to_move(self, from: Point, to: Point) -> Refusal {
+  var shortfalls = List<(StringId, Size)>()
+  for id in @string_ids() {
+    _ = @string(id).with_hook_moved(from, to) catch short { shortfalls.push((id, short.missing)) }
+  }
+
+  (worst, missing) = shortfalls.max_by(shortfall => shortfall.1) else panic("a string is too short")
+  :out_of_reach(worst, missing, shortfalls.size)
 }
 
 pub fn Plan.remove_anchor(edit self, index: Size) {

@@ -44,7 +44,11 @@ test "strings follow an anchor, unless one can't reach" {
   plan.replace_anchor(2, anchor(:tree, 750, 0))
   expect plan.chains[0].strings.map(string => copy string.pieces)
     == [[0, 404, 354, 242], [0, 454, 46]]
-  expect plan.replace_anchor(2, anchor(:tree, 650, 0)) fails :too_short(50)
+  expect plan.replace_anchor(2, anchor(:tree, 650, 0)) fails :out_of_reach(
+    StringId { chain: 0, position: 1 },
+    50,
+    1,
+  )
   expect plan.remove_anchor(1) fails :anchor_in_use
 }
 
