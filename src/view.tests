@@ -242,6 +242,18 @@ test "the third page has the sheet, which scrolls" {
   expect driver.press("1\t").contains("outlet O1")
 }
 
+test "the later strings of a dark chain are flagged for its first" {
+  var driver = Driver.new()
+  for across in [0, 4, 8, 12] { _ = driver.press("w\t{across}\t0\r") }
+  expect driver.press("\t{"s\t\r".repeat(3)}{escape}").contains("! 3 flags: ")
+  flagged = driver.press("3").lines().filter_map(line => line.strip_prefix("  ! "))
+  expect flagged.map(line => line.cut_text("  ").0) == [
+    "S1.1 isn't plugged in.",
+    "S1.2 has no power, as S1.1 isn't plugged in.",
+    "S1.3 has no power, as S1.1 isn't plugged in.",
+  ]
+}
+
 test "the settings change the courtyard, the stock, the bulbs and the head height" {
   var driver = zigzag()
   screen = driver.press(",20\t10\t2.5\t25 7.32 15 15\t1\t0\t0.7\r")
