@@ -128,6 +128,30 @@ test "the sheet gives each outlet its strings and their load, and flags the rest
   }
 }
 
+// Follows the headings from plug to plug, and returns the outlet or the string where they stop.
+fn source_of(sheet: [Text], name: Str) -> Text {
+  heading = sheet.first_where(line => line.starts_with("{name}: ")) else return name
+  if heading.contains(", not plugged in. ") { return name }
+  rest = heading.cut_text(", plugged into ").1 else panic("{name} is plugged in, or it isn't")
+  source_of(sheet, rest.cut_text(". ").0)
+}
+
+test "what the flags say of a string's power is what the headings say" (seed: u32) {
+  plan = tangled(seed)
+  sheet = lines(plan)
+  var expected = List<Text>()
+  for name in plan.string_ids().map(id => id.name()) {
+    source = source_of(sheet, name)
+    if source == name {
+      expected.push("! {name} isn't plugged in.")
+    } else if source.starts_with("S") {
+      expected.push("! {name} has no power, as {source} isn't plugged in.")
+    }
+  }
+
+  expect under(sheet, "Flags").filter(line => line.contains("plugged")) == expected
+}
+
 // Returns the lines that a string should have, from its plug to its far end, without their heights.
 fn expected_rows(plan: Plan, string: LightString) -> List<Text> {
   places = bulb_places(plan, string.length)
