@@ -26,7 +26,8 @@
 - A hook can be anywhere on the cord. The program names the nearest bulb, and the distance from it.
 - Height is measured to the bottom of a bulb, which is 10 cm below the cord unless the settings say otherwise. It's rounded down to a centimeter, and exactly head height is high enough.
 - The ground is level. A walkway is a rectangle that includes its edges.
-- A span that reaches the ground is flagged, and counts as height 0 over every walkway that it crosses. One that only climbs from a hook on the ground isn't. A string that isn't plugged in is flagged, and so is an outlet that's over its limit (1800 W unless it's changed).
+- A span that reaches the ground is flagged, and counts as height 0 over every walkway that it crosses. One that only climbs from a hook on the ground isn't. An outlet that's over its limit (1800 W unless it's changed) is flagged.
+- Every string of a dark chain is flagged. The first "isn't plugged in", and each later one "has no power", with the name of that first string.
 - A new span gets 1% slack, and a new string is the shortest in stock that has that much cord. If a new hook needs more than the far tail has, the string is swapped for a longer one. Undo swaps it back, and Backspace doesn't.
 - If the longest string, a shorter length or a moved anchor leaves too little cord, the far tail gives first, and then the slack of the pieces nearest to it. The change is refused if the string wouldn't reach even when taut.
 - If that's why a change to an anchor is refused, the refusal names the string that falls short by the most, or the earliest on the sheet if they tie. If more than one falls short, it counts them.

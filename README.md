@@ -69,7 +69,7 @@ The proofs are about what the program works out, in calls that return. They don'
 ## What's only tested, or checked as it runs
 - The curves are tested against a model of a chain of links. Each span's flag and lowest height are tested against a separate model of the cord, on generated plans with many chains and walkways, and spans in every direction. The cord is taken to be even in weight and not to stretch, with no wind.
 - The words of each tail's flag are tested against a model, on those plans.
-- The sheet's rental list, outlets and hooks, and the side view's rows for pieces that are too low, are read back as text on those plans.
+- The sheet's rental list, outlets, hooks and flags for dark strings, and the side view's rows for pieces that are too low, are read back as text on those plans.
 - The names and marks are read back from the screen, on those plans and on crowded ones. Only those tests check that a name on the plan stays at its anchor if it has room there.
 - The keys, the forms, the drawings and writing the file are tested. That includes generated keys, failing disks, the time that a save takes to come, each way of leaving the program, and two copies of it that take turns on one file.
 - A file is checked each time it's opened, and is refused if its lengths or hooks break the rules above.

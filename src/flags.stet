@@ -156,7 +156,11 @@ pub fn Flag.message(self, plan: Plan) -> Text {
       "{id.name()} {plan.piece_name(id, piece)} hangs to {meters(height)} over a walkway."
     :grounded(id, span) => "{id.name()} {plan.piece_name(id, span)} lies on the ground."
     :trailing(id, tail, on_ground) => "{id.name()} {plan.piece_name(id, tail)} has {meters(on_ground)} on the ground near a walkway."
-    :dark(id) => "{id.name()} isn't plugged in."
+    :dark(id) if id.position == 0 => "{id.name()} isn't plugged in."
+    :dark(id) => {
+      head = StringId { ..id, position: 0 }
+      "{id.name()} has no power, as {head.name()} isn't plugged in."
+    }
     :overloaded(supply) => "{plan.anchor_name(supply.outlet)} has {watts(supply.load)} on a limit of {watts(supply.limit)}."
   }
 }

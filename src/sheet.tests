@@ -124,7 +124,8 @@ test "the sheet gives each outlet its strings and their load, and flags the rest
 
   expect under(sheet, "Outlets") == if expected.is_empty() { ["None"] } else { expected }
   for id in plan.string_ids() {
-    expect sheet.has("  ! {id.name()} isn't plugged in.") == not lit.has(id.name())
+    cause = if id.position == 0 { "" } else { " has no power, as S{id.chain + 1}.1" }
+    expect sheet.has("  ! {id.name()}{cause} isn't plugged in.") == not lit.has(id.name())
   }
 }
 
