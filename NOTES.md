@@ -1,9 +1,7 @@
 # Notes
 
 ## Open questions about the spec
-1. Should a span be flagged when its bulbs touch the ground and its cord doesn't? Away from a walkway, it "hangs to 0.00 m" with no flag. Going by the bulbs would also flag every span from a hook that's lower than the bulb drop.
-2. What should `s` do at an outlet, in the middle of hanging a chain? It chains the new string to the last one, so the load stays on the chain's own outlet, and a dark chain stays dark. After Esc, `s` plugs the string into that outlet. It could do so both times.
-3. Should a walkway's corners be typed, as an anchor's place is? They can only be where the cursor stops, which is at anchors and every 50 cm, or every 2.5 m in a courtyard of 100 m. A path that's drawn too narrow loses the flags at its edges.
+1. Should a walkway's corners be typed, as an anchor's place is? They can only be where the cursor stops, which is at anchors and every 50 cm, or every 2.5 m in a courtyard of 100 m. A path that's drawn too narrow loses the flags at its edges.
 
 ## Rules that must always hold
 1. My spans and leftover tails add up exactly to the length of the string that I rented.
@@ -26,13 +24,14 @@
 - A hook can be anywhere on the cord. The program names the nearest bulb, and the distance from it.
 - Height is measured to the bottom of a bulb, which is 10 cm below the cord unless the settings say otherwise. It's rounded down to a centimeter, and exactly head height is high enough.
 - The ground is level. A walkway is a rectangle that includes its edges.
-- A span that reaches the ground is flagged, and counts as height 0 over every walkway that it crosses. One that only climbs from a hook on the ground isn't. An outlet that's over its limit (1800 W unless it's changed) is flagged.
+- A span that reaches the ground is flagged, and counts as height 0 over every walkway that it crosses. One that only climbs from a hook on the ground isn't. It's on the ground only if its cord is, and not if just its bulbs touch. An outlet that's over its limit (1800 W unless it's changed) is flagged.
 - Every string of a dark chain is flagged. The first "isn't plugged in", and each later one "has no power", with the name of that first string.
 - A new span gets 1% slack, and a new string is the shortest in stock that has that much cord. If a new hook needs more than the far tail has, the string is swapped for a longer one. Undo swaps it back, and Backspace doesn't.
 - If the longest string, a shorter length or a moved anchor leaves too little cord, the far tail gives first, and then the slack of the pieces nearest to it. The change is refused if the string wouldn't reach even when taut.
 - If that's why a change to an anchor is refused, the refusal names the string that falls short by the most, or the earliest on the sheet if they tie. If more than one falls short, it counts them.
 - The first bulb is half a space from the plug. A hook that's midway between two bulbs names the later one.
 - A chain draws from the outlet that it starts at, and any other outlet that it touches is just a hook. An outlet takes any number of chains, and a string's end takes one string. There are no extension cords.
+- A string that's chained at an outlet, in the middle of hanging a chain, takes nothing from that outlet. Its load is on the chain's own, and it doesn't light a dark chain.
 - A chain that has come back to an outlet, or to the end of a lit chain, is plugged in when Esc is pressed, the page is turned or the program ends.
 - Connecting a chain by its far end turns it around, so its strings and bulbs are numbered afresh. Taking down a string leaves the ones after it hanging, as a new chain.
 - Anchors and strings are numbered in order, so erasing one renumbers the later ones.

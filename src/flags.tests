@@ -87,6 +87,15 @@ test "a taut span is on the ground if both of its hooks are" {
   expect messages(plan) == if height == 0 { ["S1.1 span O1-P1 lies on the ground."] } else { [] }
 }
 
+test "a span isn't on the ground if just its bulbs touch it" {
+  var plan = Plan.new()
+  plan.add_anchor(anchor(:outlet(1800), 0, 0, 30))
+  plan.add_anchor(anchor(:pole, 400, 0, 30))
+  plan.start_chain(0, 1)  // The middle of the cord is 5 cm high.
+  expect headroom.lowest(plan.string(first), 1, plan.site.bulbs.drop) == 0
+  expect messages(plan).is_empty()
+}
+
 test "a span that only climbs from a hook on the ground isn't lying on it" {
   var plan = Plan.new()
   plan.add_anchor(anchor(:outlet(1800), 0, 0, 0))

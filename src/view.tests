@@ -69,6 +69,17 @@ test "a string that's started at a chain's end joins it, and one that's started 
   expect hook_counts(driver) == [[3, 3, 2], [2]]
 }
 
+test "in the middle of a chain, s chains even at an outlet, and after Esc it plugs in there" {
+  is_finished = each(false, true)
+  var driver = Driver.new()
+  _ = driver.press("o\ro\t4\rp\t8\r\ts\t\r")
+  if is_finished { _ = driver.press(escape) }
+  _ = driver.press("s\t\r{escape}")
+  expect hook_counts(driver) == if is_finished { [[2], [2]] } else { [[2, 2]] }
+  expect power.supplies(driver.app.plan).map(supply => Int(supply.strings.size))
+    == if is_finished { [1, 1] } else { [2, 0] }
+}
+
 test "a hook that's out of reach, or on no anchor, is refused" {
   var driver = zigzag()
   expect driver.press("a{up}\r").contains("There's no anchor here.")
