@@ -1,7 +1,7 @@
 # Notes
 
 ## Open questions about the spec
-1. Should a walkway's corners be typed, as an anchor's place is? They can only be where the cursor stops, which is at anchors and every 50 cm, or every 2.5 m in a courtyard of 100 m. A path that's drawn too narrow loses the flags at its edges.
+None.
 
 ## Rules that must always hold
 1. My spans and leftover tails add up exactly to the length of the string that I rented.
@@ -15,6 +15,7 @@
 9. Every anchor is either named or counted as hidden.
 10. Nothing that's too low over a walkway loses its mark on the plan to a name.
 11. A tail is flagged whenever its cord on the ground could reach a walkway, and never for that reason when it couldn't.
+12. Changing a walkway changes nothing else in my plan.
 
 ## Other rules that a user would notice
 - Lengths are typed in meters, and kept in whole centimeters so that they add up exactly. There are no feet.
@@ -38,6 +39,7 @@
 - The reserve goes back to the far tail when a string is selected, or the selected one no longer goes by the same anchors.
 - Two anchors can't share a spot, so an outlet under a hook goes a centimeter or more to the side. An anchor that holds a string can't be erased, and settings that would strand an anchor, a walkway or a string's length are refused.
 - The cursor's step is 50 cm for each 24 m, or part of that, of the courtyard's longer side. `x` erases the anchor under it, or else the latest walkway there, or else the latest within half a step.
+- With no anchor under the cursor, `e` changes the walkway that `x` would erase. Left has to be less than Right, and Top less than Bottom, all within the courtyard, or the form stays open and says why. The walkway keeps its place among the others, and the cursor stays where it is.
 - Where names compete for a place on the plan, the anchor that was marked first keeps it. Names don't move as the cursor does, except to make room for the one under it, if that would be hidden.
 - The side view names a hook each time the string passes it, and counts just the names of the spans that it shows. If they don't all fit, those that are kept are spread along the row.
 - A span's "!" is in the middle of its way across the walkway. If the span is high enough there, the "!" is at its lowest point over the walkway.
