@@ -150,6 +150,14 @@ fn App.anchor_here(edit self) -> Size? {
   index
 }
 
+// Returns the walkway that a command applies to if it found no anchor, or says that there's
+// neither.
+fn App.walkway_here(edit self) -> Size? {
+  index = cursor.walkway_at(@cursor, @plan)
+  if index is none { @notice = "There's no anchor or walkway here." }
+  index
+}
+
 // Returns the string that a command applies to, or says that there's none.
 fn App.selected_string(edit self) -> StringId? {
   if @selected is none {
@@ -180,9 +188,13 @@ pub fn App.mark_anchor(edit self, kind: Kind) {
   @form = form.for_anchor("New {anchors.noun(kind)}", anchor, none)
 }
 
-pub fn App.edit_anchor(edit self) {
-  index = @anchor_here() else return
-  @form = form.for_anchor("Change {@plan.anchor_name(index)}", @plan.anchors[index], index)
+// Opens a form for the anchor under the cursor, or else the walkway there.
+pub fn App.edit_here(edit self) {
+  if @plan.anchor_at(@cursor) is some(index) {
+    @form = form.for_anchor("Change {@plan.anchor_name(index)}", @plan.anchors[index], index)
+  } else if @walkway_here() is some(index) {
+    @form = form.for_walkway(@plan.walkways[index], index)
+  }
 }
 
 pub fn App.edit_site(edit self) { @form = form.for_site(@plan.site) }
@@ -198,10 +210,8 @@ pub fn App.finish_walkway(edit self, corner: Spot) {
 pub fn App.remove_here(edit self) {
   if @plan.anchor_at(@cursor) is some(index) {
     _ = @change((edit draft) => draft.remove_anchor(index))
-  } else if cursor.walkway_at(@cursor, @plan) is some(index) {
+  } else if @walkway_here() is some(index) {
     _ = @change((edit draft) => draft.remove_walkway(index))
-  } else {
-    @notice = "There's no anchor or walkway here."
   }
 }
 
@@ -210,6 +220,10 @@ pub fn App.submit_form(edit self) {
   answered = @form else return
   is_done = match answered.subject {
     :anchor(kind, index) => @put_anchor(answered.anchor(kind), index)
+    :walkway(index) => {
+      area = answered.walkway()
+      @change((edit draft) => draft.replace_walkway(index, area))
+    }
     :site => {
       site = answered.site()
       @change((edit draft) => draft.set_site(site))

@@ -5,12 +5,13 @@ import ./geometry { Point, Spot }
 import ./lights { Length, min_length }
 import ./site { Site, min_side }
 import ./units { Cm, Power, Watts, in_meters, in_watts, max_cm, meters, parse_meters }
+import ./walkway { Walkway }
 
 // A field that's left blank keeps its `current` value, so nothing has to be deleted first.
 pub data Field { label: Text, unit: Text, current: Text, typed: Text = "" }
 
 // An anchor that's new has no index yet.
-pub type Subject = anchor(kind: Kind, index: Size?) | site
+pub type Subject = anchor(kind: Kind, index: Size?) | walkway(index: Size) | site
 
 pub data Form { title: Text, subject: Subject, fields: List<Field> }
 
@@ -61,6 +62,24 @@ pub fn for_anchor(title: Str, anchor: Anchor, index: Size?) -> Form {
 pub fn Form.anchor(self, kind: Kind) -> Anchor {
   point = Point { height: @fields[0].cm(), spot: Spot { x: @fields[1].cm(), y: @fields[2].cm() } }
   Anchor { kind: if kind is :outlet(_) { :outlet(@fields[3].watts()) } else { kind }, point }
+}
+
+pub fn for_walkway(walkway: Walkway, index: Size) -> Form {
+  fields: List<Field> = [
+    meters_field("Left", walkway.top_left.x),
+    meters_field("Right", walkway.bottom_right.x),
+    meters_field("Top", walkway.top_left.y),
+    meters_field("Bottom", walkway.bottom_right.y),
+  ]
+
+  Form { title: "Change walkway", subject: :walkway(index), fields }
+}
+
+pub fn Form.walkway(self) -> Walkway {
+  (left, right, top, bottom) = (@fields[0].cm(), @fields[1].cm(), @fields[2].cm(), @fields[3].cm())
+  if left >= right { fail Invalid { message: "Left must be less than Right." } }
+  if top >= bottom { fail Invalid { message: "Top must be less than Bottom." } }
+  Walkway { top_left: Spot { x: left, y: top }, bottom_right: Spot { x: right, y: bottom } }
 }
 
 pub fn for_site(site: Site) -> Form {

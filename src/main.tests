@@ -3,7 +3,7 @@ import extra/tui
 import server/scenarios {
   HostProcess, becomes_true, main_host, read_file, run_command, start_command, write_file,
 }
-import ./driver { Driver, escape, hang_zigzag, mark_zigzag, shift_tab }
+import ./driver { Driver, down, escape, hang_zigzag, mark_zigzag, right, shift_tab }
 import ./plan { Plan }
 
 fn screen(program: HostProcess) -> Text {
@@ -134,6 +134,18 @@ test "a change is saved while the program runs" with scenarios {
     expect becomes_true(1s, () => read_file("plan.json") is not none)
     program.signal(:kill)
     expect saved_anchors() == 1
+  })
+}
+
+test "a walkway's typed edges are saved, and open again" with scenarios {
+  scenarios.run(main, autostart: false, () => {
+    program = start()
+    program.type_text("g{right}{down}\r")
+    scenarios.wait(1s)
+    program.type_text("e\t1.23\r")
+    scenarios.wait(300ms)
+    program.signal(:kill)
+    press(start(), "e", "1.23")
   })
 }
 

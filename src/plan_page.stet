@@ -97,7 +97,7 @@ fn marking_keys(edit app: App) {
   if ui.is_pressed(:char('p')) { app.mark_anchor(:pole) }
   if ui.is_pressed(:char('o')) { app.mark_anchor(:outlet(1800)) }
   if ui.is_pressed(:char('g')) { app.mode = :paving(app.cursor) }
-  if ui.is_pressed(:char('e')) { app.edit_anchor() }
+  if ui.is_pressed(:char('e')) { app.edit_here() }
   if ui.is_pressed(:char('x')) { app.remove_here() }
 }
 

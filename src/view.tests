@@ -1,4 +1,4 @@
-import ./fixtures { Yard, first, marked, strung }
+import ./fixtures { Yard, first, marked, strung, tangled }
 import ./site { Site }
 import ./flags
 import ./plan { Plan }
@@ -244,6 +244,76 @@ test "a leftover that's pulled back to the outlet can still reach a walkway" {
   )
 }
 
+test "a walkway's edges are typed, and the change is undone like any other" {
+  (edge, flag_line) = each(("5.3", "! 1 flag: {just_reaches}"), ("5.31", "Nothing is flagged."))
+  var driver = just_reaching()
+  before = copy driver.app.plan
+  expect driver.press("1{right}e{edge}\t\t0.4\r").contains(flag_line)
+  expect driver.app.plan.walkways.map(area => (area.top_left.y, area.bottom_right))
+    == [(40, Spot { x: 700, y: 800 })]
+
+  after = copy driver.app.plan
+  expect_one_flag(driver.press("u"), just_reaches)
+  expect driver.app.plan == before
+  expect driver.press("r").contains(flag_line) and driver.app.plan == after
+}
+
+test "the cursor stays behind when a walkway moves" {
+  var driver = just_reaching()
+  screen = driver.press("1{right}e3.85\t4.45\r")
+  expect_one_flag(screen, "S1.1 span O1-W1 hangs to 2.02 m over a walkway.")
+  expect screen.contains("5.50 m across, 0.00 m down")
+  expect driver.press("e").contains("There's no anchor or walkway here.")
+}
+
+test "a walkway's form stays open until its edges are in order, and in the courtyard" {
+  (answers, refusal) = each(
+    ("7", "Left must be less than Right."),
+    ("\t5.49", "Left must be less than Right."),
+    ("\t\t8", "Top must be less than Bottom."),
+    ("\t\t5\t4", "Top must be less than Bottom."),
+    ("\t12.01", "That's outside the courtyard."),
+    ("\t\t\t8.01", "That's outside the courtyard."),
+    ("-1", "Left must be from 0.00 to 1000.00 m, in whole cm."),
+    ("\t\t1.005", "Top must be from 0.00 to 1000.00 m, in whole cm."),
+  )
+
+  var driver = just_reaching()
+  before = copy driver.app
+  _ = driver.press("1{right}e{answers}\r")
+  expect driver.form_notice() == refusal
+  expect driver.app.plan == before.plan and driver.app.past == before.past
+}
+
+test "a walkway's form that's left blank changes nothing, and an anchor on it comes first" {
+  var driver = beside_walkway()
+  before = copy driver.app
+  expect driver.press("{right}e").contains("Change walkway")
+  expect not driver.press("\r").contains("Change walkway")
+  expect driver.app.plan == before.plan and driver.app.past == before.past
+  expect driver.press("p\re").contains("Change P1")
+}
+
+test "e changes just the walkway that x would erase" (seed: u32, across: Inset, down_by: Inset) {
+  plan = tangled(seed)
+  start = App { ..App.new(plan), cursor: Spot { x: across, y: down_by % 801 }, reserve: 0 }
+  if plan.anchor_at(start.cursor) is not none { return }
+  var erasing = Driver.new(start), editing = Driver.new(start)
+  if erasing.press("x").contains("There's no anchor or walkway here.") {
+    expect editing.press("e").contains("There's no anchor or walkway here.")
+    return
+  }
+
+  _ = editing.press("e0.01\t12\t0.03\t8\r")
+  var edited = copy editing.app.plan
+  typed = Walkway { top_left: Spot { x: 1, y: 3 }, bottom_right: Spot { x: 1200, y: 800 } }
+  index = edited.walkways.find(typed) else panic("the walkway has its new edges")
+  edited.remove_walkway(index)
+  expect edited == erasing.app.plan
+  expect edited.walkways == plan.walkways[..index] + plan.walkways[index + 1..]
+  expect editing.app.cursor == start.cursor and editing.app.reserve == 0
+}
+
 test "the third page has the sheet, which scrolls" {
   var driver = zigzag()
   screen = driver.press("3")
@@ -367,6 +437,7 @@ const moves: List<Text> = [
   "e0\r",
   "e\t2\r",
   "e\t\t4\r",
+  "e1\t7.25\t2\t6\r",
   ",9\r",
   ",\t\t\t5 15 25\r",
 ]
