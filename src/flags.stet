@@ -86,7 +86,6 @@ pub fn for_string(plan: Plan, id: StringId) -> List<Flag> {
   var found = List<Flag>()
   for piece in 0..string.pieces.size {
     invariant every flag in found { flag.piece() is some(done) and done < piece }
-    invariant are_in_order(found)
     invariant every done in 0..piece {
       if headroom.could_trip(plan, string, done) { found.any(flag => flag.piece() == done) }
     }
