@@ -1,7 +1,7 @@
 # Notes
 
 ## Open questions about the spec
-None.
+1. **A leg's share of a walkway: is it a share of the leg's rounded length, or of its exact one?** The ticket's cases fit both. It's taken of the rounded length, the same that the extension needs, and then rounded up again. That's never less cover than the other way, and at most 1 cm more for each leg.
 
 ## Rules that must always hold
 1. My spans and leftover tails add up exactly to the length of the string that I rented.
@@ -16,10 +16,13 @@ None.
 10. Nothing that's too low over a walkway loses its mark on the plan to a name.
 11. A tail is flagged whenever its cord on the ground could reach a walkway, and never for that reason when it couldn't.
 12. Changing a walkway changes nothing else in my plan.
+13. Every extension is on the rental list once, at the shortest length in stock that covers its route.
+14. An outlet's load includes every string that it feeds, directly or through an extension, once.
+15. An extension is flagged for a walkway just when it touches one.
 
 ## Other rules that a user would notice
 - Lengths are typed in meters, and kept in whole centimeters so that they add up exactly. There are no feet.
-- The shop's stock and the head height are settings of each plan. A new plan has strings of 5, 10, 15 and 25 m, an 11 W bulb every 50 cm, and a head height of 2.10 m.
+- The shop's stock and the head height are settings of each plan. A new plan has strings of 5, 10, 15 and 25 m, an 11 W bulb every 50 cm, and a head height of 2.10 m. Its extensions are 5, 10, 20 and 30 m, with a limit of 1200 W, and so are those of a plan that was saved before there were any.
 - A leftover tail hangs straight down from its hook, and is flagged if that puts it below head height over a walkway.
 - The part of a tail that's on the ground is its length less its hook's height. It could reach a walkway if there's any, and it's at least as long as the straight distance from the spot under the hook. That goes for plug tails and dark strings too. The flag has no "!" on the plan, and a tail that's too low over a walkway is flagged just for that.
 - A hook can be anywhere on the cord. The program names the nearest bulb, and the distance from it.
@@ -31,18 +34,25 @@ None.
 - If the longest string, a shorter length or a moved anchor leaves too little cord, the far tail gives first, and then the slack of the pieces nearest to it. The change is refused if the string wouldn't reach even when taut.
 - If that's why a change to an anchor is refused, the refusal names the string that falls short by the most, or the earliest on the sheet if they tie. If more than one falls short, it counts them.
 - The first bulb is half a space from the plug. A hook that's midway between two bulbs names the later one.
-- A chain draws from the outlet that it starts at, and any other outlet that it touches is just a hook. An outlet takes any number of chains, and a string's end takes one string. There are no extension cords.
+- A chain draws from the outlet that it starts at, and any other outlet that it touches is just a hook. An outlet takes any number of chains, and a string's end takes one string.
+- For strings, the anchor at an extension's end works just as an outlet does. The extension carries every chain that starts there, and draws nothing itself. Erasing it leaves those chains hanging, and dark.
+- An extension goes from an outlet, which takes any number, to a tree, wall or pole, which takes one. It needs both heights plus its legs, each rounded up to a centimeter, and its spare is ignored. When an anchor changes, its end follows and its bends stay.
+- A change that would leave extensions too short is refused for the one that lacks most, or the earliest if they tie. Every other refusal comes before that one, and those that aren't about extensions come first of all.
+- An extension has one flag for all the walkways that its route touches, edges included. For each leg, the share that's on any walkway, with overlaps counted once, is multiplied by the leg's length and rounded up to a centimeter. The flag has the sum, which is 0.00 m for a mere touch.
+- An extension that's over its limit is flagged. Extensions' flags come after all others, one extension at a time, with the walkway's first.
+- While an extension is being laid, the length so far runs to the cursor, and up the tree, wall or pole that's there. A refusal doesn't end the laying, nor does Backspace with no bend to drop. Esc, turning the page, undo, redo and quitting cancel it.
+- The sheet has an Extensions section only if there are any. With no strings, its rental list has the extensions and no "In all".
 - A string that's chained at an outlet, in the middle of hanging a chain, takes nothing from that outlet. Its load is on the chain's own, and it doesn't light a dark chain.
 - A chain that has come back to an outlet, or to the end of a lit chain, is plugged in when Esc is pressed, the page is turned or the program ends.
 - Connecting a chain by its far end turns it around, so its strings and bulbs are numbered afresh. Taking down a string leaves the ones after it hanging, as a new chain.
-- Anchors and strings are numbered in order, so erasing one renumbers the later ones.
+- Anchors, strings and extensions are numbered in order, so erasing one renumbers the later ones.
 - The reserve goes back to the far tail when a string is selected, or the selected one no longer goes by the same anchors.
-- Two anchors can't share a spot, so an outlet under a hook goes a centimeter or more to the side. An anchor that holds a string can't be erased, and settings that would strand an anchor, a walkway or a string's length are refused.
-- The cursor's step is 50 cm for each 24 m, or part of that, of the courtyard's longer side. `x` erases the anchor under it, or else the latest walkway there, or else the latest within half a step.
+- Two anchors can't share a spot, so an outlet under a hook goes a centimeter or more to the side. An anchor that holds a string can't be erased, nor can an outlet that has an extension. Settings that would strand an anchor, a walkway, a string's length or a bend are refused, even if the bend's extension is still being laid.
+- The cursor's step is 50 cm for each 24 m, or part of that, of the courtyard's longer side. `x` erases the extension that ends under it, or else the anchor there, or else the latest walkway there, or else the latest within half a step.
 - With no anchor under the cursor, `e` changes the walkway that `x` would erase. Left has to be less than Right, and Top less than Bottom, all within the courtyard, or the form stays open and says why. The walkway keeps its place among the others, and the cursor stays where it is.
 - Where names compete for a place on the plan, the anchor that was marked first keeps it. Names don't move as the cursor does, except to make room for the one under it, if that would be hidden.
 - The side view names a hook each time the string passes it, and counts just the names of the spans that it shows. If they don't all fit, those that are kept are spread along the row.
-- A span's "!" is in the middle of its way across the walkway. If the span is high enough there, the "!" is at its lowest point over the walkway.
+- A span's "!" is in the middle of its way across the walkway. If the span is high enough there, the "!" is at its lowest point over the walkway. Each leg of an extension has a "!" in the middle of its way across each walkway that it touches.
 - A title that's too long for its count of hidden names is shortened, and the count stays whole.
 - Lengths go up to 1,000 m. A string and a side of the courtyard are at least 1 m, and bulbs are at most 2 m apart.
 - A change is saved within a quarter of a second, and before Ctrl-Z suspends the program. If that fails, the screen says NOT SAVED and it's tried again. A file that someone else has changed is never overwritten. A plan that's still unsaved at the end is printed as JSON, and the program exits with 1, or by the signal that stopped it.
