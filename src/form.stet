@@ -19,6 +19,11 @@ pub data Invalid { message: Text }
 
 fn meters_field(label: Str, cm: Int) -> Field { Field { label, unit: "m", current: in_meters(cm) } }
 
+fn lengths_field(label: Str, lengths: [Cm]) -> Field {
+  current = lengths.map(length => in_meters(length).without_trailing_zeros()).join(" ")
+  Field { label, unit: "m", current }
+}
+
 fn watts_field(label: Str, power: Power) -> Field {
   Field { label, unit: "W", current: in_watts(power) }
 }
@@ -35,9 +40,9 @@ fn read_cm(label: Str, text: Str, low: Cm, high: Cm) -> Cm {
 }
 
 // Reads lengths that have spaces between them, in any order.
-fn Field.lengths(self) -> List<Length> {
-  var lengths = List<Length>()
-  for word in @answer().words() { lengths.push(read_cm(@label, word, min_length, max_cm)) }
+fn Field.lengths(self, low: Cm) -> List<Cm> {
+  var lengths = List<Cm>()
+  for word in @answer().words() { lengths.push(read_cm(@label, word, low, max_cm)) }
   lengths.sort()
   lengths.dedup()
   lengths
@@ -83,15 +88,16 @@ pub fn Form.walkway(self) -> Walkway {
 }
 
 pub fn for_site(site: Site) -> Form {
-  stock = site.stock.map(length => in_meters(length).without_trailing_zeros()).join(" ")
   fields: List<Field> = [
     meters_field("Width", site.width),
     meters_field("Depth", site.depth),
     meters_field("Head height", site.head_height),
-    Field { label: "String lengths", unit: "m", current: stock },
+    lengths_field("String lengths", site.stock),
     meters_field("Bulb spacing", site.bulbs.spacing),
     meters_field("Bulb drop", site.bulbs.drop),
     watts_field("Bulb power", site.bulbs.watts),
+    lengths_field("Extension lengths", site.extension_stock),
+    watts_field("Extension limit", site.extension_limit),
   ]
 
   Form { title: "Settings", subject: :site, fields }
@@ -102,11 +108,13 @@ pub fn Form.site(self) -> Site {
     width: @fields[0].cm(min_side),
     depth: @fields[1].cm(min_side),
     head_height: @fields[2].cm(),
-    stock: @fields[3].lengths(),
+    stock: @fields[3].lengths(min_length).map(length => Length(length)),
     bulbs: Bulbs {
       spacing: @fields[4].cm(1, max_spacing),
       drop: @fields[5].cm(),
       watts: @fields[6].watts(),
     },
+    extension_stock: @fields[7].lengths(1),
+    extension_limit: @fields[8].watts(),
   }
 }

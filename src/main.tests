@@ -233,3 +233,54 @@ test "it says so if there's no terminal" with scenarios {
     expect result.exit_code == 1 and result.stderr.contains("can't use the terminal")
   })
 }
+
+// README.md's first plan, as it was saved before there were extensions, apart from its spacing.
+const plan_before_extensions = """
+  \{"site":\{"width":1200, "depth":800, "head_height":210, "stock":[500, 1000, 1500, 2500],
+  "bulbs":\{"spacing":50, "watts":11.0, "drop":10}}, "anchors":[\{"kind":\{"outlet":1800.0},
+  "point":\{"spot":\{"x":0, "y":0}, "height":40}}, \{"kind":"wall", "point":\{"spot":\{"x":100,
+  "y":0}, "height":300}}, \{"kind":"tree", "point":\{"spot":\{"x":500, "y":800}, "height":300}},
+  \{"kind":"wall", "point":\{"spot":\{"x":800, "y":0}, "height":300}}],
+  "walkways":[\{"top_left":\{"x":500, "y":0}, "bottom_right":\{"x":800, "y":800}}],
+  "chains":[\{"strings":[\{"length":2500, "hooks":[\{"spot":\{"x":0, "y":0}, "height":40},
+  \{"spot":\{"x":100, "y":0}, "height":300}, \{"spot":\{"x":500, "y":800}, "height":300},
+  \{"spot":\{"x":800, "y":0}, "height":300}], "pieces":[453, 281, 903, 863, 0]}]}]}
+  """
+
+test "a plan from before there were extensions opens, and has the sheet that it had"
+    with scenarios {
+  scenarios.run(main, autostart: false, () => {
+    write_file("plan.json", plan_before_extensions)
+    press(start(), ",", "5 10 20 30")
+    expect storage.decode(plan_before_extensions).site.extension_limit == 1200
+    expect run_command("plan.json --sheet").stdout == """
+      Rental list
+        1 x  25.00 m string,  50 bulbs,  550 W each
+        In all: 1 string, 25.00 m, 50 bulbs
+
+      Flags
+        None
+
+      Outlets
+        O1: 550 W of 1800 W, for S1.1
+
+      S1.1: 25.00 m, plugged into O1. Count bulbs from the plug; + is away from it.
+                                  tail  4.53 m  hangs to 0.00 m
+        Hook O1  bulb 10 - 22 cm
+                                  span  2.81 m  hangs to 0.30 m
+        Hook W1  bulb 15 + 9 cm
+                                  span  9.03 m  hangs to 2.36 m
+        Hook T1  bulb 33 + 12 cm
+                                  span  8.63 m  hangs to 2.37 m
+        Hook W2  bulb 50 + 25 cm
+                                  tail  0.00 m
+
+      Anchors
+        O1  0.00 m across  0.00 m down  0.40 m high
+        W1  1.00 m across  0.00 m down  3.00 m high
+        T1  5.00 m across  8.00 m down  3.00 m high
+        W2  8.00 m across  0.00 m down  3.00 m high
+
+      """
+  })
+}

@@ -126,7 +126,7 @@ fn form_dialog(edit app: App) {
     var is_submitted = false
     for edit field in form.fields {
       ui.row(() => {
-        ui.label("{field.label} ({field.unit})", width: :fixed(20))
+        ui.label("{field.label} ({field.unit})", width: :fixed(22))
         if ui.text_input(field.label, edit field.typed, placeholder: field.current) {
           is_submitted = true
         }
