@@ -31,6 +31,13 @@ pub fn strung() -> Plan {
   plan
 }
 
+// The same anchors, with E1 laid to T2 by way of a bend 3 m below T1. It needs 16 m.
+pub fn extended() -> Plan {
+  var plan = marked()
+  plan.add_extension(0, [Spot { x: 400, y: 300 }], 2)
+  plan
+}
+
 type Percent = Int where 0 <= it <= 100
 type Count = Int where 1 <= it <= 120
 

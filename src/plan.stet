@@ -3,10 +3,11 @@
 import json { Json }
 import ./anchors { Anchor, is_name_of }
 import ./chain { Chain, are_turned }
+import ./extension { Extension }
 import ./geometry { Point, Spot, reaches }
 import ./lights { Length, LightString, least_cord }
 import ./site { Site }
-import ./units { meters }
+import ./units { Cm, meters }
 import ./walkway { Walkway }
 
 pub type Plan {
@@ -14,6 +15,7 @@ pub type Plan {
   pub readonly anchors: List<Anchor> = [],
   pub readonly walkways: List<Walkway> = [],
   pub readonly chains: List<Chain> = [],
+  pub readonly extensions: List<Extension> = [],
 }
   // allow(slow-guard): anchors are marked by hand, so there are hundreds at most.
   // A string's hooks are at the anchors, so its spans reach between the anchors too.
@@ -36,6 +38,27 @@ pub type Plan {
     every j in 0..i { @anchors[i].point.spot != @anchors[j].point.spot }
   },
     "two anchors are on the same spot"
+  // allow(slow-guard): extensions are laid by hand, and there are fewer than there are anchors.
+  claim every cord in @extensions {
+    @anchors.any(anchor => anchor.point == cord.outlet and anchor.kind is :outlet(_))
+  },
+    "an extension doesn't start at an outlet"
+  // allow(slow-guard): as above.
+  claim every cord in @extensions {
+    @anchors.any(anchor => anchor.point == cord.end and anchor.kind is not :outlet(_))
+  },
+    "an extension doesn't end at a tree, wall or pole"
+  // allow(slow-guard): as above.
+  claim every i in 0..@extensions.size {
+    every j in 0..i { @extensions[i].end != @extensions[j].end }
+  },
+    "two extensions end at the same anchor"
+  claim every cord in @extensions {
+    every bend in cord.bends { @site.contains(bend) }
+  },
+    "a bend is outside the courtyard"
+  claim every cord in @extensions { cord.fits_in(@site.longest_extension()) },
+    "an extension needs more cord than the shop rents"
 
 pub Plan is Json { is_saved = true }
 
@@ -55,6 +78,12 @@ pub type Refusal =
   | no_socket
   | site_too_small
   | length_in_use(Length)
+  | not_from_outlet
+  | ends_at_outlet
+  | end_taken(anchor: Text, index: Size)
+  | outlet_in_use
+  | bend_outside(index: Size)
+  | extension_too_short(index: Size, missing: Size)
 
 pub fn Refusal.message(self) -> Text {
   match self {
@@ -72,18 +101,42 @@ pub fn Refusal.message(self) -> Text {
     :site_too_small => "That would leave an anchor or a walkway outside."
     :length_in_use(length) =>
       "A {meters(length)} string is up, so keep that length or swap it first."
+    :not_from_outlet => "An extension starts at an outlet."
+    :ends_at_outlet => "An extension ends at a tree, wall or pole."
+    :end_taken(anchor, index) => "{anchor} already has {extension.name(index)}."
+    :outlet_in_use => "An extension is plugged into that outlet."
+    :bend_outside(index) => "That would leave a bend of {extension.name(index)} outside."
+    :extension_too_short(index, missing) =>
+      "{extension.name(index)} would be {meters(missing)} too short."
   }
 }
 
 pub fn Plan.new(site: Site = Site {}) -> Plan { Plan { site } }
 
-// Whether these settings would strand no anchor, no walkway and no string's length.
+// Whether these settings would strand no anchor, no walkway, no string's length and no extension.
 spec fn Plan.fits(self, site: Site) -> Bool {
   (every anchor in @anchors { site.contains(anchor.point.spot) })
     and (every walkway in @walkways { site.contains(walkway.bottom_right) })
-    and every chain in @chains {
+    and (every chain in @chains {
       every string in chain.strings { site.stock.has(string.length) }
-    }
+    })
+    and every cord in @extensions { can_lay(cord, site) }
+}
+
+// Whether an extension's bends are in the courtyard, and the shop has one that's long enough.
+spec fn can_lay(cord: Extension, site: Site) -> Bool {
+  (every bend in cord.bends { site.contains(bend) })
+    and any length in site.extension_stock { length >= cord.route_length() }
+}
+
+// Fails if the shop has nothing long enough for one of these. Of those that lack most, it names the
+// earliest.
+fn check_lengths(extensions: [Extension], site: Site) {
+  claim succeeds == every cord in extensions { cord.route_length() <= site.longest_extension() }
+
+  worst = extensions.find_max_by(cord => cord.needs()) else return
+  missing = extensions[worst].needs() - site.longest_extension()
+  if missing > 0 { fail Refusal.extension_too_short(worst, missing) }
 }
 
 pub fn Plan.set_site(edit self, take site: Site) {
@@ -91,6 +144,7 @@ pub fn Plan.set_site(edit self, take site: Site) {
   claim succeeds == (old self).fits(old site)
   claim if succeeds { @site == old site }
   claim @anchors == old @anchors and @walkways == old @walkways and @chains == old @chains
+  claim @extensions == old @extensions
 
   fits = @anchors.all(anchor => site.contains(anchor.point.spot))
     and @walkways.all(walkway => site.contains(walkway.bottom_right))
@@ -102,6 +156,12 @@ pub fn Plan.set_site(edit self, take site: Site) {
     }
   }
 
+  if @extensions.find_where(cord => cord.bends.any(bend => not site.contains(bend)))
+      is some(index) {
+    fail Refusal.bend_outside(index)
+  }
+
+  check_lengths(@extensions, site)
   @site = site
 }
 
@@ -124,26 +184,46 @@ pub fn Plan.add_anchor(edit self, anchor: Anchor) {
   claim succeeds == (old self).is_free_for((old @anchors).size, anchor.point.spot)
   claim if succeeds { @anchors == old @anchors + [anchor] }
   claim @site == old @site and @walkways == old @walkways and @chains == old @chains
+  claim @extensions == old @extensions
 
   if not @site.contains(anchor.point.spot) { fail Refusal.outside }
   if @anchor_at(anchor.point.spot) is not none { fail Refusal.spot_taken }
   @anchors.push(anchor)
 }
 
-// Its strings move with it, and give or take the difference at their far tails.
+// Whether an extension would still run from an outlet to some other kind of anchor, and be long
+// enough, if this anchor took the place of the one at `from`.
+spec fn can_follow(cord: Extension, from: Point, anchor: Anchor, site: Site) -> Bool {
+  (if anchor.kind is :outlet(_) { cord.end != from } else { cord.outlet != from })
+    and can_lay(cord.with_anchor_moved(from, anchor.point), site)
+}
+
+// Its strings move with it, and give or take the difference at their far tails. So do the ends of
+// its extensions.
 pub fn Plan.replace_anchor(edit self, index: Size, anchor: Anchor) {
   require index < @anchors.size
 
   claim if fails { identical(self, old self) }
   claim succeeds
-    == ((old self).is_free_for(index, anchor.point.spot) and every chain in old @chains {
-      chain.can_follow((old @anchors)[index].point, anchor.point)
-    })
+    == ((old self).is_free_for(index, anchor.point.spot)
+      and (every chain in old @chains {
+        chain.can_follow((old @anchors)[index].point, anchor.point)
+      })
+      and every cord in old @extensions {
+        can_follow(cord, (old @anchors)[index].point, anchor, @site)
+      })
 
   claim @site == old @site and @walkways == old @walkways and @chains.size == (old @chains).size
   claim if succeeds {
     @anchors == (old @anchors).with_item_at(index, anchor) and every at, chain in @chains {
       chain.has_followed((old @chains)[at], (old @anchors)[index].point, anchor.point)
+    }
+  }
+
+  claim @extensions.size == (old @extensions).size
+  claim if succeeds {
+    every at, cord in @extensions {
+      cord == (old @extensions)[at].with_anchor_moved((old @anchors)[index].point, anchor.point)
     }
   }
 
@@ -158,7 +238,17 @@ pub fn Plan.replace_anchor(edit self, index: Size, anchor: Anchor) {
     }
   }
 
+  if anchor.kind is :outlet(_) {
+    if @extension_at(from) is not none { fail Refusal.ends_at_outlet }
+  } else if @extensions.any(cord => cord.outlet == from) {
+    fail Refusal.not_from_outlet
+  }
+
+  extensions = @extensions.map(cord => cord.with_anchor_moved(from, anchor.point))
+  check_lengths(extensions, @site)
+
   @chains = moved
+  @extensions = extensions
   @anchors[index] = anchor
 }
 
@@ -177,18 +267,25 @@ pub fn Plan.remove_anchor(edit self, index: Size) {
   require index < @anchors.size
 
   claim if fails { identical(self, old self) }
-  claim fails == any chain in old @chains {
-    any string in chain.strings { string.hooks.has((old @anchors)[index].point) }
+  claim {
+    place = (old @anchors)[index].point
+    fails
+      == ((any chain in old @chains {
+        any string in chain.strings { string.hooks.has(place) }
+      }) or any cord in old @extensions { cord.outlet == place or cord.end == place })
   }
 
   claim if succeeds { @anchors == (old @anchors).without(index) }
   claim @site == old @site and @walkways == old @walkways and @chains == old @chains
+  claim @extensions == old @extensions
 
   point = @anchors[index].point
   if @chains.any(chain => chain.strings.any(string => string.hooks.has(point))) {
     fail Refusal.anchor_in_use
   }
 
+  if @extensions.any(cord => cord.outlet == point) { fail Refusal.outlet_in_use }
+  if @extension_at(point) is some(cord) { fail Refusal.end_taken(@anchor_name(index), cord) }
   @anchors.remove(index)
 }
 
@@ -197,6 +294,7 @@ pub fn Plan.add_walkway(edit self, take walkway: Walkway) {
   claim succeeds == @site.contains((old walkway).bottom_right)
   claim if succeeds { @walkways == old @walkways + [old walkway] }
   claim @site == old @site and @anchors == old @anchors and @chains == old @chains
+  claim @extensions == old @extensions
 
   if not @site.contains(walkway.bottom_right) { fail Refusal.outside }
   @walkways.push(walkway)
@@ -212,6 +310,7 @@ pub fn Plan.replace_walkway(edit self, index: Size, take walkway: Walkway) {
   }
 
   claim @site == old @site and @anchors == old @anchors and @chains == old @chains
+  claim @extensions == old @extensions
 
   if not @site.contains(walkway.bottom_right) { fail Refusal.outside }
   @walkways[index] = walkway
@@ -222,8 +321,67 @@ pub fn Plan.remove_walkway(edit self, index: Size) {
 
   claim @walkways == (old @walkways).without(index)
   claim @site == old @site and @anchors == old @anchors and @chains == old @chains
+  claim @extensions == old @extensions
 
   @walkways.remove(index)
+}
+
+// Returns the index of the extension that ends at this hook.
+pub fn Plan.extension_at(self, hook: Point) -> Size? {
+  @extensions.find_where(cord => cord.end == hook)
+}
+
+// Returns the length to rent for an extension. It isn't stored, so it can't go out of date.
+pub fn Plan.extension_length(self, index: Size) -> Cm {
+  require index < @extensions.size
+
+  // **The shortest that covers it.**
+  claim @site.extension_stock.has(result) and result >= @extensions[index].route_length()
+  claim every length in @site.extension_stock {
+    if length >= @extensions[index].route_length() { result <= length }
+  }
+
+  needs = @extensions[index].needs()
+  @site.extension_stock.first_where(length => length >= needs) else panic("one is long enough")
+}
+
+// Lays an extension from one anchor to another.
+pub fn Plan.add_extension(edit self, from: Size, bends: [Spot], to: Size) {
+  require from < @anchors.size and to < @anchors.size
+
+  claim if fails { identical(self, old self) }
+  claim {
+    laid = Extension { outlet: @anchors[from].point, bends: copy bends, end: @anchors[to].point }
+    is_valid = @anchors[from].kind is :outlet(_)
+      and @anchors[to].kind is not :outlet(_)
+      and (every other in old @extensions { other.end != laid.end })
+      and can_lay(laid, @site)
+    succeeds == is_valid and if succeeds { @extensions == old @extensions + [laid] }
+  }
+
+  claim @site == old @site and @anchors == old @anchors and @walkways == old @walkways
+  claim @chains == old @chains
+
+  cord = Extension { outlet: @anchors[from].point, bends: copy bends, end: @anchors[to].point }
+  if @anchors[from].kind is not :outlet(_) { fail Refusal.not_from_outlet }
+  if @anchors[to].kind is :outlet(_) { fail Refusal.ends_at_outlet }
+  if @extension_at(cord.end) is some(other) { fail Refusal.end_taken(@anchor_name(to), other) }
+  if bends.any(bend => not @site.contains(bend)) { fail Refusal.outside }
+
+  extensions = @extensions + [cord]
+  check_lengths(extensions, @site)
+  @extensions = extensions
+}
+
+// The chains that start at its end stay up.
+pub fn Plan.remove_extension(edit self, index: Size) {
+  require index < @extensions.size
+
+  claim @extensions == (old @extensions).without(index)
+  claim @site == old @site and @anchors == old @anchors and @walkways == old @walkways
+  claim @chains == old @chains
+
+  @extensions.remove(index)
 }
 
 pub fn Plan.has_string(self, id: StringId) -> Bool {
@@ -281,7 +439,10 @@ pub fn Plan.last_of(self, chain: Size) -> StringId {
 
 // Whether the two plans differ in nothing but their strings.
 spec fn Plan.has_ground_of(self, other: Plan) -> Bool {
-  @site == other.site and @anchors == other.anchors and @walkways == other.walkways
+  @site == other.site
+    and @anchors == other.anchors
+    and @walkways == other.walkways
+    and @extensions == other.extensions
 }
 
 spec fn Plan.differs_only_in_chain(self, other: Plan, chain: Size) -> Bool {

@@ -1,4 +1,4 @@
-import ./fixtures { anchor, first, marked, strung, tangled }
+import ./fixtures { anchor, extended, first, marked, strung, tangled }
 import ./units { Cm }
 
 test "anchors are numbered by kind" {
@@ -116,4 +116,64 @@ test "the strings after one that's taken down stay up" {
   expect plan.string_ids().map(id => id.name()) == ["S1.1", "S1.2"]
   plan.remove_string(first)
   expect plan.string_ids() == [first] and plan.chains[0].start() == plan.anchors[2].point
+}
+
+test "an extension goes from an outlet to a tree, wall or pole that has none" {
+  var plan = extended()
+  expect plan.add_extension(1, [], 3) fails :not_from_outlet
+  expect plan.add_extension(0, [], 0) fails :ends_at_outlet
+  expect plan.add_extension(0, [], 2) fails :end_taken("T2", 0)
+  expect plan.add_extension(0, [Spot { x: 0, y: 801 }], 1) fails :outside
+  expect plan.add_extension(
+    0,
+    [Spot { x: 0, y: 800 }, Spot { x: 1200, y: 800 }],
+    3,
+  ) fails :extension_too_short(1, 400)
+  expect plan.replace_anchor(0, anchor(:pole, 0, 0)) fails :not_from_outlet
+  expect plan.replace_anchor(2, anchor(:outlet(1800), 800, 0)) fails :ends_at_outlet
+  expect plan == extended()
+
+  plan.add_extension(0, [], 1)
+  expect plan.extension_length(0) == 2000 and plan.extension_length(1) == 1000
+}
+
+test "an extension's ends follow their anchors, and its bends stay" {
+  var plan = extended()
+  plan.replace_anchor(0, anchor(:outlet(1800), 0, 300, 0))
+  plan.replace_anchor(2, anchor(:tree, 400, 800, 100))
+  expect plan.extensions[0].bends == [Spot { x: 400, y: 300 }]
+  expect plan.extensions[0].needs() == 1000 and plan.extension_length(0) == 1000
+}
+
+test "the extension that would lack most is named, or else the earliest" {
+  (height, refusal) =
+    each((100, "E1 would be 0.01 m too short."), (101, "E2 would be 0.02 m too short."))
+
+  var plan = extended()
+  plan.replace_anchor(3, anchor(:tree, 1200, 0, height))
+  plan.add_extension(0, [], 3)
+  expect refusal_of(plan, 0, anchor(:outlet(1800), 0, 0, 1701)) == refusal
+}
+
+test "an anchor stays while it has an extension" {
+  var plan = extended()
+  expect plan.remove_anchor(0) fails :outlet_in_use
+  expect plan.remove_anchor(2) fails :end_taken("T2", 0)
+  plan.remove_anchor(1)
+  plan.remove_extension(0)
+  plan.remove_anchor(0)
+  expect plan.anchors.size == 2
+}
+
+test "settings can't strand an extension, and the other refusals come first" {
+  var plan = extended()
+  plan.start_chain(0, 1)
+  site = Site { depth: 299, extension_stock: [1599] }
+  expect plan.set_site(Site { ..site, width: 1100 }) fails :site_too_small
+  expect plan.set_site(Site { ..site, stock: [1000] }) fails :length_in_use(500)
+  expect plan.set_site(site) fails :bend_outside(0)
+  expect plan.set_site(Site { ..site, depth: 300 }) fails :extension_too_short(0, 1)
+  expect plan.replace_anchor(0, anchor(:outlet(1800), 0, 0, 2000)) fails :out_of_reach(_, _, _)
+  expect plan.remove_anchor(0) fails :anchor_in_use
+  plan.set_site(Site { depth: 300, extension_stock: [1600] })
 }

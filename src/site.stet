@@ -31,6 +31,8 @@ pub fn Site.contains(self, spot: Spot) -> Bool { spot.x <= @width and spot.y <= 
 // Exactly head height is high enough.
 pub fn Site.is_too_low(self, height: Int) -> Bool { height < @head_height }
 
+pub fn Site.longest_extension(self) -> Cm { @extension_stock[@extension_stock.size - 1] }
+
 // Whether this is the shortest string that has this much cord, or else the longest of all.
 pub spec fn Site.is_best_length(self, length: Int, cord: Int) -> Bool {
   (any stocked in @stock { stocked == length }) and every other in @stock {

@@ -1,13 +1,13 @@
 import system { FakeDisk }
-import ./fixtures { marked, strung }
+import ./fixtures { extended, marked, strung }
 
 with Fs, Disk, FileInfo, FileControl = FakeDisk.new()
 
 test "a plan reads back as it was saved" { expect decode(encode(strung())) == strung() }
 
 // Returns why a saved plan is refused once this part of it has been changed.
-fn refusal(from: Str, to: Str) -> Text {
-  _ = decode(json.encode(strung()).replace(from, to)) catch e { return "{e}" }
+fn refusal(from: Str, to: Str, plan: Plan = strung()) -> Text {
+  _ = decode(json.encode(plan).replace(from, to)) catch e { return "{e}" }
   "accepted"
 }
 
@@ -21,6 +21,20 @@ test "a file that breaks a rule is refused" {
   expect refusal(`"tree","point":{"spot":{"x":400`, `"tree","point":{"spot":{"x":401`)
     .contains("no anchor")
   expect refusal(`"walkways"`, `"walkway"`) != "accepted"
+}
+
+test "a file whose extensions break a rule is refused" {
+  plan = extended()
+  expect decode(encode(plan)) == plan
+  expect refusal(`"y":300`, `"y":800`, plan) == "accepted"
+  expect refusal(`"y":300`, `"y":801`, plan).contains("a bend is outside")
+  expect refusal(",2000,3000]", "]", plan).contains("needs more cord")
+  expect refusal(`"outlet":{"spot":{"x":0`, `"outlet":{"spot":{"x":400`, plan)
+    .contains("doesn't start at an outlet")
+  expect refusal(`"end":{"spot":{"x":800`, `"end":{"spot":{"x":0`, plan).contains("doesn't end at")
+
+  cord = json.encode(plan).cut_text(`"extensions":[`).1?.trim_suffix("]}") else panic("it has one")
+  expect refusal(cord, "{cord},{cord}", plan).contains("end at the same anchor")
 }
 
 test "a save that fails at any step can be tried again, even with a newer plan" {
