@@ -1,12 +1,14 @@
 // The state of the interface, and what the planner can do to it. It knows nothing about the screen.
-part slack, stringing
+part laying, slack, stringing
 
 import ./anchors { Anchor, Kind }
 import ./cursor { Direction }
+import ./extension { Extension }
 import ./form { Form }
 import ./geometry { Point, Spot }
 import ./lights { LightString }
 import ./plan { Plan, Refusal, StringId }
+import ./site { Site }
 import ./walkway
 
 pub table Page | key: Char | title: Str {
@@ -21,6 +23,8 @@ pub type Mode =
   | starting(anchor: Size)  // The next hook begins a new chain.
   | chaining(chain: Size)   // The next hook begins a new string at this chain's end.
   | extending(chain: Size)  // The next hook is added to this chain's last string.
+  // The cursor is a new extension's next bend, or its end.
+  | laying(outlet: Size, bends: List<Spot>)
 
 pub data App {
   plan: Plan = Plan.new(),
@@ -206,10 +210,14 @@ pub fn App.finish_walkway(edit self, corner: Spot) {
   @mode = :browsing
 }
 
-// Erases the anchor under the cursor, or else the walkway there.
+// Erases the extension that ends under the cursor, or else the anchor there, or else the walkway.
 pub fn App.remove_here(edit self) {
   if @plan.anchor_at(@cursor) is some(index) {
-    _ = @change((edit draft) => draft.remove_anchor(index))
+    if @plan.extension_at(@plan.anchors[index].point) is some(cord) {
+      _ = @change((edit draft) => draft.remove_extension(cord))
+    } else {
+      _ = @change((edit draft) => draft.remove_anchor(index))
+    }
   } else if @walkway_here() is some(index) {
     _ = @change((edit draft) => draft.remove_walkway(index))
   }
@@ -224,16 +232,22 @@ pub fn App.submit_form(edit self) {
       area = answered.walkway()
       @change((edit draft) => draft.replace_walkway(index, area))
     }
-    :site => {
-      site = answered.site()
-      @change((edit draft) => draft.set_site(site))
-    }
+    :site => @put_site(answered.site())
   } catch invalid {
     @notice = invalid.message
     false
   }
 
   if is_done { @form = none }
+}
+
+// The plan doesn't know of the bends of an extension that's still being laid.
+fn App.put_site(edit self, site: Site) -> Bool {
+  strands_bend = @mode is :laying(_, bends) and bends.any(bend => not site.contains(bend))
+  @change((edit draft) => {
+    draft.set_site(site)
+    if strands_bend { fail Refusal.bend_outside(draft.extensions.size) }
+  })
 }
 
 fn App.put_anchor(edit self, anchor: Anchor, index: Size?) -> Bool {

@@ -111,6 +111,7 @@ test "however the program ends, a string that's being hung is finished as Esc wo
     "{mark_zigzag}s\t\r{escape}\ts{shift_tab}\r",  // back to a lit chain's end
     "{mark_zigzag}\ts\t\r",                        // nowhere near a socket
     "{mark_zigzag}s\t\r",                          // out from an outlet
+    "{mark_zigzag}l{down}\r\t\t",                  // or an extension, which Esc cancels
   ])
 
   var driver = Driver.new()

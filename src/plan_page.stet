@@ -4,6 +4,7 @@ import extra/tui { Key, Style }
 import ./anchors
 import ./app { App, Mode }
 import ./cursor { Direction }
+import ./extension
 import ./geometry { Spot }
 import ./labels
 import ./look
@@ -14,10 +15,11 @@ import ./units { in_watts, meters, watts }
 const arrows: [(Key, Direction); 4] = [(:left, :left), (:right, :right), (:up, :up), (:down, :down)]
 
 pub table hints(mode: Mode) -> [Str; 2] {
-  :browsing                    => ["t tree  w wall  p pole  o outlet  g walkway  e edit  x erase  Tab next anchor", "s string  a add hooks  [/] select  </> length  c connect  d take down"]
+  :browsing                    => ["t tree  w wall  p pole  o outlet  l extension  e edit  x erase  Tab next anchor", "g walkway  s string  a add hooks  [/] select  </> length  c connect  d take down"]
   :paving(_)                   => ["Arrows move to the opposite corner", "Enter mark the walkway  Esc cancel"]
   :starting(_) or :chaining(_) => ["Tab next anchor  Shift-arrows nearest anchor", "Enter hook the new string here  Esc cancel"]
   :extending(_)                => ["Tab next anchor  Shift-arrows nearest anchor  </> length", "Enter hook here  Backspace unhook  s chain another string  Esc done"]
+  :laying(_, _)                => ["Tab next anchor  Shift-arrows nearest anchor  Enter add a bend on a bare spot", "Enter end at a tree, wall or pole  Backspace drop the last bend  Esc cancel"]
 }
 
 pub fn show(edit app: App) {
@@ -31,6 +33,7 @@ pub fn show(edit app: App) {
     })
 
     ui.column(width: :fixed(26), () => {
+      length_so_far(app)
       string_list(app)
       outlet_list(app)
     })
@@ -44,6 +47,7 @@ pub fn show(edit app: App) {
     }
     :paving(corner) => paving_keys(edit app, corner)
     :starting(_) | :chaining(_) | :extending(_) => hooking_keys(edit app)
+    :laying(_, _) => laying_keys(edit app)
   }
 }
 
@@ -52,7 +56,16 @@ pub fn status(app: App) -> Text {
   index = app.plan.anchor_at(app.cursor) else return place
   anchor = app.plan.anchors[index]
   name = app.plan.anchor_name(index)
-  "{place}: {anchors.noun(anchor.kind)} {name}, {meters(anchor.point.height)} high"
+  about = "{place}: {anchors.noun(anchor.kind)} {name}, {meters(anchor.point.height)} high"
+  cord = app.plan.extension_at(anchor.point) else return about
+  "{about}, with {extension.name(cord)} from {app.plan.hook_name(app.plan.extensions[cord].outlet)}"
+}
+
+fn length_so_far(app: App) {
+  cord = app.pending_extension() else return
+  ui.panel("Laying {extension.name(app.plan.extensions.size)}", () => {
+    ui.label("Needs {meters(cord.needs())} so far", style: look.pending)
+  })
 }
 
 fn string_list(app: App) {
@@ -97,12 +110,19 @@ fn marking_keys(edit app: App) {
   if ui.is_pressed(:char('p')) { app.mark_anchor(:pole) }
   if ui.is_pressed(:char('o')) { app.mark_anchor(:outlet(1800)) }
   if ui.is_pressed(:char('g')) { app.mode = :paving(app.cursor) }
+  if ui.is_pressed(:char('l')) { app.start_extension() }
   if ui.is_pressed(:char('e')) { app.edit_here() }
   if ui.is_pressed(:char('x')) { app.remove_here() }
 }
 
 fn paving_keys(edit app: App, corner: Spot) {
   if ui.is_pressed(:enter) or ui.is_pressed(:char('g')) { app.finish_walkway(corner) }
+  if ui.is_pressed(:escape) { app.mode = :browsing }
+}
+
+fn laying_keys(edit app: App) {
+  if ui.is_pressed(:enter) { app.lay_here() }
+  if ui.is_pressed(:backspace) { app.drop_bend() }
   if ui.is_pressed(:escape) { app.mode = :browsing }
 }
 

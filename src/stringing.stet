@@ -37,7 +37,7 @@ pub fn App.hook_here(edit self) {
     }
     :chaining(chain) => if @change((edit draft) => draft.chain_string(chain, to)) { @extend(chain) }
     :extending(chain) => _ = @change((edit draft) => draft.add_hook(chain, to))
-    :browsing | :paving(_) => {}
+    :browsing | :paving(_) | :laying(_, _) => {}
   }
 }
 
@@ -55,7 +55,7 @@ pub fn App.unhook(edit self) {
       }
     }
     :chaining(chain) => @extend(chain)
-    :starting(_) | :browsing | :paving(_) => @mode = :browsing
+    :starting(_) | :browsing | :paving(_) | :laying(_, _) => @mode = :browsing
   }
 }
 
@@ -81,7 +81,7 @@ pub fn App.loose_end(self) -> Point? {
   match @mode {
     :starting(from) => @plan.anchors[from].point
     :chaining(chain) | :extending(chain) => @plan.chains[chain].end()
-    :browsing | :paving(_) => none
+    :browsing | :paving(_) | :laying(_, _) => none
   }
 }
 

@@ -460,6 +460,10 @@ const moves: List<Text> = [
   "e\t\t4\r",
   "e1\t7.25\t2\t6\r",
   ",9\r",
+  "l",
+  "{up}\tl\t\t\r",
+  "{up}\tl{down}{down}\r",
+  ",{"\t".repeat(7)}12\r",
   ",\t\t\t5 15 25\r",
 ]
 
@@ -485,7 +489,9 @@ test "no keys break the plan, and undo always leads back" (choices: List<u8>) {
 
 test "every page can be drawn at any size" (columns: u8, rows: u8) {
   var driver = Driver.new(App.new(strung()), (Int(columns), Int(rows)))
-  for keys in ["g{down}{right}\r", "s", "2", "z", "3", "1,"] { _ = driver.press(keys) }
+  for keys in ["g{down}{right}\r", "\tl{down}\r", "\t\t\r", "s", "2", "z", "3", "1,"] {
+    _ = driver.press(keys)
+  }
 }
 
 test "the settings open from any page, even while a string is being hung" {

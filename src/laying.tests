@@ -1,0 +1,107 @@
+// These go through the keys and the screen, as a planner would.
+import ./driver { Driver, backspace, down, escape, right, shift_tab, up }
+
+// Marks O1 in the corner, and T1 and W1 along the bottom edge. The cursor is left on O1.
+const mark_three = "o\rt\t6\t8\rw\t12\t8\r\t"
+
+// Lays E1 straight to T1, and leaves the cursor there.
+fn laid() -> Driver {
+  var driver = Driver.new()
+  _ = driver.press("{mark_three}l\t\r")
+  driver
+}
+
+// Then hangs S1.1 from T1 to W1, and leaves the cursor there.
+fn lit() -> Driver {
+  var driver = laid()
+  _ = driver.press("s\t\r{escape}")
+  driver
+}
+
+test "the screen lists the keys for extensions, along with the others" {
+  var driver = Driver.new()
+  screen = driver.press(mark_three)
+  expect screen.contains("l extension  e edit  x erase  Tab next anchor")
+  expect screen.contains("g walkway  s string") and screen.contains("c connect  d take down")
+  expect driver.press("l").contains("Backspace drop the last bend  Esc cancel")
+}
+
+test "the status line names an extension and its outlet, at its end" {
+  var driver = laid()
+  expect driver.screen().contains("8.00 m down: tree T1, 3.00 m high, with E1 from O1")
+  expect not driver.press("\t").contains("E1")
+}
+
+test "the length so far runs to the cursor, and up the anchor that's there" {
+  var driver = Driver.new()
+  expect driver.press("{mark_three}l").contains("Needs 0.40 m so far")
+  expect driver.press(down.repeat(16)).contains("Needs 8.40 m so far")
+  expect driver.press("\r{right.repeat(11)}").contains("Needs 13.90 m so far")
+  expect driver.press(right).contains("Needs 17.40 m so far")
+  expect driver.press(backspace).contains("Needs 13.40 m so far")
+  expect driver.press(backspace).contains("There's no bend to drop.")
+  expect not driver.press("\r").contains("so far") and driver.app.plan == laid().app.plan
+}
+
+test "an extension that's canceled leaves nothing behind" {
+  var driver = Driver.new()
+  _ = driver.press(mark_three)
+  before = copy driver.app
+  _ = driver.press("l{down}\r\t\t{each(escape, "21", "31", "ur")}")
+  expect not driver.press("\r").contains("so far")
+  expect driver.app.plan == before.plan and driver.app.past == before.past
+}
+
+test "an extension is one change to undo, with all of its bends" {
+  var driver = Driver.new()
+  _ = driver.press(mark_three)
+  before = copy driver.app.plan
+  _ = driver.press("l{down}\r{down}\r\t\t\r")
+  after = copy driver.app.plan
+  expect after.extensions[0].bends == [Spot { x: 0, y: 50 }, Spot { x: 0, y: 100 }]
+  _ = driver.press("u")
+  expect driver.app.plan == before
+  _ = driver.press("r")
+  expect driver.app.plan == after
+}
+
+test "the laying goes on after a refusal, and erasing an extension renumbers the later ones" {
+  var driver = lit()
+  expect driver.press("l").contains("An extension starts at an outlet.")
+  expect driver.press("{up}l").contains("An extension starts at an outlet.")
+  expect driver.press("\tx").contains("An extension is plugged into that outlet.")
+  expect driver.press("l\r").contains("An extension ends at a tree, wall or pole.")
+  expect driver.press("\t\r").contains("T1 already has E1.")
+  _ = driver.press("{shift_tab}{down.repeat(16)}\r\t{right.repeat(24)}\r")
+  screen = driver.press("\t\t\t\r")
+  expect screen.contains("E2 would be 3.83 m too short.") and screen.contains("Laying E2")
+  expect driver.app.plan == lit().app.plan
+
+  expect driver.press("{backspace}{backspace}\r").contains("wall W1, 3.00 m high, with E2 from O1")
+  expect driver.app.plan.extensions[1].needs() == 1783
+  expect driver.press("{shift_tab}x\t").contains("wall W1, 3.00 m high, with E1 from O1")
+  expect driver.app.plan.anchors == lit().app.plan.anchors
+  expect driver.app.plan.chains == lit().app.plan.chains
+}
+
+// Opens the settings, and goes to the extensions' lengths.
+const to_lengths = ",\t\t\t\t\t\t\t"
+
+test "a change that would leave an extension too short is refused" {
+  var driver = lit()
+  _ = driver.press("{to_lengths}5 10\r")
+  expect driver.form_notice() == "E1 would be 3.40 m too short."
+  _ = driver.press("{escape}{to_lengths}14\r")
+  expect driver.app.plan.extension_length(0) == 1400
+
+  before = copy driver.app.plan
+  _ = driver.press("{shift_tab}e4\r")
+  expect driver.form_notice() == "E1 would be 0.40 m too short." and driver.app.plan == before
+}
+
+test "settings can't strand a bend, even of an extension that's still being laid" {
+  var driver = Driver.new()
+  _ = driver.press("o\rt\t6\r\tl{down.repeat(16)}\r\t\t{each("", "\r")},\t7.99\r")
+  expect driver.form_notice() == "That would leave a bend of E1 outside."
+  expect driver.app.plan.site.depth == 800
+}
