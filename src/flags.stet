@@ -79,7 +79,7 @@ pub fn for_string(plan: Plan, id: StringId) -> List<Flag> {
     }
   }
 
-  // **Dark.** A string is flagged just when its chain doesn't start at an outlet.
+  // **Dark.** A string is flagged just when its chain starts at no outlet or extension.
   claim result.has(:dark(id)) == not plan.has_power(plan.chains[id.chain])
 
   string = plan.string(id)

@@ -105,3 +105,18 @@ test "settings can't strand a bend, even of an extension that's still being laid
   expect driver.form_notice() == "That would leave a bend of E1 outside."
   expect driver.app.plan.site.depth == 800
 }
+
+test "s starts a new chain at an extension's end, even where another chain ends" {
+  var driver = laid()
+  expect driver.press("s\t\rs{shift_tab}\r{escape}").contains("O1  440 of 1800 W")
+  expect driver.press("s\t\r{escape}").contains("O1  660 of 1800 W")
+  expect driver.app.plan.string_ids().map(id => id.name()) == ["S1.1", "S1.2", "S2.1"]
+}
+
+test "erasing an extension leaves its chains hanging, and dark until it's laid again" {
+  var driver = lit()
+  screen = driver.press("{shift_tab}x")
+  expect screen.contains("O1  0 of 1800 W") and screen.contains("1 flag: S1.1 isn't plugged in.")
+  expect driver.press("{shift_tab}l\t\r").contains("Nothing is flagged.")
+  expect driver.app.plan == lit().app.plan
+}

@@ -642,11 +642,13 @@ pub fn Plan.shift_slack(edit self, id: StringId, from: Size, to: Size, amount: S
   @chains[id.chain].replace(id.position, string)
 }
 
-// Whether a chain's first plug is at an outlet.
+// Whether a chain's first plug is at an outlet, or at the end of an extension.
 pub spec fn Plan.has_power(self, chain: Chain) -> Bool { @has_outlet(chain.strings[0].hooks[0]) }
 
+// For strings, an extension's end counts as an outlet.
 spec fn Plan.has_outlet(self, hook: Point) -> Bool {
-  any anchor in @anchors { anchor.kind is :outlet(_) and anchor.point == hook }
+  (any anchor in @anchors { anchor.kind is :outlet(_) and anchor.point == hook })
+    or any cord in @extensions { cord.end == hook }
 }
 
 // Whether there's an outlet at this hook, or the free end of a chain that has power.
@@ -667,14 +669,19 @@ pub fn Plan.outlet_at(self, hook: Point) -> Size? {
   @anchors.find_where(anchor => anchor.point == hook and anchor.kind is :outlet(_))
 }
 
+// Whether a chain that starts at this hook has power.
+pub fn Plan.is_source(self, hook: Point) -> Bool {
+  @outlet_at(hook) is not none or @extension_at(hook) is not none
+}
+
 pub fn Plan.is_lit(self, chain: Chain) -> Bool {
   claim result == @has_power(chain)
 
-  @outlet_at(chain.start()) is not none
+  @is_source(chain.start())
 }
 
-// Plugs a dark chain into an outlet or a lit chain that's at either of its ends, and turns it
-// around if it has to. Returns the index of the chain that its strings are then in.
+// Plugs a dark chain into an outlet, an extension or a lit chain that's at either of its ends, and
+// turns it around if it has to. Returns the index of the chain that its strings are then in.
 pub fn Plan.plug_in(edit self, chain: Size) -> Size {
   require chain < @chains.size
 

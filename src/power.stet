@@ -1,4 +1,7 @@
-// What each outlet has to supply.
+// What each outlet has to supply, and each extension has to carry.
+import ./chain { Chain }
+import ./extension { Extension }
+import ./geometry { Point }
 import ./lights { LightString }
 import ./plan { Plan, StringId }
 import ./units { Power }
@@ -17,11 +20,17 @@ spec fn listed_tenths(plan: Plan, ids: [StringId]) -> Int {
   ids.sum(id => if plan.has_string(id) { tenths(plan, plan.string(id)) } else { 0 })
 }
 
-// **The whole chain.** The load is that of every string in every chain that starts at the outlet.
+// Whether a chain starts at this outlet, or at the end of one of its extensions.
+spec fn feeds(plan: Plan, outlet: Point, chain: Chain) -> Bool {
+  chain.start() == outlet
+    or any cord in plan.extensions { cord.outlet == outlet and cord.end == chain.start() }
+}
+
+// **The whole chain.** The load is that of every string in every chain that the outlet feeds.
 spec fn Supply.has_true_load(self, plan: Plan) -> Bool {
   plan.anchors.get(@outlet) is some(anchor)
     and @load.units == plan.chains.sum(chain => {
-      if chain.start() == anchor.point {
+      if feeds(plan, anchor.point, chain) {
         chain.strings.sum(string => tenths(plan, string))
       } else {
         0
@@ -34,13 +43,13 @@ spec fn Supply.has_true_list(self, plan: Plan) -> Bool {
   plan.anchors.get(@outlet) is some(anchor)
     and @load.units == listed_tenths(plan, @strings)
     and every id: StringId {
-      is_fed = plan.has_string(id) and plan.chains[id.chain].start() == anchor.point
+      is_fed = plan.has_string(id) and feeds(plan, anchor.point, plan.chains[id.chain])
       @strings.count_of(id) == if is_fed { 1 } else { 0 }
     }
 }
 
-// A chain is plugged into the outlet that it starts at. One that only passes an outlet, or ends at
-// one, uses it as a hook.
+// A chain is plugged into the outlet or the extension that it starts at. One that only passes
+// either, or ends there, uses it as a hook.
 fn Supply.new(plan: Plan, outlet: Size, limit: Power) -> Supply {
   require outlet < plan.anchors.size
 
@@ -48,19 +57,20 @@ fn Supply.new(plan: Plan, outlet: Size, limit: Power) -> Supply {
   claim result.has_true_load(plan) and result.has_true_list(plan)
 
   point = plan.anchors[outlet].point
+  own = plan.extensions.filter(cord => cord.outlet == point)
   var strings = List<StringId>(), load: Power = 0
   for index, chain in plan.chains {
     invariant load.units == listed_tenths(plan, strings)
     invariant every id: StringId {
-      is_fed = plan.has_string(id) and plan.chains[id.chain].start() == point
+      is_fed = plan.has_string(id) and feeds(plan, point, plan.chains[id.chain])
       strings.count_of(id) == if is_fed and id.chain < index { 1 } else { 0 }
     }
 
-    if chain.start() != point { continue }
+    if chain.start() != point and not own.any(cord => cord.end == chain.start()) { continue }
     for position, string in chain.strings {
       invariant load.units == listed_tenths(plan, strings)
       invariant every id: StringId {
-        is_fed = plan.has_string(id) and plan.chains[id.chain].start() == point
+        is_fed = plan.has_string(id) and feeds(plan, point, plan.chains[id.chain])
         is_done = id.chain < index or id.chain == index and id.position < position
         strings.count_of(id) == if is_fed and is_done { 1 } else { 0 }
       }
@@ -97,6 +107,21 @@ pub fn supplies(plan: Plan) -> List<Supply> {
   }
 
   found
+}
+
+// Returns the draw of the chains that start at an extension's end.
+pub fn carried(plan: Plan, cord: Extension) -> Power {
+  claim result.units == plan.chains.sum(chain => {
+    if chain.start() == cord.end { chain.strings.sum(string => tenths(plan, string)) } else { 0 }
+  })
+
+  var load: Power = 0
+  for chain in plan.chains {
+    if chain.start() != cord.end { continue }
+    for string in chain.strings { load += plan.site.bulbs.power(string.length) }
+  }
+
+  load
 }
 
 // **No string is overlooked.** Each one that isn't dark is in the load of an outlet, and never of

@@ -1,9 +1,10 @@
 // Hanging strings, one hook at a time, and choosing among those that are up.
 part of app
 
-// Returns the chain that a new string from this anchor would plug into. An outlet needs none.
+// Returns the chain that a new string from this anchor would plug into. An outlet needs none,
+// and nor does an extension's end.
 fn App.chain_ending_at(self, anchor: Anchor) -> Size? {
-  if anchor.kind is :outlet(_) { return none }
+  if @plan.is_source(anchor.point) { return none }
   if @selected is some(id) and @plan.chains[id.chain].end() == anchor.point { return id.chain }
   @plan.chains.find_where(chain => chain.end() == anchor.point)
 }
@@ -59,7 +60,7 @@ pub fn App.unhook(edit self) {
   }
 }
 
-// A chain that has come back to an outlet is plugged in at once.
+// A chain that has come back to an outlet or an extension is plugged in at once.
 pub fn App.finish_string(edit self) {
   if replace(edit @mode, :browsing) is :extending(chain) | :chaining(chain) {
     @select(@plan.last_of(chain))
