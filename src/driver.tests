@@ -1,6 +1,7 @@
 // Runs the view with no terminal, for the tests of each screen.
 import extra/term_ui as ui
 import ./app { App }
+import ./sheet
 import ./view
 
 pub const up = "\x1b[A"
@@ -103,3 +104,14 @@ pub fn Panel.hidden(self) -> Int {
   (rest.cut_last(' ').1 else "").replace(",", "").to_int()
     else panic("a number comes before those words")
 }
+
+// Returns the lines of a sheet under the heading that starts with this, with single spaces between
+// their words.
+pub fn under(sheet: [Text], heading: Str) -> List<Text> {
+  start = sheet.find_where(line => line.starts_with(heading)) else panic("it has no {heading}")
+  body = sheet[start + 1..]
+  end = body.find_where(line => line.is_empty()) else body.size
+  body[..end].map(line => line.words().list().join(" "))
+}
+
+pub fn Driver.section(self, heading: Str) -> List<Text> { under(sheet.lines(@app.plan), heading) }

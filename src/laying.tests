@@ -1,5 +1,6 @@
 // These go through the keys and the screen, as a planner would.
 import ./driver { Driver, backspace, down, escape, right, shift_tab, up }
+import ./sheet
 
 // Marks O1 in the corner, and T1 and W1 along the bottom edge. The cursor is left on O1.
 const mark_three = "o\rt\t6\t8\rw\t12\t8\r\t"
@@ -78,7 +79,8 @@ test "the laying goes on after a refusal, and erasing an extension renumbers the
   expect driver.app.plan == lit().app.plan
 
   expect driver.press("{backspace}{backspace}\r").contains("wall W1, 3.00 m high, with E2 from O1")
-  expect driver.app.plan.extensions[1].needs() == 1783
+  expect driver.section("Extensions")[1].contains("from O1 to W1, needs 17.83 m")
+  expect driver.section("Rental list")[2..] == ["2 x 20.00 m extension cord"]
   expect driver.press("{shift_tab}x\t").contains("wall W1, 3.00 m high, with E1 from O1")
   expect driver.app.plan.anchors == lit().app.plan.anchors
   expect driver.app.plan.chains == lit().app.plan.chains
@@ -92,7 +94,7 @@ test "a change that would leave an extension too short is refused" {
   _ = driver.press("{to_lengths}5 10\r")
   expect driver.form_notice() == "E1 would be 3.40 m too short."
   _ = driver.press("{escape}{to_lengths}14\r")
-  expect driver.app.plan.extension_length(0) == 1400
+  expect driver.section("Extensions")[0].starts_with("E1: 14.00 m, ")
 
   before = copy driver.app.plan
   _ = driver.press("{shift_tab}e4\r")
@@ -119,4 +121,46 @@ test "erasing an extension leaves its chains hanging, and dark until it's laid a
   expect screen.contains("O1  0 of 1800 W") and screen.contains("1 flag: S1.1 isn't plugged in.")
   expect driver.press("{shift_tab}l\t\r").contains("Nothing is flagged.")
   expect driver.app.plan == lit().app.plan
+}
+
+fn Driver.sheet_has(self, words: Str) -> Bool { sheet.lines(@app.plan).join("\n").contains(words) }
+
+test "the sheet has an extension, and the string that's plugged into it" {
+  driver = lit()
+  expect driver.section("Flags") == ["None"]
+  expect driver.section("Rental list") == [
+    "1 x 10.00 m string, 20 bulbs, 220 W each",
+    "In all: 1 string, 10.00 m, 20 bulbs",
+    "1 x 20.00 m extension cord",
+  ]
+  expect driver.section("Outlets") == ["O1: 220 W of 1800 W, for S1.1"]
+  expect driver.section("Extensions")
+    == ["E1: 20.00 m, from O1 to T1, needs 13.40 m, carries 220 W of 1200 W"]
+  expect driver.sheet_has("S1.1: 10.00 m, plugged into E1. ")
+}
+
+test "an extension is the shortest in stock that has what it needs, as its anchor changes" {
+  (height, needs, length) = each(("9.6", "20.00", "20.00"), ("9.61", "20.01", "30.00"))
+  var driver = lit()
+  _ = driver.press("{shift_tab}e{height}\r")
+  expect driver.sheet_has("E1: {length} m, from O1 to T1, needs {needs} m")
+  expect driver.section("Rental list")[2..] == ["1 x {length} m extension cord"]
+  _ = driver.press("e3\r")
+  expect driver.section("Rental list")[2..] == ["1 x 20.00 m extension cord"]
+}
+
+test "a string that comes back to an extension is turned around, and plugged in" {
+  var driver = laid()
+  _ = driver.press("\ts{shift_tab}\r{escape}")
+  expect driver.sheet_has("S1.1: 10.00 m, plugged into E1. ")
+  rows = driver.section("S1.1: ")
+  expect rows[0].starts_with("tail 3.94 m") and rows[1].starts_with("Hook T1")
+}
+
+test "a string that passes an extension's end stays dark" {
+  var driver = laid()
+  _ = driver.press("p\t0\t8\r{shift_tab}s{shift_tab}\r\t\t\r{escape}")
+  expect driver.app.plan.chains[0].strings[0].hooks.size == 3
+  expect driver.section("Flags") == ["! S1.1 isn't plugged in."]
+  expect driver.sheet_has("carries 0 W of 1200 W")
 }

@@ -42,6 +42,20 @@ test "a plan is saved on quitting, opens again, and prints its sheet" with scena
   })
 }
 
+test "an extension is saved, opens again, and is on the printed sheet" with scenarios {
+  keys = "o\rt\t6\t8\rw\t12\t8\r\tl\t\rs\t\r"
+  var driver = Driver.new()
+  _ = driver.press("{keys}{escape}")
+  expected = sheet.lines(driver.app.plan).join("\n")
+  scenarios.run(main, autostart: false, () => {
+    first = start()
+    first.type_text("{keys}q")
+    expect first.wait_for_exit(2s) == 0
+    press(start(), "3", "E1: 20.00 m, from O1 to T1, needs 13.40 m, carries 220 W of 1200 W")
+    expect run_command("plan.json --sheet").stdout == "{expected}\n"
+  })
+}
+
 test "a change is saved after Ctrl-C or a signal" with scenarios {
   is_signal = each(false, true)
   scenarios.run(main, autostart: false, () => {

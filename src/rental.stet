@@ -1,8 +1,8 @@
 // What to order from the shop.
-import ./lights { Length }
 import ./plan { Plan }
+import ./units { Cm }
 
-pub data Item { length: Length, count: Size }
+pub data Item { length: Cm, count: Size }
 
 spec fn hung_count(plan: Plan, length: Int) -> Int {
   plan.chains.sum(chain => chain.strings.count(string => string.length == length))
@@ -33,6 +33,33 @@ pub fn items(plan: Plan) -> List<Item> {
 
   prove every chain in plan.chains {
     every string in chain.strings { hung_count(plan, string.length) > 0 }
+  }
+
+  found
+}
+
+spec fn laid_count(plan: Plan, length: Int) -> Int {
+  range_list(0, plan.extensions.size).count(index => plan.extension_length(index) == length)
+}
+
+// The same for the extensions.
+pub fn extension_items(plan: Plan) -> List<Item> {
+  // **Each extension once.** Its length is listed just once, with the number that have that length.
+  claim every index in 0..plan.extensions.size {
+    result.any(item => item.length == plan.extension_length(index))
+  }
+
+  claim every item in result {
+    item.count == laid_count(plan, item.length) and item.count > 0
+  }
+
+  claim every i in 1..result.size { result[i - 1].length < result[i].length }
+
+  lengths = List.filled_by(plan.extensions.size, index => plan.extension_length(index))
+  var found = List<Item>()
+  for length in plan.site.extension_stock {
+    count = lengths.count(laid => laid == length)
+    if count > 0 { found.push(Item { length, count }) }
   }
 
   found

@@ -1,5 +1,6 @@
 // The sheet that goes to the shop, and up the ladder.
 import unicode
+import ./extension
 import ./flags
 import ./headroom
 import ./plan { Plan, StringId }
@@ -9,9 +10,10 @@ import ./units { meters, watts }
 
 // Headings start at the margin, and what's under them is indented.
 pub fn lines(plan: Plan) -> List<Text> {
-  var sheet = section("Rental list", rental_lines(plan))
+  var sheet = section("Rental list", rental_lines(plan) + extension_rental_lines(plan))
   sheet += section("Flags", flags.for_plan(plan).map(flag => "! {flag.message(plan)}"))
   sheet += section("Outlets", outlet_lines(plan))
+  if not plan.extensions.is_empty() { sheet += section("Extensions", extension_lines(plan)) }
   for id in plan.string_ids() {
     sheet += section(string_heading(plan, id), hook_lines(plan, id))
   }
@@ -54,6 +56,15 @@ fn rental_lines(plan: Plan) -> List<Text> {
   aligned(rows, [:right, :right, :right, :right]) + ["In all: {strings}, {cord}, {bulb_total}"]
 }
 
+fn extension_rental_lines(plan: Plan) -> List<Text> {
+  var rows = List<List<Text>>()
+  for item in rental.extension_items(plan) {
+    rows.push(["{item.count} x", "{meters(item.length)} extension cord"])
+  }
+
+  aligned(rows, [:right, :right])
+}
+
 fn outlet_lines(plan: Plan) -> List<Text> {
   power.supplies(plan).map(supply => {
     fed = supply.strings
@@ -62,12 +73,31 @@ fn outlet_lines(plan: Plan) -> List<Text> {
   })
 }
 
+fn extension_lines(plan: Plan) -> List<Text> {
+  var all = List<Text>()
+  for index, cord in plan.extensions {
+    length = meters(plan.extension_length(index))
+    route = "from {plan.hook_name(cord.outlet)} to {plan.hook_name(cord.end)}"
+    load = "{watts(power.carried(plan, cord))} of {watts(plan.site.extension_limit)}"
+    all.push(
+      "{extension.name(index)}: {length}, {route}, needs {meters(cord.needs())}, carries {load}"
+    )
+    for bend in cord.bends {
+      all.push("  bend at {meters(bend.x)} across, {meters(bend.y)} down")
+    }
+  }
+
+  all
+}
+
 fn string_heading(plan: Plan, id: StringId) -> Text {
   string = plan.string(id)
   source = if id.position > 0 {
     "plugged into {StringId { ..id, position: id.position - 1 }.name()}"
   } else if plan.outlet_at(string.first_hook()) is some(outlet) {
     "plugged into {plan.anchor_name(outlet)}"
+  } else if plan.extension_at(string.first_hook()) is some(cord) {
+    "plugged into {extension.name(cord)}"
   } else {
     "not plugged in"
   }

@@ -1,4 +1,5 @@
-import ./fixtures { strung, tangled }
+import ./driver { under }
+import ./fixtures { extended, strung, tangled }
 import ./lights { LightString }
 
 test "the sheet has the rental list, the loads and the bulb at each hook" {
@@ -52,13 +53,27 @@ test "an empty plan has an empty sheet" {
     == "Rental list|  None||Flags|  None||Outlets|  None||Anchors|  None"
 }
 
-// Returns the lines under the heading that starts with this, with single spaces between their
-// words.
-fn under(sheet: [Text], heading: Str) -> List<Text> {
-  start = sheet.find_where(line => line.starts_with(heading)) else panic("it has no {heading}")
-  body = sheet[start + 1..]
-  end = body.find_where(line => line.is_empty()) else body.size
-  body[..end].map(line => line.words().list().join(" "))
+test "extensions are rented by length, and have a section after the outlets" {
+  var plan = extended()
+  plan.add_extension(0, [], 1)
+  plan.add_extension(0, [], 3)
+  expect lines(plan).join("\n").cut_text("\n\nAnchors").0 == """
+    Rental list
+      1 x  10.00 m extension cord
+      2 x  20.00 m extension cord
+
+    Flags
+      None
+
+    Outlets
+      O1: 0 W of 1800 W, for nothing
+
+    Extensions
+      E1: 20.00 m, from O1 to T2, needs 16.00 m, carries 0 W of 1200 W
+        bend at 4.00 m across, 3.00 m down
+      E2: 10.00 m, from O1 to T1, needs 10.00 m, carries 0 W of 1200 W
+      E3: 20.00 m, from O1 to T3, needs 18.00 m, carries 0 W of 1200 W
+    """
 }
 
 // Returns how far each bulb is from the plug, by going along the cord.
