@@ -1,8 +1,10 @@
 // What's wrong with a plan.
+import ./covers
+import ./extension
 import ./headroom
 import ./plan { Plan, StringId }
 import ./power { Supply }
-import ./units { meters, watts }
+import ./units { Power, meters, watts }
 
 pub type Flag =
   | low(id: StringId, piece: Size, height: Size)
@@ -10,6 +12,8 @@ pub type Flag =
   | trailing(id: StringId, tail: Size, on_ground: Size)
   | dark(id: StringId)
   | overloaded(Supply)
+  | on_walkway(extension: Size, length: Size)
+  | overloaded_extension(extension: Size, load: Power)
 
 pub fn Flag.is_low(self, id: StringId, piece: Size) -> Bool {
   self is :low(flagged, flagged_piece, _) and flagged == id and flagged_piece == piece
@@ -19,7 +23,7 @@ pub fn Flag.is_low(self, id: StringId, piece: Size) -> Bool {
 spec fn Flag.piece(self) -> Size? {
   match self {
     :low(_, piece, _) | :grounded(_, piece) | :trailing(_, piece, _) => piece
-    :dark(_) | :overloaded(_) => none
+    :dark(_) | :overloaded(_) | :on_walkway(_, _) | :overloaded_extension(_, _) => none
   }
 }
 
@@ -66,7 +70,7 @@ pub fn for_string(plan: Plan, id: StringId) -> List<Flag> {
         and headroom.could_trip(plan, plan.string(id), tail)
         and on_ground == headroom.cord_on_ground(plan.string(id), tail)
       :dark(flagged) => flagged == id
-      :overloaded(_) => false
+      :overloaded(_) | :on_walkway(_, _) | :overloaded_extension(_, _) => false
     }
   }
 
@@ -103,6 +107,17 @@ pub fn for_string(plan: Plan, id: StringId) -> List<Flag> {
   found
 }
 
+fn for_extension(plan: Plan, index: Size) -> List<Flag> {
+  require index < plan.extensions.size
+
+  cord = plan.extensions[index]
+  var found = List<Flag>()
+  if covers.needed(cord, plan.walkways) is some(length) { found.push(:on_walkway(index, length)) }
+  load = power.carried(plan, cord)
+  if load > plan.site.extension_limit { found.push(:overloaded_extension(index, load)) }
+  found
+}
+
 pub fn for_plan(plan: Plan) -> List<Flag> {
   // No string is passed over.
   claim every id: StringId {
@@ -121,12 +136,28 @@ pub fn for_plan(plan: Plan) -> List<Flag> {
     if supply.load > supply.limit { result.has(:overloaded(supply)) }
   }
 
+  // **Underfoot.** No extension touches a walkway without a flag. Nor is one overloaded without.
+  claim every index, cord in plan.extensions {
+    if covers.touches(cord, plan.walkways) {
+      result.any(flag => flag is :on_walkway(flagged, _) and flagged == index)
+    }
+  }
+
+  claim every index, cord in plan.extensions {
+    load = power.carried(plan, cord)
+    if load > plan.site.extension_limit { result.has(:overloaded_extension(index, load)) }
+  }
+
   // Nothing else is flagged.
   claim every flag in result {
-    if flag is :overloaded(supply) {
-      power.supplies(plan).has(supply) and supply.load > supply.limit
-    } else {
-      any id: StringId { plan.has_string(id) and for_string(plan, id).has(flag) }
+    match flag {
+      :overloaded(supply) => power.supplies(plan).has(supply) and supply.load > supply.limit
+      :on_walkway(index, _) =>
+        plan.extensions.get(index) is some(cord) and covers.touches(cord, plan.walkways)
+      :overloaded_extension(index, load) => plan.extensions.get(index) is some(cord)
+        and load == power.carried(plan, cord)
+        and load > plan.site.extension_limit
+      else => any id: StringId { plan.has_string(id) and for_string(plan, id).has(flag) }
     }
   }
 
@@ -146,7 +177,9 @@ pub fn for_plan(plan: Plan) -> List<Flag> {
   }
 
   overloads = power.supplies(plan).filter(supply => supply.is_overloaded())
-  found + overloads.map(supply => Flag.overloaded(supply))
+  found += overloads.map(supply => Flag.overloaded(supply))
+  for index in 0..plan.extensions.size { found.append(for_extension(plan, index)) }
+  found
 }
 
 pub fn Flag.message(self, plan: Plan) -> Text {
@@ -161,5 +194,8 @@ pub fn Flag.message(self, plan: Plan) -> Text {
       "{id.name()} has no power, as {head.name()} isn't plugged in."
     }
     :overloaded(supply) => "{plan.anchor_name(supply.outlet)} has {watts(supply.load)} on a limit of {watts(supply.limit)}."
+    :on_walkway(index, length) => "{extension.name(index)} has {meters(length)} on a walkway."
+    :overloaded_extension(index, load) =>
+      "{extension.name(index)} has {watts(load)} on a limit of {watts(plan.site.extension_limit)}."
   }
 }

@@ -1,4 +1,4 @@
-import ./fixtures { anchor, first, marked, strung, tangled }
+import ./fixtures { anchor, extended, first, marked, strung, tangled }
 import ./geometry { Point, Spot }
 import ./site { Site }
 import ./units { Cm }
@@ -111,6 +111,25 @@ test "dark strings and overloaded outlets are flagged" {
   plan.replace_anchor(0, anchor(:outlet(300), 0, 0))
   plan.start_chain(1, 2)
   expect messages(plan) == ["S2.1 isn't plugged in.", "O1 has 330 W on a limit of 300 W."]
+}
+
+test "the extensions' flags come last, one extension at a time" {
+  var plan = extended()
+  plan.set_site(Site { extension_limit: 100 })
+  plan.replace_anchor(0, anchor(:outlet(200), 0, 0))
+  plan.add_extension(0, [], 3)
+  plan.start_chain(3, 2)
+  plan.start_chain(2, 3)
+  plan.start_chain(1, 2)
+  plan.add_walkway(aisle(100, 200))
+  expect messages(plan) == [
+    "S3.1 isn't plugged in.",
+    "O1 has 220 W on a limit of 200 W.",
+    "E1 has 1.25 m on a walkway.",
+    "E1 has 110 W on a limit of 100 W.",
+    "E2 has 1.00 m on a walkway.",
+    "E2 has 110 W on a limit of 100 W.",
+  ]
 }
 
 type Across = Int where 0 <= it <= 8

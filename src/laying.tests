@@ -1,5 +1,5 @@
 // These go through the keys and the screen, as a planner would.
-import ./driver { Driver, backspace, down, escape, right, shift_tab, up }
+import ./driver { Driver, backspace, down, escape, left, right, shift_tab, up }
 import ./sheet
 
 // Marks O1 in the corner, and T1 and W1 along the bottom edge. The cursor is left on O1.
@@ -163,4 +163,49 @@ test "a string that passes an extension's end stays dark" {
   expect driver.app.plan.chains[0].strings[0].hooks.size == 3
   expect driver.section("Flags") == ["! S1.1 isn't plugged in."]
   expect driver.sheet_has("carries 0 W of 1200 W")
+}
+
+// Then marks a walkway across E1's way, from 2 to 4 m across and 0 to 6 m down.
+fn crossed() -> Driver {
+  var driver = lit()
+  _ = driver.press("\t{right.repeat(4)}g{right.repeat(4)}{down.repeat(12)}\r")
+  driver
+}
+
+test "an extension has one flag for all of the walkways that it crosses" {
+  var driver = crossed()
+  expect driver.screen().contains("! 1 flag: E1 has 3.34 m on a walkway.")
+  _ = driver.press("{left}{left}g{right.repeat(4)}{up.repeat(12)}\r")
+  expect driver.section("Flags") == ["! E1 has 4.17 m on a walkway."]
+}
+
+test "an extension that's laid around a walkway is flagged only if it touches it" {
+  (downs, bend, needs, flag) =
+    each((16, "8.00", "17.40", "None"), (10, "5.00", "15.11", "! E1 has 0.00 m on a walkway."))
+
+  var driver = crossed()
+  _ = driver.press("\t\tx")
+  expect driver.section("Flags") == ["! S1.1 isn't plugged in."]
+  before = copy driver.app.plan
+
+  _ = driver.press("{shift_tab}l{down.repeat(downs)}\r\t\t\r")
+  expect driver.section("Flags") == [flag]
+  expect driver.section("Extensions") == [
+    "E1: 20.00 m, from O1 to T1, needs {needs} m, carries 220 W of 1200 W",
+    "bend at 0.00 m across, {bend} m down",
+  ]
+  _ = driver.press("u")
+  expect driver.app.plan == before
+}
+
+test "an extension is flagged when it's over its limit, after its outlet is" {
+  var driver = lit()
+  _ = driver.press(">>{shift_tab}s\t\rs{shift_tab}\r{escape}")
+  _ = driver.press(">>")
+  flag = "! E1 has 1320 W on a limit of 1200 W."
+  expect driver.section("Outlets") == ["O1: 1320 W of 1800 W, for S1.1, S2.1, S2.2"]
+  expect driver.section("Flags") == [flag]
+  expect driver.press("{to_lengths}\t1320\r").contains("Nothing is flagged.")
+  _ = driver.press("u{shift_tab}e\t\t\t1000\r")
+  expect driver.section("Flags") == ["! O1 has 1320 W on a limit of 1000 W.", flag]
 }
