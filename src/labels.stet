@@ -1,5 +1,5 @@
 // Finds room on a drawing for the anchors' names, so that each one is read whole or not at all, and
-// none covers the "!" that marks a low place.
+// none covers the "!" that marks a low place, or an extension on a walkway.
 import unicode
 import extra/tui { Frame, Style }
 import ./look

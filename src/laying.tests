@@ -175,6 +175,7 @@ fn crossed() -> Driver {
 test "an extension has one flag for all of the walkways that it crosses" {
   var driver = crossed()
   expect driver.screen().contains("! 1 flag: E1 has 3.34 m on a walkway.")
+  expect driver.panel().cells[8][12] == '!' and driver.screen().count("!") == 2
   _ = driver.press("{left}{left}g{right.repeat(4)}{up.repeat(12)}\r")
   expect driver.section("Flags") == ["! E1 has 4.17 m on a walkway."]
 }

@@ -8,6 +8,7 @@ pub const good = Style { color: :green }
 pub const alarm = Style { color: :red, bold: true }
 pub const low_mark = Style { ..alarm, reverse: true }
 pub const walkway = Style { color: :blue }
+pub const extension = Style { color: :magenta }
 pub const bulb = Style { color: :yellow }
 pub const selected_cord = Style { color: :yellow, bold: true }
 

@@ -8,6 +8,7 @@ import ./look
 import ./plan { Plan }
 import ./app { App }
 import ./dots { Dots }
+import ./extension { Extension, Leg }
 import ./flags
 import ./geometry { Spot }
 import ./site { Site }
@@ -33,6 +34,12 @@ fn Scale.position(self, spot: Spot) -> (F64, F64) {
 fn Scale.cell(self, spot: Spot) -> (Int, Int) {
   (column, row) = @position(spot)
   (column.to_int_clamped(), row.to_int_clamped())
+}
+
+// Returns the cell that's some part of the way from one spot to another.
+fn Scale.cell_between(self, from: Spot, to: Spot, part: F64) -> (Int, Int) {
+  (a, b) = (@position(from), @position(to))
+  ((a.0 + (b.0 - a.0) * part).to_int_clamped(), (a.1 + (b.1 - a.1) * part).to_int_clamped())
 }
 
 // Decides where the names and the marks go, on a frame of this size.
@@ -71,6 +78,8 @@ pub fn lay_out(size: (Size, Size), app: App) -> Layout {
   for flag in flags.for_plan(app.plan) {
     if flag is :low(id, piece, _) {
       low += low_places(scale, app.plan, app.plan.string(id), piece)
+    } else if flag is :on_walkway(index, _) {
+      low += crossing_places(scale, app.plan, app.plan.extensions[index])
     }
   }
 
@@ -88,7 +97,10 @@ pub fn draw(edit frame: Frame, app: App, layout: Layout) {
     shade(edit frame, scale.cell(corner), scale.cell(app.cursor), look.pending)
   }
 
+  // Where a string and an extension share their way, each has every other cell.
+  draw_extensions(edit frame, scale, app, stride: 1)
   draw_strings(edit frame, scale, app)
+  draw_extensions(edit frame, scale, app, stride: 2)
   layout.draw(edit frame)
   if app.plan.anchor_at(app.cursor) is none {
     (column, row) = scale.cell(app.cursor)
@@ -100,6 +112,39 @@ pub fn draw(edit frame: Frame, app: App, layout: Layout) {
 fn shade(edit frame: Frame, a: (Int, Int), b: (Int, Int), style: Style) {
   line = "░".repeat((a.0 - b.0).abs() + 1)
   for row in min(a.1, b.1)..=max(a.1, b.1) { frame.put(min(a.0, b.0), row, line, style) }
+}
+
+fn draw_extensions(edit frame: Frame, scale: Scale, app: App, stride: Size) {
+  for cord in app.plan.extensions { draw_route(edit frame, scale, cord, stride, look.extension) }
+  if app.pending_extension() is some(cord) {
+    draw_route(edit frame, scale, cord, stride, look.pending)
+  }
+}
+
+// Strings are drawn in dots, so a route is drawn in whole characters.
+fn draw_route(edit frame: Frame, scale: Scale, cord: Extension, stride: Size, style: Style) {
+  for leg in cord.legs() {
+    for at, (column, row) in leg_cells(scale, leg) {
+      if at % stride == 0 { frame.put(column, row, "=", style) }
+    }
+  }
+
+  for bend in cord.bends {
+    (column, row) = scale.cell(bend)
+    frame.put(column, row, "*", style)
+  }
+}
+
+// Returns the cells that a leg goes through, in order.
+fn leg_cells(scale: Scale, leg: Leg) -> List<(Int, Int)> {
+  (a, b) = (scale.position(leg.from), scale.position(leg.to))
+  steps = max((b.0 - a.0).abs(), (b.1 - a.1).abs()).ceil().to_int_clamped(1, 10_000)
+  var cells = List.filled_by(steps + 1, step => {
+    scale.cell_between(leg.from, leg.to, F64(step) / F64(steps))
+  })
+
+  cells.dedup()
+  cells
 }
 
 fn draw_strings(edit frame: Frame, scale: Scale, app: App) {
@@ -134,16 +179,26 @@ fn low_places(scale: Scale, plan: Plan, string: LightString, piece: Size) -> Lis
     height = headroom.over(string, piece, walkway, plan.site.bulbs.drop) else continue
     if not plan.site.is_too_low(height) { continue }
     (start, end) = walkway.crossing(from.spot, to.spot) else panic("the piece is over this walkway")
-    (a, b) = (scale.position(from.spot), scale.position(to.spot))
     part = if string.is_span(piece) {
       part_to_mark(plan.site, string, piece, start, end)
     } else {
       0.0
     }
 
-    column = (a.0 + (b.0 - a.0) * part).to_int_clamped()
-    row = (a.1 + (b.1 - a.1) * part).to_int_clamped()
-    cells.push((column, row))
+    cells.push(scale.cell_between(from.spot, to.spot, part))
+  }
+
+  cells
+}
+
+// Returns a cell in the middle of each leg's way across each walkway that it touches.
+fn crossing_places(scale: Scale, plan: Plan, cord: Extension) -> List<(Int, Int)> {
+  var cells = List<(Int, Int)>()
+  for leg in cord.legs() {
+    for walkway in plan.walkways {
+      (start, end) = walkway.crossing(leg.from, leg.to) else continue
+      cells.push(scale.cell_between(leg.from, leg.to, (start + end) / 2.0))
+    }
   }
 
   cells

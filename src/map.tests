@@ -1,4 +1,4 @@
-import ./driver { Driver, Name, Panel, down, escape, right, shift_down, up }
+import ./driver { Driver, Name, Panel, down, escape, right, shift_down, shift_tab, up }
 import ./fixtures { Crowd, Crowds, Stops, Yard, crowded, hung, tangled }
 import ./walkway { Walkway }
 
@@ -293,4 +293,40 @@ test "the cursor covers a mark or a letter only while it's there, and moves no n
     driver.app.cursor.y = 0
     expect driver.panel().cells[0][6..11] == covered.char_list()
   }
+}
+
+// Returns the top left corner of the plan.
+fn corner_of(panel: Panel, columns: Size, rows: Size) -> List<Text> {
+  panel.cells[..rows].map(line => line[..columns].map(char => "{char}").join(""))
+}
+
+test "a route is drawn while it's being laid and after, and covers no name" {
+  var driver = Driver.new()
+  _ = driver.press("o\rp\t1\t2\rt\t3\t2\r\tl{down.repeat(4)}\r{shift_tab}{shift_tab}")
+  if each(false, true) { _ = driver.press("\r") }
+  expect corner_of(driver.panel(), 14, 5) == [
+    "O1  ·   ·   · ",
+    "=             ",
+    "=   ·   ·   · ",
+    "=             ",
+    "*===P1======T1",
+  ]
+}
+
+test "a string and a route that share their way both show" {
+  var driver = Driver.new()
+  _ = driver.press("o\rt\t3\r\tl\t\rs\t\r{escape}")
+  expect corner_of(driver.panel(), 14, 1) == ["O1=⠤=⠤=⠤=⠤=⠤T1"]
+}
+
+test "each stretch of a route on a walkway has a mark, which is beside a name that's there" {
+  var driver = Driver.new()
+  _ = driver.press("{right.repeat(2)}g{right.repeat(2)}{down.repeat(4)}\r")
+  _ = driver.press("o\t0\t0\rt\t0\t1\rp\t1.5\t1\r\tl{right.repeat(6)}\r{down}{down}\r\t\t\r")
+  expect corner_of(driver.panel(), 14, 4) == [
+    "O1====!=====* ",
+    "    ░░░░░   = ",
+    "T1===!P1====* ",
+    "    ░░░░░     ",
+  ]
 }
