@@ -153,3 +153,23 @@ pub fn tangled(seed: u32) -> Plan {
 
   plan
 }
+
+fn lay_any(edit plan: Plan, edit rng: Rng) {
+  (from, to) = (rng.below(plan.anchors.size), rng.below(plan.anchors.size))
+  plan.add_extension(from, List.filled_by(rng.below(3), _ => any_spot(edit rng)), to)
+}
+
+// A tangled plan that has extensions too, which are laid and erased among further changes.
+pub fn wired(seed: u32) -> Plan {
+  var plan = tangled(seed), rng = random.new(u64(seed) + 1)
+  plan.set_site(Site { ..plan.site, extension_limit: 400 })
+  for _ in 0..40 {
+    match rng.below(20) {
+      0 if not plan.extensions.is_empty() => plan.remove_extension(rng.below(plan.extensions.size))
+      0..=9 => lay_any(edit plan, edit rng)
+      else => change_strings(edit plan, edit rng)
+    } catch _ {}
+  }
+
+  plan
+}

@@ -1,4 +1,4 @@
-import ./fixtures { anchor, extended, first, marked, strung, tangled }
+import ./fixtures { anchor, extended, first, marked, strung, tangled, wired }
 import ./geometry { Point, Spot }
 import ./site { Site }
 import ./units { Cm }
@@ -330,4 +330,13 @@ test "tangled plans have long chains, long strings and every kind of flag" {
   expect found.any(flag => flag is :grounded(_, _))
   expect found.any(flag => flag is :trailing(_, _, _))
   expect found.any(flag => flag is :dark(_)) and found.any(flag => flag is :overloaded(_))
+}
+
+test "wired plans have extensions with bends, both of their flags, and some that are clear" {
+  plans = List.filled_by(10, seed => wired(u32(seed)))
+  cords = plans.flat_map(plan => copy plan.extensions)
+  expect cords.size >= 15 and cords.count(cord => cord.bends.size == 2) >= 3
+  found = plans.flat_map(plan => for_plan(plan))
+  expect 5 <= found.count(flag => flag is :on_walkway(_, _)) < cords.size
+  expect found.any(flag => flag is :overloaded_extension(_, _))
 }

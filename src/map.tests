@@ -1,5 +1,5 @@
 import ./driver { Driver, Name, Panel, down, escape, right, shift_down, shift_tab, up }
-import ./fixtures { Crowd, Crowds, Stops, Yard, crowded, hung, tangled }
+import ./fixtures { Crowd, Crowds, Stops, Yard, crowded, hung, tangled, wired }
 import ./walkway { Walkway }
 
 test "an outlet just under a wall hook leaves both names whole" {
@@ -220,7 +220,16 @@ fn low_cells(
   cells
 }
 
-// Expects a mark close to every place that's too low, and nowhere else.
+// Returns the cells in which a leg is on a walkway.
+fn paved_cells(leg: Leg, walkway: Walkway, scale: Scale) -> List<(Int, Int)> {
+  (start, end) = walkway.crossing(leg.from, leg.to) else return []
+  List.filled_by(101, step => {
+    scale.cell_between(leg.from, leg.to, start + (end - start) * F64(step) / 100.0)
+  })
+}
+
+// Expects a mark close to every place that's too low or has an extension underfoot, and nowhere
+// else.
 fn expect_true_marks(plan: Plan, panel: Panel) {
   var all = List<(Int, Int)>()
   for string in plan.chains.flat_map(chain => copy chain.strings) {
@@ -230,6 +239,14 @@ fn expect_true_marks(plan: Plan, panel: Panel) {
         expect cells.is_empty() or cells.any(cell => has_mark_near(panel, cell))
         all.extend(cells)
       }
+    }
+  }
+
+  for leg in plan.extensions.flat_map(cord => cord.legs()) {
+    for walkway in plan.walkways {
+      cells = paved_cells(leg, walkway, scale_of(plan, panel))
+      expect cells.is_empty() or cells.any(cell => has_mark_near(panel, cell))
+      all.extend(cells)
     }
   }
 
@@ -271,7 +288,7 @@ test "every place that's too low has a mark close by, and nowhere else has" (
 }
 
 test "the names and marks are true of a plan with many strings and walkways" (seed: u32) {
-  plan = tangled(seed)
+  plan = each(tangled(seed), wired(seed))
   panel = panel_of(plan, 0)
   expect_true_names(plan, 0, panel)
   expect_true_marks(plan, panel)

@@ -1,4 +1,4 @@
-import ./fixtures { anchor, extended, first, marked, strung, tangled }
+import ./fixtures { anchor, extended, first, marked, strung, tangled, wired }
 import ./units { Cm }
 
 test "anchors are numbered by kind" {
@@ -153,6 +153,27 @@ test "the extension that would lack most is named, or else the earliest" {
   plan.replace_anchor(3, anchor(:tree, 1200, 0, height))
   plan.add_extension(0, [], 3)
   expect refusal_of(plan, 0, anchor(:outlet(1800), 0, 0, 1701)) == refusal
+}
+
+test "a height is refused for the strings first, and then for the extension that lacks most" (
+  seed: u32,
+  lift: Lift,
+) {
+  plan = wired(seed)
+  for index, was in plan.anchors {
+    lifted = anchor(was.kind, was.point.spot.x, was.point.spot.y, lift)
+    var expected = "", most = 0
+    for at, cord in plan.extensions {
+      missing = cord.needs() + lift - was.point.height - 3000
+      if (cord.outlet == was.point or cord.end == was.point) and missing > most {
+        most = missing
+        expected = "E{at + 1} would be {meters(missing)} too short."
+      }
+    }
+
+    for_strings = expected_refusal(plan, was.point, lifted.point)
+    expect refusal_of(plan, index, lifted) == if for_strings == "" { expected } else { for_strings }
+  }
 }
 
 test "an anchor stays while it has an extension" {

@@ -1,5 +1,6 @@
 import ./driver { under }
-import ./fixtures { extended, strung, tangled }
+import ./fixtures { extended, strung, tangled, wired }
+import ./geometry { Point, Spot }
 import ./lights { LightString }
 
 test "the sheet has the rental list, the loads and the bulb at each hook" {
@@ -110,7 +111,7 @@ test "the sheet orders just the strings that are hung" (seed: u32) {
 }
 
 test "the sheet gives each outlet its strings and their load, and flags the rest" (seed: u32) {
-  plan = tangled(seed)
+  plan = each(tangled(seed), wired(seed))
   sheet = lines(plan)
   var expected = List<Text>(), lit = List<Text>()
   for anchor in plan.anchors {
@@ -118,9 +119,17 @@ test "the sheet gives each outlet its strings and their load, and flags the rest
     outlet = "O{expected.size + 1}"
     var names = List<Text>(), load = 0
     for index, chain in plan.chains {
-      if chain.strings[0].hooks[0].spot != anchor.point.spot { continue }
+      plug = chain.strings[0].hooks[0].spot
+      socket = if plug == anchor.point.spot {
+        copy outlet
+      } else {
+        cord = plan.extensions.find_where(cord => cord.end.spot == plug) else continue
+        if plan.extensions[cord].outlet.spot != anchor.point.spot { continue }
+        "E{cord + 1}"
+      }
+
       for position, string in chain.strings {
-        source = if position == 0 { outlet } else { names[names.size - 1] }
+        source = if position == 0 { socket } else { names[names.size - 1] }
         name = "S{index + 1}.{position + 1}"
         heading = "{name}: {string.length / 100}.00 m, plugged into {source}. "
         expect sheet.any(line => line.starts_with(heading))
@@ -144,7 +153,8 @@ test "the sheet gives each outlet its strings and their load, and flags the rest
   }
 }
 
-// Follows the headings from plug to plug, and returns the outlet or the string where they stop.
+// Follows the headings from plug to plug, and returns the outlet, the extension or the string where
+// they stop.
 fn source_of(sheet: [Text], name: Str) -> Text {
   heading = sheet.first_where(line => line.starts_with("{name}: ")) else return name
   if heading.contains(", not plugged in. ") { return name }
@@ -153,7 +163,7 @@ fn source_of(sheet: [Text], name: Str) -> Text {
 }
 
 test "what the flags say of a string's power is what the headings say" (seed: u32) {
-  plan = tangled(seed)
+  plan = each(tangled(seed), wired(seed))
   sheet = lines(plan)
   var expected = List<Text>()
   for name in plan.string_ids().map(id => id.name()) {
@@ -166,6 +176,52 @@ test "what the flags say of a string's power is what the headings say" (seed: u3
   }
 
   expect under(sheet, "Flags").filter(line => line.contains("plugged")) == expected
+}
+
+// Measures a route with a tape, which is read to the next centimeter at each stop.
+fn measured(outlet: Point, bends: [Spot], end: Point) -> Int {
+  var total: Int = outlet.height + end.height, from = outlet.spot
+  for to in bends + [end.spot] {
+    var leg = 0
+    while leg.pow(2) < (to.x - from.x).pow(2) + (to.y - from.y).pow(2) { leg += 1 }
+    total += leg
+    from = to
+  }
+
+  total
+}
+
+test "the sheet orders each extension once, and gives its route and its load" (seed: u32) {
+  plan = wired(seed)
+  sheet = lines(plan)
+  stock = [500, 1000, 2000, 3000]
+  var expected = List<Text>(), lengths = List<Int>()
+  for index, cord in plan.extensions {
+    name = "E{index + 1}"
+    needs = measured(cord.outlet, cord.bends, cord.end)
+    length = stock.filter(stocked => stocked >= needs).min() else panic("one is long enough")
+    lengths.push(length)
+    load = plan.string_ids()
+      .filter(id => source_of(sheet, id.name()) == name)
+      .sum(id => watts_of(plan, plan.string(id).length))
+    route = "from {plan.hook_name(cord.outlet)} to {plan.hook_name(cord.end)}"
+    expected.push(
+      "{name}: {meters(length)}, {route}, needs {meters(needs)}, carries {load} W of 400 W"
+    )
+    expected += cord.bends.map(bend => "bend at {meters(bend.x)} across, {meters(bend.y)} down")
+    expect sheet.has("  ! {name} has {load} W on a limit of 400 W.") == (load > 400)
+  }
+
+  expect if expected.is_empty() {
+    not sheet.has("Extensions")
+  } else {
+    under(sheet, "Extensions") == expected
+  }
+
+  expect under(sheet, "Rental list").filter(line => line.contains("extension"))
+    == stock.filter(length => lengths.has(length)).map(length => {
+      "{lengths.count(laid => laid == length)} x {meters(length)} extension cord"
+    })
 }
 
 // Returns the lines that a string should have, from its plug to its far end, without their heights.
