@@ -21,7 +21,6 @@ pub fn Leg.length(self) -> Size {
   taut_length(Point { spot: @from, height: 0 }, Point { spot: @to, height: 0 })
 }
 
-// The legs lead from the outlet to the end, by way of each bend in turn.
 pub fn Extension.leg(self, at: Int) -> Leg {
   require 0 <= at <= @bends.size
 
@@ -31,7 +30,14 @@ pub fn Extension.leg(self, at: Int) -> Leg {
   }
 }
 
-pub fn Extension.legs(self) -> List<Leg> { List.filled_by(@bends.size + 1, at => @leg(at)) }
+pub fn Extension.legs(self) -> List<Leg> {
+  // They lead from the outlet to the end, by way of each bend in turn.
+  claim result.size == @bends.size + 1 and every at, leg in result { leg == @leg(at) }
+  claim result[0].from == @outlet.spot and result[@bends.size].to == @end.spot
+  claim every at, bend in @bends { result[at].to == bend and result[at + 1].from == bend }
+
+  List.filled_by(@bends.size + 1, at => @leg(at))
+}
 
 // Both heights, and all of the legs.
 pub spec fn Extension.route_length(self) -> Int {

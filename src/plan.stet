@@ -331,15 +331,18 @@ pub fn Plan.extension_at(self, hook: Point) -> Size? {
   @extensions.find_where(cord => cord.end == hook)
 }
 
+// Whether this is the shortest length in stock that covers an extension's route.
+pub spec fn Plan.is_length_for(self, cord: Extension, length: Int) -> Bool {
+  (any stocked in @site.extension_stock { stocked == length })
+    and length >= cord.route_length()
+    and every other in @site.extension_stock { other < cord.route_length() or length <= other }
+}
+
 // Returns the length to rent for an extension. It isn't stored, so it can't go out of date.
 pub fn Plan.extension_length(self, index: Size) -> Cm {
   require index < @extensions.size
 
-  // **The shortest that covers it.**
-  claim @site.extension_stock.has(result) and result >= @extensions[index].route_length()
-  claim every length in @site.extension_stock {
-    if length >= @extensions[index].route_length() { result <= length }
-  }
+  claim @is_length_for(@extensions[index], result)
 
   needs = @extensions[index].needs()
   @site.extension_stock.first_where(length => length >= needs) else panic("one is long enough")

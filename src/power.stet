@@ -60,14 +60,22 @@ fn Supply.new(plan: Plan, outlet: Size, limit: Power) -> Supply {
   own = plan.extensions.filter(cord => cord.outlet == point)
   var strings = List<StringId>(), load: Power = 0
   for index, chain in plan.chains {
+    invariant load.units == plan.chains[..index].sum(done => {
+      if feeds(plan, point, done) { done.strings.sum(string => tenths(plan, string)) } else { 0 }
+    })
+
     invariant load.units == listed_tenths(plan, strings)
     invariant every id: StringId {
       is_fed = plan.has_string(id) and feeds(plan, point, plan.chains[id.chain])
       strings.count_of(id) == if is_fed and id.chain < index { 1 } else { 0 }
     }
 
+    prove feeds(plan, point, chain)
+      == (chain.start() == point or own.any(cord => cord.end == chain.start()))
     if chain.start() != point and not own.any(cord => cord.end == chain.start()) { continue }
+    spec before = load.units
     for position, string in chain.strings {
+      invariant load.units == before + chain.strings[..position].sum(done => tenths(plan, done))
       invariant load.units == listed_tenths(plan, strings)
       invariant every id: StringId {
         is_fed = plan.has_string(id) and feeds(plan, point, plan.chains[id.chain])
@@ -134,6 +142,34 @@ pub proof fn is_fed_once(plan: Plan, id: StringId) {
   claim every a in supplies(plan) {
     every b in supplies(plan) {
       if a.strings.has(id) and b.strings.has(id) { a.outlet == b.outlet }
+    }
+  }
+
+  prove every a, first in plan.anchors {
+    every b, second in plan.anchors {
+      if first.kind is :outlet(_)
+          and second.kind is :outlet(_)
+          and feeds(plan, first.point, plan.chains[id.chain])
+          and feeds(plan, second.point, plan.chains[id.chain]) {
+        a == b
+      }
+    }
+  } by {
+    has_one_outlet(plan, plan.chains[id.chain], a, b)
+  }
+}
+
+// An extension can't end at an outlet, or where another one does.
+proof fn has_one_outlet(plan: Plan, chain: Chain, a: Int, b: Int) {
+  require 0 <= a < plan.anchors.size and 0 <= b < plan.anchors.size
+
+  claim {
+    (first, second) = (plan.anchors[a], plan.anchors[b])
+    if first.kind is :outlet(_)
+        and second.kind is :outlet(_)
+        and feeds(plan, first.point, chain)
+        and feeds(plan, second.point, chain) {
+      a == b
     }
   }
 }

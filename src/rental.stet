@@ -39,16 +39,14 @@ pub fn items(plan: Plan) -> List<Item> {
 }
 
 spec fn laid_count(plan: Plan, length: Int) -> Int {
-  range_list(0, plan.extensions.size).count(index => plan.extension_length(index) == length)
+  plan.extensions.count(cord => plan.is_length_for(cord, length))
 }
 
 // The same for the extensions.
 pub fn extension_items(plan: Plan) -> List<Item> {
-  // **Each extension once.** Its length is listed just once, with the number that have that length.
-  claim every index in 0..plan.extensions.size {
-    result.any(item => item.length == plan.extension_length(index))
-  }
-
+  // **Each extension once.** The shortest length that covers it is listed, just once, with the
+  // number that take that length.
+  claim every cord in plan.extensions { result.any(item => plan.is_length_for(cord, item.length)) }
   claim every item in result {
     item.count == laid_count(plan, item.length) and item.count > 0
   }
@@ -56,9 +54,19 @@ pub fn extension_items(plan: Plan) -> List<Item> {
   claim every i in 1..result.size { result[i - 1].length < result[i].length }
 
   lengths = List.filled_by(plan.extensions.size, index => plan.extension_length(index))
+  prove every index, cord in plan.extensions { plan.is_length_for(cord, lengths[index]) }
   var found = List<Item>()
-  for length in plan.site.extension_stock {
+  for at, length in plan.site.extension_stock {
+    invariant every done in plan.site.extension_stock[..at] {
+      if lengths.has(done) { found.any(item => item.length == done) }
+    }
+
     count = lengths.count(laid => laid == length)
+    prove every index, cord in plan.extensions {
+      plan.is_length_for(cord, length) == (lengths[index] == length)
+    }
+
+    prove count == laid_count(plan, length)
     if count > 0 { found.push(Item { length, count }) }
   }
 
