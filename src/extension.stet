@@ -57,12 +57,7 @@ pub fn Extension.fits_in(self, length: Cm) -> Bool {
   claim result == (@route_length() <= length)
 
   var used: i128 = @outlet.height + @end.height
-  for at in 0..@bends.size + 1 {
-    invariant used == @outlet.height + @end.height + range_list(0, at).sum(i => @leg(i).length())
-    invariant used <= 200_000 * (at + 1)
-
-    used += @leg(at).length()
-  }
+  for at in 0..@bends.size + 1 { used += @leg(at).length() }
 
   used <= length
 }

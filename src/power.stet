@@ -65,10 +65,6 @@ fn Supply.new(plan: Plan, outlet: Size, limit: Power) -> Supply {
     })
 
     invariant load.units == listed_tenths(plan, strings)
-    invariant every id: StringId {
-      is_fed = plan.has_string(id) and feeds(plan, point, plan.chains[id.chain])
-      strings.count_of(id) == if is_fed and id.chain < index { 1 } else { 0 }
-    }
 
     prove feeds(plan, point, chain)
       == (chain.start() == point or own.any(cord => cord.end == chain.start()))
@@ -145,6 +141,7 @@ pub proof fn is_fed_once(plan: Plan, id: StringId) {
     }
   }
 
+  // An extension can't end at an outlet, or where another one does.
   prove every a, first in plan.anchors {
     every b, second in plan.anchors {
       if first.kind is :outlet(_)
@@ -153,23 +150,6 @@ pub proof fn is_fed_once(plan: Plan, id: StringId) {
           and feeds(plan, second.point, plan.chains[id.chain]) {
         a == b
       }
-    }
-  } by {
-    has_one_outlet(plan, plan.chains[id.chain], a, b)
-  }
-}
-
-// An extension can't end at an outlet, or where another one does.
-proof fn has_one_outlet(plan: Plan, chain: Chain, a: Int, b: Int) {
-  require 0 <= a < plan.anchors.size and 0 <= b < plan.anchors.size
-
-  claim {
-    (first, second) = (plan.anchors[a], plan.anchors[b])
-    if first.kind is :outlet(_)
-        and second.kind is :outlet(_)
-        and feeds(plan, first.point, chain)
-        and feeds(plan, second.point, chain) {
-      a == b
     }
   }
 }

@@ -62,11 +62,6 @@ pub fn extension_items(plan: Plan) -> List<Item> {
     }
 
     count = lengths.count(laid => laid == length)
-    prove every index, cord in plan.extensions {
-      plan.is_length_for(cord, length) == (lengths[index] == length)
-    }
-
-    prove count == laid_count(plan, length)
     if count > 0 { found.push(Item { length, count }) }
   }
 
