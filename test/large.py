@@ -26,8 +26,14 @@ def string(chain, position):
     return {"length": SIDE, "hooks": hooks, "pieces": [0, *spans, SIDE - sum(spans)]}
 
 
+def extension(chain, hook):
+    end = point(chain, hook)
+    bends = [{"x": end["spot"]["x"] * bend // 4, "y": chain * 5000 + bend * 500} for bend in (1, 2, 3)]
+    return {"outlet": point(chain, 0), "bends": bends, "end": end}
+
+
 plan = {
-    "site": {"width": SIDE, "depth": SIDE, "stock": [SIDE]},
+    "site": {"width": SIDE, "depth": SIDE, "stock": [SIDE], "extension_stock": [SIDE]},
     "anchors": [
         {"kind": "pole" if hook else {"outlet": 1800}, "point": point(chain, hook)}
         for chain in range(CHAINS)
@@ -41,6 +47,9 @@ plan = {
         {"strings": [string(chain, position) for position in range(STRINGS)]}
         for chain in range(CHAINS)
     ],
+    "extensions": [
+        extension(chain, hook) for chain in range(CHAINS) for hook in range(1, STRINGS * SPANS + 1)
+    ],
 }
 with open("plan.json", "w") as file:
     json.dump(plan, file)
@@ -48,6 +57,8 @@ with open("plan.json", "w") as file:
 sheet = subprocess.run([PROGRAM, "plan.json", "--sheet"], check=True, capture_output=True, text=True)
 assert "In all: 100 strings, 100000.00 m, 200,000 bulbs" in sheet.stdout
 assert "! O20 has 110000 W on a limit of 1800 W." in sheet.stdout
+assert "800 x  1000.00 m extension cord" in sheet.stdout
+assert sheet.stdout.count(" m on a walkway.") == len(plan["extensions"])
 assert sheet.stdout.count("Hook ") == CHAINS * STRINGS * (SPANS + 1)
 
 keyboard, terminal = pty.openpty()

@@ -1,6 +1,7 @@
-// Types README.md's first plan into the built program, PROGRAM, on a terminal of its own, and
+// Types README.md's plans into the built program, PROGRAM, on a terminal of its own, and
 // checks what it draws.
 import exec
+import io
 import net
 import settings
 import tasks
@@ -22,6 +23,22 @@ const first_plan: List<(Text, Text)> = [
   ("3", "1 x  25.00 m string,  50 bulbs,  550 W each"),
 ]
 
+const right = "\x1b[C"
+const down = "\x1b[B"
+
+const with_extension: List<(Text, Text)> = [
+  ("", "0.00 m across"),
+  ("o\rt\t6\t8\rw\t12\t8\r", "wall W1"),
+  ("\tl\t\r", "with E1 from O1"),
+  ("s\t\r", "O1  220 of 1800 W"),
+  ("\x1b", "l extension"),
+  ("\t{right.repeat(4)}g{right.repeat(4)}{down.repeat(12)}\r", "E1 has 3.34 m on a walkway."),
+  ("\t\tx", "S1.1 isn't plugged in."),
+  ("\x1b[Zl{down.repeat(16)}\r", "Needs 8.40 m so far"),
+  ("\t\t\r", "Nothing is flagged."),
+  ("3", "E1: 20.00 m, from O1 to T1, needs 17.40 m, carries 220 W of 1200 W"),
+]
+
 // Plays the program's output on `screen`, which is a terminal emulator, until that shows `text`.
 fn wait_for(terminal: net.Conn, edit screen: tui.Pane, text: Str) {
   while not screen.frame(0).text().contains(text) {
@@ -30,7 +47,7 @@ fn wait_for(terminal: net.Conn, edit screen: tui.Pane, text: Str) {
   }
 }
 
-fn main() {
+fn type_plan(steps: [(Text, Text)]) {
   program = settings.program("PROGRAM") else panic("PROGRAM isn't set")
   options = exec.Start {
     input: :terminal,
@@ -43,7 +60,7 @@ fn main() {
   :started(child) = exec.start("{program} plan.json", options) else panic("it didn't start")
   terminal = Exec.stream(child, :input) else panic("it has no terminal")
   var screen = tui.Pane.new(80, 24, 0)
-  for (keys, expected) in first_plan {
+  for (keys, expected) in steps {
     terminal.add(keys.bytes)
     wait_for(terminal, edit screen, expected)
   }
@@ -53,4 +70,10 @@ fn main() {
   // Read to the end, since it can't end while the terminal's buffer is full.
   while tasks.limit_waits(10s, () => terminal.next()) is not none {}
   if not exec.wait_for_end(child) is :exited(0) { panic("it didn't end cleanly") }
+}
+
+fn main() {
+  type_plan(first_plan)
+  io.remove("plan.json")
+  type_plan(with_extension)
 }
