@@ -37,10 +37,10 @@
 - A chain draws from the outlet that it starts at, and any other outlet that it touches is just a hook. An outlet takes any number of chains, and a string's end takes one string.
 - For strings, the anchor at an extension's end works just as an outlet does. The extension carries every chain that starts there, and draws nothing itself. Erasing it leaves those chains hanging, and dark.
 - An extension goes from an outlet, which takes any number, to a tree, wall or pole, which takes one. It needs both heights plus its legs, each rounded up to a centimeter, and its spare is ignored. When an anchor changes, its end follows and its bends stay.
-- A change that would leave extensions too short is refused for the one that lacks most, or the earliest if they tie. Every other refusal comes before that one, and those that aren't about extensions come first of all.
+- A change that would leave extensions too short is refused for the one that lacks most, or the earliest if they tie. Refusals that aren't about extensions come first.
 - An extension has one flag for all the walkways that its route touches, edges included. For each leg, the share that's on any walkway, with overlaps counted once, is multiplied by the leg's length and rounded up to a centimeter. The flag has the sum, which is 0.00 m for a mere touch.
 - An extension that's over its limit is flagged. Extensions' flags come after all others, one extension at a time, with the walkway's first.
-- While an extension is being laid, the length so far runs to the cursor, and up the tree, wall or pole that's there. A refusal doesn't end the laying, nor does Backspace with no bend to drop. Esc, turning the page, undo, redo and quitting cancel it.
+- While an extension is being laid, the length so far runs to the cursor, and up the tree, wall or pole that's there. A refusal doesn't end the laying, nor does Backspace with no bend to drop. Esc, turning the page and quitting cancel it, and so does undoing or redoing a change.
 - The sheet has an Extensions section only if there are any. With no strings, its rental list has the extensions and no "In all".
 - A string that's chained at an outlet, in the middle of hanging a chain, takes nothing from that outlet. Its load is on the chain's own, and it doesn't light a dark chain.
 - A chain that has come back to an outlet, or to the end of a lit chain, is plugged in when Esc is pressed, the page is turned or the program ends.
@@ -54,6 +54,6 @@
 - The side view names a hook each time the string passes it, and counts just the names of the spans that it shows. If they don't all fit, those that are kept are spread along the row.
 - A span's "!" is in the middle of its way across the walkway. If the span is high enough there, the "!" is at its lowest point over the walkway. Each leg of an extension has a "!" in the middle of its way across each walkway that it touches.
 - A title that's too long for its count of hidden names is shortened, and the count stays whole.
-- Lengths go up to 1,000 m. A string and a side of the courtyard are at least 1 m, and bulbs are at most 2 m apart.
+- Lengths go up to 1,000 m. A string and a side of the courtyard are at least 1 m, an extension is at least 1 cm, and bulbs are at most 2 m apart.
 - A change is saved within a quarter of a second, and before Ctrl-Z suspends the program. If that fails, the screen says NOT SAVED and it's tried again. A file that someone else has changed is never overwritten. A plan that's still unsaved at the end is printed as JSON, and the program exits with 1, or by the signal that stopped it.
 - Undo lasts until the program ends.

@@ -28,7 +28,8 @@ def string(chain, position):
 
 def extension(chain, hook):
     end = point(chain, hook)
-    bends = [{"x": end["spot"]["x"] * bend // 4, "y": chain * 5000 + bend * 500} for bend in (1, 2, 3)]
+    across, top = end["spot"]["x"], chain * 5000
+    bends = [{"x": across * bend // 4, "y": top + bend * 500} for bend in (1, 2, 3)]
     return {"outlet": point(chain, 0), "bends": bends, "end": end}
 
 
