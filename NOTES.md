@@ -1,7 +1,7 @@
 # Notes
 
 ## Open questions about the spec
-1. **A leg's share of a walkway: is it a share of the leg's rounded length, or of its exact one?** The ticket's cases fit both. It's taken of the rounded length, the same that the extension needs, and then rounded up again. That's never less cover than the other way, and at most 1 cm more for each leg.
+None.
 
 ## Rules that must always hold
 1. My spans and leftover tails add up exactly to the length of the string that I rented.
@@ -19,12 +19,17 @@
 13. Every extension is on the rental list once, at the shortest length in stock that covers its route.
 14. An outlet's load includes every string that it feeds, directly or through an extension, once.
 15. An extension is flagged for a walkway just when it touches one.
+16. Coiling a tail, or letting it down, changes no length, no bulb at a hook, no load and nothing on the rental list.
+17. A coil stays on its own end of its string until I let it down.
 
 ## Other rules that a user would notice
 - Lengths are typed in meters, and kept in whole centimeters so that they add up exactly. There are no feet.
 - The shop's stock and the head height are settings of each plan. A new plan has strings of 5, 10, 15 and 25 m, an 11 W bulb every 50 cm, and a head height of 2.10 m. Its extensions are 5, 10, 20 and 30 m, with a limit of 1200 W, and so are those of a plan that was saved before there were any.
-- A leftover tail hangs straight down from its hook, and is flagged if that puts it below head height over a walkway.
-- The part of a tail that's on the ground is its length less its hook's height. It could reach a walkway if there's any, and it's at least as long as the straight distance from the spot under the hook. That goes for plug tails and dark strings too. The flag has no "!" on the plan, and a tail that's too low over a walkway is flagged just for that.
+- A loose tail hangs straight down from its hook. A coiled one reaches 30 cm below its hook, or its length if that's less. Either is flagged if that puts its bulbs below head height over a walkway.
+- Either tail can be coiled, even an empty one, as one change to undo. None of a coil counts as cord on the ground, however low its hook is. It gives and takes slack as a loose tail does.
+- A coil stays through shifted slack, another length, a changed anchor, and a hook that's added or dropped. When a chain is turned around, a far coil becomes a plug coil at the same hook, and the other way round. A new string's tails are loose, and so are those of a plan that was saved before there were coils.
+- A coiled tail is named "plug coil at T1" or "far coil at W1", and its row on the sheet says "coil".
+- The part of a loose tail that's on the ground is its length less its hook's height. It could reach a walkway if there's any, and it's at least as long as the straight distance from the spot under the hook. That goes for plug tails and dark strings too. The flag has no "!" on the plan, and a tail that's too low over a walkway is flagged just for that.
 - A hook can be anywhere on the cord. The program names the nearest bulb, and the distance from it.
 - Height is measured to the bottom of a bulb, which is 10 cm below the cord unless the settings say otherwise. It's rounded down to a centimeter, and exactly head height is high enough.
 - The ground is level. A walkway is a rectangle that includes its edges.
@@ -38,7 +43,7 @@
 - For strings, the anchor at an extension's end works just as an outlet does. The extension carries every chain that starts there, and draws nothing itself. Erasing it leaves those chains hanging, and dark.
 - An extension goes from an outlet, which takes any number, to a tree, wall or pole, which takes one. It needs both heights plus its legs, each rounded up to a centimeter, and its spare is ignored. When an anchor changes, its end follows and its bends stay.
 - A change that would leave extensions too short is refused for the one that lacks most, or the earliest if they tie. Refusals that aren't about extensions come first.
-- An extension has one flag for all the walkways that its route touches, edges included. For each leg, the share that's on any walkway, with overlaps counted once, is multiplied by the leg's length and rounded up to a centimeter. The flag has the sum, which is 0.00 m for a mere touch.
+- An extension has one flag for all the walkways that its route touches, edges included. For each leg, the share that's on any walkway, with overlaps counted once, is multiplied by the leg's rounded length, the same that the extension needs, and rounded up to a centimeter again. The flag has the sum, which is 0.00 m for a mere touch.
 - An extension that's over its limit is flagged. Extensions' flags come after all others, one extension at a time, with the walkway's first.
 - While an extension is being laid, the length so far runs to the cursor, and up the tree, wall or pole that's there. A refusal doesn't end the laying, nor does Backspace with no bend to drop. Esc, turning the page and quitting cancel it, and so does undoing or redoing a change.
 - The sheet has an Extensions section only if there are any. With no strings, its rental list has the extensions and no "In all".
