@@ -8,12 +8,16 @@ pub const min_length = 100
 
 pub type Length = Cm where it >= min_length
 
+// Which of a string's tails are coiled and tied at their hooks. The others hang loose.
+pub data Coils { plug: Bool = false, far: Bool = false }
+
 // The hooks cut the cord into pieces. Piece 0 is the tail at the plug, piece i is the span that
 // ends at hook i, and the last piece is the tail at the far end.
 pub type LightString {
   pub readonly length: Length,
   pub readonly hooks: List<Point>,
   pub readonly pieces: List<Cm>,
+  pub readonly coils: Coils = Coils {},
 }
   where hooks.size >= 2
     and pieces.size == hooks.size + 1
@@ -75,6 +79,7 @@ pub spec fn LightString.has_followed(self, other: LightString, from: Point, to: 
   @length == other.length
     and @hooks == moved_hooks(other.hooks, from, to)
     and @keeps_slack_of(other)
+    and @coils == other.coils
     and if from == to or not other.hooks.has(from) { @pieces == other.pieces }
 }
 
@@ -84,6 +89,7 @@ pub spec fn LightString.is_unhooked(self, other: LightString) -> Bool {
   @length == other.length
     and @hooks == other.hooks[..count]
     and @pieces[..count] == other.pieces[..count]
+    and @coils == other.coils
 }
 
 // Whether this is the other string hanging just as it was, but with its plug at the other end.
@@ -91,6 +97,17 @@ pub spec fn LightString.is_turned(self, other: LightString) -> Bool {
   @length == other.length
     and @hooks == other.hooks.reversed()
     and @pieces == other.pieces.reversed()
+    and @coils.plug == other.coils.far
+    and @coils.far == other.coils.plug
+}
+
+// Whether this is the other string, with one tail coiled or let down and the rest as it was.
+pub spec fn LightString.is_toggled(self, other: LightString, tail: Size) -> Bool {
+  @length == other.length
+    and @hooks == other.hooks
+    and @pieces == other.pieces
+    and (@coils.plug != other.coils.plug) == (tail == 0)
+    and (@coils.far != other.coils.far) == (tail == @hooks.size)
 }
 
 // Returns the least that a piece can be. A tail can shrink to nothing.
@@ -106,11 +123,19 @@ fn taut_pieces(hooks: [Point]) -> List<Size> {
 
 // Hangs a string on these hooks. From the plug onward, each piece gets the slack that's wanted for
 // it, for as long as there's any to give. What's left over is the far tail.
-pub fn hang(length: Length, take hooks: List<Point>, wanted_slack: [Size]) -> LightString {
+pub fn hang(
+  length: Length,
+  take hooks: List<Point>,
+  wanted_slack: [Size],
+  coils: Coils,
+) -> LightString {
   require hooks.size >= 2 and wanted_slack.size == hooks.size
 
   claim succeeds == (least_cord(old hooks) <= length)
-  claim if succeeds { result.length == length and result.hooks == old hooks }
+  claim if succeeds {
+    result.length == length and result.hooks == old hooks and result.coils == coils
+  }
+
   claim if succeeds {
     every piece, wanted in wanted_slack { result.has_share(piece, wanted) }
   }
@@ -145,7 +170,7 @@ pub fn hang(length: Length, take hooks: List<Point>, wanted_slack: [Size]) -> Li
   }
 
   pieces.push(spare)
-  LightString { length, hooks, pieces }
+  LightString { length, hooks, pieces, coils }
 }
 
 // A span that's dead straight would strain its hooks, so a new one gets 1% extra.
@@ -165,9 +190,10 @@ pub fn LightString.new(length: Length, from: Point, to: Point) -> LightString {
       and result.hooks == [from, to]
       and result.pieces[0] == 0
       and result.ends_in_new_span()
+      and result.coils == Coils { plug: false, far: false }
   }
 
-  hang(length, [from, to], [0, starting_slack(from, to)])
+  hang(length, [from, to], [0, starting_slack(from, to)], Coils {})
 }
 
 pub fn LightString.first_hook(self) -> Point { @hooks[0] }
@@ -177,6 +203,10 @@ pub fn LightString.last_hook(self) -> Point { @hooks[@hooks.size - 1] }
 pub fn LightString.far_tail(self) -> Size { @hooks.size }
 
 pub fn LightString.is_span(self, piece: Size) -> Bool { 0 < piece < @hooks.size }
+
+pub fn LightString.is_coiled(self, piece: Size) -> Bool {
+  piece == 0 and @coils.plug or piece == @far_tail() and @coils.far
+}
 
 // Returns the hooks that a piece hangs from. For a tail, they're the same.
 pub fn LightString.ends(self, piece: Size) -> (Point, Point) {
@@ -221,9 +251,10 @@ pub fn LightString.with_hook(self, to: Point) -> LightString {
       and result.hooks == @hooks + [to]
       and result.keeps_slack_of(self)
       and result.ends_in_new_span()
+      and result.coils == @coils
   }
 
-  hang(@length, @hooks + [to], @slacks() + [starting_slack(@last_hook(), to)])
+  hang(@length, @hooks + [to], @slacks() + [starting_slack(@last_hook(), to)], @coils)
 }
 
 // Returns none if the string would have no span left.
@@ -234,13 +265,16 @@ pub fn LightString.without_last_hook(self) -> LightString? {
   count = @hooks.size - 1
   if count < 2 { return none }
   tail = @pieces[count] + @pieces[count + 1]
-  LightString { length: @length, hooks: copy @hooks[..count], pieces: @pieces[..count] + [tail] }
+  LightString { ..self, hooks: copy @hooks[..count], pieces: @pieces[..count] + [tail] }
 }
 
 pub fn LightString.with_length(self, length: Length) -> LightString {
   claim succeeds == (least_cord(@hooks) <= length)
   claim if succeeds {
-    result.length == length and result.hooks == @hooks and result.keeps_slack_of(self)
+    result.length == length
+      and result.hooks == @hooks
+      and result.keeps_slack_of(self)
+      and result.coils == @coils
   }
 
   // Only the far tail changes, if it can make up the difference.
@@ -248,7 +282,7 @@ pub fn LightString.with_length(self, length: Length) -> LightString {
     succeeds and every piece in 0..@hooks.size { result.pieces[piece] == @pieces[piece] }
   }
 
-  hang(length, @hooks, @slacks())
+  hang(length, @hooks, @slacks(), @coils)
 }
 
 // Follows an anchor to its new place.
@@ -256,14 +290,15 @@ pub fn LightString.with_hook_moved(self, from: Point, to: Point) -> LightString 
   claim succeeds == @can_follow(from, to)
   claim if succeeds { result.has_followed(self, from, to) }
 
-  hang(@length, @hooks.map(hook => if hook == from { to } else { hook }), @slacks())
+  hang(@length, @hooks.map(hook => if hook == from { to } else { hook }), @slacks(), @coils)
 }
 
 // Returns the string hanging just as it was, but with its plug at the other end.
 pub fn LightString.reversed(self) -> LightString {
   claim result.is_turned(self)
 
-  LightString { length: @length, hooks: @hooks.reversed(), pieces: @pieces.reversed() }
+  coils = Coils { plug: @coils.far, far: @coils.plug }
+  LightString { length: @length, hooks: @hooks.reversed(), pieces: @pieces.reversed(), coils }
 }
 
 // Slides cord through the hooks, from one piece to another.
@@ -271,10 +306,19 @@ pub fn LightString.shift_slack(edit self, from: Size, to: Size, amount: Size) {
   require from < @pieces.size and to < @pieces.size and from != to
   require amount <= @slack(from)
 
-  claim @length == old @length and @hooks == old @hooks
+  claim @length == old @length and @hooks == old @hooks and @coils == old @coils
   claim @pieces[from] == (old @pieces)[from] - amount and @pieces[to] == (old @pieces)[to] + amount
   claim every i in 0..@pieces.size { i == from or i == to or @pieces[i] == (old @pieces)[i] }
 
   @pieces[from] -= amount
   @pieces[to] += amount
+}
+
+// Coils a loose tail, or lets a coiled one down.
+pub fn LightString.toggle_coil(edit self, tail: Size) {
+  require tail == 0 or tail == @far_tail()
+
+  claim @is_toggled(old self, tail)
+
+  if tail == 0 { @coils.plug = not @coils.plug } else { @coils.far = not @coils.far }
 }

@@ -50,6 +50,21 @@ test "a reversed string has the same pieces, from the other end" {
   expect corner().reversed().first_hook() == at(400, 300)
 }
 
+test "a coil stays on its own end through every change to its string" {
+  coils = Coils { plug: each(false, true), far: each(false, true) }
+  var string = corner()
+  if coils.plug { string.toggle_coil(0) }
+  if coils.far { string.toggle_coil(3) }
+  expect string.coils == coils and string.pieces == corner().pieces
+  expect string.with_hook(at(300, 300)).coils == coils
+  expect string.without_last_hook()?.coils == coils
+  expect string.with_length(1500).coils == coils
+  expect string.with_hook_moved(at(400, 300), at(400, 500)).coils == coils
+  expect string.reversed().coils == Coils { plug: coils.far, far: coils.plug }
+  string.shift_slack(3, 0, 293)
+  expect string.coils == coils
+}
+
 test "more slack makes a span hang lower" {
   var string = corner()
   expect string.curve(1).lowest() == 275

@@ -4,6 +4,8 @@ import server/scenarios {
   HostProcess, becomes_true, main_host, read_file, run_command, start_command, write_file,
 }
 import ./driver { Driver, down, escape, hang_zigzag, mark_zigzag, right, shift_tab }
+import ./fixtures
+import ./lights { Coils }
 import ./plan { Plan }
 
 fn screen(program: HostProcess) -> Text {
@@ -295,6 +297,57 @@ test "a plan from before there were extensions opens, and has the sheet that it 
         W1  1.00 m across  0.00 m down  3.00 m high
         T1  5.00 m across  8.00 m down  3.00 m high
         W2  8.00 m across  0.00 m down  3.00 m high
+
+      """
+  })
+}
+
+// A string from T1 to W1, as it was saved before there were coils, apart from its spacing.
+const plan_before_coils = """
+  \{"site":\{"width":1200, "depth":800, "head_height":210, "stock":[500, 1000, 1500, 2500],
+  "bulbs":\{"spacing":50, "watts":11.0, "drop":10}, "extension_stock":[500, 1000, 2000, 3000],
+  "extension_limit":1200.0}, "anchors":[\{"kind":\{"outlet":1800.0}, "point":\{"spot":\{"x":0,
+  "y":0}, "height":40}}, \{"kind":"tree", "point":\{"spot":\{"x":600, "y":800}, "height":300}},
+  \{"kind":"wall", "point":\{"spot":\{"x":1200, "y":800}, "height":300}}], "walkways":[],
+  "chains":[\{"strings":[\{"length":1000, "hooks":[\{"spot":\{"x":600, "y":800}, "height":300},
+  \{"spot":\{"x":1200, "y":800}, "height":300}], "pieces":[0, 606, 394]}]}],
+  "extensions":[\{"outlet":\{"spot":\{"x":0, "y":0}, "height":40}, "bends":[],
+  "end":\{"spot":\{"x":600, "y":800}, "height":300}}]}
+  """
+
+test "a plan from before there were coils opens with loose tails, and has the sheet that it had"
+    with scenarios {
+  expect storage.decode(plan_before_coils).string(fixtures.first).coils
+    == Coils { plug: false, far: false }
+  scenarios.run(main, autostart: false, () => {
+    write_file("plan.json", plan_before_coils)
+    press(start(), "2", "far tail at W1")
+    expect run_command("plan.json --sheet").stdout == """
+      Rental list
+        1 x  10.00 m string,  20 bulbs,  220 W each
+        In all: 1 string, 10.00 m, 20 bulbs
+        1 x  20.00 m extension cord
+
+      Flags
+        None
+
+      Outlets
+        O1: 220 W of 1800 W, for S1.1
+
+      Extensions
+        E1: 20.00 m, from O1 to T1, needs 13.40 m, carries 220 W of 1200 W
+
+      S1.1: 10.00 m, plugged into E1. Count bulbs from the plug; + is away from it.
+                                  tail  0.00 m
+        Hook T1  bulb 1 - 25 cm
+                                  span  6.06 m  hangs to 2.53 m
+        Hook W1  bulb 13 - 19 cm
+                                  tail  3.94 m  hangs to 0.00 m
+
+      Anchors
+        O1   0.00 m across  0.00 m down  0.40 m high
+        T1   6.00 m across  8.00 m down  3.00 m high
+        W1  12.00 m across  8.00 m down  3.00 m high
 
       """
   })

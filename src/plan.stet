@@ -74,6 +74,7 @@ pub type Refusal =
   | same_anchor
   | too_short(missing: Size)
   | out_of_reach(worst: StringId, missing: Size, count: Size)
+  | not_a_tail
   | plugged_in
   | no_socket
   | site_too_small
@@ -96,6 +97,7 @@ pub fn Refusal.message(self) -> Text {
       others = if count > 1 { " {count} strings wouldn't reach." } else { "" }
       "{worst.name()} would be {meters(missing)} too short.{others}"
     }
+    :not_a_tail => "Only a tail can be coiled."
     :plugged_in => "That chain is already plugged in."
     :no_socket => "Neither end of that chain is at an outlet, or at the end of a lit chain."
     :site_too_small => "That would leave an anchor or a walkway outside."
@@ -486,6 +488,7 @@ spec fn Plan.is_new_string(self, string: LightString, from: Point, to: Point) ->
   string.hooks == [from, to]
     and string.pieces[0] == 0
     and string.ends_in_new_span()
+    and not (string.coils.plug or string.coils.far)
     and @site.is_best_length(string.length, lights.starting_length(from, to))
 }
 
@@ -562,6 +565,7 @@ pub fn Plan.add_hook(edit self, chain: Size, to: Size) {
     after.hooks == before.hooks + [@anchors[to].point]
       and after.keeps_slack_of(before)
       and after.ends_in_new_span()
+      and after.coils == before.coils
       and if lacking > 0 {
         @site.is_best_length(after.length, before.length + lacking)
       } else {
@@ -620,7 +624,9 @@ pub fn Plan.set_length(edit self, id: StringId, length: Length) {
   claim succeeds == (least_cord((old self).string(id).hooks) <= length)
   claim @differs_only_in(old self, id) and @string(id).hooks == (old self).string(id).hooks
   claim if succeeds {
-    @string(id).length == length and @string(id).keeps_slack_of((old self).string(id))
+    @string(id).length == length
+      and @string(id).keeps_slack_of((old self).string(id))
+      and @string(id).coils == (old self).string(id).coils
   }
 
   swapped = @string(id).with_length(length) catch short { fail Refusal.too_short(short.missing) }
@@ -633,6 +639,7 @@ pub fn Plan.shift_slack(edit self, id: StringId, from: Size, to: Size, amount: S
   claim @differs_only_in(old self, id)
   claim @string(id).hooks == (old self).string(id).hooks
     and @string(id).length == (old self).string(id).length
+    and @string(id).coils == (old self).string(id).coils
   claim every piece in 0..@string(id).pieces.size {
     change = if piece == from { -amount } else if piece == to { amount } else { 0 }
     @string(id).pieces[piece] == (old self).string(id).pieces[piece] + change
@@ -642,6 +649,21 @@ pub fn Plan.shift_slack(edit self, id: StringId, from: Size, to: Size, amount: S
 
   // allow(slow-guard): the copy has already gone through the same few hooks.
   string.shift_slack(from, to, amount)
+  @chains[id.chain].replace(id.position, string)
+}
+
+// Coils a loose tail, or lets a coiled one down.
+pub fn Plan.toggle_coil(edit self, id: StringId, piece: Size) {
+  require @has_string(id) and piece < @string(id).pieces.size
+
+  claim if fails { identical(self, old self) }
+  claim succeeds == (piece == 0 or piece == (old self).string(id).hooks.size)
+  claim @differs_only_in(old self, id)
+  claim if succeeds { @string(id).is_toggled((old self).string(id), piece) }
+
+  if @string(id).is_span(piece) { fail Refusal.not_a_tail }
+  var string = copy @string(id)
+  string.toggle_coil(piece)
   @chains[id.chain].replace(id.position, string)
 }
 

@@ -118,6 +118,16 @@ test "the strings after one that's taken down stay up" {
   expect plan.string_ids() == [first] and plan.chains[0].start() == plan.anchors[2].point
 }
 
+test "only a tail can be coiled, and the tails at a joint are coiled separately" {
+  var plan = strung()
+  expect plan.toggle_coil(first, each(1, 2)) fails :not_a_tail
+  plan.toggle_coil(first, 3)
+  expect plan.chains[0].strings.map(string => (string.coils.plug, string.coils.far))
+    == [(false, true), (false, false)]
+  plan.toggle_coil(first, 3)
+  expect plan == strung()
+}
+
 test "an extension goes from an outlet to a tree, wall or pole that has none" {
   var plan = extended()
   expect plan.add_extension(1, [], 3) fails :not_from_outlet

@@ -22,7 +22,7 @@ spec fn has_shifted(
   before.has_string(id) and plan.differs_only_in(before, id) and {
     (now, was) = (plan.string(id), before.string(id))
     moved = if from == to { 0 } else { min(amount, was.spare(from)) }
-    now.hooks == was.hooks and every piece, cord in now.pieces {
+    now.hooks == was.hooks and now.coils == was.coils and every piece, cord in now.pieces {
       cord
         == was.pieces[piece] + if piece == from { -moved } else if piece == to { moved } else { 0 }
     }

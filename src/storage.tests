@@ -1,9 +1,15 @@
 import system { FakeDisk }
-import ./fixtures { extended, marked, strung }
+import ./fixtures { extended, first, marked, strung }
 
 with Fs, Disk, FileInfo, FileControl = FakeDisk.new()
 
 test "a plan reads back as it was saved" { expect decode(encode(strung())) == strung() }
+
+test "a coil reads back on its own end" {
+  var plan = strung()
+  plan.toggle_coil(first, each(0, 3))
+  expect decode(encode(plan)) == plan
+}
 
 // Returns why a saved plan is refused once this part of it has been changed.
 fn refusal(from: Str, to: Str, plan: Plan = strung()) -> Text {
