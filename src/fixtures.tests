@@ -173,3 +173,15 @@ pub fn wired(seed: u32) -> Plan {
 
   plan
 }
+
+// Coils about half of a plan's tails.
+pub fn coiled(take plan: Plan, seed: u32) -> Plan {
+  var rng = random.new(u64(seed) + 2)
+  for id in plan.string_ids() {
+    for tail in [0, plan.string(id).far_tail()] {
+      if rng.chance(0.5) { plan.toggle_coil(id, tail) }
+    }
+  }
+
+  plan
+}

@@ -1,4 +1,4 @@
-import ./fixtures { anchor, extended, first, marked, strung, tangled, wired }
+import ./fixtures { anchor, coiled, extended, first, marked, strung, tangled, wired }
 import ./geometry { Point, Spot }
 import ./site { Site }
 import ./units { Cm }
@@ -63,6 +63,29 @@ test "a tail that's over a walkway, and not too low, is flagged once it's on the
   expect messages(plan).is_empty()
   plan.shift_slack(first, 0, 3, 1)
   expect messages(plan) == ["S1.1 far tail at T2 has 0.01 m on the ground near a walkway."]
+}
+
+test "a coil is flagged if it's still too low over a walkway" {
+  height = each(249, 250)
+  var plan = strung()
+  plan.replace_anchor(2, anchor(:tree, 800, 0, height))
+  plan.add_walkway(aisle(800, 801))
+  plan.toggle_coil(first, 3)
+  expect messages(plan)
+    == if height == 249 { ["S1.1 far coil at T2 hangs to 2.09 m over a walkway."] } else { [] }
+}
+
+test "a coil has no cord on the ground, even if its hook is lower than it reaches" {
+  var plan = marked()
+  plan.replace_anchor(0, anchor(:outlet(1800), 0, 0, 10))
+  plan.start_chain(0, 1)
+  plan.set_length(first, 1000)
+  plan.shift_slack(first, 2, 0, 100)
+  plan.set_site(Site { head_height: 0 })
+  plan.add_walkway(aisle(5, 10))
+  expect messages(plan) == ["S1.1 plug tail at O1 has 0.90 m on the ground near a walkway."]
+  plan.toggle_coil(first, 0)
+  expect messages(plan).is_empty() and headroom.lowest(plan.string(first), 0, 0) == 0
 }
 
 test "a span on the ground is flagged, and blocks any walkway that it crosses" {
@@ -283,13 +306,14 @@ fn squared_gap(spot: Spot, area: Walkway) -> Int {
 }
 
 // A model of a tail, which returns what its flag should say of it.
-fn tail_warning(plan: Plan, hook: Point, length: Int) -> Text? {
+fn tail_warning(plan: Plan, hook: Point, length: Int, is_coiled: Bool) -> Text? {
   gap = try plan.walkways.map(area => squared_gap(hook.spot, area)).min()
-  bulb = max(hook.height - length - plan.site.bulbs.drop, 0)
+  reach = if is_coiled and length > 30 { 30 } else { length }
+  bulb = max(hook.height - reach - plan.site.bulbs.drop, 0)
   if gap == 0 and bulb < plan.site.head_height { return "hangs to {meters(bulb)} over a walkway." }
 
   lying = length - hook.height
-  if lying <= 0 or lying.pow(2) < gap { return none }
+  if is_coiled or lying <= 0 or lying.pow(2) < gap { return none }
   "has {meters(lying)} on the ground near a walkway."
 }
 
@@ -297,7 +321,7 @@ test "every tail of a tangled plan is flagged as a model says, and in its place"
   seed: u32,
   has_head_height: Bool,
 ) {
-  var plan = tangled(seed)
+  var plan = each(tangled(seed), coiled(tangled(seed), seed))
 
   // With none, a tail that's right over a walkway isn't too low, but may still be underfoot.
   if not has_head_height { plan.set_site(Site { ..plan.site, head_height: 0 }) }
@@ -305,14 +329,21 @@ test "every tail of a tangled plan is flagged as a model says, and in its place"
     string = plan.string(id)
     said = for_string(plan, id)
       .map(flag => flag.message(plan))
-      .filter(message => message.contains(" tail ") or message.contains(" span "))
+      .filter(message => [" tail ", " coil ", " span "].any(noun => message.contains(noun)))
     var expected = said.filter(message => message.contains(" span "))
-    if tail_warning(plan, string.first_hook(), string.pieces[0]) is some(warning) {
-      expected.insert(0, "{id.name()} plug tail at {plan.hook_name(string.first_hook())} {warning}")
+    if tail_warning(plan, string.first_hook(), string.pieces[0], string.coils.plug)
+        is some(warning) {
+      noun = if string.coils.plug { "coil" } else { "tail" }
+      expected.insert(
+        0,
+        "{id.name()} plug {noun} at {plan.hook_name(string.first_hook())} {warning}",
+      )
     }
 
-    if tail_warning(plan, string.last_hook(), string.pieces[string.far_tail()]) is some(warning) {
-      expected.push("{id.name()} far tail at {plan.hook_name(string.last_hook())} {warning}")
+    if tail_warning(plan, string.last_hook(), string.pieces[string.far_tail()], string.coils.far)
+        is some(warning) {
+      noun = if string.coils.far { "coil" } else { "tail" }
+      expected.push("{id.name()} far {noun} at {plan.hook_name(string.last_hook())} {warning}")
     }
 
     expect said == expected
@@ -330,6 +361,16 @@ test "tangled plans have long chains, long strings and every kind of flag" {
   expect found.any(flag => flag is :grounded(_, _))
   expect found.any(flag => flag is :trailing(_, _, _))
   expect found.any(flag => flag is :dark(_)) and found.any(flag => flag is :overloaded(_))
+}
+
+test "coiled plans have coils that are too low, and fewer tails that trail" {
+  loose = List.filled_by(10, seed => tangled(u32(seed))).flat_map(messages)
+  said = List.filled_by(10, seed => coiled(tangled(u32(seed)), u32(seed))).flat_map(messages)
+  expect said.any(message => message.contains("plug coil"))
+    and said.any(message => message.contains("far coil"))
+  expect 0
+    < said.count(message => message.contains("near a walkway"))
+    < loose.count(message => message.contains("near a walkway"))
 }
 
 test "wired plans have extensions with bends, both of their flags, and some that are clear" {

@@ -4,6 +4,13 @@ import ./lights { LightString }
 import ./plan { Plan }
 import ./walkway { Fraction, Stretch, Walkway }
 
+// How far below its hook a coil reaches, if it has that much cord.
+const coil_depth = 30
+
+spec fn is_coil(string: LightString, tail: Size) -> Bool {
+  if tail == 0 { string.coils.plug } else { string.coils.far }
+}
+
 // Returns the height of the straight line between two hooks, rounded down.
 spec fn line_height(from: Point, to: Point, at: Fraction) -> Int {
   from.height + ((to.height - from.height) * at.part).floor_div(at.whole)
@@ -22,11 +29,17 @@ spec fn is_straight(string: LightString, span: Size) -> Bool {
 pub fn over(string: LightString, piece: Size, walkway: Walkway, drop: Size) -> Size? {
   require piece < string.pieces.size
 
-  // A tail hangs straight down from its hook.
+  // A tail hangs straight down from its hook, and by 30 cm at most if it's coiled.
   claim if piece == 0 or piece == string.hooks.size {
     hook = string.hooks[max(piece - 1, 0)]
+    depth = if is_coil(string, piece) {
+      min(string.pieces[piece], 30)
+    } else {
+      string.pieces[piece]
+    }
+
     (result is not none) == walkway.contains(hook.spot)
-      and if result is some(height) { height == max(hook.height - string.pieces[piece] - drop, 0) }
+      and if result is some(height) { height == max(hook.height - depth - drop, 0) }
   }
 
   // **No crossing is missed.** A span has a height if any part of it is over the walkway, and
@@ -126,8 +139,10 @@ pub fn lowest(string: LightString, piece: Size, drop: Size) -> Size {
   max(cord - drop, 0)
 }
 
+// Returns the height that a tail's cord would reach down to, if the ground didn't stop it.
 fn tail_end(string: LightString, piece: Size) -> Int {
-  string.ends(piece).0.height - string.pieces[piece]
+  cord = string.pieces[piece]
+  string.ends(piece).0.height - if string.is_coiled(piece) { min(cord, coil_depth) } else { cord }
 }
 
 // Whether a span lies on the ground, because of its slack or because both of its hooks are there.
@@ -155,9 +170,14 @@ pub fn least(plan: Plan, string: LightString, piece: Size) -> Size? {
   plan.walkways.filter_map(walkway => over(string, piece, walkway, plan.site.bulbs.drop)).min()
 }
 
-// The part of a tail that's on the ground is its length less its hook's height.
+// The part of a loose tail that's on the ground is its length less its hook's height. A coil is
+// tied, so it has none, however low its hook is.
 pub spec fn cord_on_ground(string: LightString, tail: Size) -> Int {
-  string.pieces[tail] - string.hooks[max(tail - 1, 0)].height
+  if is_coil(string, tail) {
+    0
+  } else {
+    string.pieces[tail] - string.hooks[max(tail - 1, 0)].height
+  }
 }
 
 // Whether a piece is a tail with cord on the ground, which could lie on some spot of a walkway.
@@ -180,7 +200,7 @@ pub fn trailing(plan: Plan, string: LightString, piece: Size) -> Size? {
   claim (result is not none) == could_trip(plan, string, piece)
   claim if result is some(cord) { cord == cord_on_ground(string, piece) }
 
-  if string.is_span(piece) { return none }
+  if string.is_span(piece) or string.is_coiled(piece) { return none }
   cord = -tail_end(string, piece)
   foot = string.ends(piece).0.spot
   is_in_reach = cord > 0

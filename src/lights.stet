@@ -208,6 +208,11 @@ pub fn LightString.is_coiled(self, piece: Size) -> Bool {
   piece == 0 and @coils.plug or piece == @far_tail() and @coils.far
 }
 
+// Returns what a piece is called.
+pub fn LightString.noun(self, piece: Size) -> Str {
+  if @is_span(piece) { "span" } else if @is_coiled(piece) { "coil" } else { "tail" }
+}
+
 // Returns the hooks that a piece hangs from. For a tail, they're the same.
 pub fn LightString.ends(self, piece: Size) -> (Point, Point) {
   (@hooks[max(piece - 1, 0)], @hooks[min(piece, @hooks.size - 1)])

@@ -1,5 +1,5 @@
 import ./driver { Driver, Name, Panel, down, escape, right, shift_down, shift_tab, up }
-import ./fixtures { Crowd, Crowds, Stops, Yard, crowded, hung, tangled, wired }
+import ./fixtures { Crowd, Crowds, Stops, Yard, coiled, crowded, hung, tangled, wired }
 import ./walkway { Walkway }
 
 test "an outlet just under a wall hook leaves both names whole" {
@@ -288,7 +288,7 @@ test "every place that's too low has a mark close by, and nowhere else has" (
 }
 
 test "the names and marks are true of a plan with many strings and walkways" (seed: u32) {
-  plan = each(tangled(seed), wired(seed))
+  plan = each(tangled(seed), wired(seed), coiled(tangled(seed), seed))
   panel = panel_of(plan, 0)
   expect_true_names(plan, 0, panel)
   expect_true_marks(plan, panel)

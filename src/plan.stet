@@ -416,7 +416,7 @@ pub fn Plan.piece_name(self, id: StringId, piece: Size) -> Text {
   string = @string(id)
   (from, to) = string.ends(piece)
   if string.is_span(piece) { return "span {@hook_name(from)}-{@hook_name(to)}" }
-  "{if piece == 0 { "plug" } else { "far" }} tail at {@hook_name(from)}"
+  "{if piece == 0 { "plug" } else { "far" }} {string.noun(piece)} at {@hook_name(from)}"
 }
 
 pub fn Plan.string_ids(self) -> List<StringId> {

@@ -109,7 +109,7 @@ fn hook_lines(plan: Plan, id: StringId) -> List<Text> {
   string = plan.string(id)
   var rows = List<List<Text>>()
   for piece, cord in string.pieces {
-    kind = if string.is_span(piece) { "span" } else { "tail" }
+    kind = string.noun(piece)
     lowest = meters(headroom.lowest(string, piece, plan.site.bulbs.drop))
     rows.push(["", "", kind, meters(cord), if cord > 0 { "hangs to {lowest}" } else { "" }])
     if string.hooks.get(piece) is some(hook) {

@@ -1,5 +1,5 @@
 import ./driver { under }
-import ./fixtures { extended, strung, tangled, wired }
+import ./fixtures { coiled, extended, strung, tangled, wired }
 import ./geometry { Point, Spot }
 import ./lights { LightString }
 
@@ -227,9 +227,13 @@ test "the sheet orders each extension once, and gives its route and its load" (s
 // Returns the lines that a string should have, from its plug to its far end, without their heights.
 fn expected_rows(plan: Plan, string: LightString) -> List<Text> {
   places = bulb_places(plan, string.length)
+  (plug, far) = (
+    if string.coils.plug { "coil" } else { "tail" },
+    if string.coils.far { "coil" } else { "tail" },
+  )
   var rows = List<Text>(), cord = 0
   for at, hook in string.hooks {
-    rows.push("{if at == 0 { "tail" } else { "span" }} {meters(string.pieces[at])}")
+    rows.push("{if at == 0 { plug } else { "span" }} {meters(string.pieces[at])}")
     cord += string.pieces[at]
     nearest =
       places.find_min_by(place => ((cord - place).abs(), -place)) else panic("it has a bulb")
@@ -239,14 +243,27 @@ fn expected_rows(plan: Plan, string: LightString) -> List<Text> {
     rows.push("Hook {plan.anchor_name(anchor)} bulb {nearest + 1}{past}")
   }
 
-  rows + ["tail {meters(string.length - cord)}"]
+  rows + ["{far} {meters(string.length - cord)}"]
 }
 
 test "the sheet has every piece of each string, and the nearest bulb at each hook" (seed: u32) {
-  plan = tangled(seed)
+  plan = each(tangled(seed), coiled(tangled(seed), seed))
   sheet = lines(plan)
   for id in plan.string_ids() {
     rows = under(sheet, "{id.name()}: ").map(row => copy row.cut_text(" hangs to ").0)
     expect rows == expected_rows(plan, plan.string(id))
   }
+}
+
+// Returns the sheet without its flags, and without what it says of how each tail hangs.
+fn apart_from_tails(plan: Plan) -> List<Text> {
+  lines(plan).filter(line => not line.starts_with("  !") and line != "  None").map(line => {
+    row = line.replace(" coil ", " tail ")
+    copy if row.contains(" tail ") { row.cut_text(" hangs to ").0 } else { row[..] }
+  })
+}
+
+test "coiling changes no length, bulb, load or order on the sheet" (seed: u32) {
+  plan = wired(seed)
+  expect apart_from_tails(coiled(plan, seed)) == apart_from_tails(plan)
 }

@@ -1,6 +1,6 @@
 import random
 import ./driver { Driver, Name, Panel, down, escape, left, right, up, zigzag }
-import ./fixtures { Crowd, Crowds, Stop, Stops, Yard, crowded, first, hung, tangled }
+import ./fixtures { Crowd, Crowds, Stop, Stops, Yard, coiled, crowded, first, hung, tangled }
 import ./flags
 import ./plan { Plan }
 
@@ -63,7 +63,7 @@ test "the leftover can be moved to the plug's end" {
 }
 
 test "the table gives a low piece the height that it's flagged for" (seed: u32) {
-  plan = tangled(seed)
+  plan = each(tangled(seed), coiled(tangled(seed), seed))
   for flag in flags.for_plan(plan) {
     :low(id, piece, height) = flag else continue
     var driver = Driver.new(App { plan, page: :side, selected: id, piece })
