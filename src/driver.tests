@@ -15,12 +15,17 @@ pub const shift_tab = "\x1b[Z"
 pub const escape = "\x1b"
 
 pub const backspace = "\x7f"
+pub const page_down = "\x1b[6~"
 
 // Marks O1, W1, T1, W2 and P1, in a zigzag from left to right, and leaves the cursor on O1.
 pub const mark_zigzag = "o\rw\t1\t0\rt3.5\t3\t8\rw\t6\t0\rp\t9\t8\r\t"
 
 // Then hangs S1.1 from O1 to T1, and S1.2 from there to P1.
 pub const hang_zigzag = "s\t\r\t\rs\t\r\t\r\x1b"
+
+// README.md's first plan, as far as its walkway. Esc has to be typed between the two.
+pub const first_string = "o\rw\t1\rt\t5\t8\rw\t8\t0\r\ts\t\r\t\r\t\r"
+pub const first_walkway = "g{shift_down}\r"
 
 pub data Driver { app: App, session: ui.Session }
 

@@ -3,7 +3,9 @@ import extra/tui
 import server/scenarios {
   HostProcess, becomes_true, main_host, read_file, run_command, start_command, write_file,
 }
-import ./driver { Driver, down, escape, hang_zigzag, mark_zigzag, right, shift_tab }
+import ./driver {
+  Driver, down, escape, first_string, first_walkway, hang_zigzag, mark_zigzag, right, shift_tab,
+}
 import ./fixtures
 import ./lights { Coils }
 import ./plan { Plan }
@@ -54,6 +56,24 @@ test "an extension is saved, opens again, and is on the printed sheet" with scen
     first.type_text("{keys}q")
     expect first.wait_for_exit(2s) == 0
     press(start(), "3", "E1: 20.00 m, from O1 to T1, needs 13.40 m, carries 220 W of 1200 W")
+    expect run_command("plan.json --sheet").stdout == "{expected}\n"
+  })
+}
+
+test "a coil is saved, opens again, and is on the printed sheet" with scenarios {
+  keys = "{first_walkway}2{right.repeat(3)}c"
+  var driver = Driver.new()
+  _ = driver.press("{first_string}{escape}")
+  _ = driver.press(keys)
+  expected = sheet.lines(driver.app.plan).join("\n")
+  scenarios.run(main, autostart: false, () => {
+    first = start()
+    press(first, "{first_string}{escape}", "a add hooks")
+    first.type_text("{keys}q")
+    expect first.wait_for_exit(2s) == 0
+    second = start()
+    press(second, "2", "far coil at W2          4.53 m    4.53 m    2.60 m")
+    expect screen(second).contains("Nothing is flagged.")
     expect run_command("plan.json --sheet").stdout == "{expected}\n"
   })
 }

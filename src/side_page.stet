@@ -10,7 +10,7 @@ import ./profile
 import ./units { meters }
 
 pub const hints: [Str; 2] = [
-  "←/→ span  ↓/↑ loosen or tighten 1 cm  +/- 10 cm  PgDn/PgUp 1 m",
+  "←/→ span  ↓/↑ loosen or tighten 1 cm  +/- 10 cm  PgDn/PgUp 1 m  c coil a tail",
   "Space make this the reserve  z zoom  [/] select a string  </> length",
 ]
 
@@ -56,6 +56,7 @@ pub fn show(edit app: App) {
   }
 
   if ui.is_pressed(:char(' ')) { app.reserve = app.piece }
+  if ui.is_pressed(:char('c')) { app.toggle_coil() }
   if ui.is_pressed(:char('z')) { app.is_zoomed = not app.is_zoomed }
 }
 

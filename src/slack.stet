@@ -74,3 +74,21 @@ fn App.shift_slack(edit self, id: StringId, from: Size, to: Size, amount: Size) 
 
   _ = @change((edit draft) => draft.shift_slack(id, from, to, min(amount, spare)))
 }
+
+// Coils the current piece, or lets it down.
+pub fn App.toggle_coil(edit self) {
+  claim if old @selected is some(id) {
+    was = (old @plan).string(id)
+    if was.is_span(old @piece) {
+      @has_history_of(old self)
+    } else {
+      @plan.differs_only_in(old @plan, id)
+        and @plan.string(id).is_toggled(was, old @piece)
+        and @comes_after(old self)
+    }
+  }
+
+  id = @selected else return
+  piece = @piece
+  _ = @change((edit draft) => draft.toggle_coil(id, piece))
+}

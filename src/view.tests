@@ -460,6 +460,8 @@ const moves: List<Text> = [
   "e\t\t4\r",
   "e1\t7.25\t2\t6\r",
   ",9\r",
+  "2{left}c",
+  "2{right}{right}c1",
   "l",
   "{up}\tl\t\t\r",
   "{up}\tl{down}{down}\r",
