@@ -2,6 +2,8 @@
 import ./driver {
   Driver, backspace, escape, first_string, first_walkway, left, page_down, right, shift_tab, up,
 }
+import ./app { App }
+import ./fixtures { coiled, tangled }
 import ./sheet
 
 // Marks O1, T1 and W1.
@@ -101,4 +103,33 @@ test "c coils nothing from the plan, the sheet or a form" {
   var driver = small_plan()
   _ = driver.press("2{right}{each("1", "3", ",")}c")
   expect driver.app.plan == small_plan().app.plan
+}
+
+// Returns what's drawn in a column of the side view, from the top down to the ground.
+fn drawn_in(edit driver: Driver, column: Size) -> Text {
+  rows = driver.panel().cells
+  rows[..rows.size - 2].map(row => "{row[column]}").join("").trim_end()
+}
+
+test "a coil is drawn as an @ under its hook, even if it's empty, and a loose tail as a line" {
+  var driver = small_plan()
+  (plug_side, far_side) = (5, 75)
+  _ = driver.press("2")
+  expect drawn_in(edit driver, plug_side) == "" and drawn_in(edit driver, far_side) == "⢠⢸⢸⢸⢸⢸⢸⢸⢸"
+  _ = driver.press("{right}c{left}{left}c")
+  expect drawn_in(edit driver, plug_side) == "@" and drawn_in(edit driver, far_side) == "⢠@"
+}
+
+test "the side view has an @ for each coil that's in view, and no others" (
+  seed: u32,
+  is_zoomed: Bool,
+) {
+  plan = coiled(tangled(seed), seed)
+  for id in plan.string_ids() {
+    string = plan.string(id)
+    var driver = Driver.new(App { plan, page: :side, selected: id, is_zoomed })
+    shows_far_end = not is_zoomed or string.hooks.size == 2
+    expect driver.screen().count("@")
+      == [string.coils.plug, string.coils.far and shows_far_end].count(is_shown => is_shown)
+  }
 }

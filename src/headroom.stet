@@ -140,7 +140,7 @@ pub fn lowest(string: LightString, piece: Size, drop: Size) -> Size {
 }
 
 // Returns the height that a tail's cord would reach down to, if the ground didn't stop it.
-fn tail_end(string: LightString, piece: Size) -> Int {
+pub fn tail_end(string: LightString, piece: Size) -> Int {
   cord = string.pieces[piece]
   string.ends(piece).0.height - if string.is_coiled(piece) { min(cord, coil_depth) } else { cord }
 }

@@ -122,13 +122,15 @@ pub fn draw(
     trace_span(edit dots, scale, plan, string, span, offsets[span - first], span == focus)
   }
 
-  if first == 1 {
-    trace_tail(edit dots, scale, plan, string, 0, scale.column(0.0) - 1.0, focus == 0)
+  // Each tail that's in view, and its column, which is beside its post.
+  var tails = List<(Size, F64)>()
+  if first == 1 { tails.push((0, scale.column(0.0) - 1.0)) }
+  if last + 1 == string.far_tail() {
+    tails.push((last + 1, scale.column(offsets[offsets.size - 1]) + 1.0))
   }
 
-  if last + 1 == string.far_tail() {
-    column = scale.column(offsets[offsets.size - 1]) + 1.0
-    trace_tail(edit dots, scale, plan, string, last + 1, column, focus == last + 1)
+  for (tail, column) in tails {
+    trace_tail(edit dots, scale, plan, string, tail, column, tail == focus)
   }
 
   for at, offset in offsets {
@@ -136,6 +138,12 @@ pub fn draw(
   }
 
   dots.draw(edit frame)
+  for (tail, column) in tails {
+    if string.is_coiled(tail) {
+      draw_coil(edit frame, scale, plan, string, tail, column, tail == focus)
+    }
+  }
+
   if F64(plan.site.bulbs.spacing) * scale.columns_per_cm >= min_bulb_columns {
     for span in first..=last {
       draw_bulbs(edit frame, scale, plan, string, span, offsets[span - first])
@@ -210,6 +218,11 @@ fn trace_span(
   }
 }
 
+fn tail_style(plan: Plan, string: LightString, piece: Size, has_focus: Bool) -> Style {
+  is_low = headroom.least(plan, string, piece) is some(height) and plan.site.is_too_low(height)
+  cord_style(is_low, has_focus)
+}
+
 fn trace_tail(
   edit dots: Dots,
   scale: Scale,
@@ -221,13 +234,26 @@ fn trace_tail(
 ) {
   if string.pieces[piece] == 0 { return }
   (hook, _) = string.ends(piece)
-  is_low = headroom.least(plan, string, piece) is some(height) and plan.site.is_too_low(height)
-  bottom = F64(hook.height - string.pieces[piece])
+  bottom = F64(headroom.tail_end(string, piece))
   dots.line(
     (column, scale.row(F64(hook.height))),
     (column, scale.row(bottom)),
-    cord_style(is_low, has_focus),
+    tail_style(plan, string, piece, has_focus),
   )
+}
+
+// A coil ends in a mark of its own, which is there even if it has no cord.
+fn draw_coil(
+  edit frame: Frame,
+  scale: Scale,
+  plan: Plan,
+  string: LightString,
+  piece: Size,
+  column: F64,
+  has_focus: Bool,
+) {
+  row = scale.row(F64(headroom.tail_end(string, piece)))
+  frame.put(round_down(column), round_down(row), "@", tail_style(plan, string, piece, has_focus))
 }
 
 fn draw_bulbs(
