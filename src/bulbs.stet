@@ -46,6 +46,13 @@ pub fn Bulbs.at_hook(self, string: LightString, hook: Size) -> Mark {
   Mark { number, offset: cord - @distance_to(number) }
 }
 
+// Coiling a tail, or letting it down, changes no hook's bulb.
+pub proof fn Bulbs.ignore_coils(self, string: LightString, before: LightString, tail: Size) {
+  require string.is_toggled(before, tail)
+
+  claim every hook in 0..string.hooks.size { @at_hook(string, hook) == @at_hook(before, hook) }
+}
+
 pub fn Mark.text(self) -> Text {
   if @offset == 0 { return "bulb {@number}" }
   "bulb {@number} {if @offset > 0 { "+" } else { "-" }} {@offset.abs()} cm"

@@ -465,6 +465,13 @@ pub spec fn Plan.differs_only_in(self, other: Plan, id: StringId) -> Bool {
     }
 }
 
+// Whether this is the other plan, with one tail coiled or let down and the rest as it was.
+pub spec fn Plan.is_toggled(self, other: Plan, id: StringId, tail: Size) -> Bool {
+  other.has_string(id)
+    and @differs_only_in(other, id)
+    and @string(id).is_toggled(other.string(id), tail)
+}
+
 // Whether this is the other plan without one string, and with that string's chain split around it.
 spec fn Plan.lacks_only(self, other: Plan, id: StringId) -> Bool {
   other.has_string(id) and @has_ground_of(other) and {
@@ -658,8 +665,7 @@ pub fn Plan.toggle_coil(edit self, id: StringId, piece: Size) {
 
   claim if fails { identical(self, old self) }
   claim succeeds == (piece == 0 or piece == (old self).string(id).hooks.size)
-  claim @differs_only_in(old self, id)
-  claim if succeeds { @string(id).is_toggled((old self).string(id), piece) }
+  claim if succeeds { @is_toggled(old self, id, piece) }
 
   if @string(id).is_span(piece) { fail Refusal.not_a_tail }
   var string = copy @string(id)

@@ -153,3 +153,35 @@ pub proof fn is_fed_once(plan: Plan, id: StringId) {
     }
   }
 }
+
+// Coiling a tail, or letting it down, changes no outlet's load and no extension's.
+pub proof fn ignores_coils(plan: Plan, before: Plan, id: StringId, tail: Size) {
+  require plan.is_toggled(before, id, tail)
+
+  claim every now in supplies(plan) {
+    every was in supplies(before) {
+      if now.outlet == was.outlet { now.load == was.load }
+    }
+  }
+
+  claim every cord in plan.extensions { carried(plan, cord) == carried(before, cord) }
+
+  prove every at, chain in plan.chains {
+    chain.start() == before.chains[at].start()
+      and chain.strings.sum(string => tenths(plan, string))
+        == before.chains[at].strings.sum(string => tenths(before, string))
+  }
+
+  prove every anchor in plan.anchors {
+    plan.chains.sum(chain => if feeds(plan, anchor.point, chain) {
+      chain.strings.sum(string => tenths(plan, string))
+    } else {
+      0
+    })
+      == before.chains.sum(chain => if feeds(before, anchor.point, chain) {
+        chain.strings.sum(string => tenths(before, string))
+      } else {
+        0
+      })
+  }
+}

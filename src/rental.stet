@@ -1,5 +1,5 @@
 // What to order from the shop.
-import ./plan { Plan }
+import ./plan { Plan, StringId }
 import ./units { Cm }
 
 pub data Item { length: Cm, count: Size }
@@ -17,6 +17,10 @@ pub fn items(plan: Plan) -> List<Item> {
 
   claim every item in result {
     item.count == hung_count(plan, item.length) and item.count > 0
+  }
+
+  claim every item: Item {
+    if item.count == hung_count(plan, item.length) and item.count > 0 { result.has(item) }
   }
 
   claim every i in 1..result.size { result[i - 1].length < result[i].length }
@@ -51,6 +55,10 @@ pub fn extension_items(plan: Plan) -> List<Item> {
     item.count == laid_count(plan, item.length) and item.count > 0
   }
 
+  claim every item: Item {
+    if item.count == laid_count(plan, item.length) and item.count > 0 { result.has(item) }
+  }
+
   claim every i in 1..result.size { result[i - 1].length < result[i].length }
 
   lengths = List.filled_by(plan.extensions.size, index => plan.extension_length(index))
@@ -66,4 +74,20 @@ pub fn extension_items(plan: Plan) -> List<Item> {
   }
 
   found
+}
+
+// Coiling a tail, or letting it down, changes nothing on the rental list.
+pub proof fn ignores_coils(plan: Plan, before: Plan, id: StringId, tail: Size) {
+  require plan.is_toggled(before, id, tail)
+
+  claim if items(plan) returns now and items(before) returns was {
+    every item: Item { now.has(item) == was.has(item) }
+  }
+
+  claim every item: Item {
+    extension_items(plan).has(item) == extension_items(before).has(item)
+  }
+
+  prove every length: Int { hung_count(plan, length) == hung_count(before, length) }
+  prove every length: Int { laid_count(plan, length) == laid_count(before, length) }
 }

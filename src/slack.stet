@@ -78,13 +78,10 @@ fn App.shift_slack(edit self, id: StringId, from: Size, to: Size, amount: Size) 
 // Coils the current piece, or lets it down.
 pub fn App.toggle_coil(edit self) {
   claim if old @selected is some(id) {
-    was = (old @plan).string(id)
-    if was.is_span(old @piece) {
+    if (old @plan).string(id).is_span(old @piece) {
       @has_history_of(old self)
     } else {
-      @plan.differs_only_in(old @plan, id)
-        and @plan.string(id).is_toggled(was, old @piece)
-        and @comes_after(old self)
+      @plan.is_toggled(old @plan, id, old @piece) and @comes_after(old self)
     }
   }
 
