@@ -60,6 +60,7 @@ fn Supply.new(plan: Plan, outlet: Size, limit: Power) -> Supply {
   own = plan.extensions.filter(cord => cord.outlet == point)
   var strings = List<StringId>(), load: Power = 0
   for index, chain in plan.chains {
+    // The load so far is that of the earlier chains that this outlet feeds.
     invariant load.units == plan.chains[..index].sum(done => {
       if feeds(plan, point, done) { done.strings.sum(string => tenths(plan, string)) } else { 0 }
     })

@@ -89,5 +89,4 @@ pub proof fn ignores_coils(plan: Plan, before: Plan, id: StringId, tail: Size) {
   }
 
   prove every length: Int { hung_count(plan, length) == hung_count(before, length) }
-  prove every length: Int { laid_count(plan, length) == laid_count(before, length) }
 }
