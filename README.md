@@ -22,6 +22,8 @@ It needs a terminal of at least 80 by 24 whose font has Braille characters. Leng
 | `-` `-` `3` | take it up again, and read the rental sheet |
 | `q` | quit |
 
+To tie the leftover up instead, stop after the walkway, and type `2`, Right three times and `c`. The far tail is coiled at its hook, and the flag goes.
+
 ## A plan with an extension cord
 Start with a new file.
 
@@ -45,6 +47,7 @@ The bottom of the screen lists the keys that work at the moment.
 - **Strings:** `s` starts one. At an outlet it's plugged in, and at the end of another string it's chained to that. It can also start anywhere and come back to one of those. In the middle of hanging a chain, `s` always chains, even at an outlet, so press Esc first to plug into that outlet. `[` and `]` select a string, `<` and `>` swap it for another length, `d` takes it down, `a` adds hooks to its chain, and `c` connects a chain that's dark. S2.1 is the first string of the second chain.
 - **Extensions:** `l` at an outlet starts one. Enter on a bare spot adds a bend, Backspace drops the last bend, and Enter on a tree, wall or pole ends it there. Esc cancels it. Its route is drawn as `====`, with a `*` at each bend, and the length that it needs so far is beside the plan. For strings, its end works just as an outlet does. `x` there erases the extension, and leaves the anchor.
 - **In the side view:** Left and Right choose a span or a tail. Down and Up loosen and tighten it by 1 cm, `+` and `-` by 10 cm, and Page Down and Page Up by 1 m. The slack is traded with the *reserve*, which is the far tail until you press Space on another piece. `z` zooms to one span.
+- **Coils:** in the side view, `c` coils the chosen tail and ties it at its hook, or lets it down again. A coil reaches 30 cm below its hook at most, is drawn as `@`, and gives and takes slack as any tail does.
 
 ## Where anchors are close together
 Names are always drawn whole, with at least one cell between them.
@@ -61,6 +64,11 @@ The proofs are about what the program works out, in calls that return. They don'
 - Shifting slack moves the amount that you asked for, or all that there is, between the two pieces that you chose. Nothing else in the plan changes.
 - A new string is the shortest in stock that allows 1% of slack, or else the longest. After a new hook, another length or a moved anchor, each span keeps its slack unless the cord runs out, and then the far end gives first. A string that doesn't hang from a moved anchor stays as it was.
 - Connecting or turning a chain keeps every string as it hung, and a chain that's been connected starts at an outlet or an extension's end. Taking a string down removes just that one, and splits its chain there.
+
+**Coils**
+- Just a tail can be coiled or let down, and that's one change to undo. It changes nothing else in the plan: no length, no bulb at a hook, no load and nothing on the rental list.
+- A coil stays on its own end of its string when slack is shifted, the length is swapped, an anchor changes, or a hook is added or dropped. When its chain is turned around, it stays at its hook. A new string's tails are loose. That an older file's tails are loose is only tested.
+- Over a walkway, a coil's height is its hook's, less 30 cm or its length if that's less, and less the bulbs' drop. It's flagged if that's too low, and never for cord on the ground. The lowest height that the side view and the sheet print for it is only tested.
 
 **Extensions**
 - An extension runs from an outlet to a tree, wall or pole that has no other, and its bends are in the courtyard. It needs both heights plus its legs, each rounded up to a centimeter, and the shop always has one that's long enough.
@@ -91,7 +99,7 @@ The proofs are about what the program works out, in calls that return. They don'
 
 ## What's only tested, or checked as it runs
 - The curves are tested against a model of a chain of links. Each span's flag and lowest height are tested against a separate model of the cord, on generated plans with many chains and walkways, and spans in every direction. The cord is taken to be even in weight and not to stretch, with no wind.
-- The words of each tail's flag are tested against a model, on those plans.
+- The words of each tail's flag, loose or coiled, are tested against a model, on those plans.
 - The sheet's rental list, outlets, hooks and flags for dark strings, and the side view's rows for pieces that are too low, are read back as text on those plans.
 - An extension's length on walkways is tested against a model that walks along each leg. Its lines on the sheet, and the refusal that names the one that lacks most, are tested on generated plans that have extensions.
 - The names and marks are read back from the screen, on those plans and on crowded ones. Only those tests check that a name on the plan stays at its anchor if it has room there.

@@ -23,7 +23,8 @@ def point(chain, hook):
 def string(chain, position):
     hooks = [point(chain, position * SPANS + hook) for hook in range(SPANS + 1)]
     spans = [math.isqrt(2400**2 + 4000**2) + 5] * SPANS
-    return {"length": SIDE, "hooks": hooks, "pieces": [0, *spans, SIDE - sum(spans)]}
+    pieces = [0, *spans, SIDE - sum(spans)]
+    return {"length": SIDE, "hooks": hooks, "pieces": pieces, "coils": {"far": position == 1}}
 
 
 def extension(chain, hook):
@@ -61,6 +62,7 @@ assert "! O20 has 110000 W on a limit of 1800 W." in sheet.stdout
 assert "800 x  1000.00 m extension cord" in sheet.stdout
 assert sheet.stdout.count(" m on a walkway.") == len(plan["extensions"])
 assert sheet.stdout.count("Hook ") == CHAINS * STRINGS * (SPANS + 1)
+assert sheet.stdout.count("coil  626.48 m  hangs to 8.60 m") == CHAINS
 
 keyboard, terminal = pty.openpty()
 fcntl.ioctl(terminal, termios.TIOCSWINSZ, struct.pack("4H", 60, 200, 0, 0))
@@ -70,10 +72,10 @@ screen = b""
 while b"Courtyard" not in screen:
     screen += os.read(keyboard, 65536)
 
-# Move about, loosen the first span by 50 cm, look at the sheet, and quit.
-keys = b"\t\t\t\t\t2+++++z3\t\t\t\t\t1q"
+# Move about, loosen the first span by 50 cm, coil the plug tail, look at the sheet, and quit.
+keys = [*"\t\t\t\t\t2+++++z", "\x1b[D", *"c3\t\t\t\t\t1q"]
 start = time.monotonic()
-os.write(keyboard, keys)
+os.write(keyboard, "".join(keys).encode())
 try:
     while os.read(keyboard, 65536):
         pass
@@ -83,5 +85,6 @@ except OSError:
 assert program.wait() == 0
 print(f"{(time.monotonic() - start) / len(keys) * 1000:.0f} ms for each key")
 with open("plan.json") as file:
-    saved = json.load(file)["chains"][0]["strings"][0]["pieces"]
-assert saved[1] == plan["chains"][0]["strings"][0]["pieces"][1] + 50, saved
+    saved = json.load(file)["chains"][0]["strings"][0]
+assert saved["pieces"][1] == plan["chains"][0]["strings"][0]["pieces"][1] + 50, saved
+assert saved["coils"] == {"plug": True, "far": False}, saved

@@ -26,6 +26,12 @@ const first_plan: List<(Text, Text)> = [
 const right = "\x1b[C"
 const down = "\x1b[B"
 
+// This takes the place of the first plan's steps after its walkway.
+const with_coil: List<(Text, Text)> = [
+  ("2{right.repeat(3)}c", "Nothing is flagged."),
+  ("3", "coil  4.53 m  hangs to 2.60 m"),
+]
+
 const with_extension: List<(Text, Text)> = [
   ("", "0.00 m across"),
   ("o\rt\t6\t8\rw\t12\t8\r", "wall W1"),
@@ -74,6 +80,8 @@ fn type_plan(steps: [(Text, Text)]) {
 
 fn main() {
   type_plan(first_plan)
+  io.remove("plan.json")
+  type_plan(first_plan[..8] + with_coil)
   io.remove("plan.json")
   type_plan(with_extension)
 }
