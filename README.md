@@ -57,7 +57,9 @@ Names are always drawn whole, with at least one cell between them.
 - **A "!" marks each place that's too low** over a walkway, and each stretch of an extension that touches one. Flags at one place share one. If a name is there, the "!" is next to it. Only the cursor covers a "!" or a part of a name, apart from a form that's open over the page.
 
 ## What's proved
-The proofs are about what the program works out, in calls that return. They don't rule out a panic, and they stop before the keys, the screen and the sheet's wording, which are tested.
+The proofs are about what the program works out, in calls that return. They don't rule out a panic. These are only tested, for all of the rules below:
+- **What you type:** reading a form, and working out what a key applies to, such as which chain `s` adds a string to.
+- **What you read:** the screen, the sheet's wording and its "In all" totals, and the lowest height that the side view and the sheet give for each span, tail or coil.
 
 **Strings**
 - A string's spans and tails add up exactly to its length, and no span is shorter than the distance between its anchors.
@@ -68,21 +70,22 @@ The proofs are about what the program works out, in calls that return. They don'
 **Coils**
 - Just a tail can be coiled or let down, and that's one change to undo. It changes nothing else in the plan: no length, no bulb at a hook, no load and nothing on the rental list.
 - A coil stays on its own end of its string when slack is shifted, the length is swapped, an anchor changes, or a hook is added or dropped. When its chain is turned around, it stays at its hook. A new string's tails are loose. That an older file's tails are loose is only tested.
-- Over a walkway, a coil's height is its hook's, less 30 cm or its length if that's less, and less the bulbs' drop. It's flagged if that's too low, and never for cord on the ground. The lowest height that the side view and the sheet print for it is only tested.
+- Over a walkway, a coil's height is its hook's, less 30 cm or its length if that's less, and less the bulbs' drop. It's flagged if that's too low, and never for cord on the ground.
 
 **Extensions**
-- An extension runs from an outlet to a tree, wall or pole that has no other, and its bends are in the courtyard. It needs both heights plus its legs, each rounded up to a centimeter, and the shop always has one that's long enough.
+- An extension runs from an outlet to a tree, wall or pole that has no other, and its bends are in the courtyard. It needs both heights plus its legs, each rounded up to a centimeter. A plan never has one that needs more than the shop's longest.
 - When an anchor changes, an extension's end follows it and its bends stay.
 - An extension carries the load of just the chains that start at its end.
 
 **Changes**
-- Each change to the settings, an anchor, a walkway, a string or an extension is accepted just when it's valid, does what it should, and leaves the rest of the plan alone. One that's refused leaves the plan as it was. The reason that's given is only tested, and so is refusing settings for the bends of an extension that's still being laid.
-- A change that alters the plan keeps the earlier one for undo, and undo and redo lose no plan.
+- Each change to the settings, an anchor, a walkway, a string or an extension is accepted just when the rules allow it. It's then made as asked, and the rest of the plan is left alone. One that's refused leaves the plan as it was. The reason that's given is only tested, and so is refusing settings for the bends of an extension that's still being laid.
+- A change that alters the plan keeps the earlier one for undo, and undo and redo lose no plan. A new change discards what could have been redone.
 - A plan reads back exactly from the text that's saved, and doesn't count as saved until a write has succeeded. What reaches the disk is only tested, and so is leaving alone a file that someone else has changed.
 
 **Flags**
 - A span or tail has a height over a walkway just when some part of it is over that walkway, edges included. It's flagged as too low just when its least height over any walkway comes out below head height.
-- That height is proved for a tail, and for a span that's exactly as long as the straight line between its hooks. A span that sags is never taken to be higher than that line. **How far it sags, and whether it reaches the ground, are only tested.** One that's found to be on the ground is flagged, and has height 0 over any walkway that it crosses.
+- That height is proved for a tail, and for a span that's dead straight. Nearly every span sags, and then all that's proved is that it's never taken to be higher than the straight line between its hooks. **How far a span sags is only tested, and so is whether that takes it below head height or to the ground.**
+- A span that's found to be on the ground is flagged, and has height 0 over any walkway that it crosses.
 - A tail that isn't too low is flagged just when it has cord on the ground that could reach some spot of a walkway, and the flag has the right length. A span or tail has one flag at most, and the flags of a string are in the order of its pieces.
 - A string is flagged as dark just when its chain starts at no outlet or extension, and an outlet or an extension just when its load is over its limit.
 - An extension is flagged for a walkway just when some part of its route touches one, edges included. **The length that's on walkways is only tested,** and so are the order of the extensions' flags, and that none comes twice.
@@ -94,7 +97,8 @@ The proofs are about what the program works out, in calls that return. They don'
 
 **Names, as they're laid out**
 - No two anchors have the same name. No name is cut by the edge, touches another or covers a "!".
-- On the plan, each name is an anchor's and is shown once, and the hidden count is the number of other anchors. A name is at most two rows and six columns from its anchor's cell, and is hidden only if there's no room that close. The name that's chosen to be kept is shown, if it would fit at its anchor with no others there. Each cell that's to be marked has a "!" in it or beside the name that's there, and there are no others. Finding those cells, and choosing the name under the cursor, are only tested.
+- On the plan, each name is an anchor's and is shown once, and the hidden count is the number of other anchors.
+- A name on the plan is at most two rows and six columns from its anchor, and is hidden only if there's no room that close. The one under the cursor is shown, if it would fit with no others there. Each place that needs a "!" has one, on it or beside the name that's there, and there are no others. **Finding where each anchor and each such place is on the screen is only tested,** and so is finding the anchor under the cursor.
 - In the side view, the names are those of the hooks, from left to right in their order, and the rest are counted. One is hidden only if the row is too full for it, and the chosen piece's hooks get their room first. How near a name is to its hook is only tested.
 
 ## What's only tested, or checked as it runs
