@@ -1,20 +1,11 @@
 // Coiling tails, by the keys.
 import ./driver {
-  Driver, backspace, escape, first_string, first_walkway, left, page_down, right, shift_tab, up,
+  Driver, backspace, escape, first_string, first_walkway, left, page_down, right, shift_tab,
+  small_plan, three_anchors, up,
 }
 import ./app { App }
 import ./fixtures { coiled, tangled }
 import ./sheet
-
-// Marks O1, T1 and W1.
-const three_anchors = "o\rt\t6\t8\rw\t12\t8\r"
-
-// One string goes from an extension at T1 to W1, and has a far tail of 3.94 m.
-fn small_plan() -> Driver {
-  var driver = Driver.new()
-  _ = driver.press("{three_anchors}\tl\t\rs\t\r{escape}")
-  driver
-}
 
 // Returns the string's first and last rows on the sheet.
 fn tails(driver: Driver) -> (Text, Text) {

@@ -27,6 +27,12 @@ pub const hang_zigzag = "s\t\r\t\rs\t\r\t\r\x1b"
 pub const first_string = "o\rw\t1\rt\t5\t8\rw\t8\t0\r\ts\t\r\t\r\t\r"
 pub const first_walkway = "g{shift_down}\r"
 
+// Marks O1, T1 and W1.
+pub const three_anchors = "o\rt\t6\t8\rw\t12\t8\r"
+
+// Then hangs a 10 m string from an extension at T1 to W1, with a far tail of 3.94 m.
+pub const hang_small = "\tl\t\rs\t\r{escape}"
+
 pub data Driver { app: App, session: ui.Session }
 
 pub fn Driver.new(take app: App = App {}, size: (Int, Int) = (80, 24)) -> Driver {
@@ -49,6 +55,19 @@ pub fn zigzag() -> Driver {
   _ = driver.press(mark_zigzag)
   _ = driver.press(hang_zigzag)
   driver
+}
+
+pub fn small_plan() -> Driver {
+  var driver = Driver.new()
+  _ = driver.press("{three_anchors}{hang_small}")
+  driver
+}
+
+// Returns the status line, which is above the two lines of keys.
+pub fn Driver.status(edit self) -> Text {
+  screen = @screen()
+  lines = screen.lines()
+  lines[lines.size - 3].trim()
 }
 
 // Returns what the open form says between its fields and its keys, as one line.
@@ -120,3 +139,8 @@ pub fn under(sheet: [Text], heading: Str) -> List<Text> {
 }
 
 pub fn Driver.section(self, heading: Str) -> List<Text> { under(sheet.lines(@app.plan), heading) }
+
+// Returns the sheet's rows for the spans and tails of S1.1.
+pub fn Driver.pieces(self) -> List<Text> {
+  @section("S1.1: ").filter(row => not row.starts_with("Hook "))
+}
