@@ -56,7 +56,15 @@ pub spec fn LightString.has_share(self, piece: Int, wanted: Int) -> Bool {
 
 // Whether the plug tail and the spans have kept their slack, as far as there's cord for it.
 pub spec fn LightString.keeps_slack_of(self, before: LightString) -> Bool {
-  every piece in 0..before.hooks.size { @has_share(piece, before.spare(piece)) }
+  (every piece in 0..before.hooks.size { @has_share(piece, before.spare(piece)) })
+    and @spares_spans_of(before)
+}
+
+// **Tails first.** Whether no span has lost slack while either tail has cord. A span that did would
+// be shown higher than it will hang, and could lose its flag.
+pub spec fn LightString.spares_spans_of(self, before: LightString) -> Bool {
+  @spare(0) == 0 and @spare(@hooks.size) == 0
+    or every span in 1..before.hooks.size { @spare(span) >= before.spare(span) }
 }
 
 // Whether the last span has the 1% of slack that a new one gets, as far as there's cord for it.
