@@ -21,6 +21,7 @@ None.
 15. An extension is flagged for a walkway just when it touches one.
 16. Coiling a tail, or letting it down, changes no length, no bulb at a hook, no load and nothing on the rental list.
 17. A coil stays on its own end of its string until I let it down.
+18. The program takes no slack from a span while either of its string's tails has cord.
 
 ## Other rules that a user would notice
 - Lengths are typed in meters, and kept in whole centimeters so that they add up exactly. There are no feet.
@@ -36,7 +37,7 @@ None.
 - A span that reaches the ground is flagged, and counts as height 0 over every walkway that it crosses. One that only climbs from a hook on the ground isn't. It's on the ground only if its cord is, and not if just its bulbs touch. An outlet that's over its limit (1800 W unless it's changed) is flagged.
 - Every string of a dark chain is flagged. The first "isn't plugged in", and each later one "has no power", with the name of that first string.
 - A new span gets 1% slack, and a new string is the shortest in stock that has that much cord. If a new hook needs more than the far tail has, the string is swapped for a longer one. Undo swaps it back, and Backspace doesn't.
-- If the longest string, a shorter length or a moved anchor leaves too little cord, the far tail gives first, and then the slack of the pieces nearest to it. The change is refused if the string wouldn't reach even when taut.
+- If a new hook, a shorter length or a changed anchor leaves too little cord, the far tail gives first, then the plug tail, coiled or not, and then the spans from the far end. The change is refused if the string wouldn't reach even when taut.
 - If that's why a change to an anchor is refused, the refusal names the string that falls short by the most, or the earliest on the sheet if they tie. If more than one falls short, it counts them.
 - The first bulb is half a space from the plug. A hook that's midway between two bulbs names the later one.
 - A chain draws from the outlet that it starts at, and any other outlet that it touches is just a hook. An outlet takes any number of chains, and a string's end takes one string.

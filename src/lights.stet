@@ -47,11 +47,16 @@ pub spec fn LightString.spare(self, piece: Int) -> Int {
   (@pieces.get(piece) else 0) - least_piece(@hooks, piece)
 }
 
-// Whether a piece has the slack that's wanted for it. It may have less only if no piece after it
-// has any left to give.
+// Whether the pieces that give before this one have nothing left to give. The far tail gives first,
+// then the plug tail, and then the spans from the far end.
+spec fn LightString.is_next_to_give(self, piece: Int) -> Bool {
+  if piece == 0 { return @spare(@hooks.size) == 0 }
+  @spare(0) == 0 and every later in piece + 1..@pieces.size { @spare(later) == 0 }
+}
+
+// Whether a piece has the slack that's wanted for it, or has less because its turn came to give.
 pub spec fn LightString.has_share(self, piece: Int, wanted: Int) -> Bool {
-  @spare(piece) == wanted
-    or @spare(piece) < wanted and every later in piece + 1..@pieces.size { @spare(later) == 0 }
+  @spare(piece) == wanted or @spare(piece) < wanted and @is_next_to_give(piece)
 }
 
 // Whether the plug tail and the spans have kept their slack, as far as there's cord for it.
@@ -129,8 +134,9 @@ fn taut_pieces(hooks: [Point]) -> List<Size> {
   List.filled_by(hooks.size, piece => taut_piece(hooks, piece))
 }
 
-// Hangs a string on these hooks. From the plug onward, each piece gets the slack that's wanted for
-// it, for as long as there's any to give. What's left over is the far tail.
+// Hangs a string on these hooks. The spans get the slack that's wanted for them, from the plug
+// onward, and then the plug tail does, for as long as there's any to give. What's left over is the
+// far tail.
 pub fn hang(
   length: Length,
   take hooks: List<Point>,
@@ -155,25 +161,28 @@ pub fn hang(
   taut = taut_pieces(hooks)
   if taut.sum() > length { fail TooShort { missing: taut.sum() - length } }
 
-  var pieces = List<Cm>(), spare = length - taut.sum()
-  for piece, least in taut {
-    invariant pieces.size == piece and spare >= 0
-    invariant pieces.sum() + taut[piece..].sum() + spare == length
-    invariant every i in 0..piece { pieces[i] >= taut[i] }
-    invariant every i in 0..piece {
+  plug_tail = (length - taut.sum() - wanted_slack[1..].sum()).clamp(0, wanted_slack[0])
+  var pieces: List<Cm> = [plug_tail], spare = length - taut.sum() - plug_tail
+  for span in 1..hooks.size {
+    invariant pieces.size == span and pieces[0] == plug_tail and spare >= 0
+    invariant pieces.sum() + taut[span..].sum() + spare == length
+    invariant every i in 1..span { pieces[i] >= taut[i] }
+    invariant every i in 1..span {
       pieces[i] == taut[i] + wanted_slack[i]
         or pieces[i] < taut[i] + wanted_slack[i]
           and spare == 0
-          and every later in i + 1..piece { pieces[later] == taut[later] }
+          and every later in i + 1..span { pieces[later] == taut[later] }
     }
 
-    invariant if taut.sum() + wanted_slack.sum() <= length {
-      spare >= wanted_slack[piece..].sum()
-        and every i in 0..piece { pieces[i] == taut[i] + wanted_slack[i] }
+    invariant if taut.sum() + wanted_slack[1..].sum() <= length {
+      spare >= wanted_slack[span..].sum()
+        and every i in 1..span { pieces[i] == taut[i] + wanted_slack[i] }
     }
 
-    slack = min(wanted_slack[piece], spare)
-    pieces.push(least + slack)
+    invariant if plug_tail < wanted_slack[0] { spare <= wanted_slack[span..].sum() }
+
+    slack = min(wanted_slack[span], spare)
+    pieces.push(taut[span] + slack)
     spare -= slack
   }
 

@@ -40,6 +40,18 @@ test "another length changes the tail first, and then the slack" {
   expect corner().with_length(500) fails TooShort { missing: 200 }
 }
 
+test "the far tail gives first, then the plug tail, and then the spans from the far end" {
+  var string = corner()
+  string.shift_slack(3, 0, 100)
+  expect string.with_length(807).pieces == [100, 404, 303, 0]
+  expect string.with_length(806).pieces == [99, 404, 303, 0]
+  expect string.with_length(707).pieces == [0, 404, 303, 0]
+  expect string.with_length(706).pieces == [0, 404, 302, 0]
+  expect string.with_length(703).pieces == [0, 403, 300, 0]
+  expect string.with_hook(at(200, 300)).pieces == [91, 404, 303, 202, 0]
+  expect string.with_hook(at(108, 300)).pieces == [0, 404, 303, 293, 0]
+}
+
 test "spans keep their slack when a hook moves" {
   expect corner().with_hook_moved(at(400, 300), at(400, 500)).pieces == [0, 404, 503, 93]
   expect corner().with_hook_moved(at(400, 300), at(400, 700)) fails TooShort { missing: 100 }

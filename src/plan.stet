@@ -200,8 +200,8 @@ spec fn can_follow(cord: Extension, from: Point, anchor: Anchor, site: Site) -> 
     and can_lay(cord.with_anchor_moved(from, anchor.point), site)
 }
 
-// Its strings move with it, and give or take the difference at their far tails. So do the ends of
-// its extensions.
+// Its strings and the ends of its extensions move with it. A string's tails make up the difference,
+// as far as they can.
 pub fn Plan.replace_anchor(edit self, index: Size, anchor: Anchor) {
   require index < @anchors.size
 
