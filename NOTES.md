@@ -38,7 +38,8 @@ None.
 - Every string of a dark chain is flagged. The first "isn't plugged in", and each later one "has no power", with the name of that first string.
 - A new span gets 1% slack, and a new string is the shortest in stock that has that much cord. If a new hook needs more than the far tail has, the string is swapped for a longer one. Undo swaps it back, and Backspace doesn't.
 - If a new hook, a shorter length or a changed anchor leaves too little cord, the far tail gives first, then the plug tail, coiled or not, and then the spans from the far end. The change is refused if the string wouldn't reach even when taut.
-- If that's why a change to an anchor is refused, the refusal names the string that falls short by the most, or the earliest on the sheet if they tie. If more than one falls short, it counts them.
+- If a span that was already up loses slack that way, the status line says "S1.1 is pulled tighter.", after any other message, for the earliest such string on the sheet. Undo and redo don't say it.
+- If too little cord is why a change to an anchor is refused, the refusal names the string that falls short by the most, or the earliest on the sheet if they tie. If more than one falls short, it counts them.
 - The first bulb is half a space from the plug. A hook that's midway between two bulbs names the later one.
 - A chain draws from the outlet that it starts at, and any other outlet that it touches is just a hook. An outlet takes any number of chains, and a string's end takes one string.
 - For strings, the anchor at an extension's end works just as an outlet does. The extension carries every chain that starts there, and draws nothing itself. Erasing it leaves those chains hanging, and dark.

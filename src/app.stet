@@ -251,6 +251,7 @@ fn App.put_site(edit self, site: Site) -> Bool {
 }
 
 fn App.put_anchor(edit self, anchor: Anchor, index: Size?) -> Bool {
+  before = copy @plan
   is_done = @change((edit draft) => {
     if index is some(existing) {
       draft.replace_anchor(existing, anchor)
@@ -259,6 +260,7 @@ fn App.put_anchor(edit self, anchor: Anchor, index: Size?) -> Bool {
     }
   })
 
+  @report_tightening(before)
   if is_done { @cursor = anchor.point.spot }
   is_done
 }

@@ -250,6 +250,13 @@ pub fn LightString.slack(self, piece: Size) -> Size {
   @pieces[piece] - taut_piece(@hooks, piece)
 }
 
+// Whether a span that the string had before a change has less slack now.
+pub fn LightString.is_tighter_than(self, before: LightString) -> Bool {
+  require before.hooks.size <= @hooks.size
+
+  any span in 1..before.hooks.size { @slack(span) < before.slack(span) }
+}
+
 // Returns the slack of every piece but the far tail, as `hang` takes it.
 fn LightString.slacks(self) -> List<Size> {
   claim result.size == @hooks.size and every piece, slack in result { slack == @spare(piece) }

@@ -37,9 +37,24 @@ pub fn App.hook_here(edit self) {
       @extend(@plan.chains.size - 1)
     }
     :chaining(chain) => if @change((edit draft) => draft.chain_string(chain, to)) { @extend(chain) }
-    :extending(chain) => _ = @change((edit draft) => draft.add_hook(chain, to))
+    :extending(chain) => @add_hook(chain, to)
     :browsing | :paving(_) | :laying(_, _) => {}
   }
+}
+
+fn App.add_hook(edit self, chain: Size, to: Size) {
+  before = copy @plan
+  _ = @change((edit draft) => draft.add_hook(chain, to))
+  @report_tightening(before)
+}
+
+// After a change that may have left too little cord, names the first string whose spans gave some.
+fn App.report_tightening(edit self, before: Plan) {
+  tighter = before.string_ids()
+      .first_where(id => @plan.string(id).is_tighter_than(before.string(id)))
+    else return
+  if not @notice.is_empty() { @notice.add(" ") }
+  @notice.add("{tighter.name()} is pulled tighter.")
 }
 
 pub fn App.unhook(edit self) {
@@ -105,9 +120,11 @@ pub fn App.swap_length(edit self, is_longer: Bool) {
   }
 
   length = next else return @notice.add("There's no other length that way.")
+  before = copy @plan
 
   // allow(slow-guard): the shop has only a few lengths.
   _ = @change((edit draft) => draft.set_length(id, length))
+  @report_tightening(before)
 }
 
 pub fn App.take_down_string(edit self) {
