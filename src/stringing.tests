@@ -1,0 +1,22 @@
+// Adding hooks, by the keys.
+import ./driver { escape, left, page_down, small_plan, up }
+
+test "a new hook uses the cord in the plug tail before it orders a longer string" {
+  var driver = small_plan()
+  _ = driver.press("2{left}{page_down.repeat(3)}1{up.repeat(6)}p\ra\t\r")
+  expect driver.status() == "12.00 m across, 5.00 m down: pole P1, 3.00 m high"
+  _ = driver.press(escape)
+  expect driver.section("Rental list")[0] == "1 x 10.00 m string, 20 bulbs, 220 W each"
+  expect driver.pieces() == [
+    "tail 0.91 m hangs to 1.99 m",
+    "span 6.06 m hangs to 2.53 m",
+    "span 3.03 m hangs to 2.71 m",
+    "tail 0.00 m",
+  ]
+}
+
+test "a hook that swaps the string says so" {
+  var driver = small_plan()
+  _ = driver.press("p\t0\t4\ra\t\r")
+  expect driver.status() == "S1.1 is now 25.00 m. Undo swaps it back."
+}
