@@ -567,17 +567,22 @@ pub fn Plan.add_hook(edit self, chain: Size, to: Size) {
 
   claim if succeeds {
     (before, after) = ((old @chains)[chain].last_string(), @chains[chain].last_string())
-    lacking = lights.starting_length(before.last_hook(), @anchors[to].point)
-      - before.pieces[before.hooks.size]
     after.hooks == before.hooks + [@anchors[to].point]
       and after.keeps_slack_of(before)
       and after.ends_in_new_span()
       and after.coils == before.coils
-      and if lacking > 0 {
-        @site.is_best_length(after.length, before.length + lacking)
-      } else {
-        after.length == before.length
-      }
+  }
+
+  // **No more than is needed.** Only the spans decide what's rented, wherever the leftover is.
+  claim if succeeds {
+    (before, after) = ((old @chains)[chain].last_string(), @chains[chain].last_string())
+    spans = before.pieces[1..before.hooks.size].sum()
+      + lights.starting_length(before.last_hook(), @anchors[to].point)
+    if spans > before.length {
+      @site.is_best_length(after.length, spans)
+    } else {
+      after.length == before.length
+    }
   }
 
   id = @last_of(chain)

@@ -1,5 +1,9 @@
 // Adding hooks, by the keys.
-import ./driver { escape, left, page_down, small_plan, up }
+import random
+import ./app { App }
+import ./driver { Driver, escape, left, page_down, small_plan, up }
+import ./fixtures { tangled }
+import ./units { meters }
 
 test "a new hook uses the cord in the plug tail before it orders a longer string" {
   var driver = small_plan()
@@ -19,4 +23,24 @@ test "a hook that swaps the string says so" {
   var driver = small_plan()
   _ = driver.press("p\t0\t4\ra\t\r")
   expect driver.status() == "S1.1 is now 25.00 m. Undo swaps it back."
+}
+
+test "a hook announces a swap just when it changes what's rented, and undo swaps it back" (
+  seed: u32,
+) {
+  var driver = Driver.new(App.new(tangled(seed))), rng = random.new(u64(seed))
+  for _ in 0..12 {
+    _ = driver.press("{escape}]a{"\t".repeat(1 + rng.below(7))}")
+    id = driver.app.selected else return
+    before = driver.app.plan.string(id).length
+    screen = driver.press("\r")
+    after = driver.app.plan.string(id).length
+    if after == before {
+      expect not screen.contains(" is now ")
+    } else {
+      expect driver.status().starts_with("{id.name()} is now {meters(after)}. Undo swaps it back.")
+      _ = driver.press("u")
+      expect driver.app.plan.string(id).length == before
+    }
+  }
 }
