@@ -36,7 +36,7 @@ None.
 - The ground is level. A walkway is a rectangle that includes its edges.
 - A span that reaches the ground is flagged, and counts as height 0 over every walkway that it crosses. One that only climbs from a hook on the ground isn't. It's on the ground only if its cord is, and not if just its bulbs touch. An outlet that's over its limit (1800 W unless it's changed) is flagged.
 - Every string of a dark chain is flagged. The first "isn't plugged in", and each later one "has no power", with the name of that first string.
-- A new span gets 1% slack, and a new string is the shortest in stock that has that much cord. If a new hook needs more than the far tail has, the string is swapped for a longer one. Undo swaps it back, and Backspace doesn't.
+- A new span gets 1% slack, and a new string is the shortest in stock that has that much cord. A new hook swaps its string only if the spans as they hang, with the new one and its 1%, need more than its length. It takes the shortest in stock that holds those, or else the longest, and the status line says "S1.1 is now 25.00 m. Undo swaps it back." Backspace keeps the longer string.
 - If a new hook, a shorter length or a changed anchor leaves too little cord, the far tail gives first, then the plug tail, coiled or not, and then the spans from the far end. The change is refused if the string wouldn't reach even when taut.
 - If a span that was already up loses slack that way, the status line says "S1.1 is pulled tighter.", after any other message, for the earliest such string on the sheet. Undo and redo don't say it.
 - If too little cord is why a change to an anchor is refused, the refusal names the string that falls short by the most, or the earliest on the sheet if they tie. If more than one falls short, it counts them.

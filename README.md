@@ -64,7 +64,8 @@ The proofs are about what the program works out, in calls that return. They don'
 **Strings**
 - A string's spans and tails add up exactly to its length, and no span is shorter than the distance between its anchors.
 - Shifting slack moves the amount that you asked for, or all that there is, between the two pieces that you chose. Nothing else in the plan changes.
-- A new string is the shortest in stock that allows 1% of slack, or else the longest. After a new hook, another length or a moved anchor, each span keeps its slack while either tail has cord. The far tail gives first, then the plug tail, and then the spans from the far end. A string that doesn't hang from a moved anchor stays as it was.
+- A new string is the shortest in stock that allows 1% of slack, or else the longest. A new hook swaps it only if its spans as they hang, with the new one and its 1%, need more than its length, and then for the shortest that holds them, or else the longest.
+- After a new hook, another length or a moved anchor, each span keeps its slack while either tail has cord. The far tail gives first, then the plug tail, and then the spans from the far end. A string that doesn't hang from a moved anchor stays as it was.
 - Connecting or turning a chain keeps every string as it hung, and a chain that's been connected starts at an outlet or an extension's end. Taking a string down removes just that one, and splits its chain there.
 
 **Coils**

@@ -9,6 +9,7 @@ import ./geometry { Point, Spot }
 import ./lights { LightString }
 import ./plan { Plan, Refusal, StringId }
 import ./site { Site }
+import ./units { meters }
 import ./walkway
 
 pub table Page | key: Char | title: Str {

@@ -265,9 +265,16 @@ fn LightString.slacks(self) -> List<Size> {
   List.filled_by(@hooks.size, piece => @slack(piece))
 }
 
-// The far tail is all spare, so another hook needs at most its span's length beyond the rest.
+// Returns the cord that's in the two tails.
+pub fn LightString.leftover(self) -> Size {
+  claim result == @length - @pieces[1..@hooks.size].sum()
+
+  @pieces[0] + @pieces[@far_tail()]
+}
+
+// The tails are all spare, so another hook needs at most its span's length beyond the rest.
 pub proof fn LightString.hook_needs_one_span(self, to: Point) {
-  claim least_cord(@hooks + [to]) <= @length - @pieces[@hooks.size] + taut_length(@last_hook(), to)
+  claim least_cord(@hooks + [to]) <= @length - @leftover() + taut_length(@last_hook(), to)
 
   prove least_cord(@hooks + [to]) == least_cord(@hooks) + taut_length(@last_hook(), to)
   prove least_cord(@hooks) + @slacks().sum() + @pieces[@hooks.size] == @length

@@ -551,8 +551,8 @@ pub fn Plan.chain_string(edit self, chain: Size, to: Size) {
   @chains[chain].append(Chain.new(next))
 }
 
-// Takes a chain's last string on to another anchor. If its tail is too short for that, it's swapped
-// for a longer one.
+// Takes a chain's last string on to another anchor. If both of its tails together are too short for
+// that, it's swapped for a longer one.
 pub fn Plan.add_hook(edit self, chain: Size, to: Size) {
   require chain < @chains.size and to < @anchors.size
 
@@ -590,7 +590,7 @@ pub fn Plan.add_hook(edit self, chain: Size, to: Size) {
   hook = @anchors[to].point
   if hook.spot == string.last_hook().spot { fail Refusal.same_anchor }
 
-  lacking = lights.starting_length(string.last_hook(), hook) - string.pieces[string.far_tail()]
+  lacking = lights.starting_length(string.last_hook(), hook) - string.leftover()
   length = if lacking > 0 { @site.length_for(string.length + lacking) } else { string.length }
   prove length >= string.length
   proof string.hook_needs_one_span(hook)

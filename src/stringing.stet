@@ -45,6 +45,12 @@ pub fn App.hook_here(edit self) {
 fn App.add_hook(edit self, chain: Size, to: Size) {
   before = copy @plan
   _ = @change((edit draft) => draft.add_hook(chain, to))
+  id = @plan.last_of(chain)
+  length = @plan.string(id).length
+  if length != before.string(id).length {
+    @notice = "{id.name()} is now {meters(length)}. Undo swaps it back."
+  }
+
   @report_tightening(before)
 }
 

@@ -2,7 +2,7 @@
 import random
 import ./app { App }
 import ./driver { Driver, escape, left, page_down, small_plan, up }
-import ./fixtures { tangled }
+import ./fixtures { first, tangled }
 import ./units { meters }
 
 test "a new hook uses the cord in the plug tail before it orders a longer string" {
@@ -23,6 +23,20 @@ test "a hook that swaps the string says so" {
   var driver = small_plan()
   _ = driver.press("p\t0\t4\ra\t\r")
   expect driver.status() == "S1.1 is now 25.00 m. Undo swaps it back."
+}
+
+test "a string is swapped once its spans need a centimeter more than it has" {
+  (across, pieces) = each(("8.09", [0, 606, 394, 0]), ("8.08", [300, 606, 395, 199]))
+  var driver = small_plan()
+  _ = driver.press("2{left}{page_down.repeat(3)}1p\t{across}\ra\t\r")
+  expect driver.app.plan.string(first).pieces == pieces
+}
+
+test "a swap for the longest string can still pull a span tighter, and both are said" {
+  var driver = small_plan()
+  _ = driver.press("2{page_down.repeat(3)}1,\t\t\t10 15\rp\t4\ra\t\r")
+  expect driver.status() == "S1.1 is now 15.00 m. Undo swaps it back. S1.1 is pulled tighter."
+  expect driver.app.plan.string(first).pieces == [0, 700, 800, 0]
 }
 
 test "a hook announces a swap just when it changes what's rented, and undo swaps it back" (
