@@ -130,9 +130,10 @@ test "however the planner leaves the screen, the file has her last change" with 
 const hang_back = "o\rt\t4\rs\t\r"
 
 test "a string that has come back to an outlet is plugged in on quitting" with scenarios {
+  undone_hook = each("", "\t\ru")
   scenarios.run(main, autostart: false, () => {
     program = start()
-    program.type_text("{hang_back}q")
+    program.type_text("{hang_back}{undone_hook}q")
     expect program.wait_for_exit(2s) == 0
     expect run_command("plan.json --sheet").stdout.contains("O1: 110 W of 1800 W, for S1.1")
   })

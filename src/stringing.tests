@@ -1,7 +1,7 @@
 // Adding hooks, by the keys.
 import random
 import ./app { App }
-import ./driver { Driver, escape, left, page_down, small_plan, up }
+import ./driver { Driver, backspace, escape, left, page_down, shift_tab, small_plan, up }
 import ./fixtures { first, tangled }
 import ./units { meters }
 
@@ -57,4 +57,32 @@ test "a hook announces a swap just when it changes what's rented, and undo swaps
       expect driver.app.plan.string(id).length == before
     }
   }
+}
+
+test "the hanging goes on through undo and redo, and Backspace keeps the longer string" {
+  var driver = small_plan()
+  _ = driver.press("p\t0\t4\ra\t\r")
+  expect driver.press("u").contains("Backspace unhook") and driver.status().contains("wall W1")
+  expect driver.app.plan.string(first).length == 1000
+  expect driver.press("r").contains("Backspace unhook") and driver.status().contains("pole P1")
+  expect driver.app.plan.string(first).length == 2500
+  _ = driver.press("{backspace}{escape}")
+  expect driver.app.plan.string(first).pieces == [0, 606, 1894]
+}
+
+// Hangs a string from T1 back to the outlet, and adds a hook by mistake.
+const one_hook_too_many = "o\rt\t6\t8\rs{shift_tab}\r\t\r"
+
+test "a string that undo brings back to its outlet is plugged in by Esc" {
+  var driver = Driver.new()
+  expect driver.press("{one_hook_too_many}u{escape}").contains("Nothing is flagged.")
+  expect driver.status() == "Plugged in."
+  expect driver.section("Outlets") == ["O1: 330 W of 1800 W, for S1.1"]
+}
+
+test "the hanging ends if undo changes the number of chains, or a new chain has no span yet" {
+  (keys, chains) = each(("uu", 0), ("usu", 0), ("{escape}{shift_tab}su", 1))
+  var driver = Driver.new()
+  expect driver.press("{one_hook_too_many}{keys}").contains("a add hooks")
+  expect driver.app.plan.chains.size == chains
 }
