@@ -86,3 +86,37 @@ test "the hanging ends if undo changes the number of chains, or a new chain has 
   expect driver.press("{one_hook_too_many}{keys}").contains("a add hooks")
   expect driver.app.plan.chains.size == chains
 }
+
+// Expects the two to be at the same point in their hanging, and to finish it with the same plan.
+fn expect_same_hanging(take driver: Driver, take other: Driver) {
+  expect driver.app.mode == other.app.mode and driver.app.selected == other.app.selected
+  expect driver.screen() == other.screen()
+  expect driver.press(escape) == other.press(escape) and driver.app.plan == other.app.plan
+}
+
+test "undo and redo in the middle of hanging lead to just where `a` would be in that plan" (
+  seed: u32,
+) {
+  var driver = Driver.new(App.new(tangled(seed))), rng = random.new(u64(seed))
+  for _ in 0..8 {
+    _ = driver.press("]a")
+    :extending(chain) = driver.app.mode else return
+    before = copy driver
+    hop = "\t".repeat(1 + rng.below(7))
+    slips = ["{hop}\r", "s{hop}\r", backspace, "{hop}>", "<", ",\t\t2.{rng.below(10)}\r"]
+    _ = driver.press(slips[rng.below(slips.size)])
+    if driver.app.plan != before.app.plan and driver.app.mode == :extending(chain) {
+      var after = copy driver
+      after.app.resume_string()
+      after.app.notice.clear()
+
+      // She may have begun to chain another string by then.
+      _ = driver.press("{["", "s"][rng.below(2)]}u")
+      expect_same_hanging(driver, before)
+      _ = driver.press("{["", "s"][rng.below(2)]}r")
+      expect_same_hanging(driver, after)
+    }
+
+    _ = driver.press(escape)
+  }
+}
