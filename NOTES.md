@@ -51,6 +51,7 @@ None.
 - The sheet has an Extensions section only if there are any. With no strings, its rental list has the extensions and no "In all".
 - A string that's chained at an outlet, in the middle of hanging a chain, takes nothing from that outlet. Its load is on the chain's own, and it doesn't light a dark chain.
 - A chain that has come back to an outlet, or to the end of a lit chain, is plugged in when Esc is pressed, the page is turned or the program ends.
+- While hooks are being added to a chain, or a string is being chained to it, an undo or redo goes on with adding hooks to that chain's last string, which is selected and has the cursor at its end. The hanging ends if that changes the number of chains, or if a new chain has no span yet.
 - Connecting a chain by its far end turns it around, so its strings and bulbs are numbered afresh. Taking down a string leaves the ones after it hanging, as a new chain.
 - Anchors, strings and extensions are numbered in order, so erasing one renumbers the later ones.
 - The reserve goes back to the far tail when a string is selected, or the selected one no longer goes by the same anchors.

@@ -114,11 +114,16 @@ pub fn App.redo(edit self) {
   @restore(later.into_owned())
 }
 
-// The anchor or the chain that was being strung from may not be in that plan.
+// Only a chain that's being hung is carried on, since the anchor that something else started from
+// may not be in that plan. No change renumbers the chains unless it adds or removes one.
 fn App.restore(edit self, take plan: Plan) {
   before = replace(edit @plan, plan)
-  @mode = :browsing
   @repair_selection(before)
+  if @mode is :extending(chain) | :chaining(chain) and @plan.chains.size == before.chains.size {
+    @resume_chain(chain)
+  } else {
+    @mode = :browsing
+  }
 }
 
 // A change may have taken away the ground under the cursor, or what was selected.

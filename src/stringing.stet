@@ -21,8 +21,12 @@ pub fn App.start_string(edit self) {
 // Goes back to adding hooks at the end of the selected string's chain.
 pub fn App.resume_string(edit self) {
   id = @selected_string() else return
-  @extend(id.chain)
-  @cursor = @plan.chains[id.chain].end().spot
+  @resume_chain(id.chain)
+}
+
+fn App.resume_chain(edit self, chain: Size) {
+  @extend(chain)
+  @cursor = @plan.chains[chain].end().spot
 }
 
 fn App.extend(edit self, chain: Size) {
@@ -69,12 +73,7 @@ pub fn App.unhook(edit self) {
       chain_count = @plan.chains.size
       @cursor = @plan.chains[chain].start().spot
       _ = @change((edit draft) => draft.remove_last_hook(chain))
-      if @plan.chains.size < chain_count {
-        @mode = :browsing
-      } else {
-        @extend(chain)
-        @cursor = @plan.chains[chain].end().spot
-      }
+      if @plan.chains.size < chain_count { @mode = :browsing } else { @resume_chain(chain) }
     }
     :chaining(chain) => @extend(chain)
     :starting(_) | :browsing | :paving(_) | :laying(_, _) => @mode = :browsing
