@@ -1,10 +1,12 @@
 // These tests run the real main on a simulated machine, where waiting takes no time.
 import extra/tui
 import server/scenarios {
-  HostProcess, becomes_true, main_host, read_file, run_command, start_command, write_file,
+  HostProcess, becomes_true, main_host, read_file, remove_file, run_command, start_command,
+  write_file,
 }
 import ./driver {
-  Driver, down, escape, first_string, first_walkway, hang_zigzag, mark_zigzag, right, shift_tab,
+  Driver, down, escape, first_string, first_walkway, hang_small, hang_zigzag, mark_zigzag, right,
+  shift_tab, small_plan, three_anchors,
 }
 import ./fixtures
 import ./lights { Coils }
@@ -253,6 +255,37 @@ test "a change that one copy couldn't save, and that's made again in the other, 
     expect first.wait_for_exit(2s) == 0
     expect run_command("plan.json --sheet").stdout.contains("4.00 m high")
     expect screen(second).contains("NOT SAVED")
+  })
+}
+
+// Types the small plan, and waits until it's saved.
+fn start_small_plan() -> HostProcess {
+  program = start()
+  program.type_text("{three_anchors}{hang_small}")
+  scenarios.wait(1s)
+  program
+}
+
+test "a file that was deleted while its plan was open is written again on quitting" with scenarios {
+  expected = sheet.lines(small_plan().app.plan).join("\n")
+  scenarios.run(main, autostart: false, () => {
+    program = start_small_plan()
+    remove_file("plan.json")
+    program.type_text("q")
+    expect program.wait_for_exit(2s) == 0
+    expect run_command("plan.json --sheet").stdout == "{expected}\n"
+  })
+}
+
+test "if its file was emptied or replaced, the plan is printed on quitting" with scenarios {
+  contents = each("", storage.encode(fixtures.marked()))
+  expected = json.encode(small_plan().app.plan)
+  scenarios.run(main, autostart: false, () => {
+    program = start_small_plan()
+    write_file("plan.json", contents)
+    program.type_text("q")
+    expect program.wait_for_exit(2s) == 1 and program.terminal_output().contains(expected)
+    expect read_file("plan.json") == contents
   })
 }
 
