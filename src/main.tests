@@ -289,6 +289,73 @@ test "if its file was emptied or replaced, the plan is printed on quitting" with
   })
 }
 
+// What the planner does in one run. The keys come before the last autosave and after it.
+table Run           | has_file: Bool | early_keys: Str | late_keys: Str {
+  new_and_unchanged | false          | "\t2"           | ""
+  new_and_saved     | false          | "p\t5\r"        | ""
+  unchanged         | true           | "\tx2"          | ""
+  saved             | true           | "p\t5\r"        | ""
+  undone            | true           | "p\t5\ru"       | ""
+  not_saved_yet     | true           | ""              | "p\t5\r"
+}
+
+// What someone else does to the file just before the run ends.
+type Meddling = nothing | delete | empty | spoil | replace
+
+type Outcome = file_left | file_has_plan | printed
+
+table outcome(run: Run, meddling: Meddling) -> Outcome {
+  :new_and_unchanged               | :nothing or :delete => :file_left
+  :unchanged                       | :nothing            => :file_left
+  :new_and_unchanged or :unchanged | :replace            => :file_left
+  _                                | :nothing or :delete => :file_has_plan
+  _                                | _                   => :printed
+}
+
+table exit_code(way: WayOut, is_printed: Bool) -> Int {
+  :terminate | _    => 143
+  :hang_up   | _    => 129
+  _          | true => 1
+  :quit      | _    => 0
+  _          | _    => 130
+}
+
+test "however the program ends, the plan is in its file or is printed, and nobody's work is lost"
+    with scenarios {
+  way = each(WayOut.all.filter(other => other is not :suspend))
+  (run, meddling) = (each(Run.all), each(Meddling.all))
+  opened = if run.has_file { fixtures.strung() } else { Plan.new() }
+  var driver = Driver.new(App.new(opened))
+  _ = driver.press("{run.early_keys}{run.late_keys}")
+  (mine, expected) = (driver.app.plan, outcome(run, meddling))
+  scenarios.run(main, autostart: false, () => {
+    // This isn't spaced as the program would write it, so it shows if it's written again.
+    if run.has_file { write_file("plan.json", json.encode(opened)) }
+    program = start()
+    program.type_text(run.early_keys)
+    scenarios.wait(1s)
+    program.type_text(run.late_keys)
+    scenarios.wait(10ms)
+    match meddling {
+      :nothing => {}
+      :delete => remove_file("plan.json")
+      :empty => write_file("plan.json", "")
+      :spoil => write_file("plan.json", "guest list")
+      :replace => write_file("plan.json", storage.encode(fixtures.extended()))
+    }
+
+    found = read_file("plan.json")
+    leave(program, way)
+    expect program.wait_for_exit(2s) == exit_code(way, expected is :printed)
+    expect program.terminal_output().contains(json.encode(mine)) == (expected is :printed)
+    if expected is :file_has_plan {
+      expect storage.decode(read_file("plan.json") else "") == mine
+    } else {
+      expect read_file("plan.json") == found
+    }
+  })
+}
+
 test "a file that isn't a plan is left alone" with scenarios {
   scenarios.run(main, autostart: false, () => {
     write_file("plan.json", "guest list")
