@@ -22,6 +22,7 @@ None.
 16. Coiling a tail, or letting it down, changes no length, no bulb at a hook, no load and nothing on the rental list.
 17. A coil stays on its own end of its string until I let it down.
 18. The program takes no slack from a span while either of its string's tails has cord.
+19. The program never ends quietly with the only copy of my plan, and never overwrites someone else's work.
 
 ## Other rules that a user would notice
 - Lengths are typed in meters, and kept in whole centimeters so that they add up exactly. There are no feet.
@@ -64,4 +65,5 @@ None.
 - A title that's too long for its count of hidden names is shortened, and the count stays whole.
 - Lengths go up to 1,000 m. A string and a side of the courtyard are at least 1 m, an extension is at least 1 cm, and bulbs are at most 2 m apart.
 - A change is saved within a quarter of a second, and before Ctrl-Z suspends the program. If that fails, the screen says NOT SAVED and it's tried again. A file that someone else has changed is never overwritten. A plan that's still unsaved at the end is printed as JSON, and the program exits with 1, or by the signal that stopped it.
+- However the program ends, it looks at the file. One that's gone is written again. If someone else has changed it, or it can't be read, it's left alone and the plan counts as unsaved. But if nothing was changed in this run, and the file still opens as a plan, the program ends quietly. A change counts even if it was undone. A new plan that was never changed creates no file.
 - Undo lasts until the program ends.

@@ -7,6 +7,8 @@ Plan strings of lights for an outdoor wedding, in a terminal. Mark trees, walls,
 
 It needs a terminal of at least 80 by 24 whose font has Braille characters. Lengths are in meters.
 
+If the file is deleted while the plan is open, it's written again by the time the program ends. If someone else changes it, it's left alone, and your plan is printed as JSON at the end, unless you changed nothing and the file is still a plan.
+
 ## A first plan
 | Type | To |
 |-|-|
@@ -81,7 +83,7 @@ The proofs are about what the program works out, in calls that return. They don'
 **Changes**
 - Each change to the settings, an anchor, a walkway, a string or an extension is accepted just when the rules allow it. It's then made as asked, and the rest of the plan is left alone. One that's refused leaves the plan as it was. The reason that's given is only tested, and so is refusing settings for the bends of an extension that's still being laid.
 - A change that alters the plan keeps the earlier one for undo, and undo and redo lose no plan. A new change discards what could have been redone.
-- A plan reads back exactly from the text that's saved, and doesn't count as saved until a write has succeeded. What reaches the disk is only tested, and so is leaving alone a file that someone else has changed.
+- A plan reads back exactly from the text that's saved, and doesn't count as saved until a write has succeeded. What reaches the disk is only tested, and so are leaving alone a file that someone else has changed, and looking at the file when the program ends.
 
 **Flags**
 - A span or tail has a height over a walkway just when some part of it is over that walkway, edges included. It's flagged as too low just when its least height over any walkway comes out below head height.
@@ -108,5 +110,5 @@ The proofs are about what the program works out, in calls that return. They don'
 - The sheet's rental list, outlets, hooks and flags for dark strings, and the side view's rows for pieces that are too low, are read back as text on those plans.
 - An extension's length on walkways is tested against a model that walks along each leg. Its lines on the sheet, and the refusal that names the one that lacks most, are tested on generated plans that have extensions.
 - The names and marks are read back from the screen, on those plans and on crowded ones. Only those tests check that a name on the plan stays at its anchor if it has room there.
-- The keys, the forms, the drawings and writing the file are tested. That includes generated keys, failing disks, the time that a save takes to come, each way of leaving the program, and two copies of it that take turns on one file.
+- The keys, the forms, the drawings and writing the file are tested. That includes generated keys, failing disks, the time that a save takes to come, each way of leaving the program with its file deleted, emptied or replaced, and two copies of it that take turns on one file.
 - A file is checked each time it's opened, and is refused if its lengths, hooks or extensions break the rules above.

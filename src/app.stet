@@ -90,6 +90,9 @@ fn App.change(edit self, apply: fn(edit Plan) fails Refusal) -> Bool {
   true
 }
 
+// A change counts even if it's been undone.
+pub fn App.has_made_changes(self) -> Bool { not (@past.is_empty() and @future.is_empty()) }
+
 pub fn App.undo(edit self) {
   claim if (old @past).is_empty() {
     @has_history_of(old self)

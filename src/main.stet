@@ -73,7 +73,7 @@ fn edit_plan(path: Path) -> u8 {
   }
 
   state.app.finish_string()
-  state.storage.save(path, state.app.plan) catch e {
+  state.storage.close(path, state.app.plan, state.app.has_made_changes()) catch e {
     Console.print(json.encode(state.app.plan))
     fail Failure { message: "can't save the plan, so it's printed above: {e}" }
   }

@@ -18,7 +18,8 @@ pub type Storage {
   // What this run last read or wrote. There's more than one only if it couldn't find out whether a
   // failed save had replaced the file.
   own_contents: List<List<u8>>,
-  has_failed: Bool = false,
+  // The file may not have that plan, since a save has failed or someone else has been at it.
+  is_in_doubt: Bool = false,
 }
 
 // A missing file is an empty plan, and isn't created until there's something to save.
@@ -30,7 +31,7 @@ pub fn open(path: Path) -> Storage {
   Storage { saved: decode(contents), own_contents: [contents] }
 }
 
-pub fn Storage.needs_saving(self, plan: Plan) -> Bool { plan != @saved or @has_failed }
+pub fn Storage.needs_saving(self, plan: Plan) -> Bool { plan != @saved or @is_in_doubt }
 
 // Fails with `changed` if someone else has saved the file, since their work would be lost.
 pub fn Storage.save(edit self, path: Path, plan: Plan) {
@@ -47,7 +48,7 @@ pub fn Storage.save(edit self, path: Path, plan: Plan) {
 
   contents = encode(plan).into_bytes()
   var has_begun_writing = false
-  @has_failed = true
+  @is_in_doubt = true
   io.update(path, current => {
     if current is some(found) {
       if found == contents { return copy contents }
@@ -62,6 +63,26 @@ pub fn Storage.save(edit self, path: Path, plan: Plan) {
   }
 
   self = Storage { saved: plan, own_contents: [contents] }
+}
+
+// Saves for the last time. The file may have been deleted or changed since it was last seen, so
+// this looks at it even if no change is waiting.
+pub fn Storage.close(edit self, path: Path, plan: Plan, has_made_changes: Bool) {
+  if not @needs_saving(plan) { @is_in_doubt = not @can_leave_file(path, has_made_changes) }
+  @save(path, plan)
+}
+
+// This only reads, so a plan that's just looked at can be in a folder that can't be written.
+fn Storage.can_leave_file(self, path: Path, has_made_changes: Bool) -> Bool {
+  stat = io.stat(path) else return @own_contents.is_empty()
+  if stat.kind is not :file { return false }  // Reading a pipe could wait forever.
+  found = io.read(path)
+  @own_contents.has(found) or not has_made_changes and is_plan(found)
+}
+
+fn is_plan(contents: [u8]) -> Bool {
+  _ = decode(contents) catch _ { return false }
+  true
 }
 
 // A write that reported a failure may still have replaced the file. If it didn't, then a file with

@@ -106,3 +106,19 @@ test "a copy knows its own file, even if it couldn't read it back after a failed
   storage.save("plan.json", Plan.new())
   expect open("plan.json").saved == Plan.new()
 }
+
+test "closing changes nothing on the disk if the file is as it was" {
+  Fs.files["plan.json"] = encode(strung()).into_bytes()
+  var storage = open("plan.json")
+  Fs.failing_changes = [0]
+  storage.close("plan.json", strung(), has_made_changes: each(false, true))
+}
+
+test "closing succeeds only if the plan is in its file, whichever call to the disk fails" {
+  var storage = open("plan.json")
+  storage.save("plan.json", strung())
+  if each(false, true) { io.remove("plan.json") } else { io.save("plan.json", encode(marked())) }
+  Fs.failing_calls = [each(0..40)]
+  storage.close("plan.json", strung(), has_made_changes: true) catch _ { return }
+  expect plan_file() == encode(strung()).into_bytes()
+}
