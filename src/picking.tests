@@ -1,0 +1,42 @@
+// Picking a walkway with n.
+import ./driver { Driver, down, left, right, up }
+
+const first_picked = "Walkway 1 of 2: 5.80 m to 6.20 m across, 3.80 m to 4.20 m down"
+const second_picked = "Walkway 2 of 2: 5.50 m to 6.50 m across, 3.50 m to 4.50 m down"
+
+// A small walkway around a pole, inside a later one. The cursor is on the pole.
+fn nested() -> Driver {
+  var driver = Driver.new()
+  _ = driver.press("p\t6\t4\rg{right}{down}\re5.8\t6.2\t3.8\t4.2\r")
+  _ = driver.press("g{left}{left}{up}{up}\r\t")
+  driver
+}
+
+test "n is listed, and says so if there's no walkway" {
+  var driver = Driver.new()
+  expect driver.screen().contains("g walkway  n next")
+  _ = driver.press("n")
+  expect driver.status() == "There's no walkway."
+}
+
+test "n goes round the walkways, and x erases the one that's picked" {
+  var driver = nested()
+  before = copy driver.app.plan
+  for status in [first_picked, second_picked, first_picked] {
+    _ = driver.press("n")
+    expect driver.status() == status
+  }
+
+  _ = driver.press("x")
+  expect driver.app.plan.walkways == before.walkways[1..]
+  expect driver.app.plan.anchors == before.anchors and driver.status().contains("pole P1")
+  _ = driver.press("u")
+  expect driver.app.plan == before
+}
+
+test "e changes the walkway that's picked, which keeps its place" {
+  var driver = nested()
+  _ = driver.press("ne5.7\rn")
+  expect driver.status() == first_picked.replace("5.80", "5.70")
+  expect driver.press("\te").contains("Change P1")
+}
