@@ -1,5 +1,9 @@
 // Picking a walkway with n.
+import ./app { App }
 import ./driver { Driver, down, left, right, up }
+import ./fixtures { wired }
+import ./geometry { Spot }
+import ./walkway { Walkway }
 
 const first_picked = "Walkway 1 of 2: 5.80 m to 6.20 m across, 3.80 m to 4.20 m down"
 const second_picked = "Walkway 2 of 2: 5.50 m to 6.50 m across, 3.50 m to 4.50 m down"
@@ -39,4 +43,27 @@ test "e changes the walkway that's picked, which keeps its place" {
   _ = driver.press("ne5.7\rn")
   expect driver.status() == first_picked.replace("5.80", "5.70")
   expect driver.press("\te").contains("Change P1")
+}
+
+test "any walkway can be changed or erased, and nothing else is, whatever is under the cursor" (
+  seed: u32,
+  hops: u8,
+  is_twice_round: Bool,
+) {
+  plan = wired(seed)
+  var start = Driver.new(App.new(plan))
+  _ = start.press("\t".repeat(hops % 9))
+  for index in 0..plan.walkways.size {
+    picks = "n".repeat(index + 1 + if is_twice_round { plan.walkways.size } else { 0 })
+    var erasing = copy start, erased = copy plan
+    erased.remove_walkway(index)
+    _ = erasing.press("{picks}x")
+    expect erasing.app.plan == erased and erasing.app.cursor == start.app.cursor
+
+    var editing = copy start, edited = copy plan
+    typed = Walkway { top_left: Spot { x: 1, y: 3 }, bottom_right: Spot { x: 1200, y: 800 } }
+    edited.replace_walkway(index, typed)
+    _ = editing.press("{picks}e0.01\t12\t0.03\t8\r")
+    expect editing.app.plan == edited and editing.app.cursor == start.app.cursor
+  }
 }
