@@ -59,6 +59,7 @@ None.
 - Two anchors can't share a spot, so an outlet under a hook goes a centimeter or more to the side. An anchor that holds a string can't be erased, nor can an outlet that has an extension. Settings that would strand an anchor, a walkway, a string's length or a bend are refused, even if the bend's extension is still being laid.
 - The cursor's step is 50 cm for each 24 m, or part of that, of the courtyard's longer side. `x` erases the extension that ends under it, or else the anchor there, or else the latest walkway there, or else the latest within half a step.
 - With no anchor under the cursor, `e` changes the walkway that `x` would erase. Left has to be less than Right, and Top less than Bottom, all within the courtyard, or the form stays open and says why. The walkway keeps its place among the others, and the cursor stays where it is.
+- On the plan, when nothing is being drawn, `n` picks the first walkway that was marked, and each further `n` picks the next and goes round. The cursor stays, and the status line has the walkway's number and edges. `e` or `x` as the very next key applies to it, whatever is under the cursor. Any other key drops the pick, and works as usual.
 - Where names compete for a place on the plan, the anchor that was marked first keeps it. Names don't move as the cursor does, except to make room for the one under it, if that would be hidden.
 - The side view names a hook each time the string passes it, and counts just the names of the spans that it shows. If they don't all fit, those that are kept are spread along the row.
 - A span's "!" is in the middle of its way across the walkway. If the span is high enough there, the "!" is at its lowest point over the walkway. Each leg of an extension has a "!" in the middle of its way across each walkway that it touches.

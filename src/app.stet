@@ -35,6 +35,8 @@ pub data App {
   page: Page = :plan,
   cursor: Spot = Spot { x: 0, y: 0 },
   mode: Mode = :browsing,
+  // The walkway that the last key picked. The next key uses it or drops it.
+  picked_walkway: Size? = none,
   // This is none only if the plan has no strings.
   selected: StringId? = none,
   // The piece of that string that the side view is on.
@@ -195,15 +197,29 @@ pub fn App.cycle_anchors(edit self, by: Int) {
   @cursor = @plan.anchors[next.floor_mod(@plan.anchors.size)].point.spot
 }
 
+// Goes through the walkways in the order that they were marked, since the cursor can't reach one
+// that's covered.
+pub fn App.pick_walkway(edit self) {
+  if @plan.walkways.is_empty() { return @notice.add("There's no walkway.") }
+  @picked_walkway = if @picked_walkway is some(index) {
+    (index + 1) % @plan.walkways.size
+  } else {
+    0
+  }
+}
+
 pub fn App.mark_anchor(edit self, kind: Kind) {
   height = if kind is :outlet(_) { 40 } else { 300 }
   anchor = Anchor { kind, point: Point { spot: @cursor, height } }
   @form = form.for_anchor("New {anchors.noun(kind)}", anchor, none)
 }
 
-// Opens a form for the anchor under the cursor, or else the walkway there.
+// Opens a form for the walkway that's picked, or else the anchor under the cursor, or else the
+// walkway there.
 pub fn App.edit_here(edit self) {
-  if @plan.anchor_at(@cursor) is some(index) {
+  if @picked_walkway.take() is some(index) {
+    @form = form.for_walkway(@plan.walkways[index], index)
+  } else if @plan.anchor_at(@cursor) is some(index) {
     @form = form.for_anchor("Change {@plan.anchor_name(index)}", @plan.anchors[index], index)
   } else if @walkway_here() is some(index) {
     @form = form.for_walkway(@plan.walkways[index], index)
@@ -219,9 +235,12 @@ pub fn App.finish_walkway(edit self, corner: Spot) {
   @mode = :browsing
 }
 
-// Erases the extension that ends under the cursor, or else the anchor there, or else the walkway.
+// Erases the walkway that's picked, or else the extension that ends under the cursor, or else the
+// anchor there, or else the walkway there.
 pub fn App.remove_here(edit self) {
-  if @plan.anchor_at(@cursor) is some(index) {
+  if @picked_walkway.take() is some(index) {
+    _ = @change((edit draft) => draft.remove_walkway(index))
+  } else if @plan.anchor_at(@cursor) is some(index) {
     if @plan.extension_at(@plan.anchors[index].point) is some(cord) {
       _ = @change((edit draft) => draft.remove_extension(cord))
     } else {

@@ -22,8 +22,8 @@ fn lit() -> Driver {
 test "the screen lists the keys for extensions, along with the others" {
   var driver = Driver.new()
   screen = driver.press(mark_three)
-  expect screen.contains("l extension  e edit  x erase  Tab next anchor")
-  expect screen.contains("g walkway  s string") and screen.contains("c connect  d take down")
+  expect screen.contains("o outlet  Tab next  g walkway  n next  e edit  x erase")
+  expect screen.contains("l extension  s string") and screen.contains("c connect  d remove")
   expect driver.press("l").contains("Backspace drop the last bend  Esc cancel")
 }
 

@@ -1,6 +1,6 @@
 // Picking a walkway with n.
 import ./app { App }
-import ./driver { Driver, down, left, right, up }
+import ./driver { Driver, down, escape, left, right, up }
 import ./fixtures { wired }
 import ./geometry { Spot }
 import ./walkway { Walkway }
@@ -43,6 +43,28 @@ test "e changes the walkway that's picked, which keeps its place" {
   _ = driver.press("ne5.7\rn")
   expect driver.status() == first_picked.replace("5.80", "5.70")
   expect driver.press("\te").contains("Change P1")
+}
+
+test "any other key drops the pick, and works as usual" {
+  keys =
+    each("\t", right, "u", "2", "21", "g", "s", "t", ",", "z", "N", "\r", escape, "\x05", "\x0c")
+  var picking = nested(), plain = nested()
+  expect picking.press("nn{keys}") == plain.press(keys)
+  expect picking.press("x") == plain.press("x") and picking.app.plan == plain.app.plan
+}
+
+test "e and x use up the pick, so the next n starts from the first walkway" {
+  var driver = nested()
+  _ = driver.press("ne{escape}n")
+  expect driver.status() == first_picked
+  _ = driver.press("xx")
+  expect driver.app.plan.walkways.size == 1 and driver.app.plan.anchors.is_empty()
+}
+
+test "n picks nothing while something is being drawn, in a form or on another page" {
+  var driver = nested()
+  expect not driver.press("{each("g", "s", "{up}o\rl", "e", "2", "3")}n").contains("Walkway 1")
+  expect driver.app.picked_walkway is none
 }
 
 test "any walkway can be changed or erased, and nothing else is, whatever is under the cursor" (

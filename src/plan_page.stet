@@ -11,11 +11,12 @@ import ./look
 import ./map
 import ./power
 import ./units { in_watts, meters, watts }
+import ./walkway { Walkway }
 
 const arrows: [(Key, Direction); 4] = [(:left, :left), (:right, :right), (:up, :up), (:down, :down)]
 
 pub table hints(mode: Mode) -> [Str; 2] {
-  :browsing                    => ["t tree  w wall  p pole  o outlet  l extension  e edit  x erase  Tab next anchor", "g walkway  s string  a add hooks  [/] select  </> length  c connect  d take down"]
+  :browsing                    => ["t tree  w wall  p pole  o outlet  Tab next  g walkway  n next  e edit  x erase", "l extension  s string  a add hooks  [/] select  </> length  c connect  d remove"]
   :paving(_)                   => ["Arrows move to the opposite corner", "Enter mark the walkway  Esc cancel"]
   :starting(_) or :chaining(_) => ["Tab next anchor  Shift-arrows nearest anchor", "Enter hook the new string here  Esc cancel"]
   :extending(_)                => ["Tab next anchor  Shift-arrows nearest anchor  </> length", "Enter hook here  Backspace unhook  s chain another string  Esc done"]
@@ -52,6 +53,7 @@ pub fn show(edit app: App) {
 }
 
 pub fn status(app: App) -> Text {
+  if app.picked_walkway is some(picked) { return walkway_status(app.plan.walkways, picked) }
   place = "{meters(app.cursor.x)} across, {meters(app.cursor.y)} down"
   index = app.plan.anchor_at(app.cursor) else return place
   anchor = app.plan.anchors[index]
@@ -59,6 +61,13 @@ pub fn status(app: App) -> Text {
   about = "{place}: {anchors.noun(anchor.kind)} {name}, {meters(anchor.point.height)} high"
   cord = app.plan.extension_at(anchor.point) else return about
   "{about}, with {extension.name(cord)} from {app.plan.hook_name(app.plan.extensions[cord].outlet)}"
+}
+
+fn walkway_status(walkways: [Walkway], index: Size) -> Text {
+  Walkway { top_left, bottom_right } = walkways[index]
+  across = "{meters(top_left.x)} to {meters(bottom_right.x)} across"
+  down = "{meters(top_left.y)} to {meters(bottom_right.y)} down"
+  "Walkway {index + 1} of {walkways.size}: {across}, {down}"
 }
 
 fn length_so_far(app: App) {
@@ -110,6 +119,7 @@ fn marking_keys(edit app: App) {
   if ui.is_pressed(:char('p')) { app.mark_anchor(:pole) }
   if ui.is_pressed(:char('o')) { app.mark_anchor(:outlet(1800)) }
   if ui.is_pressed(:char('g')) { app.mode = :paving(app.cursor) }
+  if ui.is_pressed(:char('n')) { app.pick_walkway() }
   if ui.is_pressed(:char('l')) { app.start_extension() }
   if ui.is_pressed(:char('e')) { app.edit_here() }
   if ui.is_pressed(:char('x')) { app.remove_here() }

@@ -449,6 +449,8 @@ const moves: List<Text> = [
   "d",
   "x",
   "g",
+  "n",
+  "nnx",
   "s\t\r",
   "\t\r",
   "s\t\t\r{escape}",
