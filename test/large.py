@@ -72,8 +72,9 @@ screen = b""
 while b"Courtyard" not in screen:
     screen += os.read(keyboard, 65536)
 
-# Move about, loosen the first span by 50 cm, coil the plug tail, look at the sheet, and quit.
-keys = [*"\t\t\t\t\t2+++++z", "\x1b[D", *"c3\t\t\t\t\t1q"]
+# Move about, loosen the first span by 50 cm, coil the plug tail, and look at the sheet. Then raise
+# a pole, erase the second walkway, add two hooks to the first chain, undo one, and quit.
+keys = [*"\t\t\t\t\t2+++++z", "\x1b[D", *"c3\t\t\t\t\t1e10\rnnxa", "\x1b[Z", "\r", "\x1b[Z", *"\ruq"]
 start = time.monotonic()
 os.write(keyboard, "".join(keys).encode())
 try:
@@ -85,6 +86,10 @@ except OSError:
 assert program.wait() == 0
 print(f"{(time.monotonic() - start) / len(keys) * 1000:.0f} ms for each key")
 with open("plan.json") as file:
-    saved = json.load(file)["chains"][0]["strings"][0]
+    changed = json.load(file)
+saved, *_, last = changed["chains"][0]["strings"]
+assert changed["anchors"][5]["point"]["height"] == 1000
+assert changed["walkways"] == plan["walkways"][:1] + plan["walkways"][2:]
+assert last["hooks"][SPANS:] == [point(0, STRINGS * SPANS), point(0, STRINGS * SPANS - 1)], last
 assert saved["pieces"][1] == plan["chains"][0]["strings"][0]["pieces"][1] + 50, saved
 assert saved["coils"] == {"plug": True, "far": False}, saved
