@@ -1,7 +1,7 @@
 # Notes
 
 ## Open questions about the spec
-None.
+- Should an unsaved plan also go to a file beside its own? It's printed at the end, as the owner asked. But if someone else has changed the file and the terminal is then closed, nobody sees it, and only the signal's exit status is left.
 
 ## Rules that must always hold
 1. My spans and leftover tails add up exactly to the length of the string that I rented.

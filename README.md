@@ -46,7 +46,7 @@ Start with a new file.
 The bottom of the screen lists the keys that work at the moment.
 - **Everywhere:** `1` `2` `3` turn to the plan, the side view and the sheet. `u` and `r` undo and redo. `,` sets the courtyard's size, the head height, the lengths that the shop rents and their bulbs, and the extensions' lengths and limit.
 - **On the plan:** the arrows move the cursor, Shift-arrows jump to an anchor, and Tab goes through the anchors. `t` `w` `p` `o` mark one, `g` marks a walkway, `e` changes either, and `x` erases either. `n` goes through the walkways, and `e` or `x` straight after it applies to that one, whatever is under the cursor. A walkway's form takes its Left, Right, Top and Bottom edges to the centimeter, measured from the courtyard's top left corner.
-- **Strings:** `s` starts one. At an outlet it's plugged in, and at the end of another string it's chained to that. It can also start anywhere and come back to one of those. In the middle of hanging a chain, `s` always chains, even at an outlet, so press Esc first to plug into that outlet. `[` and `]` select a string, `<` and `>` swap it for another length, `d` takes it down, `a` adds hooks to its chain, and `c` connects a chain that's dark. S2.1 is the first string of the second chain.
+- **Strings:** `s` starts one. At an outlet it's plugged in, and at the end of another string it's chained to that. It can also start anywhere and come back to one of those. In the middle of hanging a chain, `s` always chains, even at an outlet, so press Esc first to plug into that outlet. Undo and redo don't end the hanging, unless they add or remove a chain, or the new chain has no span yet. `[` and `]` select a string, `<` and `>` swap it for another length, `d` takes it down, `a` adds hooks to its chain, and `c` connects a chain that's dark. S2.1 is the first string of the second chain.
 - **Extensions:** `l` at an outlet starts one. Enter on a bare spot adds a bend, Backspace drops the last bend, and Enter on a tree, wall or pole ends it there. Esc cancels it. Its route is drawn as `====`, with a `*` at each bend, and the length that it needs so far is beside the plan. For strings, its end works just as an outlet does. `x` there erases the extension, and leaves the anchor.
 - **In the side view:** Left and Right choose a span or a tail. Down and Up loosen and tighten it by 1 cm, `+` and `-` by 10 cm, and Page Down and Page Up by 1 m. The slack is traded with the *reserve*, which is the far tail until you press Space on another piece. `z` zooms to one span.
 - **Coils:** in the side view, `c` coils the chosen tail and ties it at its hook, or lets it down again. A coil reaches 30 cm below its hook at most, is drawn as `@`, and gives and takes slack as any tail does.
@@ -107,6 +107,7 @@ The proofs are about what the program works out, in calls that return. They don'
 ## What's only tested, or checked as it runs
 - The curves are tested against a model of a chain of links. Each span's flag and lowest height are tested against a separate model of the cord, on generated plans with many chains and walkways, and spans in every direction. The cord is taken to be even in weight and not to stretch, with no wind.
 - The words of each tail's flag, loose or coiled, are tested against a model, on those plans.
+- The status line's notices that a string was swapped or pulled tighter, hanging on after an undo or redo, and picking each walkway are tested by the keys, on those plans.
 - The sheet's rental list, outlets, hooks and flags for dark strings, and the side view's rows for pieces that are too low, are read back as text on those plans.
 - An extension's length on walkways is tested against a model that walks along each leg. Its lines on the sheet, and the refusal that names the one that lacks most, are tested on generated plans that have extensions.
 - The names and marks are read back from the screen, on those plans and on crowded ones. Only those tests check that a name on the plan stays at its anchor if it has room there.
