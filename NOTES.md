@@ -1,28 +1,19 @@
 # Notes
 
-## Open questions about the spec
-- Should an unsaved plan also go to a file beside its own? It's printed at the end, as the owner asked. But if someone else has changed the file and the terminal is then closed, nobody sees it, and only the signal's exit status is left.
-
 ## Rules that must always hold
 1. My spans and leftover tails add up exactly to the length of the string that I rented.
 2. No span is shorter than the distance between its anchors.
-3. Anything that hangs below head height over a walkway is flagged.
-4. An outlet's load includes every string that's chained from it.
-5. The rental list has every string that I hung, and no others.
-6. The bulb that's named for a hook is on the string, and no other bulb is nearer to that hook.
-7. I don't lose my plan: what I saved comes back as it was, and a change that's refused changes nothing.
-8. Any name that I read on the plan or in the side view is the whole, true name of an anchor there.
-9. Every anchor is either named or counted as hidden.
-10. Nothing that's too low over a walkway loses its mark on the plan to a name.
-11. A tail is flagged whenever its cord on the ground could reach a walkway, and never for that reason when it couldn't.
-12. Changing a walkway changes nothing else in my plan.
-13. Every extension is on the rental list once, at the shortest length in stock that covers its route.
-14. An outlet's load includes every string that it feeds, directly or through an extension, once.
-15. An extension is flagged for a walkway just when it touches one.
-16. Coiling a tail, or letting it down, changes no length, no bulb at a hook, no load and nothing on the rental list.
-17. A coil stays on its own end of its string until I let it down.
-18. The program takes no slack from a span while either of its string's tails has cord.
-19. The program never ends quietly with the only copy of my plan, and never overwrites someone else's work.
+3. The program takes no slack from a span while either of its string's tails has cord.
+4. Anything that hangs below head height over a walkway is flagged.
+5. A loose tail is flagged whenever its cord on the ground could reach a walkway, and never for that reason when it couldn't.
+6. An extension is flagged for a walkway just when it touches one.
+7. An outlet's load includes every string that it feeds, once, whether that's directly, along a chain or through an extension.
+8. The rental list has every string that I hung and every extension that I laid, once each, and no others. An extension is listed at the shortest length in stock that covers its route.
+9. The bulb that's named for a hook is on the string, and no other bulb is nearer to that hook.
+10. A coil stays on its own end of its string until I let it down.
+11. On the plan and in the side view, every anchor there has its whole, true name or is counted as hidden, and nothing that's too low over a walkway loses its mark to a name. The cursor or an open form may cover part of a name.
+12. What I saved comes back as it was, and a change that's refused changes nothing.
+13. The program never overwrites someone else's work. If it can't save my plan as it ends, it prints it. If the terminal has been closed, that copy is lost.
 
 ## Other rules that a user would notice
 - Lengths are typed in meters, and kept in whole centimeters so that they add up exactly. There are no feet.

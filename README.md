@@ -7,7 +7,7 @@ Plan strings of lights for an outdoor wedding, in a terminal. Mark trees, walls,
 
 It needs a terminal of at least 80 by 24 whose font has Braille characters. Lengths are in meters.
 
-If the file is deleted while the plan is open, it's written again by the time the program ends. If someone else changes it, it's left alone, and your plan is printed as JSON at the end, unless you changed nothing and the file is still a plan.
+If the file is deleted while the plan is open, it's written again by the time the program ends. If someone else changes it, it's left alone, and your plan is printed as JSON at the end, unless you changed nothing and the file is still a plan. If the plan can't be saved and the terminal is closed, the printed copy is lost.
 
 ## A first plan
 | Type | To |
