@@ -1,5 +1,6 @@
 // Runs the view with no terminal, for the tests of each screen.
 import extra/term_ui as ui
+import extra/tui { Frame }
 import ./app { App }
 import ./sheet
 import ./view
@@ -39,9 +40,16 @@ pub fn Driver.new(take app: App = App {}, size: (Int, Int) = (80, 24)) -> Driver
   Driver { app, session: ui.Session.new(size) }
 }
 
-pub fn Driver.screen(edit self) -> Text {
+fn Driver.frame(edit self) -> Frame {
   Driver { app, session } = edit self
-  session.render((edit provider) => with ui.View = edit provider { view.show(edit app) }).text()
+  session.render((edit provider) => with ui.View = edit provider { view.show(edit app) })
+}
+
+pub fn Driver.screen(edit self) -> Text { @frame().text() }
+
+// Whether these words are on the screen in red.
+pub fn Driver.shows_in_red(edit self, words: Str) -> Bool {
+  @frame().runs().any(row => row.any(run => run.style.color is :red and run.text.contains(words)))
 }
 
 // Types the keys, and returns what the screen then shows.

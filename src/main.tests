@@ -6,7 +6,7 @@ import server/scenarios {
 }
 import ./driver {
   Driver, down, escape, first_string, first_walkway, hang_small, hang_zigzag, mark_zigzag, right,
-  shift_tab, small_plan, three_anchors,
+  shift_tab, small_plan, three_anchors, up,
 }
 import ./fixtures
 import ./lights { Coils }
@@ -277,9 +277,22 @@ test "a file that was deleted while its plan was open is written again on quitti
   })
 }
 
+test "a file that was deleted is back after the next change, with no warning" with scenarios {
+  scenarios.run(main, autostart: false, () => {
+    program = start_small_plan()
+    remove_file("plan.json")
+    program.type_text("{up}p\r")
+    scenarios.wait(1s)
+    expect storage.decode(read_file("plan.json") else "").anchor_name(3) == "P1"
+    expect not program.terminal_output().contains("SAVED")
+  })
+}
+
 test "if its file was emptied or replaced, the plan is printed on quitting" with scenarios {
-  contents = each("", storage.encode(fixtures.marked()))
   expected = json.encode(small_plan().app.plan)
+
+  // The last is the same plan, with other spacing.
+  contents = each("", storage.encode(fixtures.marked()), expected)
   scenarios.run(main, autostart: false, () => {
     program = start_small_plan()
     write_file("plan.json", contents)

@@ -1,6 +1,6 @@
 // Picking a walkway with n.
 import ./app { App }
-import ./driver { Driver, down, escape, left, right, up }
+import ./driver { Driver, down, escape, left, right, small_plan, up }
 import ./fixtures { wired }
 import ./geometry { Spot }
 import ./walkway { Walkway }
@@ -59,6 +59,16 @@ test "e and x use up the pick, so the next n starts from the first walkway" {
   expect driver.status() == first_picked
   _ = driver.press("xx")
   expect driver.app.plan.walkways.size == 1 and driver.app.plan.anchors.is_empty()
+}
+
+test "a picked walkway comes before an extension" {
+  var driver = small_plan()
+  _ = driver.press("g{left}{left}{up}{up}\r\t\t")
+  expect driver.status().contains("tree T1")
+  _ = driver.press("nx")
+  expect driver.app.plan == small_plan().app.plan
+  expect driver.press("x").contains("! 1 flag: S1.1 isn't plugged in.")
+  expect driver.app.plan.extensions.is_empty()
 }
 
 test "n picks nothing while something is being drawn, in a form or on another page" {

@@ -56,6 +56,22 @@ test "a new span that gets less than its 1% isn't said to be pulled tighter" {
   expect driver.status() == status
 }
 
+test "one move can tighten two strings, and only the first is named" {
+  var driver = Driver.new()
+  _ = driver.press("o3\rt\t4.9\rw\t9.8\r\ts\t\rs\t\r{escape}")
+  before = copy driver.app.plan
+  expect before.chains[0].strings.map(string => copy string.pieces) == [[0, 494, 6], [0, 494, 6]]
+
+  _ = driver.press("{shift_tab}e\t\t0.9\r")
+  expect driver.status() == "S1.1 is pulled tighter."
+  for heading in ["S1.1: ", "S1.2: "] {
+    expect driver.section(heading).has("span 5.00 m hangs to 2.71 m")
+  }
+
+  expect not driver.press("u").contains("tighter") and driver.app.plan == before
+  expect not driver.press("r").contains("tighter") and driver.app.plan != before
+}
+
 fn slack_of(string: LightString, span: Size) -> Int {
   string.pieces[span] - taut_length(string.hooks[span - 1], string.hooks[span])
 }

@@ -1,5 +1,5 @@
 import random
-import ./driver { Driver, Name, Panel, down, escape, left, right, up, zigzag }
+import ./driver { Driver, Name, Panel, down, escape, left, right, small_plan, up, zigzag }
 import ./fixtures { Crowd, Crowds, Stop, Stops, Yard, coiled, crowded, first, hung, tangled }
 import ./flags
 import ./plan { Plan }
@@ -82,6 +82,41 @@ test "the table gives a low piece the height that it's flagged for" (seed: u32) 
 
 fn under_ground(panel: Panel) -> List<Name> {
   panel.names().filter(name => name.row == panel.cells.size - 1)
+}
+
+test "what's too low is red, in the table and in the drawing" {
+  var driver = small_plan()
+  _ = driver.press("g{left}{left}{up}{up}\r2")
+  expect driver.shows_in_red("* far tail at W1")
+  expect driver.press("{right}c{left}").contains("Nothing is flagged.")
+  expect not driver.shows_in_red("* far coil at W1") and not driver.shows_in_red("@")
+
+  expect driver.press(",\t\t2.61\r")
+    .contains("! 1 flag: S1.1 far coil at W1 hangs to 2.60 m over a walkway.")
+  expect driver.shows_in_red("* far coil at W1") and driver.shows_in_red("@")
+  expect not driver.shows_in_red("span T1-W1")
+
+  _ = driver.press(",\t\t2.6\r")
+  expect not driver.shows_in_red("* far coil at W1") and not driver.shows_in_red("@")
+}
+
+// Returns the heights that are down the left of the drawing.
+fn heights(panel: Panel) -> List<Text> {
+  margin = panel.cells.map(line => line[..4].map(char => "{char}").join(""))
+  margin.map(text => copy text.trim()).filter(text => not text.is_empty())
+}
+
+test "the scale fits the spans that are shown, and each name is under its post" {
+  (keys, scale, hooks) =
+    each(("", "12 m, 9 m, 6 m, 3 m", "T1 W1 P1"), ("z{right}", "3 m, 2 m, 1 m", "W1 P1"))
+
+  var driver = Driver.new()
+  _ = driver.press("o\rt12\t6\rw\t12\rp\t12\t3\r\t\ts\t\r\t\r{escape}")
+  _ = driver.press("2{keys}")
+  panel = driver.panel()
+  names = under_ground(panel)
+  expect heights(panel).join(", ") == scale and names.map(name => name.text).join(" ") == hooks
+  expect names.all(name => panel.cells[name.row - 2][name.column] == '│')
 }
 
 test "hooks that are close together keep their names, in order" {

@@ -141,6 +141,27 @@ test "a walkway is marked by two corners, and erased from anywhere on it" {
   expect not driver.press("g{down}{right}{escape}").contains("░")
 }
 
+test "Space hooks a string, and a second g finishes a walkway, just as Enter does" {
+  var driver = Driver.new()
+  _ = driver.press("o\rt\t4\r\ts\t {escape}")
+  string = copy driver.app.plan.string(first)
+  expect string.length == 500 and string.pieces[1] == 482
+  expect driver.press("g{left}{left}{down}{down}g")
+    .contains("! 1 flag: S1.1 span O1-T1 hangs to 1.97 m over a walkway.")
+  _ = driver.press("n")
+  expect driver.status() == "Walkway 1 of 1: 3.00 m to 4.00 m across, 0.00 m to 1.00 m down"
+}
+
+test "an undo with nothing to undo doesn't end a drawing, and turning the page does" {
+  var driver = Driver.new()
+  _ = driver.press("gu")
+  expect driver.status() == "There's nothing to undo."
+  _ = driver.press("{right}{down}\r")
+  expect driver.app.plan.walkways.size == 1
+  _ = driver.press("g{right}{down}21\r")
+  expect driver.app.plan.walkways.size == 1
+}
+
 test "a walkway can still be erased once the courtyard has grown" {
   var driver = Driver.new()
   _ = driver.press("{right.repeat(6)}g{right}{right}{down.repeat(16)}\r")
@@ -333,6 +354,14 @@ test "the later strings of a dark chain are flagged for its first" {
     "S1.2 has no power, as S1.1 isn't plugged in.",
     "S1.3 has no power, as S1.1 isn't plugged in.",
   ]
+}
+
+test "the line of flags shows the selected string's first" {
+  var driver = Driver.new()
+  _ = driver.press("t\rt\t4\rt\t8\rt\t12\r")
+  _ = driver.press("\ts\t\r{escape}")
+  expect driver.press("\ts\t\r{escape}").contains("! 2 flags: S2.1 isn't plugged in.")
+  expect driver.press("]").contains("! 2 flags: S1.1 isn't plugged in.")
 }
 
 test "the settings change the courtyard, the stock, the bulbs and the head height" {
