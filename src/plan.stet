@@ -1,5 +1,8 @@
 // The whole plan, and every change that can be made to it. A change that's refused leaves the plan
 // as it was.
+//
+// To say that it leaves the rest of the plan alone, a change claims that the plan is the old one
+// apart from the fields that it names. That covers any field that's added later.
 import json { Json }
 import ./anchors { Anchor, is_name_of }
 import ./chain { Chain, are_turned }
@@ -145,8 +148,7 @@ pub fn Plan.set_site(edit self, take site: Site) {
   claim if fails { identical(self, old self) }
   claim succeeds == (old self).fits(old site)
   claim if succeeds { @site == old site }
-  claim @anchors == old @anchors and @walkways == old @walkways and @chains == old @chains
-  claim @extensions == old @extensions
+  claim self == Plan { ..old self, site: @site }
 
   fits = @anchors.all(anchor => site.contains(anchor.point.spot))
     and @walkways.all(walkway => site.contains(walkway.bottom_right))
@@ -185,8 +187,7 @@ pub fn Plan.add_anchor(edit self, anchor: Anchor) {
   claim if fails { identical(self, old self) }
   claim succeeds == (old self).is_free_for((old @anchors).size, anchor.point.spot)
   claim if succeeds { @anchors == old @anchors + [anchor] }
-  claim @site == old @site and @walkways == old @walkways and @chains == old @chains
-  claim @extensions == old @extensions
+  claim self == Plan { ..old self, anchors: @anchors }
 
   if not @site.contains(anchor.point.spot) { fail Refusal.outside }
   if @anchor_at(anchor.point.spot) is not none { fail Refusal.spot_taken }
@@ -215,7 +216,8 @@ pub fn Plan.replace_anchor(edit self, index: Size, anchor: Anchor) {
         can_follow(cord, (old @anchors)[index].point, anchor, @site)
       })
 
-  claim @site == old @site and @walkways == old @walkways and @chains.size == (old @chains).size
+  claim self == Plan { ..old self, anchors: @anchors, chains: @chains, extensions: @extensions }
+  claim @chains.size == (old @chains).size
   claim if succeeds {
     @anchors == (old @anchors).with_item_at(index, anchor) and every at, chain in @chains {
       chain.has_followed((old @chains)[at], (old @anchors)[index].point, anchor.point)
@@ -278,8 +280,7 @@ pub fn Plan.remove_anchor(edit self, index: Size) {
   }
 
   claim if succeeds { @anchors == (old @anchors).without(index) }
-  claim @site == old @site and @walkways == old @walkways and @chains == old @chains
-  claim @extensions == old @extensions
+  claim self == Plan { ..old self, anchors: @anchors }
 
   point = @anchors[index].point
   if @chains.any(chain => chain.strings.any(string => string.hooks.has(point))) {
@@ -295,8 +296,7 @@ pub fn Plan.add_walkway(edit self, take walkway: Walkway) {
   claim if fails { identical(self, old self) }
   claim succeeds == @site.contains((old walkway).bottom_right)
   claim if succeeds { @walkways == old @walkways + [old walkway] }
-  claim @site == old @site and @anchors == old @anchors and @chains == old @chains
-  claim @extensions == old @extensions
+  claim self == Plan { ..old self, walkways: @walkways }
 
   if not @site.contains(walkway.bottom_right) { fail Refusal.outside }
   @walkways.push(walkway)
@@ -311,8 +311,7 @@ pub fn Plan.replace_walkway(edit self, index: Size, take walkway: Walkway) {
     @walkways == (old @walkways).with_item_at(index, old walkway)
   }
 
-  claim @site == old @site and @anchors == old @anchors and @chains == old @chains
-  claim @extensions == old @extensions
+  claim self == Plan { ..old self, walkways: @walkways }
 
   if not @site.contains(walkway.bottom_right) { fail Refusal.outside }
   @walkways[index] = walkway
@@ -322,8 +321,7 @@ pub fn Plan.remove_walkway(edit self, index: Size) {
   require index < @walkways.size
 
   claim @walkways == (old @walkways).without(index)
-  claim @site == old @site and @anchors == old @anchors and @chains == old @chains
-  claim @extensions == old @extensions
+  claim self == Plan { ..old self, walkways: @walkways }
 
   @walkways.remove(index)
 }
@@ -364,8 +362,7 @@ pub fn Plan.add_extension(edit self, from: Size, bends: [Spot], to: Size) {
     succeeds == is_valid and if succeeds { @extensions == old @extensions + [laid] }
   }
 
-  claim @site == old @site and @anchors == old @anchors and @walkways == old @walkways
-  claim @chains == old @chains
+  claim self == Plan { ..old self, extensions: @extensions }
 
   cord = Extension { outlet: @anchors[from].point, bends: copy bends, end: @anchors[to].point }
   if @anchors[from].kind is not :outlet(_) { fail Refusal.not_from_outlet }
@@ -383,8 +380,7 @@ pub fn Plan.remove_extension(edit self, index: Size) {
   require index < @extensions.size
 
   claim @extensions == (old @extensions).without(index)
-  claim @site == old @site and @anchors == old @anchors and @walkways == old @walkways
-  claim @chains == old @chains
+  claim self == Plan { ..old self, extensions: @extensions }
 
   @extensions.remove(index)
 }
@@ -442,16 +438,8 @@ pub fn Plan.last_of(self, chain: Size) -> StringId {
   StringId { chain, position: @chains[chain].strings.size - 1 }
 }
 
-// Whether the two plans differ in nothing but their strings.
-spec fn Plan.has_ground_of(self, other: Plan) -> Bool {
-  @site == other.site
-    and @anchors == other.anchors
-    and @walkways == other.walkways
-    and @extensions == other.extensions
-}
-
 spec fn Plan.differs_only_in_chain(self, other: Plan, chain: Size) -> Bool {
-  @has_ground_of(other)
+  self == Plan { ..other, chains: @chains }
     and @chains.size == other.chains.size
     and every at in 0..@chains.size { at == chain or @chains[at] == other.chains[at] }
 }
@@ -474,7 +462,7 @@ pub spec fn Plan.is_toggled(self, other: Plan, id: StringId, tail: Size) -> Bool
 
 // Whether this is the other plan without one string, and with that string's chain split around it.
 spec fn Plan.lacks_only(self, other: Plan, id: StringId) -> Bool {
-  other.has_string(id) and @has_ground_of(other) and {
+  other.has_string(id) and self == Plan { ..other, chains: @chains } and {
     strings = other.chains[id.chain].strings
     (earlier, later) = (strings[..id.position], strings[id.position + 1..])
     next = id.chain + min(earlier.size, 1) + min(later.size, 1)
@@ -515,10 +503,10 @@ pub fn Plan.start_chain(edit self, from: Size, to: Size) {
 
   claim if fails { identical(self, old self) }
   claim succeeds == @can_span(@anchors[from].point, @anchors[to].point)
+  claim self == Plan { ..old self, chains: @chains }
   claim if succeeds {
     count = (old @chains).size
-    @has_ground_of(old self)
-      and @chains.size == count + 1
+    @chains.size == count + 1
       and @chains[..count] == old @chains
       and @chains[count].strings.size == 1
       and @is_new_string(@chains[count].strings[0], @anchors[from].point, @anchors[to].point)
@@ -729,9 +717,8 @@ pub fn Plan.plug_in(edit self, chain: Size) -> Size {
         and ((old self).has_socket(dark.start()) or (old self).has_socket(dark.end())))
   }
 
-  claim if succeeds {
-    @has_ground_of(old self) and result < @chains.size and @has_power(@chains[result])
-  }
+  claim self == Plan { ..old self, chains: @chains }
+  claim if succeeds { result < @chains.size and @has_power(@chains[result]) }
 
   // **Connecting.** Every string stays as it hung. The chain is turned in its place, or else it's
   // moved to the end of one other.
