@@ -7,9 +7,9 @@ import ./extension { Extension }
 import ./form { Form }
 import ./geometry { Point, Spot }
 import ./lights { LightString }
+import ./notices
 import ./plan { Plan, Refusal, StringId }
 import ./site { Site }
-import ./units { meters }
 import ./walkway
 
 pub table Page | key: Char | title: Str {
@@ -71,19 +71,28 @@ spec fn App.comes_before(self, other: App) -> Bool {
     and @future[count].value == other.plan
 }
 
-// Every change to the plan comes through here. If it's refused, this says why and returns false.
-fn App.change(edit self, apply: fn(edit Plan) fails Refusal) -> Bool {
+// A key has one notice at most, which stays until the next key.
+fn App.say(edit self, take notice: Text) { @notice = notice }
+
+// Every change to the plan comes through here. If it's refused, this says why and returns false. If
+// it alters the plan, this says what `describe` makes of the plans before and after it.
+fn App.change(
+  edit self,
+  apply: fn(edit Plan) fails Refusal,
+  describe: fn(Plan, Plan) -> Text = notices.nothing,
+) -> Bool {
   // **Nothing lost.** The plan stays as it was, or else undo leads back to it.
   claim @has_history_of(old self) or result and @comes_after(old self) and @future.is_empty()
 
   var changed = copy @plan
   apply(edit changed) catch refusal {
-    @notice = refusal.message()
+    @say(refusal.message())
     return false
   }
 
   if changed != @plan {
     before = replace(edit @plan, changed)
+    @say(describe(before, @plan))
     @repair_selection(before)
     @past.push(Frozen.of(before))
     @future.clear()
@@ -102,7 +111,7 @@ pub fn App.undo(edit self) {
     (old self).comes_after(self) and @comes_before(old self)
   }
 
-  earlier = @past.pop() else return @notice.add("There's nothing to undo.")
+  earlier = @past.pop() else return @say("There's nothing to undo.")
   @future.push(Frozen.of(@plan))
   @restore(earlier.into_owned())
 }
@@ -114,7 +123,7 @@ pub fn App.redo(edit self) {
     @comes_after(old self) and (old self).comes_before(self)
   }
 
-  later = @future.pop() else return @notice.add("There's nothing to redo.")
+  later = @future.pop() else return @say("There's nothing to redo.")
   @past.push(Frozen.of(@plan))
   @restore(later.into_owned())
 }
@@ -161,7 +170,7 @@ pub fn App.turn_to(edit self, page: Page) {
 // Returns the anchor that a command applies to, or says that there's none.
 fn App.anchor_here(edit self) -> Size? {
   index = @plan.anchor_at(@cursor)
-  if index is none { @notice = "There's no anchor here." }
+  if index is none { @say("There's no anchor here.") }
   index
 }
 
@@ -169,14 +178,14 @@ fn App.anchor_here(edit self) -> Size? {
 // neither.
 fn App.walkway_here(edit self) -> Size? {
   index = cursor.walkway_at(@cursor, @plan)
-  if index is none { @notice = "There's no anchor or walkway here." }
+  if index is none { @say("There's no anchor or walkway here.") }
   index
 }
 
 // Returns the string that a command applies to, or says that there's none.
 fn App.selected_string(edit self) -> StringId? {
   if @selected is none {
-    @notice = "No string is up yet. Press s on an anchor to start one."
+    @say("No string is up yet. Press s on an anchor to start one.")
   }
 
   @selected
@@ -200,7 +209,7 @@ pub fn App.cycle_anchors(edit self, by: Int) {
 // Goes through the walkways in the order that they were marked, since the cursor can't reach one
 // that's covered.
 pub fn App.pick_walkway(edit self) {
-  if @plan.walkways.is_empty() { return @notice.add("There's no walkway.") }
+  if @plan.walkways.is_empty() { return @say("There's no walkway.") }
   @picked_walkway = if @picked_walkway is some(index) {
     (index + 1) % @plan.walkways.size
   } else {
@@ -230,7 +239,7 @@ pub fn App.edit_site(edit self) { @form = form.for_site(@plan.site) }
 
 pub fn App.finish_walkway(edit self, corner: Spot) {
   area = walkway.between(corner, @cursor)
-    else return @notice.add("Move across and down to the opposite corner.")
+    else return @say("Move across and down to the opposite corner.")
   _ = @change((edit draft) => draft.add_walkway(area))
   @mode = :browsing
 }
@@ -262,7 +271,7 @@ pub fn App.submit_form(edit self) {
     }
     :site => @put_site(answered.site())
   } catch invalid {
-    @notice = invalid.message
+    @say(invalid.message)
     false
   }
 
@@ -279,16 +288,12 @@ fn App.put_site(edit self, site: Site) -> Bool {
 }
 
 fn App.put_anchor(edit self, anchor: Anchor, index: Size?) -> Bool {
-  before = copy @plan
-  is_done = @change((edit draft) => {
-    if index is some(existing) {
-      draft.replace_anchor(existing, anchor)
-    } else {
-      draft.add_anchor(anchor)
-    }
-  })
+  is_done = if index is some(existing) {
+    @change((edit draft) => draft.replace_anchor(existing, anchor), notices.tightening)
+  } else {
+    @change((edit draft) => draft.add_anchor(anchor))
+  }
 
-  @report_tightening(before)
   if is_done { @cursor = anchor.point.spot }
   is_done
 }

@@ -5,7 +5,7 @@ pub fn App.start_extension(edit self) {
   if @plan.anchor_at(@cursor) is some(index) and @plan.anchors[index].kind is :outlet(_) {
     @mode = :laying(index, [])
   } else {
-    @notice = Refusal.not_from_outlet.message()
+    @say(Refusal.not_from_outlet.message())
   }
 }
 
@@ -20,9 +20,7 @@ pub fn App.lay_here(edit self) {
 }
 
 pub fn App.drop_bend(edit self) {
-  if edit @mode is :laying(_, bends) and bends.pop() is none {
-    @notice = "There's no bend to drop."
-  }
+  if edit @mode is :laying(_, bends) and bends.pop() is none { @say("There's no bend to drop.") }
 }
 
 // Returns the extension that's being laid, as far as the cursor. It goes up an anchor that's there,

@@ -64,12 +64,12 @@ pub fn App.tighten(edit self, amount: Size) {
 
 fn App.shift_slack(edit self, id: StringId, from: Size, to: Size, amount: Size) {
   if from == to {
-    return @notice.add("This is the reserve. Go to another span or tail first.")
+    return @say("This is the reserve. Go to another span or tail first.")
   }
 
   spare = @plan.string(id).slack(from)
   if spare == 0 {
-    return @notice.add("The {@plan.piece_name(id, from)} has no slack left.")
+    return @say("The {@plan.piece_name(id, from)} has no slack left.")
   }
 
   _ = @change((edit draft) => draft.shift_slack(id, from, to, min(amount, spare)))

@@ -41,30 +41,9 @@ pub fn App.hook_here(edit self) {
       @extend(@plan.chains.size - 1)
     }
     :chaining(chain) => if @change((edit draft) => draft.chain_string(chain, to)) { @extend(chain) }
-    :extending(chain) => @add_hook(chain, to)
+    :extending(chain) => _ = @change((edit draft) => draft.add_hook(chain, to), notices.new_hook)
     :browsing | :paving(_) | :laying(_, _) => {}
   }
-}
-
-fn App.add_hook(edit self, chain: Size, to: Size) {
-  before = copy @plan
-  _ = @change((edit draft) => draft.add_hook(chain, to))
-  id = @plan.last_of(chain)
-  length = @plan.string(id).length
-  if length != before.string(id).length {
-    @notice = "{id.name()} is now {meters(length)}. Undo swaps it back."
-  }
-
-  @report_tightening(before)
-}
-
-// After a change that may have left too little cord, names the first string whose spans gave some.
-fn App.report_tightening(edit self, before: Plan) {
-  tighter = before.string_ids()
-      .first_where(id => @plan.string(id).is_tighter_than(before.string(id)))
-    else return
-  if not @notice.is_empty() { @notice.add(" ") }
-  @notice.add("{tighter.name()} is pulled tighter.")
 }
 
 pub fn App.unhook(edit self) {
@@ -93,7 +72,7 @@ pub fn App.plug_in(edit self) {
   var joined = id.chain
   if @change((edit draft) => joined = draft.plug_in(id.chain)) {
     @select(@plan.last_of(joined))
-    @notice = "Plugged in."
+    @say("Plugged in.")
   }
 }
 
@@ -124,12 +103,10 @@ pub fn App.swap_length(edit self, is_longer: Bool) {
     stock.last_where(length => length < current)
   }
 
-  length = next else return @notice.add("There's no other length that way.")
-  before = copy @plan
+  length = next else return @say("There's no other length that way.")
 
   // allow(slow-guard): the shop has only a few lengths.
-  _ = @change((edit draft) => draft.set_length(id, length))
-  @report_tightening(before)
+  _ = @change((edit draft) => draft.set_length(id, length), notices.tightening)
 }
 
 pub fn App.take_down_string(edit self) {
