@@ -1,5 +1,5 @@
 // The state of the interface, and what the planner can do to it. It knows nothing about the screen.
-part laying, slack, stringing
+part laying, marking, slack, stringing
 
 import ./anchors { Anchor, Kind }
 import ./cursor { Direction }
@@ -174,14 +174,6 @@ fn App.anchor_here(edit self) -> Size? {
   index
 }
 
-// Returns the walkway that a command applies to if it found no anchor, or says that there's
-// neither.
-fn App.walkway_here(edit self) -> Size? {
-  index = cursor.walkway_at(@cursor, @plan)
-  if index is none { @say("There's no anchor or walkway here.") }
-  index
-}
-
 // Returns the string that a command applies to, or says that there's none.
 fn App.selected_string(edit self) -> StringId? {
   if @selected is none {
@@ -204,96 +196,4 @@ pub fn App.cycle_anchors(edit self, by: Int) {
   if @plan.anchors.is_empty() { return }
   next = if @plan.anchor_at(@cursor) is some(index) { index + by } else { 0 }
   @cursor = @plan.anchors[next.floor_mod(@plan.anchors.size)].point.spot
-}
-
-// Goes through the walkways in the order that they were marked, since the cursor can't reach one
-// that's covered.
-pub fn App.pick_walkway(edit self) {
-  if @plan.walkways.is_empty() { return @say("There's no walkway.") }
-  @picked_walkway = if @picked_walkway is some(index) {
-    (index + 1) % @plan.walkways.size
-  } else {
-    0
-  }
-}
-
-pub fn App.mark_anchor(edit self, kind: Kind) {
-  height = if kind is :outlet(_) { 40 } else { 300 }
-  anchor = Anchor { kind, point: Point { spot: @cursor, height } }
-  @form = form.for_anchor("New {anchors.noun(kind)}", anchor, none)
-}
-
-// Opens a form for the walkway that's picked, or else the anchor under the cursor, or else the
-// walkway there.
-pub fn App.edit_here(edit self) {
-  if @picked_walkway.take() is some(index) {
-    @form = form.for_walkway(@plan.walkways[index], index)
-  } else if @plan.anchor_at(@cursor) is some(index) {
-    @form = form.for_anchor("Change {@plan.anchor_name(index)}", @plan.anchors[index], index)
-  } else if @walkway_here() is some(index) {
-    @form = form.for_walkway(@plan.walkways[index], index)
-  }
-}
-
-pub fn App.edit_site(edit self) { @form = form.for_site(@plan.site) }
-
-pub fn App.finish_walkway(edit self, corner: Spot) {
-  area = walkway.between(corner, @cursor)
-    else return @say("Move across and down to the opposite corner.")
-  _ = @change((edit draft) => draft.add_walkway(area))
-  @mode = :browsing
-}
-
-// Erases the walkway that's picked, or else the extension that ends under the cursor, or else the
-// anchor there, or else the walkway there.
-pub fn App.remove_here(edit self) {
-  if @picked_walkway.take() is some(index) {
-    _ = @change((edit draft) => draft.remove_walkway(index))
-  } else if @plan.anchor_at(@cursor) is some(index) {
-    if @plan.extension_at(@plan.anchors[index].point) is some(cord) {
-      _ = @change((edit draft) => draft.remove_extension(cord))
-    } else {
-      _ = @change((edit draft) => draft.remove_anchor(index))
-    }
-  } else if @walkway_here() is some(index) {
-    _ = @change((edit draft) => draft.remove_walkway(index))
-  }
-}
-
-// The form stays open if its answers are refused.
-pub fn App.submit_form(edit self) {
-  answered = @form else return
-  is_done = match answered.subject {
-    :anchor(kind, index) => @put_anchor(answered.anchor(kind), index)
-    :walkway(index) => {
-      area = answered.walkway()
-      @change((edit draft) => draft.replace_walkway(index, area))
-    }
-    :site => @put_site(answered.site())
-  } catch invalid {
-    @say(invalid.message)
-    false
-  }
-
-  if is_done { @form = none }
-}
-
-// The plan doesn't know of the bends of an extension that's still being laid.
-fn App.put_site(edit self, site: Site) -> Bool {
-  strands_bend = @mode is :laying(_, bends) and bends.any(bend => not site.contains(bend))
-  @change((edit draft) => {
-    draft.set_site(site)
-    if strands_bend { fail Refusal.bend_outside(draft.extensions.size) }
-  })
-}
-
-fn App.put_anchor(edit self, anchor: Anchor, index: Size?) -> Bool {
-  is_done = if index is some(existing) {
-    @change((edit draft) => draft.replace_anchor(existing, anchor), notices.tightening)
-  } else {
-    @change((edit draft) => draft.add_anchor(anchor))
-  }
-
-  if is_done { @cursor = anchor.point.spot }
-  is_done
 }

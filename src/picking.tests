@@ -53,6 +53,12 @@ test "any other key drops the pick, and works as usual" {
   expect picking.press("x") == plain.press("x") and picking.app.plan == plain.app.plan
 }
 
+test "the pick stays if the terminal reports its focus or the mouse, which aren't keys" {
+  var driver = nested()
+  _ = driver.press("n{each("\x1b[I", "\x1b[O", "\x1b[<0;5;5M")}")
+  expect driver.status() == first_picked
+}
+
 test "e and x use up the pick, so the next n starts from the first walkway" {
   var driver = nested()
   _ = driver.press("ne{escape}n")

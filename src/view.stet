@@ -10,9 +10,8 @@ import ./side_page
 
 // This runs again after every key, so the state changes only inside a handler.
 pub fn show(edit app: App) {
-  ui.intercept_keys(event => {
+  ui.intercept_keys(_ => {
     app.notice.clear()
-    if event is not :key(:char('n' | 'e' | 'x'), :plain) { app.picked_walkway = none }
     false
   })
 
