@@ -1,6 +1,4 @@
-import ./geometry { Point, Spot }
-
-fn at(x: Cm) -> Point { Point { spot: Spot { x, y: 0 }, height: 300 } }
+import ./fixtures { point_at }
 
 test "a string has a bulb for each space" {
   expect Bulbs {}.count(1000) == 20 and Bulbs {}.power(1000) == 220
@@ -9,7 +7,7 @@ test "a string has a bulb for each space" {
 }
 
 test "each hook names its nearest bulb, which changes as slack is shifted" {
-  var string = LightString.new(500, at(0), at(400))
+  var string = LightString.new(500, point_at(0), point_at(400))
   expect Bulbs {}.at_hook(string, 0).text() == "bulb 1 - 25 cm"
   expect Bulbs {}.at_hook(string, 1).text() == "bulb 9 - 21 cm"
   string.shift_slack(2, 0, 25)
@@ -18,5 +16,6 @@ test "each hook names its nearest bulb, which changes as slack is shifted" {
 }
 
 test "a hook at the very end names the last bulb" {
-  expect Bulbs {}.at_hook(LightString.new(500, at(0), at(500)), 1).text() == "bulb 10 + 25 cm"
+  expect Bulbs {}.at_hook(LightString.new(500, point_at(0), point_at(500)), 1).text()
+    == "bulb 10 + 25 cm"
 }

@@ -1,12 +1,10 @@
-import ./geometry { Spot }
+import ./fixtures { point_at }
 
 const links = 100
 
 type Reach = Int where 1 <= it <= 3000
 type Height = Int where 0 <= it <= 1000
 type Slack = Int where 0 <= it <= 1000
-
-fn at(x: Cm, height: Cm) -> Point { Point { spot: Spot { x, y: 0 }, height } }
 
 // A plain model, which knows statics but not the catenary's formula. The cord is a chain of equal
 // links. Each is pulled sideways by the same force, and upward by the weight of the links before it
@@ -50,8 +48,8 @@ fn carried_for(length: F64, pull: F64, rise: F64) -> F64 {
 
 test "the curve matches a chain of small links, to a millimeter" {
   rise = each(-250, 0, 40, 300)
-  length = taut_length(at(0, 300), at(600, 300 + rise)) + each(1, 10, 300)
-  curve = Curve.new(at(0, 300), at(600, 300 + rise), length)
+  length = taut_length(point_at(0, 0, 300), point_at(600, 0, 300 + rise)) + each(1, 10, 300)
+  curve = Curve.new(point_at(0, 0, 300), point_at(600, 0, 300 + rise), length)
   for joint, (x, y) in hung_chain(F64(length), 600.0, F64(rise)) {
     expect curve.height_at(x / 600.0).is_near(300.0 + y, 0.1)
     expect (600.0 * curve.fraction_after(F64(length * joint) / F64(links))).is_near(x, 0.1)
@@ -59,23 +57,23 @@ test "the curve matches a chain of small links, to a millimeter" {
 }
 
 test "the textbook cable: 80 m between 50 m poles clears 20 m once they're 45.405 m apart" {
-  expect Curve.new(at(0, 5000), at(4540, 5000), 8000).lowest() == 1999
-  expect Curve.new(at(0, 5000), at(4541, 5000), 8000).lowest() == 2000
+  expect Curve.new(point_at(0, 0, 5000), point_at(4540, 0, 5000), 8000).lowest() == 1999
+  expect Curve.new(point_at(0, 0, 5000), point_at(4541, 0, 5000), 8000).lowest() == 2000
 }
 
 test "a taut cord is a straight line" {
-  curve = Curve.new(at(0, 0), at(400, 300), 500)
+  curve = Curve.new(point_at(0, 0, 0), point_at(400, 0, 300), 500)
   expect curve.height_at(0.5) == 150.0 and curve.lowest() == 0
   expect curve.lowest_between(0.25, 0.5) == 75 and curve.fraction_after(125.0) == 0.25
-  expect Curve.new(at(0, 300), at(400, 0), 500).lowest_between(0.25, 0.5) == 150
+  expect Curve.new(point_at(0, 0, 300), point_at(400, 0, 0), 500).lowest_between(0.25, 0.5) == 150
 }
 
 test "the extremes have sensible curves" {
-  expect Curve.new(at(0, 50_000), at(1, 50_000), 100_000).lowest() == 0
-  expect Curve.new(at(0, 0), at(1, 99_999), 100_000).lowest() == -1
+  expect Curve.new(point_at(0, 0, 50_000), point_at(1, 0, 50_000), 100_000).lowest() == 0
+  expect Curve.new(point_at(0, 0, 0), point_at(1, 0, 99_999), 100_000).lowest() == -1
 
   // A shallow sag is the square root of 3/8 of the span times the slack.
-  expect Curve.new(at(0, 300), at(99_999, 300), 100_000).lowest() == 300 - 194
+  expect Curve.new(point_at(0, 0, 300), point_at(99_999, 0, 300), 100_000).lowest() == 300 - 194
 }
 
 test "the curve joins its hooks, and is as long as its cord" (
@@ -84,8 +82,8 @@ test "the curve joins its hooks, and is as long as its cord" (
   end: Height,
   slack: Slack,
 ) {
-  length = taut_length(at(0, start), at(run, end)) + slack
-  curve = Curve.new(at(0, start), at(run, end), length)
+  length = taut_length(point_at(0, 0, start), point_at(run, 0, end)) + slack
+  curve = Curve.new(point_at(0, 0, start), point_at(run, 0, end), length)
   expect curve.height_at(0.0) == F64(start)
   expect curve.height_at(curve.fraction_after(F64(length))).is_near(F64(end), 0.01)
 
@@ -109,7 +107,11 @@ test "no point is below the lowest" (
   slack: Slack,
   cut: u8,
 ) {
-  curve = Curve.new(at(0, start), at(run, end), taut_length(at(0, start), at(run, end)) + slack)
+  curve = Curve.new(
+    point_at(0, 0, start),
+    point_at(run, 0, end),
+    taut_length(point_at(0, 0, start), point_at(run, 0, end)) + slack,
+  )
   for step in 0..=255 {
     height = curve.height_at(F64(step) / 255.0) + 1e-6
     if step <= cut {

@@ -16,6 +16,7 @@ pub const shift_tab = "\x1b[Z"
 pub const escape = "\x1b"
 
 pub const backspace = "\x7f"
+pub const page_up = "\x1b[5~"
 pub const page_down = "\x1b[6~"
 
 // Marks O1, W1, T1, W2 and P1, in a zigzag from left to right, and leaves the cursor on O1.
@@ -28,11 +29,18 @@ pub const hang_zigzag = "s\t\r\t\rs\t\r\t\r\x1b"
 pub const first_string = "o\rw\t1\rt\t5\t8\rw\t8\t0\r\ts\t\r\t\r\t\r"
 pub const first_walkway = "g{shift_down}\r"
 
-// Marks O1, T1 and W1.
+// The same, with T1 and W2 each 2 m further left, so that the walkway is nearer to the outlet.
+pub const narrow_string = "o\rw\t1\rt\t3\t8\rw\t6\t0\r\ts\t\r\t\r\t\r"
+
+// Marks O1 in the corner, and T1 and W1 along the bottom edge, and leaves the cursor on W1.
 pub const three_anchors = "o\rt\t6\t8\rw\t12\t8\r"
 
-// Then hangs a 10 m string from an extension at T1 to W1, with a far tail of 3.94 m.
-pub const hang_small = "\tl\t\rs\t\r{escape}"
+// The same, and then lays E1 straight to T1, and leaves the cursor there.
+pub const small_extension = "{three_anchors}\tl\t\r"
+
+// The same, and then hangs a 10 m string from there to W1, with a far tail of 3.94 m. With Esc
+// after it, this is the *small plan*.
+pub const small_string = "{small_extension}s\t\r"
 
 pub data Driver { app: App, session: ui.Session }
 
@@ -67,7 +75,7 @@ pub fn zigzag() -> Driver {
 
 pub fn small_plan() -> Driver {
   var driver = Driver.new()
-  _ = driver.press("{three_anchors}{hang_small}")
+  _ = driver.press("{small_string}{escape}")
   driver
 }
 
@@ -86,9 +94,7 @@ pub fn Driver.form_notice(edit self) -> Text {
   top = lines.find_where(line => line.contains("╭ {form.title} ")) else panic("it has a title")
   keys = lines.find_where(line => line.contains("Tab next field")) else panic("it lists its keys")
   margin = lines[keys].cut_text("Tab next field").0.char_count()
-  rows = lines[top + 1 + form.fields.size..keys].map(line => {
-    line.char_list()[margin..].map(char => "{char}").join("")
-  })
+  rows = lines[top + 1 + form.fields.size..keys].map(line => text_of(line.char_list()[margin..]))
 
   rows.map(row => row.cut_text("│").0.trim()).join(" ")
 }
@@ -98,6 +104,9 @@ pub data Name { text: Text, column: Int, row: Int }
 
 // The page's main panel, as it's read from the screen. Rows and columns start inside its border.
 pub data Panel { title: Text, cells: List<List<Char>> }
+
+// Returns some cells as text.
+pub fn text_of(cells: [Char]) -> Text { cells.map(char => "{char}").join("") }
 
 pub fn Driver.panel(edit self) -> Panel {
   screen = @screen()

@@ -10,8 +10,12 @@ import ./walkway
 
 pub const first = StringId { chain: 0, position: 0 }
 
+pub fn point_at(x: Cm, y: Cm = 0, height: Cm = 300) -> Point {
+  Point { spot: Spot { x, y }, height }
+}
+
 pub fn anchor(kind: Kind, x: Cm, y: Cm, height: Cm = 300) -> Anchor {
-  Anchor { kind, point: Point { spot: Spot { x, y }, height } }
+  Anchor { kind, point: point_at(x, y, height) }
 }
 
 // An outlet, and then three trees that are 4 m apart along the top edge. All are 3 m high.

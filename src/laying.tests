@@ -1,27 +1,20 @@
-// These go through the keys and the screen, as a planner would.
-import ./driver { Driver, backspace, down, escape, left, right, shift_tab, up }
+// Laying extensions, by the keys.
+import ./driver {
+  Driver, backspace, down, escape, left, right, shift_tab, small_extension, small_plan,
+  three_anchors, up,
+}
 import ./sheet
-
-// Marks O1 in the corner, and T1 and W1 along the bottom edge. The cursor is left on O1.
-const mark_three = "o\rt\t6\t8\rw\t12\t8\r\t"
 
 // Lays E1 straight to T1, and leaves the cursor there.
 fn laid() -> Driver {
   var driver = Driver.new()
-  _ = driver.press("{mark_three}l\t\r")
-  driver
-}
-
-// Then hangs S1.1 from T1 to W1, and leaves the cursor there.
-fn lit() -> Driver {
-  var driver = laid()
-  _ = driver.press("s\t\r{escape}")
+  _ = driver.press(small_extension)
   driver
 }
 
 test "the screen lists the keys for extensions, along with the others" {
   var driver = Driver.new()
-  screen = driver.press(mark_three)
+  screen = driver.press("{three_anchors}\t")
   expect screen.contains("o outlet  Tab next  g walkway  n next  e edit  x erase")
   expect screen.contains("l extension  s string") and screen.contains("c connect  d remove")
   expect driver.press("l").contains("Backspace drop the last bend  Esc cancel")
@@ -35,7 +28,7 @@ test "the status line names an extension and its outlet, at its end" {
 
 test "the length so far runs to the cursor, and up the anchor that's there" {
   var driver = Driver.new()
-  expect driver.press("{mark_three}l").contains("Needs 0.40 m so far")
+  expect driver.press("{three_anchors}\tl").contains("Needs 0.40 m so far")
   expect driver.press(down.repeat(16)).contains("Needs 8.40 m so far")
   expect driver.press("\r{right.repeat(11)}").contains("Needs 13.90 m so far")
   expect driver.press(right).contains("Needs 17.40 m so far")
@@ -46,7 +39,7 @@ test "the length so far runs to the cursor, and up the anchor that's there" {
 
 test "an extension that's canceled leaves nothing behind" {
   var driver = Driver.new()
-  _ = driver.press(mark_three)
+  _ = driver.press("{three_anchors}\t")
   before = copy driver.app
   _ = driver.press("l{down}\r\t\t{each(escape, "21", "31", "ur")}")
   expect not driver.press("\r").contains("so far")
@@ -55,7 +48,7 @@ test "an extension that's canceled leaves nothing behind" {
 
 test "an extension is one change to undo, with all of its bends" {
   var driver = Driver.new()
-  _ = driver.press(mark_three)
+  _ = driver.press("{three_anchors}\t")
   before = copy driver.app.plan
   _ = driver.press("l{down}\r{down}\r\t\t\r")
   after = copy driver.app.plan
@@ -67,7 +60,7 @@ test "an extension is one change to undo, with all of its bends" {
 }
 
 test "the laying goes on after a refusal, and erasing an extension renumbers the later ones" {
-  var driver = lit()
+  var driver = small_plan()
   expect driver.press("l").contains("An extension starts at an outlet.")
   expect driver.press("{up}l").contains("An extension starts at an outlet.")
   expect driver.press("\tx").contains("An extension is plugged into that outlet.")
@@ -76,21 +69,21 @@ test "the laying goes on after a refusal, and erasing an extension renumbers the
   _ = driver.press("{shift_tab}{down.repeat(16)}\r\t{right.repeat(24)}\r")
   screen = driver.press("\t\t\t\r")
   expect screen.contains("E2 would be 3.83 m too short.") and screen.contains("Laying E2")
-  expect driver.app.plan == lit().app.plan
+  expect driver.app.plan == small_plan().app.plan
 
   expect driver.press("{backspace}{backspace}\r").contains("wall W1, 3.00 m high, with E2 from O1")
   expect driver.section("Extensions")[1].contains("from O1 to W1, needs 17.83 m")
   expect driver.section("Rental list")[2..] == ["2 x 20.00 m extension cord"]
   expect driver.press("{shift_tab}x\t").contains("wall W1, 3.00 m high, with E1 from O1")
-  expect driver.app.plan.anchors == lit().app.plan.anchors
-  expect driver.app.plan.chains == lit().app.plan.chains
+  expect driver.app.plan.anchors == small_plan().app.plan.anchors
+  expect driver.app.plan.chains == small_plan().app.plan.chains
 }
 
 // Opens the settings, and goes to the extensions' lengths.
 const to_lengths = ",\t\t\t\t\t\t\t"
 
 test "a change that would leave an extension too short is refused" {
-  var driver = lit()
+  var driver = small_plan()
   _ = driver.press("{to_lengths}5 10\r")
   expect driver.form_notice() == "E1 would be 3.40 m too short."
   _ = driver.press("{escape}{to_lengths}14\r")
@@ -116,17 +109,17 @@ test "s starts a new chain at an extension's end, even where another chain ends"
 }
 
 test "erasing an extension leaves its chains hanging, and dark until it's laid again" {
-  var driver = lit()
+  var driver = small_plan()
   screen = driver.press("{shift_tab}x")
   expect screen.contains("O1  0 of 1800 W") and screen.contains("1 flag: S1.1 isn't plugged in.")
   expect driver.press("{shift_tab}l\t\r").contains("Nothing is flagged.")
-  expect driver.app.plan == lit().app.plan
+  expect driver.app.plan == small_plan().app.plan
 }
 
 fn Driver.sheet_has(self, words: Str) -> Bool { sheet.lines(@app.plan).join("\n").contains(words) }
 
 test "the sheet has an extension, and the string that's plugged into it" {
-  driver = lit()
+  driver = small_plan()
   expect driver.section("Flags") == ["None"]
   expect driver.section("Rental list") == [
     "1 x 10.00 m string, 20 bulbs, 220 W each",
@@ -141,7 +134,7 @@ test "the sheet has an extension, and the string that's plugged into it" {
 
 test "an extension is the shortest in stock that has what it needs, as its anchor changes" {
   (height, needs, length) = each(("9.6", "20.00", "20.00"), ("9.61", "20.01", "30.00"))
-  var driver = lit()
+  var driver = small_plan()
   _ = driver.press("{shift_tab}e{height}\r")
   expect driver.sheet_has("E1: {length} m, from O1 to T1, needs {needs} m")
   expect driver.section("Rental list")[2..] == ["1 x {length} m extension cord"]
@@ -165,9 +158,9 @@ test "a string that passes an extension's end stays dark" {
   expect driver.sheet_has("carries 0 W of 1200 W")
 }
 
-// Then marks a walkway across E1's way, from 2 to 4 m across and 0 to 6 m down.
+// The small plan, with a walkway across E1's way, from 2 to 4 m across and 0 to 6 m down.
 fn crossed() -> Driver {
-  var driver = lit()
+  var driver = small_plan()
   _ = driver.press("\t{right.repeat(4)}g{right.repeat(4)}{down.repeat(12)}\r")
   driver
 }
@@ -200,7 +193,7 @@ test "an extension that's laid around a walkway is flagged only if it touches it
 }
 
 test "an extension is flagged when it's over its limit, after its outlet is" {
-  var driver = lit()
+  var driver = small_plan()
   _ = driver.press(">>{shift_tab}s\t\rs{shift_tab}\r{escape}")
   _ = driver.press(">>")
   flag = "! E1 has 1320 W on a limit of 1200 W."

@@ -5,8 +5,8 @@ import server/scenarios {
   write_file,
 }
 import ./driver {
-  Driver, down, escape, first_string, first_walkway, hang_small, hang_zigzag, mark_zigzag, right,
-  shift_tab, small_plan, three_anchors, up,
+  Driver, down, escape, first_string, first_walkway, hang_zigzag, mark_zigzag, right, shift_tab,
+  small_plan, small_string, up,
 }
 import ./fixtures
 import ./lights { Coils }
@@ -49,13 +49,10 @@ test "a plan is saved on quitting, opens again, and prints its sheet" with scena
 }
 
 test "an extension is saved, opens again, and is on the printed sheet" with scenarios {
-  keys = "o\rt\t6\t8\rw\t12\t8\r\tl\t\rs\t\r"
-  var driver = Driver.new()
-  _ = driver.press("{keys}{escape}")
-  expected = sheet.lines(driver.app.plan).join("\n")
+  expected = sheet.lines(small_plan().app.plan).join("\n")
   scenarios.run(main, autostart: false, () => {
     first = start()
-    first.type_text("{keys}q")
+    first.type_text("{small_string}q")
     expect first.wait_for_exit(2s) == 0
     press(start(), "3", "E1: 20.00 m, from O1 to T1, needs 13.40 m, carries 220 W of 1200 W")
     expect run_command("plan.json --sheet").stdout == "{expected}\n"
@@ -261,7 +258,7 @@ test "a change that one copy couldn't save, and that's made again in the other, 
 // Types the small plan, and waits until it's saved.
 fn start_small_plan() -> HostProcess {
   program = start()
-  program.type_text("{three_anchors}{hang_small}")
+  program.type_text("{small_string}{escape}")
   scenarios.wait(1s)
   program
 }

@@ -1,4 +1,6 @@
-import ./driver { Driver, Name, Panel, down, escape, right, shift_down, shift_tab, up }
+import ./driver {
+  Driver, Name, Panel, down, escape, first_walkway, narrow_string, right, shift_tab, text_of, up,
+}
 import ./fixtures { Crowd, Crowds, Stops, Yard, coiled, crowded, hung, tangled, wired }
 import ./walkway { Walkway }
 
@@ -34,10 +36,10 @@ test "names that have no room are counted, and the one under the cursor is alway
   }
 }
 
-test "the names and the mark in README.md's first plan are at their anchors" {
+test "the names and the mark are at their anchors, in a plan that has room for them" {
   var driver = Driver.new()
-  _ = driver.press("o\rw\t1\rt\t3\t8\rw\t6\t0\r\ts\t\r\t\r\t\r{escape}")
-  _ = driver.press("g{shift_down}\r")
+  _ = driver.press("{narrow_string}{escape}")
+  _ = driver.press(first_walkway)
   panel = driver.panel()
   expect panel.names() == [
     Name { text: "O1", column: 0, row: 0 },
@@ -314,7 +316,7 @@ test "the cursor covers a mark or a letter only while it's there, and moves no n
 
 // Returns the top left corner of the plan.
 fn corner_of(panel: Panel, columns: Size, rows: Size) -> List<Text> {
-  panel.cells[..rows].map(line => line[..columns].map(char => "{char}").join(""))
+  panel.cells[..rows].map(line => text_of(line[..columns]))
 }
 
 test "a route is drawn while it's being laid and after, and covers no name" {

@@ -1,5 +1,7 @@
 import random
-import ./driver { Driver, Name, Panel, down, escape, left, right, small_plan, up, zigzag }
+import ./driver {
+  Driver, Name, Panel, down, escape, left, page_down, right, small_plan, text_of, up, zigzag,
+}
 import ./fixtures { Crowd, Crowds, Stop, Stops, Yard, coiled, crowded, first, hung, tangled }
 import ./flags
 import ./plan { Plan }
@@ -58,7 +60,7 @@ test "slack is shifted from one span to another, until the first is taut" {
 
 test "the leftover can be moved to the plug's end" {
   var driver = side_view()
-  _ = driver.press("{left}{left}{"\x1b[6~".repeat(8)}")
+  _ = driver.press("{left}{left}{page_down.repeat(8)}")
   expect pieces(driver) == [773, 864, 863, 0]
 }
 
@@ -102,7 +104,7 @@ test "what's too low is red, in the table and in the drawing" {
 
 // Returns the heights that are down the left of the drawing.
 fn heights(panel: Panel) -> List<Text> {
-  margin = panel.cells.map(line => line[..4].map(char => "{char}").join(""))
+  margin = panel.cells.map(line => text_of(line[..4]))
   margin.map(text => copy text.trim()).filter(text => not text.is_empty())
 }
 

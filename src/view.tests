@@ -6,8 +6,8 @@ import ./power
 import ./rental
 import ./storage
 import ./driver {
-  Driver, backspace, down, escape, left, mark_zigzag, right, shift_down, shift_right, shift_tab, up,
-  zigzag,
+  Driver, backspace, down, escape, first_walkway, left, mark_zigzag, narrow_string, page_down,
+  page_up, right, shift_down, shift_right, shift_tab, up, zigzag,
 }
 import ./geometry { Spot }
 import ./walkway { Walkway }
@@ -254,13 +254,13 @@ test "a tail is flagged until it's too short to reach the walkway" {
 
 test "a leftover that's pulled back to the outlet can still reach a walkway" {
   var driver = Driver.new()
-  _ = driver.press("o\rw\t1\rt\t3\t8\rw\t6\t0\r\ts\t\r\t\r\t\r{escape}")
+  _ = driver.press("{narrow_string}{escape}")
   expect_one_flag(
-    driver.press("g{shift_down}\r"),
+    driver.press(first_walkway),
     "S1.1 far tail at W2 hangs to 0.00 m over a walkway.",
   )
   expect_one_flag(
-    driver.press("2{left}{"\x1b[6~".repeat(6)}"),
+    driver.press("2{left}{page_down.repeat(6)}"),
     "S1.1 plug tail at O1 has 4.83 m on the ground near a walkway.",
   )
 }
@@ -340,7 +340,7 @@ test "the third page has the sheet, which scrolls" {
   screen = driver.press("3")
   expect screen.contains("In all: 2 strings, 40.00 m, 80 bulbs")
     and not screen.contains("3.50 m high")
-  expect driver.press("\x1b[6~").contains("3.50 m high")
+  expect driver.press(page_down).contains("3.50 m high")
   expect driver.press("1\t").contains("outlet O1")
 }
 
@@ -468,8 +468,8 @@ const moves: List<Text> = [
   "+",
   "-",
   "z",
-  "\x1b[6~",
-  "\x1b[5~",
+  page_down,
+  page_up,
   "u",
   "r",
   "s",

@@ -1,18 +1,18 @@
 // Few places, so that lines often touch edges and corners.
 type Near = Int where 0 <= it <= 6
 
-fn at(x: Near, y: Near) -> Spot { Spot { x, y } }
+fn spot(x: Near, y: Near) -> Spot { Spot { x, y } }
 
 const middle = Walkway { top_left: Spot { x: 2, y: 2 }, bottom_right: Spot { x: 4, y: 5 } }
 
-expect between(at(4, 2), at(2, 5)) == middle
-expect between(at(4, 2), at(4, 5)) is none
+expect between(spot(4, 2), spot(2, 5)) == middle
+expect between(spot(4, 2), spot(4, 5)) is none
 
 test "a line crosses a walkway, runs along its edge or touches its corner" {
-  expect middle.crossing(at(5, 3), at(1, 3)) == (0.25, 0.75)
-  expect middle.crossing(at(2, 3), at(2, 4)) == (0.0, 1.0)
-  expect middle.crossing(at(0, 4), at(4, 0)) == (0.5, 0.5)
-  expect middle.crossing(at(0, 3), at(3, 0)) is none
+  expect middle.crossing(spot(5, 3), spot(1, 3)) == (0.25, 0.75)
+  expect middle.crossing(spot(2, 3), spot(2, 4)) == (0.0, 1.0)
+  expect middle.crossing(spot(0, 4), spot(4, 0)) == (0.5, 0.5)
+  expect middle.crossing(spot(0, 3), spot(3, 0)) is none
 }
 
 test "a crossing has just the parts of a line that are on the walkway" (
@@ -21,7 +21,7 @@ test "a crossing has just the parts of a line that are on the walkway" (
   c: Near,
   d: Near,
 ) {
-  crossing = middle.crossing(at(a, b), at(c, d))
+  crossing = middle.crossing(spot(a, b), spot(c, d))
 
   // Every edge is met at a whole number of sixtieths, so whole numbers can decide.
   for step in 0..=120 {

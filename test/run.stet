@@ -7,27 +7,36 @@ import settings
 import tasks
 import extra/tui
 
-// Some keys, and what the screen then shows.
-const first_plan: List<(Text, Text)> = [
+const down = "\x1b[B"
+const right = "\x1b[C"
+const left = "\x1b[D"
+const shift_down = "\x1b[1;2B"
+const shift_tab = "\x1b[Z"
+const page_down = "\x1b[6~"
+const escape = "\x1b"
+
+// Each step is some keys, and what the screen then shows. These are the first plan's, as far as the
+// walkway that its leftover dangles over.
+const up_to_walkway: List<(Text, Text)> = [
   ("", "0.00 m across"),
   ("o\r", "outlet O1"),
   ("w\t1\r", "wall W1"),
   ("t\t5\t8\r", "tree T1"),
   ("w\t8\t0\r", "wall W2"),
   ("\ts\t\r\t\r\t\r", "O1  550 of 1800 W"),
-  ("\x1b", "a add hooks"),
-  ("g\x1b[1;2B\r", "S1.1 far tail at W2 hangs to 0.00 m over a walkway."),
-  ("2\x1b[D{"\x1b[6~".repeat(5)}", "Nothing is flagged."),
-  (" \x1b[C\x1b[C\x1b[C++", "S1.1 span T1-W2 hangs to 1.9"),
+  (escape, "a add hooks"),
+  ("g{shift_down}\r", "S1.1 far tail at W2 hangs to 0.00 m over a walkway."),
+]
+
+// README.md gives two ways to go on from there.
+const pulling_back: List<(Text, Text)> = [
+  ("2{left}{page_down.repeat(5)}", "Nothing is flagged."),
+  (" {right.repeat(3)}++", "S1.1 span T1-W2 hangs to 1.9"),
   ("--", "Nothing is flagged."),
   ("3", "1 x  25.00 m string,  50 bulbs,  550 W each"),
 ]
 
-const right = "\x1b[C"
-const down = "\x1b[B"
-
-// This takes the place of the first plan's steps after its walkway.
-const with_coil: List<(Text, Text)> = [
+const coiling: List<(Text, Text)> = [
   ("2{right.repeat(3)}c", "Nothing is flagged."),
   ("3", "coil  4.53 m  hangs to 2.60 m"),
 ]
@@ -37,10 +46,10 @@ const with_extension: List<(Text, Text)> = [
   ("o\rt\t6\t8\rw\t12\t8\r", "wall W1"),
   ("\tl\t\r", "with E1 from O1"),
   ("s\t\r", "O1  220 of 1800 W"),
-  ("\x1b", "l extension"),
+  (escape, "l extension"),
   ("\t{right.repeat(4)}g{right.repeat(4)}{down.repeat(12)}\r", "E1 has 3.34 m on a walkway."),
   ("\t\tx", "S1.1 isn't plugged in."),
-  ("\x1b[Zl{down.repeat(16)}\r", "Needs 8.40 m so far"),
+  ("{shift_tab}l{down.repeat(16)}\r", "Needs 8.40 m so far"),
   ("\t\t\r", "Nothing is flagged."),
   ("3", "E1: 20.00 m, from O1 to T1, needs 17.40 m, carries 220 W of 1200 W"),
 ]
@@ -79,9 +88,9 @@ fn type_plan(steps: [(Text, Text)]) {
 }
 
 fn main() {
-  type_plan(first_plan)
+  type_plan(up_to_walkway + pulling_back)
   io.remove("plan.json")
-  type_plan(first_plan[..8] + with_coil)
+  type_plan(up_to_walkway + coiling)
   io.remove("plan.json")
   type_plan(with_extension)
 }
