@@ -79,6 +79,25 @@ pub fn small_plan() -> Driver {
   driver
 }
 
+// Hangs a 10 m string from O1 to W1, which is 3 m high and 50 cm to the left of a walkway.
+pub fn beside_walkway() -> Driver {
+  var driver = Driver.new()
+  _ = driver.press("o\rw\t5\t0\r{right}g{right.repeat(3)}{down.repeat(16)}\r\ts\t\r{escape}")
+  driver
+}
+
+pub const just_reaches = "S1.1 far tail at W1 has 0.50 m on the ground near a walkway."
+
+// Pulls cord to the plug's end, until the far tail has just enough to reach the walkway.
+pub fn just_reaching() -> Driver {
+  var driver = beside_walkway()
+  _ = driver.press("2{left}{"+".repeat(8)}{down}")
+  driver
+}
+
+// Expects the screen to count one flag, and to show this one.
+pub fn expect_one_flag(screen: Str, message: Str) { expect screen.contains("! 1 flag: {message}") }
+
 // Returns the status line, which is above the two lines of keys.
 pub fn Driver.status(edit self) -> Text {
   screen = @screen()
