@@ -98,6 +98,11 @@ pub fn just_reaching() -> Driver {
 // Expects the screen to count one flag, and to show this one.
 pub fn expect_one_flag(screen: Str, message: Str) { expect screen.contains("! 1 flag: {message}") }
 
+// Returns the number of hooks on each string of each chain.
+pub fn Driver.hook_counts(self) -> List<List<Int>> {
+  @app.plan.chains.map(chain => chain.strings.map(string => Int(string.hooks.size)))
+}
+
 // Returns the status line, which is above the two lines of keys.
 pub fn Driver.status(edit self) -> Text {
   screen = @screen()

@@ -72,6 +72,20 @@ test "one move can tighten two strings, and only the first is named" {
   expect not driver.press("r").contains("tighter") and driver.app.plan != before
 }
 
+test "a move that's refused names the string that's shortest, and counts those that are short" {
+  (across, refusal) = each(
+    ("11", "S2.1 would be 6.31 m too short. 2 strings wouldn't reach."),
+    ("5", "S2.1 would be 0.64 m too short."),
+  )
+
+  var driver = Driver.new()
+  _ = driver.press("o\t0\t8\ro\t0\t0\rp\t3\t1\r\ts\t\t\r{escape}")
+  _ = driver.press("\t\ts\t\r{escape}")
+  before = copy driver.app.plan
+  _ = driver.press("e\t{across}\t0\r")
+  expect driver.form_notice() == refusal and driver.app.plan == before
+}
+
 fn slack_of(string: LightString, span: Size) -> Int {
   string.pieces[span] - taut_length(string.hooks[span - 1], string.hooks[span])
 }

@@ -1,9 +1,94 @@
-// Adding hooks, by the keys.
+// Hanging, connecting, swapping and taking down strings, by the keys.
 import random
 import ./app { App }
-import ./driver { Driver, backspace, escape, left, page_down, shift_tab, small_plan, up }
-import ./fixtures { first, tangled }
+import ./driver {
+  Driver, backspace, escape, left, mark_zigzag, page_down, shift_tab, small_plan, up, zigzag,
+}
+import ./fixtures { first, marked, tangled }
+import ./power
 import ./units { meters }
+
+test "strings are hung hook by hook, and chained" {
+  var driver = zigzag()
+  expect driver.hook_counts() == [[3, 3]] and driver.app.mode is :browsing
+  expect driver.screen().contains("S1.1   15.00 m   3.84 m")
+}
+
+test "a string that's started at a chain's end joins it, and one that's started elsewhere doesn't" {
+  var driver = zigzag()
+  _ = driver.press("s{shift_tab}\r{escape}")
+  _ = driver.press("{shift_tab}s{shift_tab}\r{escape}")
+  expect driver.hook_counts() == [[3, 3, 2], [2]]
+}
+
+test "in the middle of a chain, s chains even at an outlet, and after Esc it plugs in there" {
+  is_finished = each(false, true)
+  var driver = Driver.new()
+  _ = driver.press("o\ro\t4\rp\t8\r\ts\t\r")
+  if is_finished { _ = driver.press(escape) }
+  _ = driver.press("s\t\r{escape}")
+  expect driver.hook_counts() == if is_finished { [[2], [2]] } else { [[2, 2]] }
+  expect power.supplies(driver.app.plan).map(supply => Int(supply.strings.size))
+    == if is_finished { [1, 1] } else { [2, 0] }
+}
+
+test "a hook that's out of reach, or on no anchor, is refused" {
+  var driver = zigzag()
+  expect driver.press("a{up}\r").contains("There's no anchor here.")
+  expect driver.press("\t\r").contains("The string would be 4.43 m too short.")
+  expect driver.hook_counts() == [[3, 3]]
+}
+
+test "Backspace unhooks a chain all the way back" {
+  var driver = zigzag()
+  _ = driver.press("a{backspace.repeat(3)}")
+  expect driver.hook_counts() == [[2]] and driver.screen().contains("wall W1")
+  _ = driver.press(backspace)
+  expect driver.app.selected is none and driver.app.mode is :browsing
+  expect driver.press("a").contains("No string is up yet.")
+}
+
+test "Backspace calls off a string that has no span yet" {
+  var driver = zigzag()
+  _ = driver.press("s{backspace}")
+  expect driver.app.mode == :extending(0)
+  _ = driver.press("{escape}\ts{backspace}")
+  expect driver.app.mode is :browsing and driver.app.plan == zigzag().app.plan
+}
+
+test "the outlet's load includes the chained string" {
+  var driver = zigzag()
+  expect driver.screen().contains("O1  880 of 1800 W")
+}
+
+test "a string that's zigzagged back to an outlet is plugged in" {
+  var driver = Driver.new()
+  _ = driver.press(mark_zigzag)
+  expect driver.press("\t\ts{shift_tab}\r{escape}").contains("Neither end of that chain")
+  expect driver.press("a{shift_tab}\r{escape}").contains("O1  330 of 1800 W")
+  expect driver.press("c").contains("already plugged in")
+}
+
+test "the selected string can be swapped for another length, or taken down" {
+  var driver = zigzag()
+  expect driver.press(">").contains("no other length")
+  expect driver.press("]>").contains("S1.1   25.00 m  13.84 m")
+  expect driver.press("<<").contains("1.06 m too short")
+  _ = driver.press("d")
+  expect driver.hook_counts() == [[3]]
+}
+
+test "starting a string doesn't resize the one that was selected" {
+  var driver = zigzag()
+  _ = driver.press("]s>")
+  expect driver.app.plan == zigzag().app.plan
+}
+
+test "a key that needs a string says so if there's none" {
+  var driver = Driver.new(App.new(marked()))
+  expect driver.press(each("c", "d", "[", "]", "<", ">")).contains("No string is up yet.")
+  expect driver.app.plan == marked() and driver.app.past.is_empty()
+}
 
 test "a new hook uses the cord in the plug tail before it orders a longer string" {
   var driver = small_plan()
