@@ -161,9 +161,18 @@ fn App.select(edit self, id: StringId?) {
   @reserve = none
 }
 
+// Ends whatever is being drawn. A walkway or an extension is canceled. A chain stays up, and is
+// plugged in if it has come back to an outlet, an extension or a lit chain.
+pub fn App.stop_drawing(edit self) {
+  if replace(edit @mode, :browsing) is :extending(chain) | :chaining(chain) {
+    @select(@plan.last_of(chain))
+    if not @plan.is_lit(@plan.chains[chain]) { @plug_in() }
+  }
+}
+
 // Leaving the plan ends whatever was being drawn on it.
 pub fn App.turn_to(edit self, page: Page) {
-  @finish_string()
+  @stop_drawing()
   @page = page
 }
 

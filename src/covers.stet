@@ -14,7 +14,7 @@ spec fn leg_touches(leg: Leg, walkways: [Walkway]) -> Bool {
 }
 
 // Returns the length that's on walkways, or none if the route touches none. A mere touch is 0.
-pub fn needed(cord: Extension, walkways: [Walkway]) -> Size? {
+pub fn length_on(cord: Extension, walkways: [Walkway]) -> Size? {
   claim (result is not none) == touches(cord, walkways)
 
   lengths = cord.legs().filter_map(leg => for_leg(leg, walkways))

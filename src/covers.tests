@@ -16,25 +16,25 @@ fn area(left: Cm, right: Cm, top: Cm, bottom: Cm) -> Walkway {
 
 test "a route may cross a walkway, follow its edge, touch it or miss it" {
   path = [area(200, 400, 100, 600)]
-  expect needed(route([(0, 300), (500, 300)]), path) == 200
-  expect needed(route([(400, 800), (400, 0)]), path) == 500
-  expect needed(route([(401, 800), (401, 0)]), path) is none
-  expect needed(route([(0, 0), (200, 100)]), path) == 0
-  expect needed(route([(0, 0), (200, 300), (200, 300), (0, 800)]), path) == 0
-  expect needed(route([(0, 300), (500, 300), (0, 300)]), path) == 400
+  expect length_on(route([(0, 300), (500, 300)]), path) == 200
+  expect length_on(route([(400, 800), (400, 0)]), path) == 500
+  expect length_on(route([(401, 800), (401, 0)]), path) is none
+  expect length_on(route([(0, 0), (200, 100)]), path) == 0
+  expect length_on(route([(0, 0), (200, 300), (200, 300), (0, 800)]), path) == 0
+  expect length_on(route([(0, 300), (500, 300), (0, 300)]), path) == 400
 }
 
 test "overlaps count once, and a leg is rounded up once for all of its walkways" {
   leg = route([(0, 0), (600, 800)])
   (a, b) = (area(100, 200, 0, 800), area(400, 500, 0, 800))
-  expect needed(leg, [a]) == 167 and needed(leg, [a, a]) == 167
-  expect needed(leg, [b, a, area(150, 160, 0, 800), area(200, 300, 0, 800)]) == 500
+  expect length_on(leg, [a]) == 167 and length_on(leg, [a, a]) == 167
+  expect length_on(leg, [b, a, area(150, 160, 0, 800), area(200, 300, 0, 800)]) == 500
 }
 
 test "the longest leg is measured exactly" {
   leg = route([(0, 0), (100_000, 99_999)])
-  expect needed(leg, [area(0, 100_000, 0, 100_000)]) == 141_421
-  expect needed(leg, [area(0, 1, 0, 100_000)]) == 2
+  expect length_on(leg, [area(0, 100_000, 0, 100_000)]) == 141_421
+  expect length_on(leg, [area(0, 1, 0, 100_000)]) == 2
 }
 
 // Few places, so that legs often touch edges and corners. They're 37 cm apart.
@@ -65,6 +65,6 @@ test "a leg's length on walkways is what a walk along it finds" (ends: Ends, cor
   }
 
   while length.pow(2) < across.pow(2) + down.pow(2) { length += 1 }
-  expect needed(route([(x, y), (x + across, y + down)]), areas)
+  expect length_on(route([(x, y), (x + across, y + down)]), areas)
     == if is_touched { some((sixtieths * length + 59) / 60) } else { none }
 }

@@ -112,7 +112,10 @@ fn for_extension(plan: Plan, index: Size) -> List<Flag> {
 
   cord = plan.extensions[index]
   var found = List<Flag>()
-  if covers.needed(cord, plan.walkways) is some(length) { found.push(:on_walkway(index, length)) }
+  if covers.length_on(cord, plan.walkways) is some(length) {
+    found.push(:on_walkway(index, length))
+  }
+
   load = power.carried(plan, cord)
   if load > plan.site.extension_limit { found.push(:overloaded_extension(index, load)) }
   found

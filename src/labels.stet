@@ -1,5 +1,6 @@
 // Finds room on a drawing for the anchors' names, so that each one is read whole or not at all, and
-// none covers the "!" that marks a low place, or an extension on a walkway.
+// none covers the "!" that marks a *hazard*. That's a place where a string is too low over a
+// walkway, or an extension lies on one.
 import unicode
 import extra/tui { Frame, Style }
 import ./look
@@ -96,10 +97,10 @@ spec fn Layout.is_marked(self, column: Int, row: Int) -> Bool {
 }
 
 // Whether each mark is in one of these cells, or right beside the name that's there.
-spec fn Layout.marks_only(self, low: [(Int, Int)]) -> Bool {
+spec fn Layout.marks_only(self, hazards: [(Int, Int)]) -> Bool {
   every row, line in @rows {
     every mark in line.marks {
-      any cell in low {
+      any cell in hazards {
         cell.1 == row
           and (mark == cell.0 or any label in line.labels {
             end = label.column + label.text.size
@@ -214,12 +215,17 @@ spec fn can_fit(label: Label, size: (Size, Size)) -> Bool {
     and 0 <= label.column <= size.0 - label.text.size + 6
 }
 
-// Lays out the plan's names, and a mark for each of the `low` cells. The `chosen` name is the last
+// Lays out the plan's names, and a mark for each cell in `hazards`. The `chosen` name is the last
 // that would be hidden.
-pub fn scatter(size: (Size, Size), wanted: [Label], low: [(Int, Int)], chosen: Size?) -> Layout {
+pub fn scatter(
+  size: (Size, Size),
+  wanted: [Label],
+  hazards: [(Int, Int)],
+  chosen: Size?,
+) -> Layout {
   claim result.columns == size.0 and result.rows.size == size.1
-  claim result.total() == wanted.size and result.is_true_to(wanted) and result.marks_only(low)
-  claim every cell in low {
+  claim result.total() == wanted.size and result.is_true_to(wanted) and result.marks_only(hazards)
+  claim every cell in hazards {
     if 0 <= cell.1 < size.1 { result.is_marked(cell.0, cell.1) }
   }
 
@@ -235,18 +241,23 @@ pub fn scatter(size: (Size, Size), wanted: [Label], low: [(Int, Int)], chosen: S
 
   // The chosen name goes first only if it has to, so that the others hold still as the cursor
   // moves.
-  usual = scatter_after(none, size, wanted, low)
+  usual = scatter_after(none, size, wanted, hazards)
   if chosen is some(index) and not usual.shows(wanted[index].text) {
-    return scatter_after(index, size, wanted, low)
+    return scatter_after(index, size, wanted, hazards)
   }
 
   usual
 }
 
-fn scatter_after(first: Size?, size: (Size, Size), wanted: [Label], low: [(Int, Int)]) -> Layout {
+fn scatter_after(
+  first: Size?,
+  size: (Size, Size),
+  wanted: [Label],
+  hazards: [(Int, Int)],
+) -> Layout {
   claim result.columns == size.0 and result.rows.size == size.1
-  claim result.total() == wanted.size and result.is_true_to(wanted) and result.marks_only(low)
-  claim every cell in low {
+  claim result.total() == wanted.size and result.is_true_to(wanted) and result.marks_only(hazards)
+  claim every cell in hazards {
     if 0 <= cell.1 < size.1 { result.is_marked(cell.0, cell.1) }
   }
 
@@ -270,7 +281,9 @@ fn scatter_after(first: Size?, size: (Size, Size), wanted: [Label], low: [(Int, 
 
   // No name moves until the marks, and all the names that can stay, have their places.
   for index, label in wanted {
-    invariant layout.is_true_to(wanted) and layout.marks_only(low) and layout.rows.size == size.1
+    invariant layout.is_true_to(wanted)
+      and layout.marks_only(hazards)
+      and layout.rows.size == size.1
     invariant layout.total() + displaced.size
       == index + if first is some(at) and at >= index { 1 } else { 0 }
     invariant every text: Text {
@@ -295,9 +308,11 @@ fn scatter_after(first: Size?, size: (Size, Size), wanted: [Label], low: [(Int, 
     if first != index and not layout.add(label, label.column, label.row) { displaced.push(index) }
   }
 
-  for at, (column, row) in low {
-    invariant layout.is_true_to(wanted) and layout.marks_only(low) and layout.rows.size == size.1
-    invariant every cell in low[..at] {
+  for at, (column, row) in hazards {
+    invariant layout.is_true_to(wanted)
+      and layout.marks_only(hazards)
+      and layout.rows.size == size.1
+    invariant every cell in hazards[..at] {
       if 0 <= cell.1 < size.1 { layout.is_marked(cell.0, cell.1) }
     }
 
@@ -315,9 +330,11 @@ fn scatter_after(first: Size?, size: (Size, Size), wanted: [Label], low: [(Int, 
   }
 
   for at, index in displaced {
-    invariant layout.is_true_to(wanted) and layout.marks_only(low) and layout.rows.size == size.1
+    invariant layout.is_true_to(wanted)
+      and layout.marks_only(hazards)
+      and layout.rows.size == size.1
     invariant layout.total() + displaced.size - at == wanted.size
-    invariant every cell in low {
+    invariant every cell in hazards {
       if 0 <= cell.1 < size.1 { layout.is_marked(cell.0, cell.1) }
     }
 
@@ -450,7 +467,7 @@ fn as_many_as_fit(columns: Size, wanted: [Label], chosen: [Size]) -> List<Size> 
 pub fn Layout.draw(self, edit frame: Frame) {
   for row, line in @rows {
     for label in line.labels { frame.put(label.column, row, label.text, label.style) }
-    for column in line.marks { frame.put(column, row, "!", look.low_mark) }
+    for column in line.marks { frame.put(column, row, "!", look.hazard) }
   }
 }
 

@@ -43,33 +43,33 @@ spec fn least_piece(hooks: [Point], piece: Int) -> Int {
 }
 
 // How much longer a piece is than it has to be.
-pub spec fn LightString.spare(self, piece: Int) -> Int {
+pub spec fn LightString.slack_in(self, piece: Int) -> Int {
   (@pieces.get(piece) else 0) - least_piece(@hooks, piece)
 }
 
 // Whether the pieces that give before this one have nothing left to give. The far tail gives first,
 // then the plug tail, and then the spans from the far end.
 spec fn LightString.is_next_to_give(self, piece: Int) -> Bool {
-  if piece == 0 { return @spare(@hooks.size) == 0 }
-  @spare(0) == 0 and every later in piece + 1..@pieces.size { @spare(later) == 0 }
+  if piece == 0 { return @slack_in(@hooks.size) == 0 }
+  @slack_in(0) == 0 and every later in piece + 1..@pieces.size { @slack_in(later) == 0 }
 }
 
 // Whether a piece has the slack that's wanted for it, or has less because its turn came to give.
 pub spec fn LightString.has_share(self, piece: Int, wanted: Int) -> Bool {
-  @spare(piece) == wanted or @spare(piece) < wanted and @is_next_to_give(piece)
+  @slack_in(piece) == wanted or @slack_in(piece) < wanted and @is_next_to_give(piece)
 }
 
 // Whether the plug tail and the spans have kept their slack, as far as there's cord for it.
 pub spec fn LightString.keeps_slack_of(self, before: LightString) -> Bool {
-  (every piece in 0..before.hooks.size { @has_share(piece, before.spare(piece)) })
-    and @spares_spans_of(before)
+  (every piece in 0..before.hooks.size { @has_share(piece, before.slack_in(piece)) })
+    and @has_used_tails_first(before)
 }
 
 // **Tails first.** Whether no span has lost slack while either tail has cord. A span that did would
 // be shown higher than it will hang, and could lose its flag.
-pub spec fn LightString.spares_spans_of(self, before: LightString) -> Bool {
-  @spare(0) == 0 and @spare(@hooks.size) == 0
-    or every span in 1..before.hooks.size { @spare(span) >= before.spare(span) }
+pub spec fn LightString.has_used_tails_first(self, before: LightString) -> Bool {
+  @slack_in(0) == 0 and @slack_in(@hooks.size) == 0
+    or every span in 1..before.hooks.size { @slack_in(span) >= before.slack_in(span) }
 }
 
 // Whether the last span has the 1% of slack that a new one gets, as far as there's cord for it.
@@ -155,38 +155,42 @@ pub fn hang(
   }
 
   claim if least_cord(old hooks) + wanted_slack.sum() <= length {
-    succeeds and every piece, wanted in wanted_slack { result.spare(piece) == wanted }
+    succeeds and every piece, wanted in wanted_slack { result.slack_in(piece) == wanted }
   }
 
   taut = taut_pieces(hooks)
   if taut.sum() > length { fail TooShort { missing: taut.sum() - length } }
 
-  plug_tail = (length - taut.sum() - wanted_slack[1..].sum()).clamp(0, wanted_slack[0])
-  var pieces: List<Cm> = [plug_tail], spare = length - taut.sum() - plug_tail
+  // The plug tail gets only what's left once every span has all of its slack, since a span that's
+  // pulled tighter is shown higher than it will hang, and could lose its flag. It gets no more than
+  // it wants, so that the rest goes to the far tail.
+  left_by_spans = length - taut.sum() - wanted_slack[1..].sum()
+  plug_tail = left_by_spans.clamp(0, wanted_slack[0])
+  var pieces: List<Cm> = [plug_tail], unused = length - taut.sum() - plug_tail
   for span in 1..hooks.size {
-    invariant pieces.size == span and pieces[0] == plug_tail and spare >= 0
-    invariant pieces.sum() + taut[span..].sum() + spare == length
+    invariant pieces.size == span and pieces[0] == plug_tail and unused >= 0
+    invariant pieces.sum() + taut[span..].sum() + unused == length
     invariant every i in 1..span { pieces[i] >= taut[i] }
     invariant every i in 1..span {
       pieces[i] == taut[i] + wanted_slack[i]
         or pieces[i] < taut[i] + wanted_slack[i]
-          and spare == 0
+          and unused == 0
           and every later in i + 1..span { pieces[later] == taut[later] }
     }
 
     invariant if taut.sum() + wanted_slack[1..].sum() <= length {
-      spare >= wanted_slack[span..].sum()
+      unused >= wanted_slack[span..].sum()
         and every i in 1..span { pieces[i] == taut[i] + wanted_slack[i] }
     }
 
-    invariant if plug_tail < wanted_slack[0] { spare <= wanted_slack[span..].sum() }
+    invariant if plug_tail < wanted_slack[0] { unused <= wanted_slack[span..].sum() }
 
-    slack = min(wanted_slack[span], spare)
+    slack = min(wanted_slack[span], unused)
     pieces.push(taut[span] + slack)
-    spare -= slack
+    unused -= slack
   }
 
-  pieces.push(spare)
+  pieces.push(unused)
   LightString { length, hooks, pieces, coils }
 }
 
@@ -245,7 +249,7 @@ pub fn LightString.curve(self, span: Size) -> Curve {
 pub fn LightString.slack(self, piece: Size) -> Size {
   require piece < @pieces.size
 
-  claim result == @spare(piece)
+  claim result == @slack_in(piece)
 
   @pieces[piece] - taut_piece(@hooks, piece)
 }
@@ -259,7 +263,7 @@ pub fn LightString.is_tighter_than(self, before: LightString) -> Bool {
 
 // Returns the slack of every piece but the far tail, as `hang` takes it.
 fn LightString.slacks(self) -> List<Size> {
-  claim result.size == @hooks.size and every piece, slack in result { slack == @spare(piece) }
+  claim result.size == @hooks.size and every piece, slack in result { slack == @slack_in(piece) }
   claim least_cord(@hooks) + result.sum() + @pieces[@hooks.size] == @length
 
   List.filled_by(@hooks.size, piece => @slack(piece))
@@ -272,7 +276,7 @@ pub fn LightString.leftover(self) -> Size {
   @pieces[0] + @pieces[@far_tail()]
 }
 
-// The tails are all spare, so another hook needs at most its span's length beyond the rest.
+// The tails are all slack, so another hook needs at most its span's length beyond the rest.
 pub proof fn LightString.hook_needs_one_span(self, to: Point) {
   claim least_cord(@hooks + [to]) <= @length - @leftover() + taut_length(@last_hook(), to)
 

@@ -72,7 +72,7 @@ fn edit_plan(path: Path) -> u8 {
     io.report(1, "lights: can't use the terminal: {e}")
   }
 
-  state.app.finish_string()
+  state.app.stop_drawing()
   state.storage.close(path, state.app.plan, state.app.has_made_changes()) catch e {
     Console.print(json.encode(state.app.plan))
     fail Failure { message: "can't save the plan, so it's printed above: {e}" }

@@ -74,16 +74,16 @@ pub fn lay_out(size: (Size, Size), app: App) -> Layout {
 
   prove every text: Text { wanted.count(label => label.text == text) <= 1 }
 
-  var low = List<(Int, Int)>()
+  var hazards = List<(Int, Int)>()
   for flag in flags.for_plan(app.plan) {
     if flag is :low(id, piece, _) {
-      low += low_places(scale, app.plan, app.plan.string(id), piece)
+      hazards += low_places(scale, app.plan, app.plan.string(id), piece)
     } else if flag is :on_walkway(index, _) {
-      low += crossing_places(scale, app.plan, app.plan.extensions[index])
+      hazards += crossing_places(scale, app.plan, app.plan.extensions[index])
     }
   }
 
-  labels.scatter(size, wanted, low, chosen)
+  labels.scatter(size, wanted, hazards, chosen)
 }
 
 pub fn draw(edit frame: Frame, app: App, layout: Layout) {

@@ -137,13 +137,13 @@ fn marking_keys(edit app: App) {
 
 fn paving_keys(edit app: App, corner: Spot) {
   if ui.is_pressed(:enter) or ui.is_pressed(:char('g')) { app.finish_walkway(corner) }
-  if ui.is_pressed(:escape) { app.mode = :browsing }
+  if ui.is_pressed(:escape) { app.stop_drawing() }
 }
 
 fn laying_keys(edit app: App) {
   if ui.is_pressed(:enter) { app.lay_here() }
   if ui.is_pressed(:backspace) { app.drop_bend() }
-  if ui.is_pressed(:escape) { app.mode = :browsing }
+  if ui.is_pressed(:escape) { app.stop_drawing() }
 }
 
 fn string_keys(edit app: App) {
@@ -156,6 +156,6 @@ fn string_keys(edit app: App) {
 fn hooking_keys(edit app: App) {
   if ui.is_pressed(:enter) or ui.is_pressed(:char(' ')) { app.hook_here() }
   if ui.is_pressed(:backspace) { app.unhook() }
-  if ui.is_pressed(:escape) { app.finish_string() }
+  if ui.is_pressed(:escape) { app.stop_drawing() }
   if app.mode is :extending(chain) and ui.is_pressed(:char('s')) { app.mode = :chaining(chain) }
 }

@@ -21,7 +21,7 @@ spec fn has_shifted(
 ) -> Bool {
   before.has_string(id) and plan.differs_only_in(before, id) and {
     (now, was) = (plan.string(id), before.string(id))
-    moved = if from == to { 0 } else { min(amount, was.spare(from)) }
+    moved = if from == to { 0 } else { min(amount, was.slack_in(from)) }
     now.hooks == was.hooks and now.coils == was.coils and every piece, cord in now.pieces {
       cord
         == was.pieces[piece] + if piece == from { -moved } else if piece == to { moved } else { 0 }
@@ -67,12 +67,12 @@ fn App.shift_slack(edit self, id: StringId, from: Size, to: Size, amount: Size) 
     return @say("This is the reserve. Go to another span or tail first.")
   }
 
-  spare = @plan.string(id).slack(from)
-  if spare == 0 {
+  available = @plan.string(id).slack(from)
+  if available == 0 {
     return @say("The {@plan.piece_name(id, from)} has no slack left.")
   }
 
-  _ = @change((edit draft) => draft.shift_slack(id, from, to, min(amount, spare)))
+  _ = @change((edit draft) => draft.shift_slack(id, from, to, min(amount, available)))
 }
 
 // Coils the current piece, or lets it down.

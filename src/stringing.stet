@@ -59,14 +59,6 @@ pub fn App.unhook(edit self) {
   }
 }
 
-// A chain that has come back to an outlet or an extension is plugged in at once.
-pub fn App.finish_string(edit self) {
-  if replace(edit @mode, :browsing) is :extending(chain) | :chaining(chain) {
-    @select(@plan.last_of(chain))
-    if not @plan.is_lit(@plan.chains[chain]) { @plug_in() }
-  }
-}
-
 pub fn App.plug_in(edit self) {
   id = @selected_string() else return
   var joined = id.chain

@@ -2,17 +2,17 @@
 part of plan
 
 // Whether a chain's first plug is at an outlet, or at the end of an extension.
-pub spec fn Plan.has_power(self, chain: Chain) -> Bool { @has_outlet(chain.strings[0].hooks[0]) }
+pub spec fn Plan.has_power(self, chain: Chain) -> Bool { @has_source(chain.strings[0].hooks[0]) }
 
-// For strings, an extension's end counts as an outlet.
-spec fn Plan.has_outlet(self, hook: Point) -> Bool {
+// A *source* is an outlet or an extension's end, which are the same to a string.
+spec fn Plan.has_source(self, hook: Point) -> Bool {
   (any anchor in @anchors { anchor.kind is :outlet(_) and anchor.point == hook })
     or any cord in @extensions { cord.end == hook }
 }
 
-// Whether there's an outlet at this hook, or the free end of a chain that has power.
+// Whether there's a source at this hook, or the free end of a chain that has power.
 spec fn Plan.has_socket(self, hook: Point) -> Bool {
-  @has_outlet(hook) or any chain in @chains { @has_power(chain) and chain.end() == hook }
+  @has_source(hook) or any chain in @chains { @has_power(chain) and chain.end() == hook }
 }
 
 // Whether these are the first chain's strings and then the second's, which may have been turned.
@@ -60,7 +60,7 @@ pub fn Plan.plug_in(edit self, chain: Size) -> Size {
   claim if succeeds {
     dark = (old @chains)[chain]
     rest = (old @chains).without(chain)
-    if @has_outlet(dark.end()) {
+    if @has_source(dark.end()) {
       result == chain and @differs_only_in_chain(old self, chain) and @chains[chain].is_turned(dark)
     } else {
       @chains.size == rest.size and every at, now in @chains {
