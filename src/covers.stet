@@ -3,8 +3,8 @@ import ./extension { Extension, Leg }
 import ./walkway { Fraction, Stretch, Walkway }
 
 // Whether some place on some leg is on a walkway, edges included.
-pub spec fn touches(cord: Extension, walkways: [Walkway]) -> Bool {
-  any at in 0..cord.bends.size + 1 { leg_touches(cord.leg(at), walkways) }
+pub spec fn touches(extension: Extension, walkways: [Walkway]) -> Bool {
+  any at in 0..extension.bends.size + 1 { leg_touches(extension.leg(at), walkways) }
 }
 
 spec fn leg_touches(leg: Leg, walkways: [Walkway]) -> Bool {
@@ -14,10 +14,10 @@ spec fn leg_touches(leg: Leg, walkways: [Walkway]) -> Bool {
 }
 
 // Returns the length that's on walkways, or none if the route touches none. A mere touch is 0.
-pub fn length_on(cord: Extension, walkways: [Walkway]) -> Size? {
-  claim (result is not none) == touches(cord, walkways)
+pub fn length_on(extension: Extension, walkways: [Walkway]) -> Size? {
+  claim (result is not none) == touches(extension, walkways)
 
-  lengths = cord.legs().filter_map(leg => for_leg(leg, walkways))
+  lengths = extension.legs().filter_map(leg => for_leg(leg, walkways))
   if lengths.is_empty() { none } else { lengths.sum() }
 }
 

@@ -9,7 +9,7 @@ pub data Extension { outlet: Point, bends: List<Spot>, end: Point }
 pub data Leg { from: Spot, to: Spot }
 
 // Extensions are numbered in the order that they were laid.
-pub fn name(index: Size) -> Text { "E{index + 1}" }
+pub fn extension_name(index: Size) -> Text { "E{index + 1}" }
 
 // It's rounded up to a centimeter.
 pub fn Leg.length(self) -> Size {

@@ -1,6 +1,6 @@
 // What's wrong with a plan.
 import ./covers
-import ./extension
+import ./extension { extension_name }
 import ./headroom
 import ./plan { Plan, StringId }
 import ./power { Supply }
@@ -110,13 +110,13 @@ pub fn for_string(plan: Plan, id: StringId) -> List<Flag> {
 fn for_extension(plan: Plan, index: Size) -> List<Flag> {
   require index < plan.extensions.size
 
-  cord = plan.extensions[index]
+  extension = plan.extensions[index]
   var found = List<Flag>()
-  if covers.length_on(cord, plan.walkways) is some(length) {
+  if covers.length_on(extension, plan.walkways) is some(length) {
     found.push(:on_walkway(index, length))
   }
 
-  load = power.carried(plan, cord)
+  load = power.carried(plan, extension)
   if load > plan.site.extension_limit { found.push(:overloaded_extension(index, load)) }
   found
 }
@@ -140,14 +140,14 @@ pub fn for_plan(plan: Plan) -> List<Flag> {
   }
 
   // **Underfoot.** No extension touches a walkway without a flag. Nor is one overloaded without.
-  claim every index, cord in plan.extensions {
-    if covers.touches(cord, plan.walkways) {
+  claim every index, extension in plan.extensions {
+    if covers.touches(extension, plan.walkways) {
       result.any(flag => flag is :on_walkway(flagged, _) and flagged == index)
     }
   }
 
-  claim every index, cord in plan.extensions {
-    load = power.carried(plan, cord)
+  claim every index, extension in plan.extensions {
+    load = power.carried(plan, extension)
     if load > plan.site.extension_limit { result.has(:overloaded_extension(index, load)) }
   }
 
@@ -156,9 +156,9 @@ pub fn for_plan(plan: Plan) -> List<Flag> {
     match flag {
       :overloaded(supply) => power.supplies(plan).has(supply) and supply.load > supply.limit
       :on_walkway(index, _) =>
-        plan.extensions.get(index) is some(cord) and covers.touches(cord, plan.walkways)
-      :overloaded_extension(index, load) => plan.extensions.get(index) is some(cord)
-        and load == power.carried(plan, cord)
+        plan.extensions.get(index) is some(extension) and covers.touches(extension, plan.walkways)
+      :overloaded_extension(index, load) => plan.extensions.get(index) is some(extension)
+        and load == power.carried(plan, extension)
         and load > plan.site.extension_limit
       else => any id: StringId { plan.has_string(id) and for_string(plan, id).has(flag) }
     }
@@ -197,8 +197,8 @@ pub fn Flag.message(self, plan: Plan) -> Text {
       "{id.name()} has no power, as {head.name()} isn't plugged in."
     }
     :overloaded(supply) => "{plan.anchor_name(supply.outlet)} has {watts(supply.load)} on a limit of {watts(supply.limit)}."
-    :on_walkway(index, length) => "{extension.name(index)} has {meters(length)} on a walkway."
+    :on_walkway(index, length) => "{extension_name(index)} has {meters(length)} on a walkway."
     :overloaded_extension(index, load) =>
-      "{extension.name(index)} has {watts(load)} on a limit of {watts(plan.site.extension_limit)}."
+      "{extension_name(index)} has {watts(load)} on a limit of {watts(plan.site.extension_limit)}."
   }
 }

@@ -375,9 +375,9 @@ test "coiled plans have coils that are too low, and fewer tails that trail" {
 
 test "wired plans have extensions with bends, both of their flags, and some that are clear" {
   plans = List.filled_by(10, seed => wired(u32(seed)))
-  cords = plans.flat_map(plan => copy plan.extensions)
-  expect cords.size >= 15 and cords.count(cord => cord.bends.size == 2) >= 3
+  extensions = plans.flat_map(plan => copy plan.extensions)
+  expect extensions.size >= 15 and extensions.count(extension => extension.bends.size == 2) >= 3
   found = plans.flat_map(plan => for_plan(plan))
-  expect 5 <= found.count(flag => flag is :on_walkway(_, _)) < cords.size
+  expect 5 <= found.count(flag => flag is :on_walkway(_, _)) < extensions.size
   expect found.any(flag => flag is :overloaded_extension(_, _))
 }

@@ -65,13 +65,13 @@ pub fn over(string: LightString, piece: Size, walkway: Walkway, drop: Size) -> S
   // A span that's on the ground blocks the walkway.
   claim if is_grounded(string, piece) and result is some(height) { height == 0 }
 
-  cord = try if string.is_span(piece) {
+  cord_height = try if string.is_span(piece) {
     span_over(string, piece, walkway)
   } else {
     tail_over(string, piece, walkway)
   }
 
-  max(cord - drop, 0)
+  max(cord_height - drop, 0)
 }
 
 fn tail_over(string: LightString, piece: Size, walkway: Walkway) -> Int? {
@@ -135,8 +135,13 @@ proof fn floor_keeps_order(a: Int, b: Int, c: Int, d: Int) {
 
 // Returns the height of a piece's lowest part, whatever is under it.
 pub fn lowest(string: LightString, piece: Size, drop: Size) -> Size {
-  cord = if string.is_span(piece) { string.curve(piece).lowest() } else { tail_end(string, piece) }
-  max(cord - drop, 0)
+  cord_height = if string.is_span(piece) {
+    string.curve(piece).lowest()
+  } else {
+    tail_end(string, piece)
+  }
+
+  max(cord_height - drop, 0)
 }
 
 // Returns the height that a tail's cord would reach down to, if the ground didn't stop it.

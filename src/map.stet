@@ -115,21 +115,24 @@ fn shade(edit frame: Frame, a: (Int, Int), b: (Int, Int), style: Style) {
 }
 
 fn draw_extensions(edit frame: Frame, scale: Scale, app: App, stride: Size) {
-  for cord in app.plan.extensions { draw_route(edit frame, scale, cord, stride, look.extension) }
-  if app.pending_extension() is some(cord) {
-    draw_route(edit frame, scale, cord, stride, look.pending)
+  for extension in app.plan.extensions {
+    draw_route(edit frame, scale, extension, stride, look.extension)
+  }
+
+  if app.pending_extension() is some(extension) {
+    draw_route(edit frame, scale, extension, stride, look.pending)
   }
 }
 
 // Strings are drawn in dots, so a route is drawn in whole characters.
-fn draw_route(edit frame: Frame, scale: Scale, cord: Extension, stride: Size, style: Style) {
-  for leg in cord.legs() {
+fn draw_route(edit frame: Frame, scale: Scale, extension: Extension, stride: Size, style: Style) {
+  for leg in extension.legs() {
     for at, (column, row) in leg_cells(scale, leg) {
       if at % stride == 0 { frame.put(column, row, "=", style) }
     }
   }
 
-  for bend in cord.bends {
+  for bend in extension.bends {
     (column, row) = scale.cell(bend)
     frame.put(column, row, "*", style)
   }
@@ -192,9 +195,9 @@ fn low_places(scale: Scale, plan: Plan, string: LightString, piece: Size) -> Lis
 }
 
 // Returns a cell in the middle of each leg's way across each walkway that it touches.
-fn crossing_places(scale: Scale, plan: Plan, cord: Extension) -> List<(Int, Int)> {
+fn crossing_places(scale: Scale, plan: Plan, extension: Extension) -> List<(Int, Int)> {
   var cells = List<(Int, Int)>()
-  for leg in cord.legs() {
+  for leg in extension.legs() {
     for walkway in plan.walkways {
       (start, end) = walkway.crossing(leg.from, leg.to) else continue
       cells.push(scale.cell_between(leg.from, leg.to, (start + end) / 2.0))

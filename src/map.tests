@@ -244,7 +244,7 @@ fn expect_true_marks(plan: Plan, panel: Panel) {
     }
   }
 
-  for leg in plan.extensions.flat_map(cord => cord.legs()) {
+  for leg in plan.extensions.flat_map(extension => extension.legs()) {
     for walkway in plan.walkways {
       cells = paved_cells(leg, walkway, scale_of(plan, panel))
       expect cells.is_empty() or cells.any(cell => has_mark_near(panel, cell))

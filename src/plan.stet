@@ -14,7 +14,7 @@ part plan/walkways
 import json { Json }
 import ./anchors { Anchor, is_name_of }
 import ./chain { Chain, are_turned }
-import ./extension { Extension }
+import ./extension { Extension, extension_name }
 import ./geometry { Point, Spot, reaches }
 import ./lights { Length, LightString, least_cord }
 import ./site { Site }
@@ -50,13 +50,13 @@ pub type Plan {
   },
     "two anchors are on the same spot"
   // allow(slow-guard): extensions are laid by hand, and there are fewer than there are anchors.
-  claim every cord in @extensions {
-    @anchors.any(anchor => anchor.point == cord.outlet and anchor.kind is :outlet(_))
+  claim every extension in @extensions {
+    @anchors.any(anchor => anchor.point == extension.outlet and anchor.kind is :outlet(_))
   },
     "an extension doesn't start at an outlet"
   // allow(slow-guard): as above.
-  claim every cord in @extensions {
-    @anchors.any(anchor => anchor.point == cord.end and anchor.kind is not :outlet(_))
+  claim every extension in @extensions {
+    @anchors.any(anchor => anchor.point == extension.end and anchor.kind is not :outlet(_))
   },
     "an extension doesn't end at a tree, wall or pole"
   // allow(slow-guard): as above.
@@ -64,11 +64,11 @@ pub type Plan {
     every j in 0..i { @extensions[i].end != @extensions[j].end }
   },
     "two extensions end at the same anchor"
-  claim every cord in @extensions {
-    every bend in cord.bends { @site.contains(bend) }
+  claim every extension in @extensions {
+    every bend in extension.bends { @site.contains(bend) }
   },
     "a bend is outside the courtyard"
-  claim every cord in @extensions { cord.fits_in(@site.longest_extension()) },
+  claim every extension in @extensions { extension.fits_in(@site.longest_extension()) },
     "an extension needs more cord than the shop rents"
 
 pub Plan is Json { is_saved = true }

@@ -173,9 +173,9 @@ test "a height is refused for the strings first, and then for the extension that
   for index, was in plan.anchors {
     lifted = anchor(was.kind, was.point.spot.x, was.point.spot.y, lift)
     var expected = "", most = 0
-    for at, cord in plan.extensions {
-      missing = cord.needs() + lift - was.point.height - 3000
-      if (cord.outlet == was.point or cord.end == was.point) and missing > most {
+    for at, extension in plan.extensions {
+      missing = extension.needs() + lift - was.point.height - 3000
+      if (extension.outlet == was.point or extension.end == was.point) and missing > most {
         most = missing
         expected = "E{at + 1} would be {meters(missing)} too short."
       }

@@ -4,7 +4,7 @@ import extra/tui { Key, Style }
 import ./anchors
 import ./app { App, Mode }
 import ./cursor { Direction }
-import ./extension
+import ./extension { extension_name }
 import ./geometry { Spot }
 import ./labels
 import ./look
@@ -60,8 +60,9 @@ pub fn status(app: App) -> Text {
   anchor = app.plan.anchors[index]
   name = app.plan.anchor_name(index)
   about = "{place}: {anchors.noun(anchor.kind)} {name}, {meters(anchor.point.height)} high"
-  cord = app.plan.extension_at(anchor.point) else return about
-  "{about}, with {extension.name(cord)} from {app.plan.hook_name(app.plan.extensions[cord].outlet)}"
+  ending_here = app.plan.extension_at(anchor.point) else return about
+  outlet = app.plan.hook_name(app.plan.extensions[ending_here].outlet)
+  "{about}, with {extension_name(ending_here)} from {outlet}"
 }
 
 fn walkway_status(walkways: [Walkway], index: Size) -> Text {
@@ -72,9 +73,9 @@ fn walkway_status(walkways: [Walkway], index: Size) -> Text {
 }
 
 fn length_so_far(app: App) {
-  cord = app.pending_extension() else return
-  ui.panel("Laying {extension.name(app.plan.extensions.size)}", () => {
-    ui.label("Needs {meters(cord.needs())} so far", style: look.pending)
+  extension = app.pending_extension() else return
+  ui.panel("Laying {extension_name(app.plan.extensions.size)}", () => {
+    ui.label("Needs {meters(extension.needs())} so far", style: look.pending)
   })
 }
 

@@ -22,8 +22,9 @@ spec fn listed_tenths(plan: Plan, ids: [StringId]) -> Int {
 
 // Whether a chain starts at this outlet, or at the end of one of its extensions.
 spec fn feeds(plan: Plan, outlet: Point, chain: Chain) -> Bool {
-  chain.start() == outlet
-    or any cord in plan.extensions { cord.outlet == outlet and cord.end == chain.start() }
+  chain.start() == outlet or any extension in plan.extensions {
+    extension.outlet == outlet and extension.end == chain.start()
+  }
 }
 
 // **The whole chain.** The load is that of every string in every chain that the outlet feeds.
@@ -57,7 +58,7 @@ fn Supply.new(plan: Plan, outlet: Size, limit: Power) -> Supply {
   claim result.has_true_load(plan) and result.has_true_list(plan)
 
   point = plan.anchors[outlet].point
-  own = plan.extensions.filter(cord => cord.outlet == point)
+  own = plan.extensions.filter(extension => extension.outlet == point)
   var strings = List<StringId>(), load: Power = 0
   for index, chain in plan.chains {
     // The load so far is that of the earlier chains that this outlet feeds.
@@ -68,8 +69,11 @@ fn Supply.new(plan: Plan, outlet: Size, limit: Power) -> Supply {
     invariant load.units == listed_tenths(plan, strings)
 
     prove feeds(plan, point, chain)
-      == (chain.start() == point or own.any(cord => cord.end == chain.start()))
-    if chain.start() != point and not own.any(cord => cord.end == chain.start()) { continue }
+      == (chain.start() == point or own.any(extension => extension.end == chain.start()))
+    if chain.start() != point and not own.any(extension => extension.end == chain.start()) {
+      continue
+    }
+
     spec before = load.units
     for position, string in chain.strings {
       invariant load.units == before + chain.strings[..position].sum(done => tenths(plan, done))
@@ -115,14 +119,18 @@ pub fn supplies(plan: Plan) -> List<Supply> {
 }
 
 // Returns the draw of the chains that start at an extension's end.
-pub fn carried(plan: Plan, cord: Extension) -> Power {
+pub fn carried(plan: Plan, extension: Extension) -> Power {
   claim result.units == plan.chains.sum(chain => {
-    if chain.start() == cord.end { chain.strings.sum(string => tenths(plan, string)) } else { 0 }
+    if chain.start() == extension.end {
+      chain.strings.sum(string => tenths(plan, string))
+    } else {
+      0
+    }
   })
 
   var load: Power = 0
   for chain in plan.chains {
-    if chain.start() != cord.end { continue }
+    if chain.start() != extension.end { continue }
     for string in chain.strings { load += plan.site.bulbs.power(string.length) }
   }
 
@@ -165,7 +173,9 @@ pub proof fn ignores_coils(plan: Plan, before: Plan, id: StringId, tail: Size) {
     }
   }
 
-  claim every cord in plan.extensions { carried(plan, cord) == carried(before, cord) }
+  claim every extension in plan.extensions {
+    carried(plan, extension) == carried(before, extension)
+  }
 
   prove every at, chain in plan.chains {
     chain.start() == before.chains[at].start()

@@ -43,14 +43,17 @@ pub fn items(plan: Plan) -> List<Item> {
 }
 
 spec fn laid_count(plan: Plan, length: Int) -> Int {
-  plan.extensions.count(cord => plan.is_length_for(cord, length))
+  plan.extensions.count(extension => plan.is_length_for(extension, length))
 }
 
 // The same for the extensions.
 pub fn extension_items(plan: Plan) -> List<Item> {
   // **Each extension once.** The shortest length that covers it is listed, just once, with the
   // number that take that length.
-  claim every cord in plan.extensions { result.any(item => plan.is_length_for(cord, item.length)) }
+  claim every extension in plan.extensions {
+    result.any(item => plan.is_length_for(extension, item.length))
+  }
+
   claim every item in result {
     item.count == laid_count(plan, item.length) and item.count > 0
   }
@@ -62,7 +65,7 @@ pub fn extension_items(plan: Plan) -> List<Item> {
   claim every i in 1..result.size { result[i - 1].length < result[i].length }
 
   lengths = List.filled_by(plan.extensions.size, index => plan.extension_length(index))
-  prove every index, cord in plan.extensions { plan.is_length_for(cord, lengths[index]) }
+  prove every index, extension in plan.extensions { plan.is_length_for(extension, lengths[index]) }
   var found = List<Item>()
   for at, length in plan.site.extension_stock {
     invariant every done in plan.site.extension_stock[..at] {

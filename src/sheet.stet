@@ -1,6 +1,6 @@
 // The sheet that goes to the shop, and up the ladder.
 import unicode
-import ./extension
+import ./extension { extension_name }
 import ./flags
 import ./headroom
 import ./plan { Plan, StringId }
@@ -51,9 +51,10 @@ fn rental_lines(plan: Plan) -> List<Text> {
   }
 
   strings = items.sum(item => item.count).with_noun("string", "strings")
-  cord = meters(items.sum(item => item.count * item.length))
+  total_length = meters(items.sum(item => item.count * item.length))
   bulb_total = items.sum(item => item.count * bulbs.count(item.length)).with_noun("bulb", "bulbs")
-  aligned(rows, [:right, :right, :right, :right]) + ["In all: {strings}, {cord}, {bulb_total}"]
+  aligned(rows, [:right, :right, :right, :right])
+    + ["In all: {strings}, {total_length}, {bulb_total}"]
 }
 
 fn extension_rental_lines(plan: Plan) -> List<Text> {
@@ -75,14 +76,14 @@ fn outlet_lines(plan: Plan) -> List<Text> {
 
 fn extension_lines(plan: Plan) -> List<Text> {
   var all = List<Text>()
-  for index, cord in plan.extensions {
+  for index, extension in plan.extensions {
     length = meters(plan.extension_length(index))
-    route = "from {plan.hook_name(cord.outlet)} to {plan.hook_name(cord.end)}"
-    load = "{watts(power.carried(plan, cord))} of {watts(plan.site.extension_limit)}"
+    route = "from {plan.hook_name(extension.outlet)} to {plan.hook_name(extension.end)}"
+    load = "{watts(power.carried(plan, extension))} of {watts(plan.site.extension_limit)}"
     all.push(
-      "{extension.name(index)}: {length}, {route}, needs {meters(cord.needs())}, carries {load}"
+      "{extension_name(index)}: {length}, {route}, needs {meters(extension.needs())}, carries {load}"
     )
-    for bend in cord.bends {
+    for bend in extension.bends {
       all.push("  bend at {meters(bend.x)} across, {meters(bend.y)} down")
     }
   }
@@ -96,8 +97,8 @@ fn string_heading(plan: Plan, id: StringId) -> Text {
     "plugged into {StringId { ..id, position: id.position - 1 }.name()}"
   } else if plan.outlet_at(string.first_hook()) is some(outlet) {
     "plugged into {plan.anchor_name(outlet)}"
-  } else if plan.extension_at(string.first_hook()) is some(cord) {
-    "plugged into {extension.name(cord)}"
+  } else if plan.extension_at(string.first_hook()) is some(index) {
+    "plugged into {extension_name(index)}"
   } else {
     "not plugged in"
   }
@@ -108,10 +109,10 @@ fn string_heading(plan: Plan, id: StringId) -> Text {
 fn hook_lines(plan: Plan, id: StringId) -> List<Text> {
   string = plan.string(id)
   var rows = List<List<Text>>()
-  for piece, cord in string.pieces {
+  for piece, length in string.pieces {
     kind = string.noun(piece)
     lowest = meters(headroom.lowest(string, piece, plan.site.bulbs.drop))
-    rows.push(["", "", kind, meters(cord), if cord > 0 { "hangs to {lowest}" } else { "" }])
+    rows.push(["", "", kind, meters(length), if length > 0 { "hangs to {lowest}" } else { "" }])
     if string.hooks.get(piece) is some(hook) {
       rows.push(["Hook {plan.hook_name(hook)}", plan.site.bulbs.at_hook(string, piece).text()])
     }

@@ -123,9 +123,9 @@ test "the sheet gives each outlet its strings and their load, and flags the rest
       socket = if plug == anchor.point.spot {
         copy outlet
       } else {
-        cord = plan.extensions.find_where(cord => cord.end.spot == plug) else continue
-        if plan.extensions[cord].outlet.spot != anchor.point.spot { continue }
-        "E{cord + 1}"
+        laid = plan.extensions.find_where(extension => extension.end.spot == plug) else continue
+        if plan.extensions[laid].outlet.spot != anchor.point.spot { continue }
+        "E{laid + 1}"
       }
 
       for position, string in chain.strings {
@@ -196,19 +196,21 @@ test "the sheet orders each extension once, and gives its route and its load" (s
   sheet = lines(plan)
   stock = [500, 1000, 2000, 3000]
   var expected = List<Text>(), lengths = List<Int>()
-  for index, cord in plan.extensions {
+  for index, extension in plan.extensions {
     name = "E{index + 1}"
-    needs = measured(cord.outlet, cord.bends, cord.end)
+    needs = measured(extension.outlet, extension.bends, extension.end)
     length = stock.filter(stocked => stocked >= needs).min() else panic("one is long enough")
     lengths.push(length)
     load = plan.string_ids()
       .filter(id => source_of(sheet, id.name()) == name)
       .sum(id => watts_of(plan, plan.string(id).length))
-    route = "from {plan.hook_name(cord.outlet)} to {plan.hook_name(cord.end)}"
+    route = "from {plan.hook_name(extension.outlet)} to {plan.hook_name(extension.end)}"
     expected.push(
       "{name}: {meters(length)}, {route}, needs {meters(needs)}, carries {load} W of 400 W"
     )
-    expected += cord.bends.map(bend => "bend at {meters(bend.x)} across, {meters(bend.y)} down")
+    expected += extension.bends.map(
+      bend => "bend at {meters(bend.x)} across, {meters(bend.y)} down"
+    )
     expect sheet.has("  ! {name} has {load} W on a limit of 400 W.") == (load > 400)
   }
 

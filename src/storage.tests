@@ -39,8 +39,9 @@ test "a file whose extensions break a rule is refused" {
     .contains("doesn't start at an outlet")
   expect refusal(`"end":{"spot":{"x":800`, `"end":{"spot":{"x":0`, plan).contains("doesn't end at")
 
-  cord = json.encode(plan).cut_text(`"extensions":[`).1?.trim_suffix("]}") else panic("it has one")
-  expect refusal(cord, "{cord},{cord}", plan).contains("end at the same anchor")
+  extension =
+    json.encode(plan).cut_text(`"extensions":[`).1?.trim_suffix("]}") else panic("it has one")
+  expect refusal(extension, "{extension},{extension}", plan).contains("end at the same anchor")
 }
 
 test "a save that fails at any step can be tried again, even with a newer plan" {

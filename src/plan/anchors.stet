@@ -41,9 +41,9 @@ pub fn Plan.add_anchor(edit self, anchor: Anchor) {
 
 // Whether an extension would still run from an outlet to some other kind of anchor, and be long
 // enough, if this anchor took the place of the one at `from`.
-spec fn can_follow(cord: Extension, from: Point, anchor: Anchor, site: Site) -> Bool {
-  (if anchor.kind is :outlet(_) { cord.end != from } else { cord.outlet != from })
-    and can_lay(cord.with_anchor_moved(from, anchor.point), site)
+spec fn can_follow(extension: Extension, from: Point, anchor: Anchor, site: Site) -> Bool {
+  (if anchor.kind is :outlet(_) { extension.end != from } else { extension.outlet != from })
+    and can_lay(extension.with_anchor_moved(from, anchor.point), site)
 }
 
 // Its strings and the ends of its extensions move with it. A string's tails make up the difference,
@@ -57,8 +57,8 @@ pub fn Plan.replace_anchor(edit self, index: Size, anchor: Anchor) {
       and (every chain in old @chains {
         chain.can_follow((old @anchors)[index].point, anchor.point)
       })
-      and every cord in old @extensions {
-        can_follow(cord, (old @anchors)[index].point, anchor, @site)
+      and every extension in old @extensions {
+        can_follow(extension, (old @anchors)[index].point, anchor, @site)
       })
 
   claim self == Plan { ..old self, anchors: @anchors, chains: @chains, extensions: @extensions }
@@ -71,8 +71,9 @@ pub fn Plan.replace_anchor(edit self, index: Size, anchor: Anchor) {
 
   claim @extensions.size == (old @extensions).size
   claim if succeeds {
-    every at, cord in @extensions {
-      cord == (old @extensions)[at].with_anchor_moved((old @anchors)[index].point, anchor.point)
+    every at, extension in @extensions {
+      extension
+        == (old @extensions)[at].with_anchor_moved((old @anchors)[index].point, anchor.point)
     }
   }
 
@@ -89,11 +90,11 @@ pub fn Plan.replace_anchor(edit self, index: Size, anchor: Anchor) {
 
   if anchor.kind is :outlet(_) {
     if @extension_at(from) is not none { fail Refusal.ends_at_outlet }
-  } else if @extensions.any(cord => cord.outlet == from) {
+  } else if @extensions.any(extension => extension.outlet == from) {
     fail Refusal.not_from_outlet
   }
 
-  extensions = @extensions.map(cord => cord.with_anchor_moved(from, anchor.point))
+  extensions = @extensions.map(extension => extension.with_anchor_moved(from, anchor.point))
   check_lengths(extensions, @site)
 
   @chains = moved
@@ -121,7 +122,8 @@ pub fn Plan.remove_anchor(edit self, index: Size) {
     fails
       == ((any chain in old @chains {
         any string in chain.strings { string.hooks.has(place) }
-      }) or any cord in old @extensions { cord.outlet == place or cord.end == place })
+      })
+        or any extension in old @extensions { extension.outlet == place or extension.end == place })
   }
 
   claim if succeeds { @anchors == (old @anchors).without(index) }
@@ -132,7 +134,10 @@ pub fn Plan.remove_anchor(edit self, index: Size) {
     fail Refusal.anchor_in_use
   }
 
-  if @extensions.any(cord => cord.outlet == point) { fail Refusal.outlet_in_use }
-  if @extension_at(point) is some(cord) { fail Refusal.end_taken(@anchor_name(index), cord) }
+  if @extensions.any(extension => extension.outlet == point) { fail Refusal.outlet_in_use }
+  if @extension_at(point) is some(ending_here) {
+    fail Refusal.end_taken(@anchor_name(index), ending_here)
+  }
+
   @anchors.remove(index)
 }

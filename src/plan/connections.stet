@@ -7,7 +7,7 @@ pub spec fn Plan.has_power(self, chain: Chain) -> Bool { @has_source(chain.strin
 // A *source* is an outlet or an extension's end, which are the same to a string.
 spec fn Plan.has_source(self, hook: Point) -> Bool {
   (any anchor in @anchors { anchor.kind is :outlet(_) and anchor.point == hook })
-    or any cord in @extensions { cord.end == hook }
+    or any extension in @extensions { extension.end == hook }
 }
 
 // Whether there's a source at this hook, or the free end of a chain that has power.

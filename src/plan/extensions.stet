@@ -3,14 +3,14 @@ part of plan
 
 // Returns the index of the extension that ends at this hook.
 pub fn Plan.extension_at(self, hook: Point) -> Size? {
-  @extensions.find_where(cord => cord.end == hook)
+  @extensions.find_where(extension => extension.end == hook)
 }
 
 // Whether this is the shortest length in stock that covers an extension's route.
-pub spec fn Plan.is_length_for(self, cord: Extension, length: Int) -> Bool {
+pub spec fn Plan.is_length_for(self, extension: Extension, length: Int) -> Bool {
   (any stocked in @site.extension_stock { stocked == length })
-    and length >= cord.route_length()
-    and every other in @site.extension_stock { other < cord.route_length() or length <= other }
+    and length >= extension.route_length()
+    and every other in @site.extension_stock { other < extension.route_length() or length <= other }
 }
 
 // Returns the length to rent for an extension. It isn't stored, so it can't go out of date.
@@ -24,17 +24,18 @@ pub fn Plan.extension_length(self, index: Size) -> Cm {
 }
 
 // Whether an extension's bends are in the courtyard, and the shop has one that's long enough.
-spec fn can_lay(cord: Extension, site: Site) -> Bool {
-  (every bend in cord.bends { site.contains(bend) })
-    and any length in site.extension_stock { length >= cord.route_length() }
+spec fn can_lay(extension: Extension, site: Site) -> Bool {
+  (every bend in extension.bends { site.contains(bend) })
+    and any length in site.extension_stock { length >= extension.route_length() }
 }
 
 // Fails if the shop has nothing long enough for one of these. Of those that lack most, it names the
 // earliest.
 fn check_lengths(extensions: [Extension], site: Site) {
-  claim succeeds == every cord in extensions { cord.route_length() <= site.longest_extension() }
+  claim succeeds
+    == every extension in extensions { extension.route_length() <= site.longest_extension() }
 
-  worst = extensions.find_max_by(cord => cord.needs()) else return
+  worst = extensions.find_max_by(extension => extension.needs()) else return
   missing = extensions[worst].needs() - site.longest_extension()
   if missing > 0 { fail Refusal.extension_too_short(worst, missing) }
 }
@@ -55,13 +56,13 @@ pub fn Plan.add_extension(edit self, from: Size, bends: [Spot], to: Size) {
 
   claim self == Plan { ..old self, extensions: @extensions }
 
-  cord = Extension { outlet: @anchors[from].point, bends: copy bends, end: @anchors[to].point }
+  extension = Extension { outlet: @anchors[from].point, bends: copy bends, end: @anchors[to].point }
   if @anchors[from].kind is not :outlet(_) { fail Refusal.not_from_outlet }
   if @anchors[to].kind is :outlet(_) { fail Refusal.ends_at_outlet }
-  if @extension_at(cord.end) is some(other) { fail Refusal.end_taken(@anchor_name(to), other) }
+  if @extension_at(extension.end) is some(other) { fail Refusal.end_taken(@anchor_name(to), other) }
   if bends.any(bend => not @site.contains(bend)) { fail Refusal.outside }
 
-  extensions = @extensions + [cord]
+  extensions = @extensions + [extension]
   check_lengths(extensions, @site)
   @extensions = extensions
 }

@@ -39,10 +39,10 @@ pub fn Refusal.message(self) -> Text {
       "A {meters(length)} string is up, so keep that length or swap it first."
     :not_from_outlet => "An extension starts at an outlet."
     :ends_at_outlet => "An extension ends at a tree, wall or pole."
-    :end_taken(anchor, index) => "{anchor} already has {extension.name(index)}."
+    :end_taken(anchor, index) => "{anchor} already has {extension_name(index)}."
     :outlet_in_use => "An extension is plugged into that outlet."
-    :bend_outside(index) => "That would leave a bend of {extension.name(index)} outside."
+    :bend_outside(index) => "That would leave a bend of {extension_name(index)} outside."
     :extension_too_short(index, missing) =>
-      "{extension.name(index)} would be {meters(missing)} too short."
+      "{extension_name(index)} would be {meters(missing)} too short."
   }
 }

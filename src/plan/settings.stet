@@ -8,7 +8,7 @@ spec fn Plan.fits(self, site: Site) -> Bool {
     and (every chain in @chains {
       every string in chain.strings { site.stock.has(string.length) }
     })
-    and every cord in @extensions { can_lay(cord, site) }
+    and every extension in @extensions { can_lay(extension, site) }
 }
 
 pub fn Plan.set_site(edit self, take site: Site) {
@@ -27,7 +27,7 @@ pub fn Plan.set_site(edit self, take site: Site) {
     }
   }
 
-  if @extensions.find_where(cord => cord.bends.any(bend => not site.contains(bend)))
+  if @extensions.find_where(extension => extension.bends.any(bend => not site.contains(bend)))
       is some(index) {
     fail Refusal.bend_outside(index)
   }
