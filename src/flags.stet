@@ -94,7 +94,7 @@ pub fn for_string(plan: Plan, id: StringId) -> List<Flag> {
       if headroom.could_trip(plan, string, done) { found.any(flag => flag.piece() == done) }
     }
 
-    if headroom.least(plan, string, piece) is some(height) and plan.site.is_too_low(height) {
+    if headroom.clearance(plan, string, piece) is :too_low(height) {
       found.push(:low(id, piece, height))
     } else if headroom.is_grounded(string, piece) {
       found.push(:grounded(id, piece))

@@ -175,6 +175,22 @@ pub fn least(plan: Plan, string: LightString, piece: Size) -> Size? {
   plan.walkways.filter_map(walkway => over(string, piece, walkway, plan.site.bulbs.drop)).min()
 }
 
+// Whether a piece leaves guests enough room, and its least height over any walkway.
+pub type Clearance = over_no_walkway | enough(height: Size) | too_low(height: Size)
+
+pub fn clearance(plan: Plan, string: LightString, piece: Size) -> Clearance {
+  require piece < string.pieces.size
+
+  claim match result {
+    :over_no_walkway => least(plan, string, piece) is none
+    :enough(height) => least(plan, string, piece) == height and height >= plan.site.head_height
+    :too_low(height) => least(plan, string, piece) == height and height < plan.site.head_height
+  }
+
+  height = least(plan, string, piece) else return :over_no_walkway
+  if plan.site.is_too_low(height) { :too_low(height) } else { :enough(height) }
+}
+
 // The part of a loose tail that's on the ground is its length less its hook's height. A coil is
 // tied, so it has none, however low its hook is.
 pub spec fn cord_on_ground(string: LightString, tail: Size) -> Int {

@@ -219,8 +219,7 @@ fn trace_span(
 }
 
 fn tail_style(plan: Plan, string: LightString, piece: Size, has_focus: Bool) -> Style {
-  is_low = headroom.least(plan, string, piece) is some(height) and plan.site.is_too_low(height)
-  cord_style(is_low, has_focus)
+  cord_style(headroom.clearance(plan, string, piece) is :too_low(_), has_focus)
 }
 
 fn trace_tail(

@@ -74,12 +74,12 @@ fn piece_table(app: App, id: StringId) {
       continue
     }
 
-    clearance = headroom.least(app.plan, string, piece)
+    clearance = headroom.clearance(app.plan, string, piece)
     numbers = [
       meters(string.pieces[piece]),
       meters(string.slack(piece)),
       meters(headroom.lowest(string, piece, app.plan.site.bulbs.drop)),
-      if clearance is some(height) { meters(height) } else { "-" },
+      if clearance is :enough(height) | :too_low(height) { meters(height) } else { "-" },
     ]
 
     bulb = if piece == string.far_tail() {
@@ -88,7 +88,7 @@ fn piece_table(app: App, id: StringId) {
       app.plan.site.bulbs.at_hook(string, piece).text()
     }
 
-    is_low = clearance is some(height) and app.plan.site.is_too_low(height)
+    is_low = clearance is :too_low(_)
     style = Style { color: if is_low { :red } else { :usual }, reverse: piece == app.piece }
     marker = if piece == app.reserve_of(string) { "*" } else { " " }
     ui.label(table_line("{marker} {app.plan.piece_name(id, piece)}", numbers, bulb), style: style)
