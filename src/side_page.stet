@@ -6,7 +6,7 @@ import ./headroom
 import ./labels
 import ./look
 import ./plan { StringId }
-import ./profile
+import ./profile { Profile }
 import ./units { meters }
 
 pub const hints: [Str; 2] = [
@@ -40,9 +40,10 @@ pub fn show(edit app: App) {
   title = "{id.name()}, a {meters(string.length)} string, over ░ head height of {meters(app.plan.site.head_height)}"
   ui.with_size((columns, rows) => {
     size = labels.inside_border(columns, rows)
-    layout = profile.lay_out(size, app.plan, string, first, last, app.piece)
+    drawing = Profile.new(size, app.plan, string, first, last, app.piece)
+    layout = drawing.lay_out()
     ui.panel(layout.title(title), height: :fill, () => ui.canvas((edit frame) => {
-      profile.draw(edit frame, app.plan, string, first, last, app.piece)
+      drawing.draw(edit frame)
       layout.draw(edit frame)
     }))
   })
