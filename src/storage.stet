@@ -18,8 +18,8 @@ pub type Storage {
   // What this run last read or wrote. There's more than one only if it couldn't find out whether a
   // failed save had replaced the file.
   own_contents: List<List<u8>>,
-  // The file may not have that plan, since a save has failed or someone else has been at it.
-  is_in_doubt: Bool = false,
+  // The last write failed, perhaps after it had replaced the file, which may then not have `saved`.
+  has_write_failed: Bool = false,
 }
 
 // A missing file is an empty plan, and isn't created until there's something to save.
@@ -31,9 +31,8 @@ pub fn open(path: Path) -> Storage {
   Storage { saved: decode(contents), own_contents: [contents] }
 }
 
-pub fn Storage.needs_saving(self, plan: Plan) -> Bool { plan != @saved or @is_in_doubt }
+pub fn Storage.needs_saving(self, plan: Plan) -> Bool { plan != @saved or @has_write_failed }
 
-// Fails with `changed` if someone else has saved the file, since their work would be lost.
 pub fn Storage.save(edit self, path: Path, plan: Plan) {
   // A plan counts as saved only once the write has succeeded.
   claim if succeeds {
@@ -44,11 +43,13 @@ pub fn Storage.save(edit self, path: Path, plan: Plan) {
 
   claim if succeeds and (old self).needs_saving(plan) { io.update returned _ }
 
-  if not @needs_saving(plan) { return }
+  if @needs_saving(plan) { @write(path, plan) }
+}
 
+// Fails with `changed` if someone else has saved the file, since their work would be lost.
+fn Storage.write(edit self, path: Path, plan: Plan) {
   contents = encode(plan).into_bytes()
   var has_begun_writing = false
-  @is_in_doubt = true
   io.update(path, current => {
     if current is some(found) {
       if found == contents { return copy contents }
@@ -58,31 +59,12 @@ pub fn Storage.save(edit self, path: Path, plan: Plan) {
     has_begun_writing = true
     copy contents
   }) catch e {
+    @has_write_failed = true
     if has_begun_writing { @check_failed_write(path, contents) }
     fail e
   }
 
   self = Storage { saved: plan, own_contents: [contents] }
-}
-
-// Saves for the last time. The file may have been deleted or changed since it was last seen, so
-// this looks at it even if no change is waiting.
-pub fn Storage.close(edit self, path: Path, plan: Plan, has_made_changes: Bool) {
-  if not @needs_saving(plan) { @is_in_doubt = not @can_leave_file(path, has_made_changes) }
-  @save(path, plan)
-}
-
-// This only reads, so a plan that's just looked at can be in a folder that can't be written.
-fn Storage.can_leave_file(self, path: Path, has_made_changes: Bool) -> Bool {
-  stat = io.stat(path) else return @own_contents.is_empty()
-  if stat.kind is not :file { return false }  // Reading a pipe could wait forever.
-  found = io.read(path)
-  @own_contents.has(found) or not has_made_changes and is_plan(found)
-}
-
-fn is_plan(contents: [u8]) -> Bool {
-  _ = decode(contents) catch _ { return false }
-  true
 }
 
 // A write that reported a failure may still have replaced the file. If it didn't, then a file with
@@ -94,4 +76,45 @@ fn Storage.check_failed_write(edit self, path: Path, contents: [u8]) {
   }
 
   if found == contents { @own_contents = [found] }
+}
+
+// Saves for the last time. The file may have been deleted or changed since it was last seen, so
+// this looks at it even if no change is waiting. Writing then brings back a file that's gone, and
+// fails for one that's someone else's. If this fails, the caller has the only copy of the plan.
+pub fn Storage.close(edit self, path: Path, plan: Plan, has_made_changes: Bool) {
+  if @needs_saving(plan) or @needs_restoring(path, has_made_changes) { @write(path, plan) }
+}
+
+// Whether ending with the file as it is now would lose a plan that was already saved.
+fn Storage.needs_restoring(self, path: Path, has_made_changes: Bool) -> Bool {
+  match @look_at(path) {
+    :own => false
+    :never_created => false
+    :deleted => true
+    :not_a_file => true
+    // A run that only looked at its plan has no work to lose, so another plan may take its place.
+    :foreign(contents) => has_made_changes or not is_plan(contents)
+  }
+}
+
+// What's under the plan's name.
+type Found =
+  | own                // what this run last read or wrote
+  | never_created      // nothing, for a new plan that was never saved
+  | deleted            // nothing, where there was a file
+  | not_a_file         // a folder or a pipe, say
+  | foreign(List<u8>)  // what someone else wrote
+
+// This only reads, so a plan that's just looked at can be in a folder that can't be written. It
+// fails if the file can't be read.
+fn Storage.look_at(self, path: Path) -> Found {
+  stat = io.stat(path) else return if @own_contents.is_empty() { :never_created } else { :deleted }
+  if stat.kind is not :file { return :not_a_file }  // Reading a pipe could wait forever.
+  contents = io.read(path)
+  if @own_contents.has(contents) { :own } else { :foreign(contents) }
+}
+
+fn is_plan(contents: [u8]) -> Bool {
+  _ = decode(contents) catch _ { return false }
+  true
 }
