@@ -5,8 +5,8 @@ import server/scenarios {
   write_file,
 }
 import ./driver {
-  Driver, down, escape, first_string, first_walkway, hang_zigzag, mark_zigzag, right, shift_tab,
-  small_plan, small_string, up,
+  Driver, down, escape, first_string, first_walkway, hang_zigzag, left, mark_zigzag, page_down,
+  right, shift_tab, small_plan, small_string, up,
 }
 import ./fixtures
 import ./lights { Coils }
@@ -45,6 +45,20 @@ test "a plan is saved on quitting, opens again, and prints its sheet" with scena
     press(start(), "2", "S1.1, a 15.00 m string")
     printed = run_command("plan.json --sheet")
     expect printed.exit_code == 0 and printed.stdout.contains("O1: 880 W of 1800 W, for S1.1, S1.2")
+  })
+}
+
+const readme: Str = embed "../README.md"
+
+test "README.md's first plan prints the sheet that it shows" with scenarios {
+  scenarios.run(main, autostart: false, () => {
+    program = start()
+    press(program, "{first_string}{escape}", "a add hooks")
+    program.type_text("{first_walkway}2{left}{page_down.repeat(5)} {right.repeat(3)}++--3q")
+    expect program.wait_for_exit(2s) == 0
+    printed = run_command("plan.json --sheet").stdout
+    indented = printed.lines().map(line => if line.is_empty() { "" } else { "    {line}" })
+    expect readme.contains("It reads:\n\n{indented.join("\n")}\n\nSo ")
   })
 }
 
