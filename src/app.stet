@@ -35,8 +35,9 @@ pub data App {
   page: Page = :plan,
   cursor: Spot = Spot { x: 0, y: 0 },
   mode: Mode = :browsing,
-  // The walkway that the last key picked. The next key uses it or drops it.
+  // The walkway that the last key picked, and the one that the key before it did.
   picked_walkway: Size? = none,
+  previous_pick: Size? = none,
   // This is none only if the plan has no strings.
   selected: StringId? = none,
   // The piece of that string that the side view is on.
@@ -71,7 +72,14 @@ spec fn App.comes_before(self, other: App) -> Bool {
     and @future[count].value == other.plan
 }
 
-// A key has one notice at most, which stays until the next key.
+// This comes before each key's command. A notice lasts until the next key, and so does a pick,
+// which that key's command may still use.
+pub fn App.begin_key(edit self) {
+  @notice.clear()
+  @previous_pick = @picked_walkway.take()
+}
+
+// A key has one notice at most.
 fn App.say(edit self, take notice: Text) { @notice = notice }
 
 // Every change to the plan comes through here. If it's refused, this says why and returns false. If

@@ -18,7 +18,7 @@ pub fn App.finish_walkway(edit self, corner: Spot) {
 // that's covered.
 pub fn App.pick_walkway(edit self) {
   if @plan.walkways.is_empty() { return @say("There's no walkway.") }
-  @picked_walkway = if @picked_walkway is some(index) {
+  @picked_walkway = if @previous_pick is some(index) {
     (index + 1) % @plan.walkways.size
   } else {
     0
@@ -28,10 +28,10 @@ pub fn App.pick_walkway(edit self) {
 // What the planner is about to change or erase.
 type Target = anchor(index: Size) | walkway(index: Size)
 
-// Returns the walkway that's picked, or else the anchor under the cursor, or else the walkway
-// there, or says that there's none. This uses up the pick.
-fn App.take_target(edit self) -> Target? {
-  if @picked_walkway.take() is some(index) { return :walkway(index) }
+// Returns the walkway that was just picked, or else the anchor under the cursor, or else the
+// walkway there, or says that there's none.
+fn App.target_here(edit self) -> Target? {
+  if @previous_pick is some(index) { return :walkway(index) }
   if @plan.anchor_at(@cursor) is some(index) { return :anchor(index) }
   if cursor.walkway_at(@cursor, @plan) is some(index) { return :walkway(index) }
   @say("There's no anchor or walkway here.")
@@ -39,7 +39,7 @@ fn App.take_target(edit self) -> Target? {
 }
 
 pub fn App.edit_here(edit self) {
-  target = @take_target() else return
+  target = @target_here() else return
   @form = match target {
     :anchor(index) =>
       form.for_anchor("Change {@plan.anchor_name(index)}", @plan.anchors[index], index)
@@ -49,7 +49,7 @@ pub fn App.edit_here(edit self) {
 
 // An extension that ends at the anchor is erased in its place.
 pub fn App.remove_here(edit self) {
-  target = @take_target() else return
+  target = @target_here() else return
   _ = @change((edit draft) => match target {
     :anchor(index) => if draft.extension_at(draft.anchors[index].point) is some(ending_here) {
       draft.remove_extension(ending_here)

@@ -40,7 +40,6 @@ pub fn show(edit app: App) {
     })
   })
 
-  if app.mode is :browsing { picking_keys(edit app) }
   cursor_keys(edit app)
   match app.mode {
     :browsing => {
@@ -105,18 +104,6 @@ fn outlet_list(app: App) {
   })
 }
 
-// These keys use the picked walkway, and any other drops it on the way to its own handler. So this
-// has to be called before any other key is tested for.
-fn picking_keys(edit app: App) {
-  if ui.is_pressed(:char('n')) { app.pick_walkway() }
-  if ui.is_pressed(:char('e')) { app.edit_here() }
-  if ui.is_pressed(:char('x')) { app.remove_here() }
-  ui.on_event(event => {
-    if event is :key(_, _) | :paste(_) { app.picked_walkway = none }
-    false
-  })
-}
-
 fn cursor_keys(edit app: App) {
   for (key, direction) in arrows {
     if ui.is_pressed(key) { app.step(direction) }
@@ -133,7 +120,10 @@ fn marking_keys(edit app: App) {
   if ui.is_pressed(:char('p')) { app.mark_anchor(:pole) }
   if ui.is_pressed(:char('o')) { app.mark_anchor(:outlet(1800)) }
   if ui.is_pressed(:char('g')) { app.mode = :paving(app.cursor) }
+  if ui.is_pressed(:char('n')) { app.pick_walkway() }
   if ui.is_pressed(:char('l')) { app.start_extension() }
+  if ui.is_pressed(:char('e')) { app.edit_here() }
+  if ui.is_pressed(:char('x')) { app.remove_here() }
 }
 
 fn paving_keys(edit app: App, corner: Spot) {

@@ -11,7 +11,7 @@ import ./side_page
 // This runs again after every key, so the state changes only inside a handler.
 pub fn show(edit app: App) {
   ui.intercept_keys(_ => {
-    app.notice.clear()
+    app.begin_key()
     false
   })
 
